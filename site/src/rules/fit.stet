@@ -1,0 +1,69 @@
+// Measures the belongings against the storage.
+import ./items { Item, Items }
+import ./spaces { Kind, Space }
+
+// How full one kind of storage is, in liters. The load is all that hasn't been let go, since
+// whatever is boxed or still waiting on moving day comes along too.
+pub data Gauge { key kind: Kind, capacity: Int, load: Int }
+
+pub fn Gauge.is_over(self) -> Bool { @load > @capacity }
+
+// This is negative when there's room to spare.
+pub fn Gauge.excess(self) -> Int { @load - @capacity }
+
+// It's rounded up, so that storage that's just over never reads 100%. It's none if there's no
+// storage of this kind.
+pub fn Gauge.percent(self) -> Int? {
+  claim if result is some(percent) { (percent > 100) == (@load > @capacity) }
+
+  if @capacity <= 0 { return none }
+  (@load * 100).ceil_div(@capacity)
+}
+
+spec fn room_needed(items: Items, kind: Kind) -> Int {
+  items.values().sum(item => {
+    let_go = item.tally.shares.sold + item.tally.shares.given
+    if item.kind == kind { (item.tally.owned - let_go) * item.liters } else { 0 }
+  })
+}
+
+spec fn room_available(spaces: [Space], kind: Kind) -> Int {
+  spaces.sum(space => if space.kind == kind { space.liters() } else { 0 })
+}
+
+pub fn gauge(items: Items, spaces: [Space], kind: Kind) -> Gauge {
+  claim result.kind == kind
+  claim result.load == room_needed(items, kind)
+  claim result.capacity == room_available(spaces, kind)
+
+  Gauge {
+    kind,
+    capacity: spaces.sum(space => if space.kind == kind { space.liters() } else { 0 }),
+    load: items.values().sum(item => if item.kind == kind { item.staying_liters() } else { 0 }),
+  }
+}
+
+// Two small cupboards don't hold one big thing, whatever they add up to.
+pub fn is_too_big(item: Item, spaces: [Space]) -> Bool {
+  not item.is_going()
+    and not spaces.any(space => space.kind == item.kind and space.liters() >= item.liters)
+}
+
+pub type Outlook = nothing_listed | over | too_big | fits
+
+// This is the one place that decides whether the page may say that things fit.
+pub fn outlook(items: Items, spaces: [Space]) -> Outlook {
+  spec has_room = every kind: Kind { room_needed(items, kind) <= room_available(spaces, kind) }
+  spec each_has_a_place = every _, item in items {
+    item.tally.staying() == 0
+      or any space in spaces { space.kind == item.kind and item.liters <= space.liters() }
+  }
+
+  claim (result == :fits) == (items.size > 0 and has_room and each_has_a_place)
+  claim if result == :over { not has_room }
+
+  if items.size == 0 { return :nothing_listed }
+  if Kind.all.any(kind => gauge(items, spaces, kind).is_over()) { return :over }
+  if items.any((_, item) => is_too_big(item, spaces)) { return :too_big }
+  :fits
+}

@@ -1,0 +1,29 @@
+import ./samples { room, thing, things }
+import ./tally { Shares }
+
+test "kept, boxed and waiting things take room, and sold and given ones don't" {
+  books =
+    thing("Books", liters: 2, owned: 31, shares: Shares { kept: 1, sold: 2, given: 4, boxed: 8 })
+  items = things([books, thing("Wok", kind: :kitchen, liters: 9)])
+  spaces = [room("Tall", :shelves, 30), room("Low", :shelves, 10), room("Pantry", :kitchen, 99)]
+  expect gauge(items, spaces, :shelves) == Gauge { kind: :shelves, capacity: 40, load: 50 }
+}
+
+test "room in one kind of storage doesn't make up for another" {
+  items = things([thing("Books", owned: 11)])
+  expect outlook(items, [room("Shelf", :shelves, 10), room("Pantry", :kitchen, 900)]) == :over
+  expect outlook(items, [room("Shelf", :shelves, 11)]) == :fits
+  expect outlook(items, []) == :over
+  expect outlook(things([]), []) == :nothing_listed
+}
+
+test "one big thing doesn't fit in two small spaces" {
+  spaces = [room("Left", :utility, 300), room("Right", :utility, 300)]
+  expect outlook(things([thing("Bicycle", kind: :utility, liters: 400)]), spaces) == :too_big
+
+  sold = thing("Bicycle", kind: :utility, liters: 400, shares: Shares { sold: 1 })
+  expect outlook(things([sold]), spaces) == :fits
+}
+
+expect Gauge { kind: :closet, capacity: 1000, load: 1001 }.percent() == 101
+expect Gauge { kind: :closet, capacity: 0, load: 5 }.percent() is none

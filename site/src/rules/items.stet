@@ -1,0 +1,40 @@
+// The belongings that someone has listed.
+import json { Json }
+import ./spaces { Kind }
+import ./tally { Tally }
+
+pub type Liters = Int where 1 <= it <= 9999, "Enter a whole number from 1 to 9,999."
+
+// These run from the most recent use to the least.
+pub table LastUse | label: Str {
+  this_week       | "This week"
+  this_month      | "This month"
+  this_year       | "This year"
+  years_ago       | "Years ago"
+  forgotten       | "Can't remember"
+}
+
+pub LastUse is Json
+
+pub data Item {
+  key id: Text,
+  name: Text,
+  kind: Kind,
+  // The room that one of them takes.
+  liters: Liters,
+  last_use: LastUse,
+  tally: Tally,
+  // The ids of the things that this is an accessory for.
+  serves: List<Text> = [],
+  // The name of the set that it's a piece of.
+  set: Text? = none,
+}
+
+Item is Json
+
+// Each item is under its own id, in the order that they were listed.
+pub type Items = Map<Text, Item>
+
+pub fn Item.is_going(self) -> Bool { @tally.is_going() }
+
+pub fn Item.staying_liters(self) -> Int { @tally.staying() * @liters }

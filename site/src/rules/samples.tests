@@ -1,0 +1,25 @@
+// Short ways for tests to make belongings and storage. A thing's id is its name.
+import ./items { Item, Items, LastUse, Liters }
+import ./spaces { Kind, Length, Space }
+import ./tally { Quantity, Shares, Tally }
+
+pub fn thing(
+  name: Str,
+  kind: Kind = :shelves,
+  liters: Liters = 1,
+  owned: Quantity = 1,
+  shares: Shares = Shares {},
+  last_use: LastUse = :this_year,
+  serves: List<Text> = [],
+  set: Text? = none,
+) -> Item {
+  var tally = Tally(owned)
+  if not tally.divide(shares) { panic("more are shared out than are owned") }
+  Item { id: name, name, kind, liters, last_use, tally, serves, set }
+}
+
+pub fn things(list: [Item]) -> Items { Map.of(list, item => (item.id, item)) }
+
+pub fn room(name: Str, kind: Kind, liters: Length) -> Space {
+  Space { id: name, name, kind, width: liters, depth: 25, height: 40 }
+}
