@@ -1,0 +1,36 @@
+// Notices when an accessory has nothing left to serve.
+import ./items { Item, Items }
+
+pub fn is_going(items: Items, id: Str) -> Bool { items.get(id) is some(item) and item.is_going() }
+
+// Every last one of this belonging is to be sold or given away.
+pub spec fn none_is_left(items: Items, id: Str) -> Bool {
+  items.get(id) is some(item)
+    and item.tally.shares.sold + item.tally.shares.given == item.tally.owned
+}
+
+// The page suggests letting an accessory go just when this is true.
+pub fn is_stranded(items: Items, accessory: Item) -> Bool {
+  spec is_orphan = accessory.serves.size > 0
+    and every id in accessory.serves { none_is_left(items, id) }
+  claim result == (is_orphan and accessory.tally.staying() > 0)
+
+  // Nobody is told to part with the charger of something that they may yet take with them.
+  claim every id, item in items {
+    if accessory.serves.has(id)
+        and item.tally.shares.kept + item.tally.shares.boxed + item.tally.waiting > 0 {
+      not result
+    }
+  }
+
+  if accessory.is_going() or accessory.serves.is_empty() { return false }
+  accessory.serves.all(id => is_going(items, id))
+}
+
+pub fn served_by(items: Items, accessory: Item) -> List<Item> {
+  accessory.serves.filter_map(id => items.get(id))
+}
+
+pub fn accessories_of(items: Items, id: Str) -> List<Item> {
+  items.values().filter(item => item.serves.has(id))
+}

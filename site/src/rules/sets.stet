@@ -1,0 +1,37 @@
+// Notices when the pieces of a set are being sent to different places.
+import ./items { Item, Items }
+import ./tally { Tally }
+
+// The name of each set, in the order that they were first listed.
+pub fn names(items: Items) -> List<Text> {
+  var found = List<Text>()
+  for _, item in items {
+    if item.set is some(name) and not found.has(name) { found.push(name) }
+  }
+
+  found
+}
+
+pub fn pieces(items: Items, name: Str) -> List<Item> {
+  items.values().filter(item => item.set == name)
+}
+
+// A piece that's kept and one that's boxed both end up in the new home, so they stay together.
+fn are_parted(tallies: [Tally]) -> Bool {
+  comes_home = tallies.any(tally => tally.shares.kept + tally.shares.boxed > 0)
+  is_sold = tallies.any(tally => tally.shares.sold > 0)
+  is_given = tallies.any(tally => tally.shares.given > 0)
+  [comes_home, is_sold, is_given].count(it => it) > 1
+}
+
+pub fn is_broken(items: Items, name: Str) -> Bool {
+  are_parted(pieces(items, name).map(piece => piece.tally))
+}
+
+// Whether a set that's whole now would be broken if this piece's tally became `proposed`.
+pub fn would_break(items: Items, piece: Item, proposed: Tally) -> Bool {
+  name = piece.set else return false
+  tallies =
+    pieces(items, name).map(other => if other.id == piece.id { proposed } else { other.tally })
+  are_parted(tallies) and not is_broken(items, name)
+}
