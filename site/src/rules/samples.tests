@@ -1,5 +1,6 @@
 // Short ways for tests to make belongings and storage. A thing's id is its name.
 import ./items { Item, Items, LastUse, Liters }
+import ./plan { Plan }
 import ./spaces { Kind, Length, Space }
 import ./tally { Quantity, Shares, Tally }
 
@@ -22,4 +23,11 @@ pub fn things(list: [Item]) -> Items { Map.of(list, item => (item.id, item)) }
 
 pub fn room(name: Str, kind: Kind, liters: Length) -> Space {
   Space { id: name, name, kind, width: liters, depth: 25, height: 40 }
+}
+
+pub fn plan_of(items: [Item], spaces: [Space] = []) -> Plan {
+  var plan = Plan()
+  for space in spaces { plan.put_space(space) }
+  for item in items { plan.put_item(item) }
+  plan
 }
