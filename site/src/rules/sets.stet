@@ -25,6 +25,14 @@ fn are_parted(tallies: [Tally]) -> Bool {
 }
 
 pub fn is_broken(items: Items, name: Str) -> Bool {
+  spec some_stay = any _, item in items {
+    item.set == name and (item.tally.shares.kept > 0 or item.tally.shares.boxed > 0)
+  }
+
+  spec some_sold = any _, item in items { item.set == name and item.tally.shares.sold > 0 }
+  spec some_given = any _, item in items { item.set == name and item.tally.shares.given > 0 }
+  claim result == ((some_stay and (some_sold or some_given)) or (some_sold and some_given))
+
   are_parted(pieces(items, name).map(piece => piece.tally))
 }
 

@@ -1,0 +1,77 @@
+import ./samples { plan_of, room, thing }
+import ./tally { Shares }
+
+fn order(plan: Plan) -> List<Text> { entries(plan).map(entry => entry.item.name) }
+
+test "the queue starts with the fullest kind of storage, and moves on as that empties" {
+  var plan = plan_of(
+    [
+      thing("Coats", kind: :closet, liters: 600),
+      thing("Wok", kind: :kitchen, liters: 11),
+      thing("Mixer", kind: :kitchen, liters: 19),
+    ],
+    [room("Closet", :closet, 500), room("Cupboard", :kitchen, 10)],
+  )
+  expect order(plan) == ["Mixer", "Wok", "Coats"]
+  plan.decide("Mixer", :sell)
+  expect order(plan) == ["Coats", "Wok"]
+
+  plan.put_item(thing("Hammer", kind: :utility))
+  expect order(plan) == ["Hammer", "Coats", "Wok"]
+}
+
+test "within a kind, the longest unused come first, and then the bulkiest" {
+  plan = plan_of([
+    thing("Speakers", liters: 90, last_use: :this_week),
+    thing("Atlas", liters: 5),
+    thing("Novels", owned: 6),
+    thing("Diary", last_use: :forgotten),
+  ])
+  expect order(plan) == ["Diary", "Novels", "Atlas", "Speakers"]
+}
+
+fn studio() -> Plan {
+  plan_of([
+    thing("Telescope", liters: 90),
+    thing("Camera", liters: 50),
+    thing("Zoom", liters: 4, serves: ["Camera"]),
+    thing("Tripod", liters: 3, serves: ["Camera", "Telescope"]),
+    thing("Filter", serves: ["Zoom"]),
+  ])
+}
+
+test "letting go of a camera brings up its accessories, and then theirs" {
+  var plan = studio()
+  plan.decide("Camera", each(:sell, :give))
+  expect order(plan) == ["Zoom", "Tripod", "Telescope", "Filter"]
+  plan.decide("Zoom", :sell)
+  expect order(plan) == ["Filter", "Tripod", "Telescope"]
+}
+
+test "keeping or boxing a camera doesn't" {
+  var plan = studio()
+  plan.decide("Camera", each(:keep, :box))
+  expect order(plan) == ["Telescope", "Zoom", "Tripod", "Filter"]
+}
+
+test "a kept lens comes back once each time that its camera is let go" {
+  var plan = studio()
+  plan.decide("Zoom", :keep)
+  for _ in 0..2 {
+    expect plan.divide("Camera", Shares { sold: 1 })
+    expect order(plan).first() == "Zoom"
+    plan.decide("Zoom", :keep)
+    expect not order(plan).has("Zoom")
+    expect plan.divide("Camera", Shares { kept: 1 })
+  }
+}
+
+test "the rest of a set follows its first piece" {
+  var plan = plan_of([
+    thing("Plates", liters: 9, set: "China"),
+    thing("Vase", liters: 5),
+    thing("Cups", set: "China"),
+  ])
+  plan.decide("Plates", :keep)
+  expect order(plan) == ["Cups", "Vase"]
+}
