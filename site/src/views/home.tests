@@ -1,0 +1,41 @@
+import test_tabs { css, open_tab }
+import ../rules/samples { plan_of, room, thing }
+import ../rules/tally { Shares }
+import ../visits { open_with }
+
+with test_tabs
+
+test "the example's figures are the ones worked out by hand" {
+  tab = open_tab("/")
+
+  // The loads are 1,125, 350, 455, 148 and 805 liters, in 880, 216, 381, 192 and 665.
+  expect tab.texts(css("figcaption .kind"))
+    == ["Closets", "Shelves", "Kitchen", "Drawers", "Utility"]
+  expect tab.texts(css("figcaption strong")) == ["128%", "163%", "120%", "78%", "122%"]
+  expect tab.texts(css("figcaption small"))
+    == ["245 L over", "134 L over", "74 L over", "44 L free", "140 L over"]
+  expect tab.texts(css(".outlook > *"))
+    == ["593 L too much", "What has nowhere to go would take 14 moving boxes."]
+}
+
+test "each thing is drawn in its own cabinet, at its own size" {
+  books = thing("Books", owned: 20, shares: Shares { kept: 15, sold: 3, boxed: 2 })
+  tab = open_with(plan_of([books], [room("Shelf", :shelves, 40)]))
+  shelf = tab.bounding_box(css("[data-kind=shelves] .drawing"))
+  boxed = tab.bounding_box(css("[data-kind=shelves] .block.boxed"))
+  expect tab.count(css(".drawing .kept")) == 2 and tab.count(css(".drawing .block")) == 3
+  expect (boxed.x - shelf.x - shelf.width * 0.5).abs() < 1.0
+  expect (boxed.width - shelf.width * 0.2).abs() < 1.0
+}
+
+test "the page says that things fit only when every kind of storage has room" {
+  spaces = [room("Shelf", :shelves, 10), room("Left", :utility, 300), room("Right", :utility, 300)]
+  (item, headline) = each(
+    (thing("Books", owned: 10), "Everything fits"),
+    (thing("Books", owned: 11), "1 L too much"),
+    (thing("Books", owned: 11, shares: Shares { boxed: 11 }), "1 L too much"),
+    (thing("Wok", kind: :kitchen, liters: 9), "9 L too much"),
+    (thing("Bicycle", kind: :utility, liters: 400), "Something is too big"),
+  )
+  expect open_with(plan_of([item], spaces)).texts(css(".outlook h2")) == [headline]
+}
