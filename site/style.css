@@ -27,8 +27,29 @@
 [data-verdict="give"] { --hue: var(--give); }
 [data-verdict="box"] { --hue: var(--box); }
 
+h1, h2 { font-family: var(--font-heading); letter-spacing: -0.01em; }
 h1 { font-size: 1.9rem; }
 h2 { font-size: 1.35rem; }
+
+/* A screen that has the picture of the home beside it. On a phone, the picture goes first. */
+.beside-home { display: grid; grid-template-columns: 27rem minmax(0, 1fr); grid-template-rows: auto 1fr; gap: 1.25rem 1.75rem; align-items: start; }
+.beside-home > :first-child { grid-row: span 2; }
+
+.panel { padding: 1.4rem; border: 1px solid var(--border); border-radius: 1.25rem; background: var(--card); box-shadow: 0 0.6rem 1.6rem -0.8rem #5a3c1433; overflow-wrap: anywhere; }
+.eyebrow { margin: 0; font: 600 0.75rem/1.4 var(--font-sans); letter-spacing: 0.06em; text-transform: uppercase; color: var(--hue, var(--muted-foreground)); }
+
+.emblem { flex: none; display: inline-grid; place-content: center; width: 2em; height: 2em; border-radius: 28%; color: var(--hue); background: color-mix(in oklab, var(--hue) 14%, var(--card)); }
+.emblem svg { width: 1.15em; height: 1.15em; }
+.emblem.large { font-size: 2.1rem; }
+.emblem.large svg { stroke-width: 1.4; }
+
+@media (width < 60rem) {
+  .beside-home { grid-template-columns: minmax(0, 1fr); grid-template-rows: none; gap: 0.75rem; }
+  .beside-home > .home { order: -1; }
+  .panel { padding: 1rem; }
+  .emblem.large { font-size: 1.5rem; }
+  h1 { font-size: 1.5rem; }
+}
 
 @keyframes arrive {
   from { opacity: 0; translate: 0 -0.6rem; }

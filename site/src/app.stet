@@ -1,10 +1,10 @@
 // Keep It or Let Go: a decluttering queue for someone who's moving to a smaller home.
 import widgets/tooltips
-import ./views/home { Home }
+import ./views/decide { Decide }
 
 view Page() {
   <main class="flow">
-    <Home/>
+    <Decide/>
     <tooltips.Tooltips/>
   </main>
 }

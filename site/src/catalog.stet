@@ -3,6 +3,7 @@ import icons { Drawing }
 import unicode
 import ./rules/items { Item, Liters }
 import ./rules/spaces { Kind }
+import ./rules/tally { Verdict }
 
 // A thing gets the picture of the first row that has one of the words in its name.
 pub table Common | label: Str            | kind: Kind | liters: Liters | icon: Drawing          | words: Str {
@@ -54,6 +55,13 @@ pub table kind_icon(kind: Kind) -> Drawing {
   :kitchen => icons.cooking_pot
   :drawers => icons.archive
   :utility => icons.warehouse
+}
+
+pub table verdict_icon(verdict: Verdict) -> Drawing {
+  :keep => icons.house
+  :sell => icons.tag
+  :give => icons.heart_handshake
+  :box  => icons.package
 }
 
 fn resembled_by(name: Str) -> Common? {

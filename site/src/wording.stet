@@ -1,10 +1,23 @@
 // Phrases that several screens share.
+import ./rules/items { Item }
+import ./rules/tally { Tally, Verdict }
 
 pub fn liters(amount: Int) -> Text { "{amount.with_commas()} L" }
 
-pub fn listed(names: [Text]) -> Text {
+fn listed(names: [Text]) -> Text {
   if names.size < 2 { return names.join("") }
   "{names[..names.size - 1].join(", ")} and {names[names.size - 1]}"
+}
+
+pub fn names(items: [Item]) -> Text { listed(items.map(item => item.name)) }
+
+// For example, "3 kept, 2 to sell, 1 in the queue".
+pub fn verdicts(tally: Tally) -> Text {
+  var parts = Verdict.all
+    .filter(verdict => tally.shares.count(verdict) > 0)
+    .map(verdict => "{tally.shares.count(verdict)} {verdict.outcome}")
+  if tally.waiting > 0 { parts.push("{tally.waiting} in the queue") }
+  parts.join(", ")
 }
 
 expect listed(["Skis"]) == "Skis"

@@ -42,9 +42,7 @@ view Headline() {
       :too_big => {
         bulky = move.plan.items.values().filter(item => fit.is_too_big(item, move.plan.spaces))
         <h2>"Something is too big"</h2>
-        <p>
-          "No single space of its kind can hold {wording.listed(bulky.map(item => item.name))}."
-        </p>
+        <p>"No single space of its kind can hold {wording.names(bulky)}."</p>
       }
       :fits => {
         <h2>"Everything fits"</h2>
@@ -111,6 +109,6 @@ view Stored(block: Block, is_current: Bool) {
     style.--row={block.row}
     style.--pieces={block.pieces}
   >
-    if block.width > 0.2 and block.pieces < 3 { <Icon name={catalog.item_icon(block.item)}/> }
+    if block.width > 0.2 and block.pieces == 1 { <Icon name={catalog.item_icon(block.item)}/> }
   </div>
 }

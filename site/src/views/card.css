@@ -1,0 +1,40 @@
+header { display: flex; align-items: center; gap: 1rem; animation: arrive 0.35s ease-out; }
+h1 { margin: 0.1rem 0 0; line-height: 1.1; }
+
+dl { display: grid; grid-template-columns: 1fr 1fr 1.4fr; gap: 0.5rem; margin: 0; padding: 0.7rem 0; border-block: 1px solid var(--border); }
+dl > div { display: block; }
+dt { font-size: 0.8rem; color: var(--muted-foreground); }
+dd { margin: 0; font-weight: 600; }
+
+/* The least height keeps the buttons in one place from card to card. */
+.ties { display: grid; align-content: start; gap: 0.5rem; min-height: 6.2rem; margin: 0; padding: 0; font-size: 0.92rem; }
+.ties li { display: flex; gap: 0.6rem; margin: 0; }
+.ties :global(svg) { flex: none; margin-top: 0.2rem; color: var(--muted-foreground); }
+.suggestion { padding: 0.6rem 0.75rem; border-radius: var(--radius); background: var(--warning-soft); }
+.suggestion strong, .suggestion :global(svg) { color: var(--warning); }
+
+.verdicts { display: grid; grid-template-columns: 1fr 1fr; gap: 0.6rem; }
+
+.verdicts button {
+  justify-content: start;
+  gap: 0.55rem;
+  height: 3.6rem;
+  padding: 0 0.75rem;
+  border: 1px solid color-mix(in oklab, var(--hue) 40%, var(--card));
+  background: color-mix(in oklab, var(--hue) 10%, var(--card));
+  color: var(--hue);
+  font-size: 0.97rem;
+  font-weight: 600;
+  text-align: start;
+  line-height: 1.2;
+}
+
+.verdicts button:hover { border-color: var(--hue); background: color-mix(in oklab, var(--hue) 18%, var(--card)); }
+.verdicts :global(svg) { width: 1.25rem; height: 1.25rem; }
+
+@media (width < 60rem) {
+  .verdict-card { --gap: 0.6rem; }
+  dl { padding: 0.4rem 0; font-size: 0.9rem; }
+  .ties { min-height: 4.3rem; font-size: 0.85rem; }
+  .verdicts button { height: 3rem; }
+}

@@ -1,0 +1,106 @@
+// The card for the item at the front of the queue.
+import icons { Icon }
+import ../catalog
+import ../move
+import ../rules/accessories
+import ../rules/items { Item }
+import ../rules/queue { Entry }
+import ../rules/tally { Verdict }
+import ../wording { liters, names }
+
+pub view Card(entry: Entry) {
+  live item = entry.item
+  live count = move.plan.in_question(@item).waiting
+
+  <article class="panel stack verdict-card" data-kind={@item.kind}>
+    <div aria-live="polite">
+      <header key={@item.id}>
+        <span class="emblem large"><Icon name={catalog.item_icon(@item)}/></span>
+        <div>
+          <p class="eyebrow">{why_now(entry)}</p>
+          <h1>{@item.name}</h1>
+        </div>
+      </header>
+    </div>
+    <dl>
+      <div>
+        <dt>"How many"</dt>
+        <dd>
+          if @count < @item.tally.owned { "{@count} of {@item.tally.owned}" } else { "{@count}" }
+        </dd>
+      </div>
+      <div><dt>"Room taken"</dt><dd>{liters(@count * @item.liters)}</dd></div>
+      <div><dt>"Last used"</dt><dd>{@item.last_use.label}</dd></div>
+    </dl>
+    <Ties item={@item}/>
+    <div class="verdicts">
+      for verdict in Verdict.all { <VerdictButton item={@item} verdict={verdict}/> }
+    </div>
+  </article>
+}
+
+fn why_now(entry: Entry) -> Text {
+  kind = entry.item.kind.label
+  match entry.reason {
+    :serves_latest | :serves_earlier => "{kind} · an accessory"
+    :set_begun => "{kind} · the rest of a set"
+    :room if entry.gauge.percent() is some(percent) => "{kind} · {percent.with_commas()}% full"
+    :room => "{kind} · no storage listed"
+  }
+}
+
+// Says what the item goes with, and what that means for its verdict.
+view Ties(item: Item) {
+  live served = accessories.served_by(move.plan.items, item)
+  live gone = @served.filter(other => other.is_going())
+  live left = @served.filter(other => not other.is_going())
+  live own =
+    accessories.accessories_of(move.plan.items, item.id).filter(other => not other.is_going())
+
+  <ul class="ties">
+    if accessories.is_stranded(move.plan.items, item) {
+      <li class="suggestion">
+        <Icon name={icons.unlink}/>
+        <span>
+          <strong>"Consider letting this go too. "</strong>
+          "You're parting with everything it serves: {names(@gone)}."
+        </span>
+      </li>
+    } else if not @gone.is_empty() {
+      <li>
+        <Icon name={icons.link}/>
+        "You're parting with {names(@gone)}, but this still serves {names(@left)}."
+      </li>
+    } else if not @left.is_empty() {
+      <li><Icon name={icons.link}/>"It serves {names(@left)}, which you haven't let go."</li>
+    }
+    if not @own.is_empty() {
+      <li><Icon name={icons.puzzle}/>"Its accessories: {names(@own)}."</li>
+    }
+    if item.tally.shares.total() > 0 {
+      <li><Icon name={icons.history}/>"So far: {wording.verdicts(item.tally)}."</li>
+    }
+    if @served.is_empty() {
+      <li><Icon name={icons.ruler}/>{effect_of_letting_go(item)}</li>
+    }
+  </ul>
+}
+
+fn effect_of_letting_go(item: Item) -> Text {
+  excess = move.gauges[Int(item.kind)].excess() - move.plan.in_question(item).waiting * item.liters
+  outcome = if excess > 0 {
+    "still be {liters(excess)} over"
+  } else {
+    "have {liters(-excess)} free"
+  }
+
+  "Without this, {item.kind.label} would {outcome}."
+}
+
+view VerdictButton(item: Item, verdict: Verdict) {
+  // The second half of a double click would land on an item that nobody has looked at.
+  <button data-verdict={verdict} on.click={if event.click_count < 2 { move.decide(item, verdict) }}>
+    <Icon name={catalog.verdict_icon(verdict)}/>
+    <span>{verdict.label}</span>
+  </button>
+}

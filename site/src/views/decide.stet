@@ -1,0 +1,42 @@
+// The main screen, where things arrive one by one for a verdict.
+import icons { Icon }
+import ../catalog
+import ../move
+import ./card { Card }
+import ./home { Home }
+
+pub view Decide() {
+  <div class="beside-home">
+    <div class="stack">
+      if move.entries.first() is some(entry) {
+        <Card entry={entry}/>
+      } else {
+        <Finished/>
+      }
+      <UpNext/>
+    </div>
+    <Home current={move.entries.first()?.item.id}/>
+  </div>
+}
+
+view Finished() {
+  <article class="panel stack finished" data-verdict="keep">
+    <span class="emblem large"><Icon name={icons.list_checks}/></span>
+    <h1>"That was the last one"</h1>
+  </article>
+}
+
+view UpNext() {
+  if move.entries.size < 2 { return }
+  <div class="up-next">
+    <h2 class="eyebrow">"{move.entries.size - 1} more in the queue"</h2>
+    <ol>
+      for entry in move.entries[1..min(move.entries.size, 4)] key entry.item.id {
+        <li data-kind={entry.item.kind}>
+          <span class="emblem"><Icon name={catalog.item_icon(entry.item)}/></span>
+          {entry.item.name}
+        </li>
+      }
+    </ol>
+  </div>
+}

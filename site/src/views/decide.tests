@@ -1,0 +1,55 @@
+import test_tabs { css, open_tab }
+import ../rules/samples { plan_of, room, thing }
+import ../rules/tally { Shares }
+import ../visits { open_with }
+
+with test_tabs
+
+test "letting go of the camera brings up its lenses, and spares the tripod" {
+  tab = open_tab("/")
+  expect tab.texts(css(".verdict-card :is(.eyebrow, h1, dd)"))
+    == ["Shelves · 163% full", "Film camera", "1", "12 L", "Can't remember"]
+  expect tab.texts(css(".ties li")) == [
+    "Its accessories: Camera lenses and Tripod.",
+    "Without this, Shelves would still be 122 L over.",
+  ]
+  expect tab.texts(css(".up-next :is(h2, li)"))
+    == ["29 more in the queue", "College textbooks", "Camera lenses", "Paperbacks"]
+  expect tab.attribute(css(".block.current"), "data-tip") == "Film camera"
+
+  tab.click("Sell")
+  expect tab.texts(css(".verdict-card :is(h1, dd)")) == ["Camera lenses", "3", "9 L", "Years ago"]
+  expect tab.has_text(css(".suggestion"), "everything it serves: Film camera.")
+  expect tab.texts(css(".cabinet[data-kind=shelves] small")) == ["122 L over"]
+
+  tab.click("Give away")
+  expect tab.texts(css("h1")) == ["Lens filters"] and tab.is_visible(css(".suggestion"))
+  tab.click("Give away")
+  expect tab.texts(css("h1")) == ["Tripod"]
+  expect tab.texts(css(".ties li"))
+    == ["You're parting with Film camera, but this still serves Telescope."]
+}
+
+test "a boxed camera strands nothing" {
+  tab = open_with(plan_of([thing("Camera", liters: 9), thing("Lens", serves: ["Camera"])]))
+  tab.click("Box for later")
+  expect tab.texts(css(".ties li")) == ["It serves Camera, which you haven't let go."]
+}
+
+test "a kept lens comes back when its camera goes" {
+  lenses = thing("Lenses", owned: 3, shares: Shares { kept: 2, sold: 1 }, serves: ["Camera"])
+  tab = open_with(plan_of([thing("Camera"), lenses], [room("Shelf", :shelves, 10)]))
+  expect tab.is_visible("Without this, Shelves would have 8 L free.")
+  tab.click("Sell")
+  expect tab.texts(css(".verdict-card :is(h1, dd)")) == ["Lenses", "2 of 3", "2 L", "This year"]
+  expect tab.is_visible("So far: 2 kept, 1 to sell.")
+  tab.click("Give away")
+  expect tab.is_visible("That was the last one") and tab.is_visible("10 L free")
+}
+
+test "a double click gives one verdict, and it outlasts a reload" {
+  tab = open_tab("/")
+  tab.double_click("Sell")
+  tab.reload()
+  expect tab.texts(css("h1")) == ["Camera lenses"]
+}
