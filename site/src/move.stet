@@ -1,6 +1,7 @@
 // The move that's being planned. It's saved in the browser, and every change goes through here.
 import json { Json }
 import storage
+import extra/undo { History }
 import ./example
 import ./rules/fit
 import ./rules/items { Item }
@@ -12,13 +13,58 @@ import ./rules/tally { Verdict }
 data Saved { plan: Plan, is_example: Bool = false }
 Saved is Json
 
-live store = storage.slot("move", Saved { plan: example.plan(), is_example: true }, area: :unsent)
+live store = storage.slot(
+  "move",
+  Saved { plan: example.plan(), is_example: true },
+  area: :unsent,
+  on.outside_change: forget_history(),
+)
+
+var history = History<Saved>.new(max_steps: 100)
+
+// A sentence about the latest change. It's empty once that has been undone.
+pub var news = ""
 
 pub live plan = @store.value.plan
 pub live gauges = Kind.all.map(kind => fit.gauge(@plan.items, @plan.spaces, kind))
 pub live outlook = fit.outlook(@plan.items, @plan.spaces)
 pub live entries = queue.entries(@plan)
+pub live can_undo = @history.can_undo()
+pub live can_redo = @history.can_redo()
+
+// Makes a change as one step for Undo.
+fn change(description: Str, make_change: pure fn(edit Plan)) {
+  before = @store.change(saved => {
+    unchanged = copy saved
+    make_change(edit saved.plan)
+    unchanged
+  })
+
+  if before == @store.value { return }
+  @history.record(before)
+  @news = description
+}
 
 pub fn decide(item: Item, verdict: Verdict) {
-  @store.change(saved => saved.plan.decide(item.id, verdict))
+  change("{item.name}: {verdict.outcome}.", it => it.decide(item.id, verdict))
+}
+
+pub fn undo_step() {
+  var saved = copy @store.value
+  if not @history.undo(edit saved) { return }
+  @store.set(saved)
+  @news = ""
+}
+
+pub fn redo_step() {
+  var saved = copy @store.value
+  if not @history.redo(edit saved) { return }
+  @store.set(saved)
+  @news = ""
+}
+
+// An Undo here would otherwise erase what another tab has just done.
+fn forget_history() {
+  @history.clear()
+  @news = ""
 }

@@ -30,6 +30,7 @@ dd { margin: 0; font-weight: 600; }
 }
 
 .verdicts button:hover { border-color: var(--hue); background: color-mix(in oklab, var(--hue) 18%, var(--card)); }
+.verdicts kbd { margin-inline-start: auto; text-transform: uppercase; }
 .verdicts :global(svg) { width: 1.25rem; height: 1.25rem; }
 
 @media (width < 60rem) {

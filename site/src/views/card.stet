@@ -1,6 +1,7 @@
 // The card for the item at the front of the queue.
 import icons { Icon }
 import ../catalog
+import ../commands
 import ../move
 import ../rules/accessories
 import ../rules/items { Item }
@@ -102,5 +103,6 @@ view VerdictButton(item: Item, verdict: Verdict) {
   <button data-verdict={verdict} on.click={if event.click_count < 2 { move.decide(item, verdict) }}>
     <Icon name={catalog.verdict_icon(verdict)}/>
     <span>{verdict.label}</span>
+    <kbd class="wide-only" aria-hidden="true">{commands.key_for(verdict)}</kbd>
   </button>
 }

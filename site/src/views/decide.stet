@@ -4,6 +4,7 @@ import ../catalog
 import ../move
 import ./card { Card }
 import ./home { Home }
+import ./news { News }
 
 pub view Decide() {
   <div class="beside-home">
@@ -13,6 +14,7 @@ pub view Decide() {
       } else {
         <Finished/>
       }
+      <News/>
       <UpNext/>
     </div>
     <Home current={move.entries.first()?.item.id}/>
