@@ -8,7 +8,8 @@ import ./rules/items { Item }
 import ./rules/plan { Plan }
 import ./rules/queue
 import ./rules/spaces { Kind }
-import ./rules/tally { Verdict }
+import ./rules/tally { Shares, Verdict }
+import ./wording
 
 data Saved { plan: Plan, is_example: Bool = false }
 Saved is Json
@@ -47,6 +48,11 @@ fn change(description: Str, make_change: pure fn(edit Plan)) {
 
 pub fn decide(item: Item, verdict: Verdict) {
   change("{item.name}: {verdict.outcome}.", it => it.decide(item.id, verdict))
+}
+
+pub fn divide(item: Item, shares: Shares) {
+  outcome = wording.verdicts(shares, waiting: item.tally.owned - shares.total())
+  change("{item.name}: {outcome}.", it => { _ = it.divide(item.id, shares) })
 }
 
 pub fn undo_step() {

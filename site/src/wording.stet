@@ -1,6 +1,6 @@
 // Phrases that several screens share.
 import ./rules/items { Item }
-import ./rules/tally { Tally, Verdict }
+import ./rules/tally { Shares, Verdict }
 
 pub fn liters(amount: Int) -> Text { "{amount.with_commas()} L" }
 
@@ -12,11 +12,11 @@ fn listed(names: [Text]) -> Text {
 pub fn names(items: [Item]) -> Text { listed(items.map(item => item.name)) }
 
 // For example, "3 kept, 2 to sell, 1 in the queue".
-pub fn verdicts(tally: Tally) -> Text {
+pub fn verdicts(shares: Shares, waiting: Int = 0) -> Text {
   var parts = Verdict.all
-    .filter(verdict => tally.shares.count(verdict) > 0)
-    .map(verdict => "{tally.shares.count(verdict)} {verdict.outcome}")
-  if tally.waiting > 0 { parts.push("{tally.waiting} in the queue") }
+    .filter(verdict => shares.count(verdict) > 0)
+    .map(verdict => "{shares.count(verdict)} {verdict.outcome}")
+  if waiting > 0 { parts.push("{waiting} in the queue") }
   parts.join(", ")
 }
 

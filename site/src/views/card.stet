@@ -8,6 +8,7 @@ import ../rules/items { Item }
 import ../rules/queue { Entry }
 import ../rules/tally { Verdict }
 import ../wording { liters, names }
+import ./split { SplitDialog }
 
 pub view Card(entry: Entry) {
   live item = entry.item
@@ -37,6 +38,7 @@ pub view Card(entry: Entry) {
     <div class="verdicts">
       for verdict in Verdict.all { <VerdictButton item={@item} verdict={verdict}/> }
     </div>
+    if @item.tally.owned > 1 { <SplitButton item={@item} key={@item.id}/> }
   </article>
 }
 
@@ -79,7 +81,7 @@ view Ties(item: Item) {
       <li><Icon name={icons.puzzle}/>"Its accessories: {names(@own)}."</li>
     }
     if item.tally.shares.total() > 0 {
-      <li><Icon name={icons.history}/>"So far: {wording.verdicts(item.tally)}."</li>
+      <li><Icon name={icons.history}/>"So far: {wording.verdicts(item.tally.shares)}."</li>
     }
     if @served.is_empty() {
       <li><Icon name={icons.ruler}/>{effect_of_letting_go(item)}</li>
@@ -105,4 +107,13 @@ view VerdictButton(item: Item, verdict: Verdict) {
     <span>{verdict.label}</span>
     <kbd class="wide-only" aria-hidden="true">{commands.key_for(verdict)}</kbd>
   </button>
+}
+
+view SplitButton(item: Item) {
+  var is_open = false
+
+  <button class="ghost" on.click={@is_open = true}>
+    <Icon name={icons.split}/>"Split them up"
+  </button>
+  if @is_open { <SplitDialog item={item} on.close={@is_open = false}/> }
 }
