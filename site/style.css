@@ -36,6 +36,12 @@ h2 { font-size: 1.35rem; }
 .beside-home > :first-child { grid-row: span 2; }
 
 .panel { padding: 1.4rem; border: 1px solid var(--border); border-radius: 1.25rem; background: var(--card); box-shadow: 0 0.6rem 1.6rem -0.8rem #5a3c1433; overflow-wrap: anywhere; }
+.panel header { display: flex; align-items: center; gap: 1rem; animation: arrive 0.35s ease-out; }
+.panel h1 { margin: 0.1rem 0 0; line-height: 1.1; }
+
+button.tinted { border: 1px solid color-mix(in oklab, var(--hue) 40%, var(--card)); background: color-mix(in oklab, var(--hue) 10%, var(--card)); color: var(--hue); font-weight: 600; }
+button.tinted:hover { border-color: var(--hue); background: color-mix(in oklab, var(--hue) 18%, var(--card)); }
+
 .eyebrow { margin: 0; font: 600 0.75rem/1.4 var(--font-sans); letter-spacing: 0.06em; text-transform: uppercase; color: var(--hue, var(--muted-foreground)); }
 
 .emblem { flex: none; display: inline-grid; place-content: center; width: 2em; height: 2em; border-radius: 28%; color: var(--hue); background: color-mix(in oklab, var(--hue) 14%, var(--card)); }

@@ -32,7 +32,7 @@ pub fn press(key: KeyEvent) {
   }
 
   match @listener.press(key, commands) else return {
-    :decide(verdict) => if move.entries.first() is some(entry) { move.decide(entry.item, verdict) }
+    :decide(verdict) => if move.current is some(entry) { move.decide(entry.item, verdict) }
     :undo => move.undo_step()
     :redo => move.redo_step()
   }

@@ -30,6 +30,11 @@ pub live plan = @store.value.plan
 pub live gauges = Kind.all.map(kind => fit.gauge(@plan.items, @plan.spaces, kind))
 pub live outlook = fit.outlook(@plan.items, @plan.spaces)
 pub live entries = queue.entries(@plan)
+pub live broken_set = @plan.broken_sets().first()
+
+// What's up for a verdict now. A broken set is dealt with first.
+pub live current = if @broken_set is none { @entries.first() } else { none }
+
 pub live can_undo = @history.can_undo()
 pub live can_redo = @history.can_redo()
 
@@ -53,6 +58,14 @@ pub fn decide(item: Item, verdict: Verdict) {
 pub fn divide(item: Item, shares: Shares) {
   outcome = wording.verdicts(shares, waiting: item.tally.owned - shares.total())
   change("{item.name}: {outcome}.", it => { _ = it.divide(item.id, shares) })
+}
+
+pub fn reunite(name: Str, verdict: Verdict) {
+  change("All of {name}: {verdict.outcome}.", it => it.reunite(name, verdict))
+}
+
+pub fn accept_split(name: Str) {
+  change("{name} will be split up.", it => it.accept_split(name))
 }
 
 pub fn undo_step() {

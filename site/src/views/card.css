@@ -1,6 +1,3 @@
-header { display: flex; align-items: center; gap: 1rem; animation: arrive 0.35s ease-out; }
-h1 { margin: 0.1rem 0 0; line-height: 1.1; }
-
 dl { display: grid; grid-template-columns: 1fr 1fr 1.4fr; gap: 0.5rem; margin: 0; padding: 0.7rem 0; border-block: 1px solid var(--border); }
 dl > div { display: block; }
 dt { font-size: 0.8rem; color: var(--muted-foreground); }
@@ -20,16 +17,12 @@ dd { margin: 0; font-weight: 600; }
   gap: 0.55rem;
   height: 3.6rem;
   padding: 0 0.75rem;
-  border: 1px solid color-mix(in oklab, var(--hue) 40%, var(--card));
-  background: color-mix(in oklab, var(--hue) 10%, var(--card));
-  color: var(--hue);
   font-size: 0.97rem;
-  font-weight: 600;
   text-align: start;
   line-height: 1.2;
 }
 
-.verdicts button:hover { border-color: var(--hue); background: color-mix(in oklab, var(--hue) 18%, var(--card)); }
+.verdicts small { display: block; font-size: 0.72rem; font-weight: 400; color: var(--warning); }
 .verdicts kbd { margin-inline-start: auto; text-transform: uppercase; }
 .verdicts :global(svg) { width: 1.25rem; height: 1.25rem; }
 

@@ -6,6 +6,7 @@ import ../move
 import ../rules/accessories
 import ../rules/items { Item }
 import ../rules/queue { Entry }
+import ../rules/sets
 import ../rules/tally { Verdict }
 import ../wording { liters, names }
 import ./split { SplitDialog }
@@ -80,6 +81,9 @@ view Ties(item: Item) {
     if not @own.is_empty() {
       <li><Icon name={icons.puzzle}/>"Its accessories: {names(@own)}."</li>
     }
+    if item.set is some(name) {
+      <li><Icon name={icons.shapes}/>{place_in_set(item, name)}</li>
+    }
     if item.tally.shares.total() > 0 {
       <li><Icon name={icons.history}/>"So far: {wording.verdicts(item.tally.shares)}."</li>
     }
@@ -87,6 +91,15 @@ view Ties(item: Item) {
       <li><Icon name={icons.ruler}/>{effect_of_letting_go(item)}</li>
     }
   </ul>
+}
+
+fn place_in_set(item: Item, name: Str) -> Text {
+  others = sets.pieces(move.plan.items, name).filter(piece => piece.id != item.id)
+  if others.is_empty() {
+    "It's the set {name}."
+  } else {
+    "It's part of {name}, with {names(others)}."
+  }
 }
 
 fn effect_of_letting_go(item: Item) -> Text {
@@ -101,10 +114,18 @@ fn effect_of_letting_go(item: Item) -> Text {
 }
 
 view VerdictButton(item: Item, verdict: Verdict) {
+  live breaks_set = sets.would_break(move.plan.items, item, move.plan.after_verdict(item, verdict))
+
   // The second half of a double click would land on an item that nobody has looked at.
-  <button data-verdict={verdict} on.click={if event.click_count < 2 { move.decide(item, verdict) }}>
+  <button
+    class="tinted"
+    data-verdict={verdict}
+    on.click={if event.click_count < 2 { move.decide(item, verdict) }}
+  >
     <Icon name={catalog.verdict_icon(verdict)}/>
-    <span>{verdict.label}</span>
+    <span>
+      {verdict.label} if @breaks_set { <small>"Breaks the set"</small> }
+    </span>
     <kbd class="wide-only" aria-hidden="true">{commands.key_for(verdict)}</kbd>
   </button>
 }

@@ -2,6 +2,7 @@
 import icons { Icon }
 import ../catalog
 import ../move
+import ./broken_set { BrokenSet }
 import ./card { Card }
 import ./home { Home }
 import ./news { News }
@@ -9,7 +10,9 @@ import ./news { News }
 pub view Decide() {
   <div class="beside-home">
     <div class="stack">
-      if move.entries.first() is some(entry) {
+      if move.broken_set is some(name) {
+        <BrokenSet name={name}/>
+      } else if move.current is some(entry) {
         <Card entry={entry}/>
       } else {
         <Finished/>
@@ -17,7 +20,7 @@ pub view Decide() {
       <News/>
       <UpNext/>
     </div>
-    <Home current={move.entries.first()?.item.id}/>
+    <Home current={move.current?.item.id}/>
   </div>
 }
 
@@ -29,7 +32,7 @@ view Finished() {
 }
 
 view UpNext() {
-  if move.entries.size < 2 { return }
+  if move.current is none or move.entries.size < 2 { return }
   <div class="up-next">
     <h2 class="eyebrow">"{move.entries.size - 1} more in the queue"</h2>
     <ol>

@@ -1,0 +1,3 @@
+.broken-set { --hue: var(--warning); border-color: var(--warning-mark); }
+.mends { display: grid; grid-template-columns: repeat(3, 1fr); gap: 0.5rem; }
+.mends button { height: 3rem; padding-inline: 0.4rem; }

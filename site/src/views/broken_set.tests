@@ -1,0 +1,43 @@
+import test_tabs { BrowserTab, css }
+import ../rules/samples { plan_of, room, thing }
+import ../visits { open_with }
+
+with test_tabs
+
+fn keep_plates() -> BrowserTab {
+  china = [
+    thing("Plates", liters: 3, owned: 6, set: "China"),
+    thing("Teapot", liters: 8, set: "China"),
+    thing("Cups", owned: 4, set: "China"),
+  ]
+  tab = open_with(plan_of(china, [room("Shelf", :shelves, 100)]))
+  expect not tab.is_visible("Breaks the set")
+  tab.press("k")
+  tab
+}
+
+test "the verdicts that would break a set say so" {
+  tab = keep_plates()
+  expect tab.is_visible("It's part of China, with Plates and Cups.")
+  warned = Verdict.all.filter(verdict => tab.is_visible(css("[data-verdict={verdict.name}] small")))
+  expect warned == [:sell, :give] and tab.is_visible("Breaks the set")
+}
+
+test "a broken set holds up the queue until the split is accepted" {
+  tab = keep_plates()
+  tab.press("s")
+  tab.press("s")
+  expect tab.texts(css(".broken-set :is(h1, small)"))
+    == ["China", "6 kept", "1 to sell", "4 in the queue"]
+  tab.click("Split it anyway")
+  expect tab.texts(css("h1")) == ["Cups"]
+}
+
+test "a broken set can be sent to one place" {
+  tab = keep_plates()
+  tab.press("s")
+  (button, outcome, free) =
+    each(("Keep all", "kept", 70), ("Sell all", "to sell", 100), ("Give all", "to give", 100))
+  tab.click(button)
+  expect tab.is_visible("All of China: {outcome}.") and tab.is_visible("{free} L free")
+}
