@@ -6,6 +6,7 @@ import ./broken_set { BrokenSet }
 import ./card { Card }
 import ./home { Home }
 import ./news { News }
+import ./totals { Totals }
 
 pub view Decide() {
   <div class="beside-home">
@@ -21,6 +22,7 @@ pub view Decide() {
       <UpNext/>
     </div>
     <Home current={move.current?.item.id}/>
+    <Totals/>
   </div>
 }
 

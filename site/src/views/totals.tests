@@ -1,0 +1,14 @@
+import test_tabs { css }
+import ../rules/samples { plan_of, thing }
+import ../rules/tally { Shares }
+import ../visits { open_with }
+
+test "the totals add up to what's owned" with test_tabs {
+  books = thing("Books", owned: 31, shares: Shares { kept: 1, sold: 2, given: 4, boxed: 8 })
+  tab = open_with(plan_of([books, thing("Mugs", owned: 5, shares: Shares { kept: 5 })]))
+  expect tab.texts(css(".totals p"))
+    == ["6 kept + 2 to sell + 4 to give + 24 undecided (8 boxed) = 36 owned"]
+  tab.click("Sell")
+  expect tab.texts(css(".totals p"))
+    == ["6 kept + 18 to sell + 4 to give + 8 undecided (8 boxed) = 36 owned"]
+}
