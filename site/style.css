@@ -35,6 +35,8 @@ h2 { font-size: 1.35rem; }
 .beside-home { display: grid; grid-template-columns: 27rem minmax(0, 1fr); grid-template-rows: auto 1fr; gap: 1.25rem 1.75rem; align-items: start; }
 .beside-home > :first-child { grid-row: span 2; }
 
+.screen > header { display: flex; flex-wrap: wrap; justify-content: space-between; align-items: center; gap: 0.75rem; }
+
 .panel { padding: 1.4rem; border: 1px solid var(--border); border-radius: 1.25rem; background: var(--card); box-shadow: 0 0.6rem 1.6rem -0.8rem #5a3c1433; overflow-wrap: anywhere; }
 .panel header { display: flex; align-items: center; gap: 1rem; animation: arrive 0.35s ease-out; }
 .panel h1 { margin: 0.1rem 0 0; line-height: 1.1; }
@@ -55,6 +57,11 @@ button.tinted:hover { border-color: var(--hue); background: color-mix(in oklab, 
   .panel { padding: 1rem; }
   .emblem.large { font-size: 1.5rem; }
   h1 { font-size: 1.5rem; }
+}
+
+@media print {
+  :root { --background: white; }
+  .screen-only { display: none !important; }
 }
 
 @keyframes arrive {

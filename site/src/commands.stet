@@ -2,6 +2,7 @@
 import widgets/shortcuts { Command, Keys }
 import ./move
 import ./rules/tally { Verdict }
+import ./steps
 
 type Action = decide(Verdict) | undo | redo
 
@@ -21,7 +22,7 @@ pub fn press(key: KeyEvent) {
   ]
 
   // A key that's held down would otherwise sell everything.
-  if not key.repeat {
+  if steps.current == :decide and not key.repeat {
     for verdict in Verdict.all {
       commands.push(Command {
         id: Action.decide(verdict),
