@@ -1,7 +1,6 @@
 main { box-sizing: border-box; width: 100%; max-width: 84rem; margin-inline: auto; padding: 1.25rem clamp(0.75rem, 3vw, 2rem) 2rem; }
 
 .brand { font: 700 1.25rem var(--font-heading); }
-.tools { --gap: 0.25rem; }
 
 /* The bar lines up with the content below it. */
 .shell > header { padding-inline: calc(max(0px, (100% - 84rem) / 2) + clamp(0.75rem, 3vw, 2rem)); }

@@ -5,8 +5,10 @@ import widgets/tooltips
 import ./commands
 import ./move
 import ./steps { Step }
+import ./views/buttons { IconButton }
 import ./views/decide { Decide }
 import ./views/printout { Lists }
+import ./views/storage_list { StorageList }
 
 const config = site.Config { base: "./" }
 
@@ -21,29 +23,24 @@ view Page() {
           </a>
         }
       </nav>
-      <div class="row tools">
-        <button
-          class="ghost icon"
-          aria-label="Undo"
-          data-tip="Undo"
+      <div class="tools">
+        <IconButton
+          icon={icons.undo_2}
+          label="Undo"
           disabled={not move.can_undo}
           on.click={move.undo_step()}
-        >
-          <Icon name={icons.undo_2}/>
-        </button>
-        <button
-          class="ghost icon"
-          aria-label="Redo"
-          data-tip="Redo"
+        />
+        <IconButton
+          icon={icons.redo_2}
+          label="Redo"
           disabled={not move.can_redo}
           on.click={move.redo_step()}
-        >
-          <Icon name={icons.redo_2}/>
-        </button>
+        />
       </div>
     </header>
     <main>
       match steps.current {
+        :storage => <StorageList/>
         :decide => <Decide/>
         :lists => <Lists/>
       }

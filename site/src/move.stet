@@ -1,13 +1,14 @@
 // The move that's being planned. It's saved in the browser, and every change goes through here.
 import json { Json }
 import storage
+import uuid
 import extra/undo { History }
 import ./example
 import ./rules/fit
 import ./rules/items { Item }
 import ./rules/plan { Plan }
 import ./rules/queue
-import ./rules/spaces { Kind }
+import ./rules/spaces { Kind, Space }
 import ./rules/tally { Shares, Verdict }
 import ./wording
 
@@ -49,6 +50,14 @@ fn change(description: Str, make_change: pure fn(edit Plan)) {
   if before == @store.value { return }
   @history.record(before)
   @news = description
+}
+
+pub fn new_id() -> Text { "{uuid.v4(Random.bytes(16))}" }
+
+pub fn put_space(space: Space) { change("Saved {space.name}.", it => it.put_space(space)) }
+
+pub fn remove_space(space: Space) {
+  change("Removed {space.name}.", it => it.remove_space(space.id))
 }
 
 pub fn decide(item: Item, verdict: Verdict) {

@@ -3,6 +3,7 @@ import icons { Drawing }
 import router
 
 pub table Step | label: Str | icon: Drawing {
+  storage      | "Storage"  | icons.ruler
   decide       | "Decide"   | icons.scale
   lists        | "Lists"    | icons.list_checks
 }
