@@ -5,6 +5,7 @@ import widgets/tooltips
 import ./commands
 import ./move
 import ./steps { Step }
+import ./views/belongings { Belongings }
 import ./views/buttons { IconButton }
 import ./views/decide { Decide }
 import ./views/printout { Lists }
@@ -40,6 +41,7 @@ view Page() {
     </header>
     <main>
       match steps.current {
+        :belongings => <Belongings/>
         :storage => <StorageList/>
         :decide => <Decide/>
         :lists => <Lists/>

@@ -60,6 +60,10 @@ pub fn remove_space(space: Space) {
   change("Removed {space.name}.", it => it.remove_space(space.id))
 }
 
+pub fn remove_item(item: Item) {
+  change("Removed {item.name}.", it => it.remove_item(item.id))
+}
+
 pub fn decide(item: Item, verdict: Verdict) {
   change("{item.name}: {verdict.outcome}.", it => it.decide(item.id, verdict))
 }

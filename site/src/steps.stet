@@ -2,10 +2,11 @@
 import icons { Drawing }
 import router
 
-pub table Step | label: Str | icon: Drawing {
-  storage      | "Storage"  | icons.ruler
-  decide       | "Decide"   | icons.scale
-  lists        | "Lists"    | icons.list_checks
+pub table Step | label: Str   | icon: Drawing {
+  belongings   | "Belongings" | icons.boxes
+  storage      | "Storage"    | icons.ruler
+  decide       | "Decide"     | icons.scale
+  lists        | "Lists"      | icons.list_checks
 }
 
 pub live current = Step.from_name(router.query("step") else "") else Step.decide

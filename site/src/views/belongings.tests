@@ -1,0 +1,46 @@
+import test_tabs { BrowserTab, css, role }
+import ../rules/samples { plan_of, thing }
+import ../rules/tally { Shares }
+import ../visits { open_with }
+
+with test_tabs
+
+fn open_belongings() -> BrowserTab {
+  open_with(
+    plan_of([
+      thing("Camera", liters: 9, shares: Shares { kept: 1 }, last_use: :forgotten),
+      thing("Lenses", kind: :drawers, liters: 2, owned: 3, shares: Shares { kept: 2 }, serves: [
+        "Camera",
+      ]),
+      thing("Wok", kind: :kitchen, liters: 20, last_use: :this_week),
+    ]),
+    "/?step=belongings",
+  )
+}
+
+test "the table shows each item's figures, and sorts by how recently it was used" {
+  tab = open_belongings()
+  cells = tab.texts(css("tbody td"))
+  expect cells[8..13] == ["Drawers", "3", "6 L", "This year", "2 kept, 1 in the queue"]
+  expect tab.texts(css("tbody small")) == ["Serves Camera"]
+  tab.click(css("th button", text: "Last used"))
+  expect tab.texts(css("tbody strong")) == ["Wok", "Lenses", "Camera"]
+}
+
+test "a verdict that's changed in the table strands an accessory too" {
+  tab = open_belongings()
+  tab.click("1 kept: change for Camera")
+  tab.click("All to give")
+  tab.click("Save")
+  expect tab.texts(css("tbody .badge")) == ["Nothing left to serve"]
+  tab.click(role(:link, "Decide"))
+  expect tab.texts(css("h1")) == ["Lenses"] and tab.is_visible(css(".suggestion"))
+}
+
+test "removing a camera from the list doesn't strand its lenses" {
+  tab = open_belongings()
+  tab.click("Remove Camera")
+  expect tab.texts(css("tbody :is(strong, small, .badge)")) == ["Lenses", "Wok"]
+  tab.click("Undo that")
+  expect tab.is_visible("Serves Camera")
+}
