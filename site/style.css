@@ -44,6 +44,8 @@ h2 { font-size: 1.35rem; }
 button.tinted { border: 1px solid color-mix(in oklab, var(--hue) 40%, var(--card)); background: color-mix(in oklab, var(--hue) 10%, var(--card)); color: var(--hue); font-weight: 600; }
 button.tinted:hover { border-color: var(--hue); background: color-mix(in oklab, var(--hue) 18%, var(--card)); }
 
+dialog.roomy { width: 38rem; max-width: calc(100vw - 1rem); }
+
 .tools { display: flex; flex: none; align-items: center; gap: 0.1rem; }
 .eyebrow { margin: 0; font: 600 0.75rem/1.4 var(--font-sans); letter-spacing: 0.06em; text-transform: uppercase; color: var(--hue, var(--muted-foreground)); }
 

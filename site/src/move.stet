@@ -60,6 +60,8 @@ pub fn remove_space(space: Space) {
   change("Removed {space.name}.", it => it.remove_space(space.id))
 }
 
+pub fn put_item(item: Item) { change("Saved {item.name}.", it => it.put_item(item)) }
+
 pub fn remove_item(item: Item) {
   change("Removed {item.name}.", it => it.remove_item(item.id))
 }

@@ -8,8 +8,9 @@ import ../rules/accessories
 import ../rules/items { Item, LastUse }
 import ../rules/spaces { Kind }
 import ../wording
-import ./buttons { RemoveButton }
+import ./buttons { IconButton, RemoveButton }
 import ./flags { Flags }
+import ./item_form { ItemDialog }
 import ./news { News }
 import ./split { SplitDialog }
 
@@ -46,12 +47,18 @@ fn row_for(item: Item) -> Row {
 }
 
 pub view Belongings() {
+  var is_adding = false
+
   <div class="stack screen">
     <header>
       <hgroup>
         <h1>"Belongings"</h1><p>"List whatever needs a shelf. Rough sizes are fine."</p>
       </hgroup>
+      <button class="primary" on.click={@is_adding = true}>
+        <Icon name={icons.plus}/>"Add belongings"
+      </button>
     </header>
+    <News/>
     if move.plan.items.size == 0 {
       <p class="empty">
         "Nothing is listed yet. Begin with one closet, and add alike things together, such as 40 paperbacks."
@@ -59,12 +66,15 @@ pub view Belongings() {
     } else {
       <ItemTable/>
     }
-    <News/>
   </div>
+  if @is_adding {
+    <ItemDialog key="new" item={none} on.close={@is_adding = false}/>
+  }
 }
 
 view ItemTable() {
-  // This is an item's id. Its dialog is drawn outside the table, where a change can't move it away.
+  // These are items' ids. Their dialogs are outside the table, so that they outlast a row.
+  var editing: Text? = none
   var splitting: Text? = none
 
   live columns = [
@@ -109,12 +119,16 @@ view ItemTable() {
         }
         else => {
           <span class="tools">
+            <IconButton icon={icons.pencil} label="Edit {row.name}" on.click={@editing = row.id}/>
             <RemoveButton name={row.name} on.remove={move.remove_item(item)}/>
           </span>
         }
       }
     }
   </data_table.DataTable>
+  if @editing is some(id) and move.plan.items.get(id) is some(item) {
+    <ItemDialog key={id} item={item} on.close={@editing = none}/>
+  }
   if @splitting is some(id) and move.plan.items.get(id) is some(item) {
     <SplitDialog key={id} item={item} on.close={@splitting = none}/>
   }

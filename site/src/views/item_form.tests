@@ -1,0 +1,74 @@
+import test_tabs { css, open_tab, role }
+import ../rules/samples { plan_of, thing }
+import ../rules/tally { Shares }
+import ../visits { open_with }
+
+with test_tabs
+
+test "a camera and its lenses are listed one after the other" {
+  set_time_limit(120s)
+  tab = open_with(plan_of([]), "/?step=belongings")
+  tab.click("Add belongings")
+  tab.type("What is it?", "cam")
+  tab.click(role(:option, "Camera"))
+  tab.click("Can't remember")
+  tab.type("Part of a set called", "Kit")
+  tab.click("Add")
+  expect tab.is_visible("Added Camera.") and tab.is_focused("What is it?")
+
+  tab.type("What is it?", " Zooms ")
+  tab.type("How many", "2")
+  tab.click("Backpack")
+  tab.click("Drawers")
+  tab.type("An accessory for", "ca")
+  tab.click(role(:option, "Camera"))
+  tab.click("Add")
+  tab.click("Add")
+  tab.click("Done")
+  expect tab.texts(css("tbody :is(strong, small)"))
+    == ["Camera", "Part of Kit", "Zooms", "Serves Camera"]
+  cells = tab.texts(css("tbody td"))
+  expect cells[1..5] == ["Shelves", "1", "8 L", "Can't remember"]
+  expect cells[8..12] == ["Drawers", "2", "40 L", "This year"]
+}
+
+test "an edit keeps what it doesn't touch, and warns before it takes verdicts back" {
+  lenses = thing(
+    "Lenses",
+    liters: 2,
+    owned: 5,
+    shares: Shares { kept: 3, sold: 1 },
+    serves: ["Camera"],
+    set: "Kit",
+  )
+  tab = open_with(plan_of([thing("Camera"), lenses]), "/?step=belongings")
+  tab.click("Edit Lenses")
+  (owned, verdicts) = each((4, "3 kept, 1 to sell"), (3, "3 in the queue"))
+  tab.type("How many", "{owned}")
+  expect tab.is_visible(css("dialog .alert")) == (owned == 3)
+  tab.click("Save")
+  expect tab.texts(css("tbody td"))[8..13]
+    == ["Shelves", "{owned}", "{owned * 2} L", "This year", verdicts]
+  expect tab.texts(css("tbody small")) == ["Serves Camera · Part of Kit"]
+}
+
+test "a belonging with no name or a bad number isn't saved" {
+  set_time_limit(120s)
+  tab = open_with(plan_of([thing("Wok")]), "/?step=belongings")
+  tab.click("Edit Wok")
+  (field, text) =
+    each(("What is it?", " "), ("How many", "0"), ("How many", "1.5"), ("Liters each", ""))
+  tab.type(field, text)
+  tab.click("Save")
+  tab.click("Cancel")
+  expect tab.is_disabled("Undo")
+}
+
+test "an edit doesn't erase a verdict that another tab gave meanwhile" {
+  editing = open_with(plan_of([thing("Wok")]), "/?step=belongings")
+  editing.click("Edit Wok")
+  open_tab("/").click("Sell")
+  editing.type("What is it?", "Old wok")
+  editing.click("Save")
+  expect editing.is_visible("1 to sell: change for Old wok")
+}
