@@ -83,6 +83,14 @@ pub fn accept_split(name: Str) {
   change("{name} will be split up.", it => it.accept_split(name))
 }
 
+pub fn unbox() {
+  change("What was boxed is back in the queue.", it => it.unbox())
+}
+
+pub fn reconsider(kind: Kind) {
+  change("{kind.label}: back in the queue.", it => it.reconsider(kind))
+}
+
 pub fn undo_step() {
   var saved = copy @store.value
   if not @history.undo(edit saved) { return }

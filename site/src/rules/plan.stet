@@ -4,7 +4,7 @@ import unicode
 import ./accessories
 import ./items { Item, Items }
 import ./sets
-import ./spaces { Space }
+import ./spaces { Kind, Space }
 import ./tally { Shares, Tally, Verdict }
 
 pub type Plan {
@@ -120,6 +120,15 @@ fn Plan.record(edit self, id: Str, tally: Tally) {
 // Puts all that's boxed back in the queue.
 pub fn Plan.unbox(edit self) {
   for _, edit item in @items { item.tally.reopen(:box) }
+}
+
+// Puts all that's kept or boxed for one kind of storage back in the queue.
+pub fn Plan.reconsider(edit self, kind: Kind) {
+  for _, edit item in @items {
+    if item.kind != kind { continue }
+    item.tally.reopen(:keep)
+    item.tally.reopen(:box)
+  }
 }
 
 // The broken sets that their owner hasn't yet accepted.

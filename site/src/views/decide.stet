@@ -4,6 +4,7 @@ import ../catalog
 import ../move
 import ./broken_set { BrokenSet }
 import ./card { Card }
+import ./finished { Finished }
 import ./home { Home }
 import ./news { News }
 import ./totals { Totals }
@@ -24,13 +25,6 @@ pub view Decide() {
     <Home current={move.current?.item.id}/>
     <Totals/>
   </div>
-}
-
-view Finished() {
-  <article class="panel stack finished" data-verdict="keep">
-    <span class="emblem large"><Icon name={icons.list_checks}/></span>
-    <h1>"That was the last one"</h1>
-  </article>
 }
 
 view UpNext() {

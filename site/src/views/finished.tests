@@ -1,0 +1,30 @@
+import test_tabs { css }
+import ../rules/samples { plan_of, room, thing }
+import ../rules/tally { Shares }
+import ../visits { open_with }
+
+with test_tabs
+
+test "keeping too much leads to another round of just that storage" {
+  books = thing("Books", owned: 20, shares: Shares { kept: 9, sold: 7, boxed: 4 })
+  wok = thing("Wok", kind: :kitchen, shares: Shares { boxed: 1 })
+  tab = open_with(
+    plan_of([books, wok], [room("Shelf", :shelves, 10), room("Pantry", :kitchen, 10)])
+  )
+  expect tab.texts(css(".finished :is(h1, button)"))
+    == ["One more round", "Go through Shelves again", "Open the boxes"]
+
+  tab.click("Go through Shelves again")
+  expect tab.is_visible("13 of 20")
+  tab.click("Give away")
+  expect tab.texts(css("h1")) == ["That was the last one"]
+
+  tab.click("Open the boxes")
+  expect tab.texts(css("h1")) == ["Wok"]
+}
+
+test "an empty plan points to the first step" {
+  tab = open_with(plan_of([]))
+  tab.click("List your belongings")
+  expect tab.is_visible("Add belongings")
+}
