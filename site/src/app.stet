@@ -1,6 +1,7 @@
 // Keep It or Let Go: a decluttering queue for someone who's moving to a smaller home.
 import icons { Icon }
 import site
+import widgets/dialog
 import widgets/tooltips
 import ./commands
 import ./move
@@ -10,6 +11,7 @@ import ./views/buttons { IconButton }
 import ./views/decide { Decide }
 import ./views/printout { Lists }
 import ./views/storage_list { StorageList }
+import ./views/whole_move { Banners, MoveMenu }
 
 const config = site.Config { base: "./" }
 
@@ -37,9 +39,11 @@ view Page() {
           disabled={not move.can_redo}
           on.click={move.redo_step()}
         />
+        <MoveMenu/>
       </div>
     </header>
-    <main>
+    <main class="stack">
+      <Banners/>
       match steps.current {
         :belongings => <Belongings/>
         :storage => <StorageList/>
@@ -47,6 +51,7 @@ view Page() {
         :lists => <Lists/>
       }
     </main>
+    <dialog.ConfirmDialog/>
     <tooltips.Tooltips/>
   </div>
 }

@@ -15,12 +15,10 @@ import ./wording
 data Saved { plan: Plan, is_example: Bool = false }
 Saved is Json
 
-live store = storage.slot(
-  "move",
-  Saved { plan: example.plan(), is_example: true },
-  area: :unsent,
-  on.outside_change: forget_history(),
-)
+fn example_move() -> Saved { Saved { plan: example.plan(), is_example: true } }
+
+live store =
+  storage.slot("move", example_move(), area: :unsent, on.outside_change: forget_history())
 
 var history = History<Saved>.new(max_steps: 100)
 
@@ -28,6 +26,8 @@ var history = History<Saved>.new(max_steps: 100)
 pub var news = ""
 
 pub live plan = @store.value.plan
+pub live is_example = @store.value.is_example
+pub live is_unreadable = @store.is_unreadable
 pub live gauges = Kind.all.map(kind => fit.gauge(@plan.items, @plan.spaces, kind))
 pub live outlook = fit.outlook(@plan.items, @plan.spaces)
 pub live entries = queue.entries(@plan)
@@ -40,16 +40,20 @@ pub live can_undo = @history.can_undo()
 pub live can_redo = @history.can_redo()
 
 // Makes a change as one step for Undo.
-fn change(description: Str, make_change: pure fn(edit Plan)) {
+fn take_step(description: Str, make_change: pure fn(edit Saved)) {
   before = @store.change(saved => {
     unchanged = copy saved
-    make_change(edit saved.plan)
+    make_change(edit saved)
     unchanged
   })
 
   if before == @store.value { return }
   @history.record(before)
   @news = description
+}
+
+fn change(description: Str, make_change: pure fn(edit Plan)) {
+  take_step(description, saved => make_change(edit saved.plan))
 }
 
 pub fn new_id() -> Text { "{uuid.v4(Random.bytes(16))}" }
@@ -89,6 +93,26 @@ pub fn unbox() {
 
 pub fn reconsider(kind: Kind) {
   change("{kind.label}: back in the queue.", it => it.reconsider(kind))
+}
+
+// Whether replacing the move would lose anything that someone has entered.
+pub fn has_work() -> Bool { @plan != Plan() and @plan != example.plan() }
+
+pub fn start_afresh() {
+  take_step("Started afresh.", saved => saved = Saved { plan: Plan() })
+}
+
+pub fn load_example() {
+  take_step("Loaded the example.", saved => saved = example_move())
+}
+
+pub fn backup() -> Text { json.encode(@store.value) }
+
+// Returns false, and changes nothing, if the text isn't a backup.
+pub fn restore(text: Str) -> Bool {
+  restored = json.try_decode<Saved>(text) else return false
+  take_step("Opened the backup.", saved => saved = copy restored)
+  true
 }
 
 pub fn undo_step() {

@@ -1,0 +1,54 @@
+import test_tabs { css, open_tab, role }
+
+with test_tabs
+
+test "the untouched example gives way without a question" {
+  tab = open_tab("/")
+  tab.click("Start my own")
+  tab.reload()
+  expect tab.texts(css("h1")) == ["Belongings"] and tab.is_visible(css(".empty"))
+  expect not tab.is_visible("Start my own")
+
+  tab.click("More")
+  tab.click("Load the example")
+  expect tab.is_visible("Edit Bread maker")
+}
+
+test "work is replaced only after a yes, and Undo brings it back" {
+  tab = open_tab("/")
+  tab.click("Sell")
+  tab.click("Start my own")
+  tab.click("Cancel")
+  expect tab.texts(css("h1")) == ["Camera lenses"]
+
+  tab.click("Start my own")
+  tab.click("Replace")
+  expect tab.is_visible(css(".empty"))
+  tab.click("Undo")
+  expect tab.is_visible("1 to sell: change for Film camera")
+}
+
+test "a backup opens in another browser, unless its quantities don't add up" {
+  laptop = open_tab("/")
+  laptop.click("Sell")
+  laptop.click("More")
+  laptop.click("Download a backup")
+  backup = laptop.downloads()[0].text()
+
+  phone = open_tab("/", browser: "phone")
+  phone.add_file("bad.json", "application/json", backup.replace(`"sold":1`, `"sold":2`).bytes)
+  phone.add_file("good.json", "application/json", backup.bytes)
+  phone.click("More")
+  phone.click("Open a backup")
+  phone.type("Choose a file", "bad.json")
+  expect phone.has_text(css("dialog .alert"), "nothing has changed")
+  phone.type("Choose a file", "good.json")
+  expect phone.texts(css("h1")) == ["Camera lenses"]
+}
+
+test "a saved move that can't be read is reported" {
+  tab = open_tab("/")
+  tab.store(:unsent, "move", "[1, 2")
+  tab.reload()
+  expect tab.has_text(css(".alert"), "couldn't be read")
+}
