@@ -3,6 +3,7 @@ import json { Json }
 import storage
 import uuid
 import extra/undo { History }
+import widgets/toasts
 import ./example
 import ./rules/fit
 import ./rules/items { Item }
@@ -49,7 +50,7 @@ fn take_step(description: Str, make_change: pure fn(edit Saved)) {
 
   if before == @store.value { return }
   @history.record(before)
-  @news = description
+  report(description)
 }
 
 fn change(description: Str, make_change: pure fn(edit Plan)) {
@@ -62,12 +63,14 @@ pub fn put_space(space: Space) { change("Saved {space.name}.", it => it.put_spac
 
 pub fn remove_space(space: Space) {
   change("Removed {space.name}.", it => it.remove_space(space.id))
+  offer_undo()
 }
 
 pub fn put_item(item: Item) { change("Saved {item.name}.", it => it.put_item(item)) }
 
 pub fn remove_item(item: Item) {
   change("Removed {item.name}.", it => it.remove_item(item.id))
+  offer_undo()
 }
 
 pub fn decide(item: Item, verdict: Verdict) {
@@ -119,18 +122,30 @@ pub fn undo_step() {
   var saved = copy @store.value
   if not @history.undo(edit saved) { return }
   @store.set(saved)
-  @news = ""
+  report("")
 }
 
 pub fn redo_step() {
   var saved = copy @store.value
   if not @history.redo(edit saved) { return }
   @store.set(saved)
-  @news = ""
+  report("")
 }
 
 // An Undo here would otherwise erase what another tab has just done.
 fn forget_history() {
   @history.clear()
-  @news = ""
+  report("")
+}
+
+// An earlier offer has to go, since its button would now undo something else.
+fn report(description: Str) {
+  offer_undo.stop()
+  @news = description
+}
+
+action offer_undo() {
+  restart if running
+
+  if await toasts.show_with_button(@news, "Put it back") { undo_step() }
 }

@@ -11,7 +11,6 @@ import ../wording
 import ./buttons { IconButton, RemoveButton }
 import ./flags { Flags }
 import ./item_form { ItemDialog }
-import ./news { News }
 import ./split { SplitDialog }
 
 // What the table sorts, searches and filters an item by.
@@ -58,7 +57,6 @@ pub view Belongings() {
         <Icon name={icons.plus}/>"Add belongings"
       </button>
     </header>
-    <News/>
     if move.plan.items.size == 0 {
       <p class="empty">
         "Nothing is listed yet. Begin with one closet, and add alike things together, such as 40 paperbacks."

@@ -41,6 +41,16 @@ test "removing a camera from the list doesn't strand its lenses" {
   tab = open_belongings()
   tab.click("Remove Camera")
   expect tab.texts(css("tbody :is(strong, small, .badge)")) == ["Lenses", "Wok"]
-  tab.click("Undo that")
+  tab.click("Put it back")
   expect tab.is_visible("Serves Camera")
+}
+
+test "the offer to put something back goes once anything else has changed" {
+  tab = open_belongings()
+  tab.click("Remove Wok")
+  expect tab.is_visible("Put it back")
+  tab.click("1 kept: change for Camera")
+  tab.click("All boxed")
+  tab.click("Save")
+  expect not tab.is_visible("Put it back")
 }

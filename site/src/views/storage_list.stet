@@ -6,7 +6,6 @@ import ../rules/spaces { Space }
 import ../wording
 import ./buttons { IconButton, RemoveButton }
 import ./home { Home }
-import ./news { News }
 import ./space_form { SpaceDialog }
 
 pub view StorageList() {
@@ -29,7 +28,6 @@ pub view StorageList() {
           for space in move.plan.spaces { <SpaceRow space={space}/> }
         </ul>
       }
-      <News/>
     </div>
     <Home/>
   </div>

@@ -23,7 +23,7 @@ test "storage that's added, corrected or removed changes whether things fit" {
 
   tab.click("Remove Bookcase")
   expect tab.texts(css(".outlook h2")) == ["100 L too much"]
-  tab.click("Undo that")
+  tab.click("Put it back")
   expect tab.texts(css(".outlook h2")) == ["2 L too much"]
 }
 
