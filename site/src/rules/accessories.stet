@@ -34,3 +34,8 @@ pub fn served_by(items: Items, accessory: Item) -> List<Item> {
 pub fn accessories_of(items: Items, id: Str) -> List<Item> {
   items.values().filter(item => item.serves.has(id))
 }
+
+// The things that are being kept, though this accessory of theirs is going.
+pub fn left_without(items: Items, accessory: Item) -> List<Item> {
+  served_by(items, accessory).filter(item => accessory.is_going() and item.tally.shares.kept > 0)
+}

@@ -1,10 +1,16 @@
-// The badges that mark a stranded accessory or a piece of a broken set.
+// The badges that mark something that has been parted from what it goes with.
 import ../move
 import ../rules/accessories
 import ../rules/items { Item }
 import ../rules/sets
+import ../wording
 
 pub view Flags(item: Item) {
+  live deprived = accessories.left_without(move.plan.items, item)
+
+  if not @deprived.is_empty() {
+    <span class="badge warning">"You're keeping {wording.names(@deprived)}"</span>
+  }
   if accessories.is_stranded(move.plan.items, item) {
     <span class="badge warning">"Nothing left to serve"</span>
   }

@@ -77,7 +77,7 @@ view Line(item: Item, destination: Destination) {
       <span class="what">"{lists.count(item, destination)} × {item.name}"</span>
       if not @partners.is_empty() { <small>"Goes with {wording.names(@partners)}"</small> }
       if item.set is some(name) { <small>"Part of {name}"</small> }
-      if destination is not (:sell | :give) { <Flags item={item}/> }
+      if item.is_going() or destination is not (:sell | :give) { <Flags item={item}/> }
     </div>
     if destination == :sell { <span class="blank">"Price"</span> }
     if destination == :give { <span class="blank">"For"</span> }

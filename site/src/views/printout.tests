@@ -52,3 +52,10 @@ test "with nothing listed, there's nothing to print" {
   tab = open_with(plan_of([]), "/?step=lists")
   expect tab.is_visible("There's nothing here yet.") and tab.is_disabled("Print all")
 }
+
+test "an accessory that's going without the thing it serves is marked" {
+  skis = thing("Skis", shares: Shares { kept: 1 })
+  boots = thing("Boots", shares: Shares { sold: 1 }, serves: ["Skis"])
+  tab = open_with(plan_of([skis, boots]), "/?step=lists")
+  expect tab.texts(css(".paper[data-verdict=sell] .badge")) == ["You're keeping Skis"]
+}
