@@ -1,4 +1,6 @@
-import test_tabs { css, open_tab }
+import test_tabs { css, open_tab, role }
+import ./rules/samples { plan_of, room, thing }
+import ./visits { open_with }
 
 with test_tabs
 
@@ -31,4 +33,38 @@ test "two tabs share one move, and neither can undo the other's work" {
   second.click("Sell")
   expect first.texts(css("h1")) == ["Lens filters"]
   expect first.is_disabled("Undo") and second.is_enabled("Undo")
+}
+
+test "someone goes from an empty page to a finished list" {
+  set_time_limit(120s)
+  tab = open_tab("/")
+  tab.click("Start my own")
+  tab.click("Add belongings")
+  tab.type("What is it?", "Quilts")
+  tab.type("How many", "12")
+  for target in ["Suitcase", "Add", "Done", "Next, your storage"] { tab.click(target) }
+  for target in ["Add storage", "Wardrobe", "Save", "Next, decide what stays"] { tab.click(target) }
+  expect tab.texts(css(".outlook h2")) == ["260 L too much"]
+
+  tab.click("Split them up")
+  tab.type("Number kept", "9")
+  tab.click("Rest to give")
+  tab.click("Save")
+  expect tab.texts(css(".outlook h2")) == ["Everything fits"]
+  tab.click("See your lists")
+  expect tab.texts(css(".paper :is(h2, .what)"))
+    == ["Keep", "9 × Quilts", "Give away", "3 × Quilts"]
+}
+
+test "every screen fits a phone, even with long names and large numbers" {
+  set_time_limit(120s)
+  name = "Kaffeevollautomat".repeat(4)
+  tab = open_with(
+    plan_of([thing(name, liters: 9999, owned: 9999, set: name)], [room(name, :shelves, 1)])
+  )
+  tab.resize(360, 740)
+  for step in Step.all {
+    tab.click(role(:link, step.label))
+    expect not tab.overflows_horizontally(css("html"))
+  }
 }

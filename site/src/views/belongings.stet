@@ -11,6 +11,7 @@ import ../wording
 import ./buttons { IconButton, RemoveButton }
 import ./flags { Flags }
 import ./item_form { ItemDialog }
+import ./next_step { NextStep }
 import ./split { SplitDialog }
 
 // What the table sorts, searches and filters an item by.
@@ -59,10 +60,11 @@ pub view Belongings() {
     </header>
     if move.plan.items.size == 0 {
       <p class="empty">
-        "Nothing is listed yet. Begin with one closet, and add alike things together, such as 40 paperbacks."
+        "Nothing is listed yet. Begin with one closet, and add similar things together, such as 40 paperbacks."
       </p>
     } else {
       <ItemTable/>
+      <NextStep step={:storage}>"Next, your storage"</NextStep>
     }
   </div>
   if @is_adding {

@@ -133,7 +133,7 @@ view VerdictButton(item: Item, verdict: Verdict) {
 view SplitButton(item: Item) {
   var is_open = false
 
-  <button class="ghost" on.click={@is_open = true}>
+  <button class="ghost split-up" on.click={@is_open = true}>
     <Icon name={icons.split}/>"Split them up"
   </button>
   if @is_open { <SplitDialog item={item} on.close={@is_open = false}/> }

@@ -37,7 +37,7 @@ view Headline() {
         excess = move.gauges.sum(gauge => max(gauge.excess(), 0))
         boxes = excess.ceil_div(moving_box_liters).with_noun("moving box", "moving boxes")
         <h2>"{liters(excess)} too much"</h2>
-        <p>"What has nowhere to go would take {boxes}."</p>
+        <p>"That's {boxes} with nowhere to go."</p>
       }
       :too_big => {
         bulky = move.plan.items.values().filter(item => fit.is_too_big(item, move.plan.spaces))

@@ -15,7 +15,7 @@ test "the example's figures are the ones worked out by hand" {
   expect tab.texts(css("figcaption small"))
     == ["245 L over", "134 L over", "74 L over", "44 L free", "140 L over"]
   expect tab.texts(css(".outlook > *"))
-    == ["593 L too much", "What has nowhere to go would take 14 moving boxes."]
+    == ["593 L too much", "That's 14 moving boxes with nowhere to go."]
 }
 
 test "each thing is drawn in its own cabinet, at its own size" {

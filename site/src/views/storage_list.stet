@@ -6,6 +6,7 @@ import ../rules/spaces { Space }
 import ../wording
 import ./buttons { IconButton, RemoveButton }
 import ./home { Home }
+import ./next_step { NextStep }
 import ./space_form { SpaceDialog }
 
 pub view StorageList() {
@@ -27,6 +28,7 @@ pub view StorageList() {
         <ul class="list" tabindex="-1">
           for space in move.plan.spaces { <SpaceRow space={space}/> }
         </ul>
+        <NextStep step={:decide}>"Next, decide what stays"</NextStep>
       }
     </div>
     <Home/>
