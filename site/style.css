@@ -64,6 +64,8 @@ dialog.roomy { width: 38rem; max-width: calc(100vw - 1rem); }
 
 @media print {
   :root { --background: white; }
+  /* Not every browser breaks pages inside a grid. */
+  .shell, .stack { display: block; }
   .screen-only { display: none !important; }
 }
 

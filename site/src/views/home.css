@@ -7,7 +7,7 @@
   overflow: hidden;
 }
 
-header { display: flex; flex-wrap: wrap; justify-content: space-between; gap: 0.5rem 1rem; padding: 1.4rem 1.6rem 0.8rem; }
+header { display: flex; flex-wrap: wrap; justify-content: space-between; gap: 0.5rem 1rem; padding: 1.4rem 1.6rem 1.2rem; }
 .outlook h2 { font-size: 2rem; line-height: 1.15; }
 .outlook p { color: var(--muted-foreground); margin: 0.2rem 0 0; overflow-wrap: anywhere; }
 .outlook:is(.over, .too_big) h2 { color: var(--destructive); }
@@ -91,8 +91,8 @@ figcaption strong { font: 600 1.35rem var(--font-heading); }
 .over figcaption :is(strong, small) { color: var(--destructive); }
 
 @media (width < 60rem) {
-  .home { --row-height: 0.95rem; --board: 2px; --floor-height: 3.6rem; }
-  header { padding: 0.8rem 1rem 0.3rem; }
+  .home { --row-height: max(0.9rem, 3.9vw); --board: 2px; --floor-height: 3.6rem; }
+  header { padding: 0.7rem 1rem 0.5rem; }
   .outlook h2 { font-size: 1.25rem; }
   .outlook p { font-size: 0.8rem; }
   .legend, .block :global(svg) { display: none; }

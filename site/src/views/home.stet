@@ -54,7 +54,7 @@ view Headline() {
 
 // This stands on top of a cabinet once the pile there has gone.
 table ornament(kind: Kind) -> Drawing {
-  :closet  => icons.cat
+  :closet  => icons.bird
   :shelves => icons.sprout
   :kitchen => icons.amphora
   :drawers => icons.lamp
