@@ -68,3 +68,9 @@ test "every screen fits a phone, even with long names and large numbers" {
     expect not tab.overflows_horizontally(css("html"))
   }
 }
+
+test "clicking and typing at random breaks nothing" {
+  set_time_limit(120s)
+  tab = open_tab("/?step={each("decide", "belongings", "storage")}")
+  tab.run_random_steps(40)
+}

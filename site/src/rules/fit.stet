@@ -14,6 +14,7 @@ pub fn Gauge.excess(self) -> Int { @load - @capacity }
 // It's rounded up, so that storage that's just over never reads 100%. It's none if there's no
 // storage of this kind.
 pub fn Gauge.percent(self) -> Int? {
+  claim (result is none) == (@capacity <= 0)
   claim if result is some(percent) { (percent > 100) == (@load > @capacity) }
 
   if @capacity <= 0 { return none }

@@ -17,6 +17,9 @@ pub type Plan {
   split_anyway: List<Text> = [],
 }
   claim every id, item in @items { item.id == id }
+  claim every later in 0..@spaces.size {
+    every earlier in 0..later { @spaces[earlier].id != @spaces[later].id }
+  }
 
 pub Plan is Json
 
@@ -87,6 +90,8 @@ pub fn Plan.after_verdict(self, item: Item, verdict: Verdict) -> Tally {
 }
 
 pub fn Plan.decide(edit self, id: Str, verdict: Verdict) {
+  claim if (old @items).has(id) { @last_decided == [id] }
+
   // A verdict changes no other item, and never changes how many are owned.
   claim every other, before in old @items {
     @items.get(other) is some(after)

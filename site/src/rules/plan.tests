@@ -47,3 +47,9 @@ test "opening the boxes leaves the other verdicts alone" {
   plan.unbox()
   expect plan.items.get("Books") == thing("Books", owned: 5, shares: Shares { kept: 2 })
 }
+
+test "a saved plan with two spaces of one id is refused" {
+  saved = json.encode(plan_of([], [room("A", :closet, 1), room("B", :closet, 2)]))
+  expect json.try_decode<Plan>(saved) is not none
+  expect json.try_decode<Plan>(saved.replace(`"B"`, `"A"`)) is none
+}

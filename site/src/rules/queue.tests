@@ -1,5 +1,5 @@
 import ./samples { plan_of, room, thing }
-import ./tally { Shares }
+import ./tally { Shares, Verdict }
 
 fn order(plan: Plan) -> List<Text> { entries(plan).map(entry => entry.item.name) }
 
@@ -74,4 +74,59 @@ test "the rest of a set follows its first piece" {
   ])
   plan.decide("Plates", :keep)
   expect order(plan) == ["Cups", "Vase"]
+}
+
+// There are few names, so that things often serve each other, even in a circle.
+type Name = a | b | c | d
+type Few = Int where 1 <= it <= 3
+
+type Step =
+  | put(name: Name, owned: Few, serves: List<Name>, is_in_set: Bool)
+  | remove(Name)
+  | divide(Name, Verdict, Few)
+  | answer(Verdict)
+  | reunite(Verdict)
+  | unbox
+  | reconsider
+
+fn apply(edit plan: Plan, step: Step) {
+  match step {
+    :put(id, owned, serves, is_in_set) => plan.put_item(
+      thing(
+        id.name,
+        owned: owned,
+        serves: serves.map(other => "{other.name}"),
+        set: if is_in_set { "Set" } else { none },
+      )
+    )
+    :remove(id) => plan.remove_item(id.name)
+    :divide(id, verdict, count) => {
+      var shares = Shares {}
+      shares.set(verdict, count)
+      _ = plan.divide(id.name, shares)
+    }
+    :answer(verdict) => if entries(plan).first() is some(entry) {
+      plan.decide(entry.item.id, verdict)
+    }
+    :reunite(verdict) => plan.reunite("Set", verdict)
+    :unbox => plan.unbox()
+    :reconsider => plan.reconsider(:shelves)
+  }
+}
+
+test "whatever came before, the queue ends having asked about each thing at most twice" (
+  steps: List<Step>,
+  answers: [Verdict; 8],
+) {
+  var plan = plan_of(Name.all.map(id => thing(id.name)))
+  for step in steps { apply(edit plan, step) }
+
+  var asked = List<Text>()
+  for verdict in answers {
+    asked.push(order(plan).first() else break)
+    apply(edit plan, :answer(verdict))
+  }
+
+  expect order(plan).is_empty() and plan.items.all((_, item) => item.tally.waiting == 0)
+  expect asked.all(name => asked.count(other => other == name) <= 2)
 }
