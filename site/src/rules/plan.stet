@@ -17,6 +17,7 @@ pub type Plan {
   split_anyway: List<Text> = [],
 }
   claim every id, item in @items { item.id == id }
+  // allow(slow-guard): A home has a few dozen spaces at most.
   claim every later in 0..@spaces.size {
     every earlier in 0..later { @spaces[earlier].id != @spaces[later].id }
   }
