@@ -28,3 +28,10 @@ test "an empty plan points to the first step" {
   tab.click("List your belongings")
   expect tab.is_visible("Add belongings")
 }
+
+test "a kept thing that's too big leads to another round of its storage" {
+  bicycle = thing("Bicycle", kind: :utility, liters: 400, shares: Shares { kept: 1 })
+  tab = open_with(plan_of([bicycle], [room("Left", :utility, 300), room("Right", :utility, 300)]))
+  expect tab.texts(css(".finished button")) == ["Go through Utility again"]
+  expect tab.is_visible("No single space of its kind can hold Bicycle.")
+}

@@ -39,3 +39,12 @@ test "the page says that things fit only when every kind of storage has room" {
   )
   expect open_with(plan_of([item], spaces)).texts(css(".outlook h2")) == [headline]
 }
+
+test "what doesn't fit is drawn on top of its cabinet, which is marked as over" {
+  tab = open_with(plan_of([thing("Books", owned: 45)], [room("Shelf", :shelves, 40)]))
+  tab.set_reduced_motion(true)
+  expect tab.texts(css(".cabinet.over .kind")) == ["Shelves"]
+  frame = tab.bounding_box(css(".cabinet.over .frame"))
+  pile = tab.bounding_box(css(".block.outside"))
+  expect (pile.y + pile.height - frame.y).abs() < 1.0
+}

@@ -12,6 +12,7 @@ test "what a split leaves over stays in the queue" {
   expect tab.texts(css(".remainder")) == ["18 left in the queue."]
   tab.click("Save")
   expect tab.texts(css("dd")) == ["18 of 40", "36 L", "This year"] and tab.is_visible("6 L over")
+  expect tab.is_visible("Without this, Shelves would have 30 L free.")
 
   tab.click("Split them up")
   tab.click("Rest to give")
