@@ -1,7 +1,11 @@
 // Notices when an accessory has nothing left to serve.
 import ./items { Item, Items }
 
-pub fn is_going(items: Items, id: Str) -> Bool { items.get(id) is some(item) and item.is_going() }
+pub fn is_going(items: Items, id: Str) -> Bool {
+  claim result == none_is_left(items, id)
+
+  items.get(id) is some(item) and item.is_going()
+}
 
 // Every last one of this belonging is to be sold or given away.
 pub spec fn none_is_left(items: Items, id: Str) -> Bool {

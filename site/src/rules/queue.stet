@@ -13,7 +13,10 @@ type Rank = (Int, Int, Int, Int, Int)
 
 pub data Entry { item: Item, reason: Reason, gauge: Gauge }
 
-pub fn needs_verdict(plan: Plan, item: Item) -> Bool {
+fn needs_verdict(plan: Plan, item: Item) -> Bool {
+  claim if item.tally.shares.total() < item.tally.owned { result }
+  claim if item.is_going() { not result }
+
   item.tally.waiting > 0 or plan.needs_second_look(item)
 }
 
@@ -53,6 +56,12 @@ pub fn entries(plan: Plan) -> List<Entry> {
   }
 
   // Unless an accessory or a set is being followed up, the first is from the fullest storage.
+  claim every entry in result {
+    entry.reason == :room
+      or entry.item.set is not none
+      or entry.item.serves.any(id => accessories.is_going(plan.items, id))
+  }
+
   claim every entry in result {
     entry.gauge == fit.gauge(plan.items, plan.spaces, entry.item.kind)
   }
