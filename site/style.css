@@ -32,24 +32,71 @@ h1 { font-size: 1.9rem; }
 h2 { font-size: 1.35rem; }
 
 /* A screen that has the picture of the home beside it. On a phone, the picture goes first. */
-.beside-home { display: grid; grid-template-columns: 27rem minmax(0, 1fr); grid-template-rows: auto 1fr; gap: 1.25rem 1.75rem; align-items: start; }
+.beside-home {
+  display: grid;
+  grid-template-columns: 27rem minmax(0, 1fr);
+  grid-template-rows: auto 1fr;
+  gap: 1.25rem 1.75rem;
+  align-items: start;
+}
+
 .beside-home > :first-child { grid-row: span 2; }
 
-.screen > header { display: flex; flex-wrap: wrap; justify-content: space-between; align-items: center; gap: 0.75rem; }
+.screen > header {
+  display: flex;
+  flex-wrap: wrap;
+  justify-content: space-between;
+  align-items: center;
+  gap: 0.75rem;
+}
 
-.panel { padding: 1.4rem; border: 1px solid var(--border); border-radius: 1.25rem; background: var(--card); box-shadow: 0 0.6rem 1.6rem -0.8rem #5a3c1433; overflow-wrap: anywhere; }
+.panel {
+  padding: 1.4rem;
+  border: 1px solid var(--border);
+  border-radius: 1.25rem;
+  background: var(--card);
+  box-shadow: 0 0.6rem 1.6rem -0.8rem #5a3c1433;
+  overflow-wrap: anywhere;
+}
+
 .panel header { display: flex; align-items: center; gap: 1rem; animation: arrive 0.35s ease-out; }
 .panel h1 { margin: 0.1rem 0 0; line-height: 1.1; }
 
-button.tinted { border: 1px solid color-mix(in oklab, var(--hue) 40%, var(--card)); background: color-mix(in oklab, var(--hue) 10%, var(--card)); color: var(--hue); font-weight: 600; }
-button.tinted:hover { border-color: var(--hue); background: color-mix(in oklab, var(--hue) 18%, var(--card)); }
+button.tinted {
+  border: 1px solid color-mix(in oklab, var(--hue) 40%, var(--card));
+  background: color-mix(in oklab, var(--hue) 10%, var(--card));
+  color: var(--hue);
+  font-weight: 600;
+}
+
+button.tinted:hover {
+  border-color: var(--hue);
+  background: color-mix(in oklab, var(--hue) 18%, var(--card));
+}
 
 dialog.roomy { width: 38rem; max-width: calc(100vw - 1rem); }
 
 .tools { display: flex; flex: none; align-items: center; gap: 0.1rem; }
-.eyebrow { margin: 0; font: 600 0.75rem/1.4 var(--font-sans); letter-spacing: 0.06em; text-transform: uppercase; color: var(--hue, var(--muted-foreground)); }
 
-.emblem { flex: none; display: inline-grid; place-content: center; width: 2em; height: 2em; border-radius: 28%; color: var(--hue); background: color-mix(in oklab, var(--hue) 14%, var(--card)); }
+.eyebrow {
+  margin: 0;
+  font: 600 0.75rem/1.4 var(--font-sans);
+  letter-spacing: 0.06em;
+  text-transform: uppercase;
+  color: var(--hue, var(--muted-foreground));
+}
+
+.emblem {
+  flex: none;
+  display: inline-grid;
+  place-content: center;
+  width: 2em;
+  height: 2em;
+  border-radius: 28%;
+  color: var(--hue);
+  background: color-mix(in oklab, var(--hue) 14%, var(--card));
+}
+
 .emblem svg { width: 1.15em; height: 1.15em; }
 .emblem.large { font-size: 2.1rem; }
 .emblem.large svg { stroke-width: 1.4; }

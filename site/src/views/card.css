@@ -1,13 +1,36 @@
-dl { display: grid; grid-template-columns: 1fr 1fr 1.4fr; gap: 0.5rem; margin: 0; padding: 0.7rem 0; border-block: 1px solid var(--border); }
+dl {
+  display: grid;
+  grid-template-columns: 1fr 1fr 1.4fr;
+  gap: 0.5rem;
+  margin: 0;
+  padding: 0.7rem 0;
+  border-block: 1px solid var(--border);
+}
+
 dl > div { display: block; }
 dt { font-size: 0.8rem; color: var(--muted-foreground); }
 dd { margin: 0; font-weight: 600; }
 
 /* The least height keeps the buttons in one place from card to card. */
-.ties { display: grid; align-content: start; gap: 0.5rem; min-height: 6.2rem; margin: 0; padding: 0; font-size: 0.92rem; }
+.ties {
+  display: grid;
+  align-content: start;
+  gap: 0.5rem;
+  min-height: 6.2rem;
+  margin: 0;
+  padding: 0;
+  font-size: 0.92rem;
+}
+
 .ties li { display: flex; gap: 0.6rem; margin: 0; }
 .ties :global(svg) { flex: none; margin-top: 0.2rem; color: var(--muted-foreground); }
-.suggestion { padding: 0.6rem 0.75rem; border-radius: var(--radius); background: var(--warning-soft); }
+
+.suggestion {
+  padding: 0.6rem 0.75rem;
+  border-radius: var(--radius);
+  background: var(--warning-soft);
+}
+
 .suggestion strong, .suggestion :global(svg) { color: var(--warning); }
 
 .verdicts { display: grid; grid-template-columns: 1fr 1fr; gap: 0.6rem; }

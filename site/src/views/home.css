@@ -7,13 +7,29 @@
   overflow: hidden;
 }
 
-header { display: flex; flex-wrap: wrap; justify-content: space-between; gap: 0.5rem 1rem; padding: 1.4rem 1.6rem 1.2rem; }
+header {
+  display: flex;
+  flex-wrap: wrap;
+  justify-content: space-between;
+  gap: 0.5rem 1rem;
+  padding: 1.4rem 1.6rem 1.2rem;
+}
+
 .outlook h2 { font-size: 2rem; line-height: 1.15; }
 .outlook p { color: var(--muted-foreground); margin: 0.2rem 0 0; overflow-wrap: anywhere; }
 .outlook:is(.over, .too_big) h2 { color: var(--destructive); }
 .outlook.fits h2 { color: var(--success); }
 
-.legend { --hue: var(--keep); display: flex; gap: 0.9rem; align-self: start; margin: 0.6rem 0 0; padding: 0; font-size: 0.8rem; }
+.legend {
+  --hue: var(--keep);
+  display: flex;
+  gap: 0.9rem;
+  align-self: start;
+  margin: 0.6rem 0 0;
+  padding: 0;
+  font-size: 0.8rem;
+}
+
 .legend li { display: flex; align-items: center; gap: 0.35rem; margin: 0; }
 .legend .block { width: 0.85rem; height: 0.85rem; }
 
@@ -26,7 +42,12 @@ header { display: flex; flex-wrap: wrap; justify-content: space-between; gap: 0.
 }
 
 .cabinet { margin: 0; }
-.drawing { position: relative; height: calc(7 * var(--row-height)); margin: 0 var(--board) calc(2.4 * var(--board)); }
+
+.drawing {
+  position: relative;
+  height: calc(7 * var(--row-height));
+  margin: 0 var(--board) calc(2.4 * var(--board));
+}
 
 .frame {
   position: absolute;
@@ -37,7 +58,14 @@ header { display: flex; flex-wrap: wrap; justify-content: space-between; gap: 0.
 }
 
 /* These are the cabinet's feet. */
-.frame::after { content: ""; position: absolute; inset: 100% 6% auto; height: calc(2.4 * var(--board)); border-inline: calc(1.6 * var(--board)) solid var(--wood); }
+.frame::after {
+  content: "";
+  position: absolute;
+  inset: 100% 6% auto;
+  height: calc(2.4 * var(--board));
+  border-inline: calc(1.6 * var(--board)) solid var(--wood);
+}
+
 .missing .frame { background: none; border: 2px dashed var(--input); }
 .missing .frame::after { display: none; }
 
@@ -61,9 +89,21 @@ header { display: flex; flex-wrap: wrap; justify-content: space-between; gap: 0.
   color: var(--card);
 }
 
-.block.waiting { --seam: color-mix(in oklab, var(--shade) 70%, var(--card)); background: color-mix(in oklab, var(--shade) 26%, var(--card)); color: var(--hue); }
+.block.waiting {
+  --seam: color-mix(in oklab, var(--shade) 70%, var(--card));
+  background: color-mix(in oklab, var(--shade) 26%, var(--card));
+  color: var(--hue);
+}
+
 .block.boxed { --shade: #d5ab72; color: #5c4018; }
-.block.current { --seam: #7d5a00; background: #ffd34d; color: #4a3500; z-index: 1; box-shadow: 0 0 0.8rem #ffc400; }
+
+.block.current {
+  --seam: #7d5a00;
+  background: #ffd34d;
+  color: #4a3500;
+  z-index: 1;
+  box-shadow: 0 0 0.8rem #ffc400;
+}
 
 .drawing .block {
   position: absolute;
@@ -83,9 +123,21 @@ header { display: flex; flex-wrap: wrap; justify-content: space-between; gap: 0.
 .look-3 { --tall: 0.64; }
 
 /* The pile has no shelves, so its rows rest on each other, a little askew. */
-.drawing .outside { height: var(--row-height); rotate: calc((var(--row) - 4) * (5.5 - var(--row)) * 2.5deg); }
+.drawing .outside {
+  height: var(--row-height);
+  rotate: calc((var(--row) - 4) * (5.5 - var(--row)) * 2.5deg);
+}
 
-figcaption { display: grid; align-content: center; height: var(--floor-height); margin: 0; text-align: center; line-height: 1.3; color: var(--foreground); }
+figcaption {
+  display: grid;
+  align-content: center;
+  height: var(--floor-height);
+  margin: 0;
+  text-align: center;
+  line-height: 1.3;
+  color: var(--foreground);
+}
+
 figcaption .kind { font-weight: 600; font-size: 0.9rem; }
 figcaption strong { font: 600 1.35rem var(--font-heading); }
 .over figcaption :is(strong, small) { color: var(--destructive); }

@@ -1,4 +1,10 @@
-.fields { display: grid; grid-template-columns: repeat(2, minmax(0, 1fr)); gap: 0.75rem; align-items: start; }
+.fields {
+  display: grid;
+  grid-template-columns: repeat(2, minmax(0, 1fr));
+  gap: 0.75rem;
+  align-items: start;
+}
+
 .fields.basics { grid-template-columns: minmax(0, 1fr) 6rem 6rem; }
 .fields > label input { width: 100%; min-width: 0; }
 .field, .fields > label { display: grid; grid-template-columns: minmax(0, 1fr); gap: 0.35rem; }

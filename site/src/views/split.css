@@ -1,3 +1,10 @@
 h2 { overflow-wrap: anywhere; }
-.share { display: grid; grid-template-columns: auto 1fr 4.2rem auto auto; align-items: center; gap: 0.5rem; }
+
+.share {
+  display: grid;
+  grid-template-columns: auto 1fr 4.2rem auto auto;
+  align-items: center;
+  gap: 0.5rem;
+}
+
 .share input { min-width: 0; text-align: end; }

@@ -1,2 +1,13 @@
-.example { display: flex; justify-content: space-between; align-items: center; gap: 1rem; max-width: none; padding: 0.4rem 0.5rem 0.4rem 1rem; border-radius: var(--radius); background: var(--selected); font-size: 0.9rem; }
+.example {
+  display: flex;
+  justify-content: space-between;
+  align-items: center;
+  gap: 1rem;
+  max-width: none;
+  padding: 0.4rem 0.5rem 0.4rem 1rem;
+  border-radius: var(--radius);
+  background: var(--selected);
+  font-size: 0.9rem;
+}
+
 .example button { flex: none; }
