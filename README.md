@@ -32,21 +32,21 @@ These are proved, of the code in site/src/rules:
 - **Quantities add up.** Kept, sold, given and undecided make the quantity owned, for each item and
   in the totals. A verdict on one item changes no other, and never changes how many are owned.
 - **An accessory is stranded just when every last one of everything it serves is sold or given,**
-  and some of it is still staying. That's the only time the page suggests letting something go.
+  and some of it is still staying.
 - **Things fit just when** something is listed, no kind of storage is over capacity, and nothing
   that's staying is bigger than every space of its kind. Turning a space's measurements into liters
   is only tested.
 - **A set is broken just when its pieces are bound for different places:** the new home (kept or
   boxed), a sale or a gift.
-- **The queue** has everything that lacks a verdict, and nothing that has wholly gone. Once a thing
-  is let go, one of its accessories is first, if any is in the queue. If the first item is neither
-  an accessory of something that's going nor a piece of a set, no item in the queue is from a
-  fuller kind of storage, by the percentage shown.
+- **The queue** has everything that lacks a verdict, and nothing that has wholly gone. Once a verdict
+  on the card lets a thing go, one of its accessories is first, if any is in the queue. If the first
+  item is neither an accessory of something that's going nor a piece of a set, no item in the queue
+  is from a fuller kind of storage. The percentage that measures fullness is only tested.
 
 These are only tested:
 
-- All that the page shows and prints, including that its headline, suggestions and totals come from
-  the rules above, and the picture's geometry.
+- All that the page shows and prints, including the picture. So it's tests that show that the page
+  suggests removing only a stranded accessory, and says "Everything fits" only by the rule above.
 - The rest of the queue's order. After accessories come the other pieces of a set that has been
   begun. Within a kind of storage, the longest unused come first, and then the bulkiest.
 - A kept or boxed accessory comes back once when it's stranded. A broken set holds up the queue
