@@ -33,14 +33,27 @@ pub data Space {
 
 Space is Json
 
+spec fn cubic_microns(space: Space) -> Int {
+  microns = match space.unit {
+    :centimeters => 10_000
+    :inches => 25_400
+  }
+
+  space.width * space.depth * space.height * microns * microns * microns
+}
+
 // This rounds down, so that it never promises room that isn't there.
 pub fn Space.liters(self) -> Int {
   claim result >= 0
 
+  // A liter is a cube of 10 cm.
+  spec liter = 100_000 * 100_000 * 100_000
+  claim result * liter <= cubic_microns(self) < (result + 1) * liter
+
   cubes = @width * @depth * @height
   match @unit {
     :centimeters => cubes / 1000
-    :inches => cubes * 16_387 / 1_000_000
+    :inches => cubes * 2_048_383 / 125_000_000  // A cubic inch is exactly this much of a liter.
   }
 }
 
@@ -48,4 +61,9 @@ test "a space's volume is rounded down to whole liters" {
   shelf = Space { id: "a", name: "Shelf", kind: :shelves, width: 79, depth: 28, height: 35 }
   expect shelf.liters() == 77
   expect Space { ..shelf, unit: :inches }.liters() == 1268
+}
+
+test "a closet of just over 1,043 liters doesn't lose one by being measured in inches" {
+  closet = Space { id: "a", name: "Closet", kind: :closet, width: 34, depth: 24, height: 78 }
+  expect Space { ..closet, unit: :inches }.liters() == 1043
 }

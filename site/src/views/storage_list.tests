@@ -36,3 +36,12 @@ test "storage with no name or a bad measurement isn't saved" {
   tab.click("Cancel")
   expect tab.is_disabled("Undo")
 }
+
+test "the largest space that can be entered is measured exactly" {
+  tab = open_with(plan_of([], [room("Barn", :utility, 1)]), "/?step=storage")
+  tab.click("Edit Barn")
+  for field in ["Width", "Depth", "Height"] { tab.type(field, "9999") }
+  expect tab.is_visible("That holds 999,700,029 L.")
+  tab.type("Unit", "in")
+  expect tab.is_visible("That holds 16,382,148,372 L.")
+}
