@@ -15,6 +15,10 @@ pub fn Gauge.excess(self) -> Int { @load - @capacity }
 // storage of this kind.
 pub fn Gauge.percent(self) -> Int? {
   claim (result is none) == (@capacity <= 0)
+  claim if result is some(percent) {
+    (percent - 1) * @capacity < @load * 100 <= percent * @capacity
+  }
+
   claim if result is some(percent) { (percent > 100) == (@load > @capacity) }
 
   if @capacity <= 0 { return none }
@@ -44,8 +48,15 @@ pub fn gauge(items: Items, spaces: [Space], kind: Kind) -> Gauge {
   }
 }
 
+spec fn has_a_place(item: Item, spaces: [Space]) -> Bool {
+  item.tally.staying() == 0
+    or any space in spaces { space.kind == item.kind and item.liters <= space.liters() }
+}
+
 // Two small cupboards don't hold one big thing, whatever they add up to.
 pub fn is_too_big(item: Item, spaces: [Space]) -> Bool {
+  claim result == not has_a_place(item, spaces)
+
   not item.is_going()
     and not spaces.any(space => space.kind == item.kind and space.liters() >= item.liters)
 }
@@ -55,13 +66,11 @@ pub type Outlook = nothing_listed | over | too_big | fits
 // This is the one place that decides whether the page may say that things fit.
 pub fn outlook(items: Items, spaces: [Space]) -> Outlook {
   spec has_room = every kind: Kind { room_needed(items, kind) <= room_available(spaces, kind) }
-  spec each_has_a_place = every _, item in items {
-    item.tally.staying() == 0
-      or any space in spaces { space.kind == item.kind and item.liters <= space.liters() }
-  }
+  spec each_has_a_place = every _, item in items { has_a_place(item, spaces) }
 
   claim (result == :fits) == (items.size > 0 and has_room and each_has_a_place)
-  claim if result == :over { not has_room }
+  claim (result == :over) == not has_room
+  claim (result == :too_big) == (has_room and not each_has_a_place)
 
   if items.size == 0 { return :nothing_listed }
   if Kind.all.any(kind => gauge(items, spaces, kind).is_over()) { return :over }
