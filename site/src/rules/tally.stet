@@ -26,6 +26,12 @@ pub fn Shares.count(self, verdict: Verdict) -> Count {
   }
 }
 
+// Most claims speak of verdicts, but the totals and the fit read the fields.
+pub proof fn each_verdict_has_its_own_share(shares: Shares) {
+  claim shares.count(:keep) == shares.kept and shares.count(:box) == shares.boxed
+  claim shares.count(:sell) == shares.sold and shares.count(:give) == shares.given
+}
+
 pub fn Shares.set(edit self, verdict: Verdict, count: Count) {
   match verdict {
     :keep => @kept = count
