@@ -21,8 +21,21 @@ pub type Plan {
   claim every later in 0..@spaces.size {
     every earlier in 0..later { @spaces[earlier].id != @spaces[later].id }
   }
+  // This covers every way to give or take back a verdict, including one that's added later.
+  claim every method except [put_space, remove_space, put_item, remove_item] {
+    lists_the_same_things(old self, self)
+  }
 
 pub Plan is Json
+
+// The storage and the belongings are the same, in the same quantities. Only verdicts may differ.
+spec fn lists_the_same_things(was: Plan, now: Plan) -> Bool {
+  now.spaces == was.spaces and now.items.size == was.items.size and every id, before in was.items {
+    now.items.get(id) is some(after)
+      and after == Item { ..before, tally: after.tally }
+      and after.tally.owned == before.tally.owned
+  }
+}
 
 pub fn Plan.new() -> Plan { Plan { items: Map(), spaces: [] } }
 
@@ -73,8 +86,17 @@ pub fn Plan.needs_second_look(self, item: Item) -> Bool {
   accessories.is_stranded(@items, item) and not @kept_anyway.has(item.id)
 }
 
+// How many of an item have this verdict, and aren't being asked about again.
+spec fn settled(plan: Plan, item: Item, verdict: Verdict) -> Int {
+  is_reopened = verdict is (:keep | :box) and plan.needs_second_look(item)
+  if is_reopened { 0 } else { item.tally.shares.count(verdict) }
+}
+
 // The tally that the queue asks about. A verdict goes to those that are waiting in it.
 pub fn Plan.in_question(self, item: Item) -> Tally {
+  claim result.owned == item.tally.owned
+  claim every verdict: Verdict { result.shares.count(verdict) == settled(self, item, verdict) }
+
   var tally = item.tally
   if @needs_second_look(item) {
     tally.reopen(:keep)
@@ -91,7 +113,21 @@ pub fn Plan.after_verdict(self, item: Item, verdict: Verdict) -> Tally {
 }
 
 pub fn Plan.decide(edit self, id: Str, verdict: Verdict) {
-  claim if (old @items).has(id) { @last_decided == [id] }
+  claim if (old @items).has(id) { @last_decided == [id] } else { identical(self, old self) }
+
+  // All that were in question get the chosen verdict, and the rest keep the ones that they had.
+  claim if (old @items).get(id) is some(before) {
+    @items.get(id) is some(after) and after.tally.waiting == 0 and every other: Verdict {
+      other == verdict or after.tally.shares.count(other) == settled(old self, before, other)
+    }
+  }
+
+  // Nothing that was promised to a buyer or a friend is taken back.
+  claim every other, before in old @items {
+    @items.get(other) is some(after)
+      and after.tally.shares.sold >= before.tally.shares.sold
+      and after.tally.shares.given >= before.tally.shares.given
+  }
 
   // A verdict changes no other item, and never changes how many are owned.
   claim every other, before in old @items {
@@ -106,7 +142,13 @@ pub fn Plan.decide(edit self, id: Str, verdict: Verdict) {
 
 // Replaces all of an item's verdicts. Returns false if it's gone, or doesn't have that many.
 pub fn Plan.divide(edit self, id: Str, shares: Shares) -> Bool {
+  claim result == ((old @items).get(id) is some(item) and shares.total() <= item.tally.owned)
   claim result or identical(self, old self)
+  claim if result {
+    @items.get(id)?.tally.shares == shares and @last_decided == [id]
+  }
+
+  claim every other, before in old @items { other == id or @items.get(other) == before }
 
   var tally = copy @items.get(id)?.tally else return false
   if not tally.divide(shares) { return false }
@@ -115,6 +157,8 @@ pub fn Plan.divide(edit self, id: Str, shares: Shares) -> Bool {
 }
 
 fn Plan.record(edit self, id: Str, tally: Tally) {
+  proved require @items.get(id)?.tally.owned == tally.owned
+
   if edit @items.get(id) is some(item) { item.tally = tally }
   @last_decided = [id]
 
@@ -125,11 +169,23 @@ fn Plan.record(edit self, id: Str, tally: Tally) {
 
 // Puts all that's boxed back in the queue.
 pub fn Plan.unbox(edit self) {
+  claim every id, before in old @items {
+    @items.get(id)?.tally.shares == Shares { ..before.tally.shares, boxed: 0 }
+  }
+
   for _, edit item in @items { item.tally.reopen(:box) }
 }
 
 // Puts all that's kept or boxed for one kind of storage back in the queue.
 pub fn Plan.reconsider(edit self, kind: Kind) {
+  claim every id, before in old @items {
+    if before.kind == kind {
+      @items.get(id)?.tally.shares == Shares { ..before.tally.shares, kept: 0, boxed: 0 }
+    } else {
+      @items.get(id) == before
+    }
+  }
+
   for _, edit item in @items {
     if item.kind != kind { continue }
     item.tally.reopen(:keep)
@@ -149,7 +205,26 @@ pub fn Plan.accept_split(edit self, name: Str) {
 
 // Gives every piece of a set the same verdict.
 pub fn Plan.reunite(edit self, name: Str, verdict: Verdict) {
+  claim every id, before in old @items {
+    if before.set == name {
+      @items.get(id) is some(after) and after.tally.shares.count(verdict) == before.tally.owned
+    } else {
+      @items.get(id) == before
+    }
+  }
+
+  claim every id, item in @items { @last_decided.has(id) == (item.set == name) }
+
   for _, edit item in @items {
+    invariant lists_the_same_things(old self, self)
+    invariant every id, before in old @items {
+      if before.set == name and not _rest.has(id) {
+        @items.get(id) is some(after) and after.tally.shares.count(verdict) == before.tally.owned
+      } else {
+        @items.get(id) == before
+      }
+    }
+
     if item.set != name { continue }
     item.tally = Tally(item.tally.owned)
     item.tally.decide(verdict)
