@@ -40,16 +40,45 @@ spec fn lists_the_same_things(was: Plan, now: Plan) -> Bool {
 pub fn Plan.new() -> Plan { Plan { items: Map(), spaces: [] } }
 
 pub fn Plan.put_space(edit self, take space: Space) {
+  claim identical(self, Plan { ..old self, spaces: @spaces })
+  claim @spaces.has(old space)
+  claim every other in old @spaces { other.id == (old space).id or @spaces.has(other) }
+  claim every other in @spaces { other == old space or (old @spaces).has(other) }
+
   match @spaces.find_where(other => other.id == space.id) {
     some(position) => @spaces[position] = space
     none => @spaces.push(space)
   }
 }
 
-pub fn Plan.remove_space(edit self, id: Str) { @spaces.retain(space => space.id != id) }
+pub fn Plan.remove_space(edit self, id: Str) {
+  claim identical(self, Plan { ..old self, spaces: @spaces })
+  claim @spaces == (old @spaces).filter(space => space.id != id)
+
+  @spaces.retain(space => space.id != id)
+}
 
 // Adds an item, or corrects the one that has its id. That one keeps its own verdicts.
 pub fn Plan.put_item(edit self, take item: Item) {
+  spec entered = old item
+  claim @spaces == old @spaces
+  claim every id: Text { id == entered.id or @items.get(id) == (old @items).get(id) }
+
+  // It's saved as it was entered, except that it can serve only other things that are listed.
+  claim @items.get(entered.id) is some(saved)
+    and saved == Item { ..entered, tally: saved.tally, serves: saved.serves, set: saved.set }
+    and saved.tally.owned == entered.tally.owned
+    and saved.serves == entered.serves.filter(id => id != entered.id and (old @items).has(id))
+    and saved.set.map(name => unicode.name_key(name))
+      == entered.set.map(name => unicode.name_key(name))
+
+  // A quantity below the verdicts already given puts them all back in the queue.
+  claim @items.get(entered.id)?.tally.shares == match (old @items).get(entered.id) {
+    some(before) if before.tally.shares.total() <= entered.tally.owned => before.tally.shares
+    some(_) => Shares {}
+    none => entered.tally.shares
+  }
+
   if @items.get(item.id) is some(listed) {
     owned = item.tally.owned
     item.tally = listed.tally
@@ -76,9 +105,29 @@ fn Plan.set_spelling(self, name: Str, own_id: Str) -> Text {
 }
 
 pub fn Plan.remove_item(edit self, id: Str) {
+  claim @spaces == old @spaces
+  claim every other, _ in @items { other != id and (old @items).has(other) }
+  claim every other, before in old @items {
+    other == id or (@items.get(other) is some(after) and only_stops_serving(before, after, id))
+  }
+
   @items.retain((other, _) => other != id)
-  for _, edit item in @items { item.serves.retain(served => served != id) }
+  spec others = @items
+  for _, edit item in @items {
+    invariant every other, before in others {
+      @items.get(other) is some(after)
+        and (if _rest.has(other) { after == before } else { only_stops_serving(before, after, id) })
+    }
+
+    item.serves.retain(served => served != id)
+  }
+
   @forget_old_answers()
+}
+
+spec fn only_stops_serving(before: Item, after: Item, id: Str) -> Bool {
+  after == Item { ..before, serves: after.serves }
+    and after.serves == before.serves.filter(served => served != id)
 }
 
 // A stranded accessory is asked about once more, even if it had been kept.
