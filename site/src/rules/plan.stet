@@ -155,10 +155,19 @@ pub fn Plan.in_question(self, item: Item) -> Tally {
   tally
 }
 
-pub fn Plan.after_verdict(self, item: Item, verdict: Verdict) -> Tally {
+fn Plan.after_verdict(self, item: Item, verdict: Verdict) -> Tally {
   var tally = @in_question(item)
   tally.decide(verdict)
   tally
+}
+
+// Whether the card warns that this verdict breaks the item's set.
+pub fn Plan.would_break_set(self, item: Item, verdict: Verdict) -> Bool {
+  sets.would_break(@items, item, @after_verdict(item, verdict))
+}
+
+spec fn is_newly_broken(was: Plan, now: Plan, name: Str) -> Bool {
+  sets.has_parted_pieces(now.items, name) and not sets.has_parted_pieces(was.items, name)
 }
 
 pub fn Plan.decide(edit self, id: Str, verdict: Verdict) {
@@ -183,6 +192,12 @@ pub fn Plan.decide(edit self, id: Str, verdict: Verdict) {
     @items.get(other) is some(after)
       and after.tally.owned == before.tally.owned
       and (other == id or after == before)
+  }
+
+  // The card warned of this verdict just if it does break the set.
+  claim if (old @items).get(id) is some(before) {
+    (old self).would_break_set(before, verdict)
+      == (before.set is some(name) and is_newly_broken(old self, self, name))
   }
 
   item = @items.get(id) else return

@@ -1,6 +1,6 @@
 // Notices when the pieces of a set are being sent to different places.
 import ./items { Item, Items }
-import ./tally { Tally }
+import ./tally { Shares, Tally }
 
 // The name of each set, in the order that they were first listed.
 pub fn names(items: Items) -> List<Text> {
@@ -24,20 +24,51 @@ fn are_parted(tallies: [Tally]) -> Bool {
   [comes_home, is_sold, is_given].count(it => it) > 1
 }
 
-pub fn is_broken(items: Items, name: Str) -> Bool {
-  spec some_stay = any _, item in items {
+pub spec fn has_parted_pieces(items: Items, name: Str) -> Bool {
+  some_stay = any _, item in items {
     item.set == name and (item.tally.shares.kept > 0 or item.tally.shares.boxed > 0)
   }
 
-  spec some_sold = any _, item in items { item.set == name and item.tally.shares.sold > 0 }
-  spec some_given = any _, item in items { item.set == name and item.tally.shares.given > 0 }
-  claim result == ((some_stay and (some_sold or some_given)) or (some_sold and some_given))
+  some_sold = any _, item in items { item.set == name and item.tally.shares.sold > 0 }
+  some_given = any _, item in items { item.set == name and item.tally.shares.given > 0 }
+  (some_stay and (some_sold or some_given)) or (some_sold and some_given)
+}
+
+pub fn is_broken(items: Items, name: Str) -> Bool {
+  claim result == has_parted_pieces(items, name)
 
   are_parted(pieces(items, name).map(piece => piece.tally))
 }
 
+// A claim of `Plan.decide` shows that this is `has_parted_pieces` once the verdict has been given.
+spec fn would_have_parted_pieces(items: Items, name: Str, id: Str, proposed: Tally) -> Bool {
+  some_stay = any _, item in items {
+    item.set == name
+      and (shares_after(item, id, proposed).kept > 0 or shares_after(item, id, proposed).boxed > 0)
+  }
+
+  some_sold = any _, item in items {
+    item.set == name and shares_after(item, id, proposed).sold > 0
+  }
+
+  some_given = any _, item in items {
+    item.set == name and shares_after(item, id, proposed).given > 0
+  }
+
+  (some_stay and (some_sold or some_given)) or (some_sold and some_given)
+}
+
+spec fn shares_after(item: Item, id: Str, proposed: Tally) -> Shares {
+  if item.id == id { proposed.shares } else { item.tally.shares }
+}
+
 // Whether a set that's whole now would be broken if this piece's tally became `proposed`.
 pub fn would_break(items: Items, piece: Item, proposed: Tally) -> Bool {
+  claim result
+    == (piece.set is some(set)
+      and would_have_parted_pieces(items, set, piece.id, proposed)
+      and not has_parted_pieces(items, set))
+
   name = piece.set else return false
   tallies =
     pieces(items, name).map(other => if other.id == piece.id { proposed } else { other.tally })

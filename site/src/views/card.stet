@@ -114,7 +114,7 @@ fn effect_of_letting_go(item: Item) -> Text {
 }
 
 view VerdictButton(item: Item, verdict: Verdict) {
-  live breaks_set = sets.would_break(move.plan.items, item, move.plan.after_verdict(item, verdict))
+  live breaks_set = move.plan.would_break_set(item, verdict)
 
   // The second half of a double click would land on an item that nobody has looked at.
   <button
