@@ -25,6 +25,7 @@ pub type Plan {
   claim every method except [put_space, remove_space, put_item, remove_item] {
     lists_the_same_things(old self, self)
   }
+  claim every method except [accept_split] { notices_broken_sets(old self, self) }
 
 pub Plan is Json
 
@@ -34,6 +35,15 @@ spec fn lists_the_same_things(was: Plan, now: Plan) -> Bool {
     now.items.get(id) is some(after)
       and after == Item { ..before, tally: after.tally }
       and after.tally.owned == before.tally.owned
+  }
+}
+
+// A set is brought up each time that it's broken, and stays up until it's whole again.
+spec fn notices_broken_sets(was: Plan, now: Plan) -> Bool {
+  every name: Text {
+    is_brought_up(now, name)
+      == (is_newly_broken(was, now, name)
+        or (is_brought_up(was, name) and sets.has_parted_pieces(now.items, name)))
   }
 }
 
@@ -79,6 +89,7 @@ pub fn Plan.put_item(edit self, take item: Item) {
     none => entered.tally.shares
   }
 
+  @forget_old_answers()
   if @items.get(item.id) is some(listed) {
     owned = item.tally.owned
     item.tally = listed.tally
@@ -88,7 +99,6 @@ pub fn Plan.put_item(edit self, take item: Item) {
   item.serves = item.serves.filter(id => id != item.id and @items.has(id))
   item.set = item.set.map(name => @set_spelling(name, item.id))
   @items[item.id] = item
-  @forget_old_answers()
 }
 
 // "good china" joins the set that another item has as "Good China".
@@ -111,6 +121,7 @@ pub fn Plan.remove_item(edit self, id: Str) {
     other == id or (@items.get(other) is some(after) and only_stops_serving(before, after, id))
   }
 
+  @forget_old_answers()
   @items.retain((other, _) => other != id)
   spec others = @items
   for _, edit item in @items {
@@ -121,8 +132,6 @@ pub fn Plan.remove_item(edit self, id: Str) {
 
     item.serves.retain(served => served != id)
   }
-
-  @forget_old_answers()
 }
 
 spec fn only_stops_serving(before: Item, after: Item, id: Str) -> Bool {
@@ -201,7 +210,9 @@ pub fn Plan.decide(edit self, id: Str, verdict: Verdict) {
   }
 
   item = @items.get(id) else return
-  @record(id, @after_verdict(item, verdict))
+  tally = @after_verdict(item, verdict)
+  @record(id, tally)
+  proof sets.warning_comes_true(old @items, @items, id, tally)
 }
 
 // Replaces all of an item's verdicts. Returns false if it's gone, or doesn't have that many.
@@ -223,12 +234,10 @@ pub fn Plan.divide(edit self, id: Str, shares: Shares) -> Bool {
 fn Plan.record(edit self, id: Str, tally: Tally) {
   proved require @items.get(id)?.tally.owned == tally.owned
 
+  @forget_old_answers()
   if edit @items.get(id) is some(item) { item.tally = tally }
   @last_decided = [id]
-
-  // This is forgotten at once unless the item is stranded.
-  if not @kept_anyway.has(id) { @kept_anyway.push(id) }
-  @forget_old_answers()
+  if @items.get(id) is some(item) and @needs_second_look(item) { @kept_anyway.push(id) }
 }
 
 // Puts all that's boxed back in the queue.
@@ -257,14 +266,24 @@ pub fn Plan.reconsider(edit self, kind: Kind) {
   }
 }
 
+spec fn is_brought_up(plan: Plan, name: Str) -> Bool {
+  sets.has_parted_pieces(plan.items, name) and not plan.split_anyway.has(name)
+}
+
 // The broken sets that their owner hasn't yet accepted.
 pub fn Plan.broken_sets(self) -> List<Text> {
+  claim every name: Text { result.has(name) == is_brought_up(self, name) }
+
   sets.names(@items).filter(name => sets.is_broken(@items, name) and not @split_anyway.has(name))
 }
 
 pub fn Plan.accept_split(edit self, name: Str) {
+  claim identical(self, Plan { ..old self, split_anyway: @split_anyway })
+  claim every other: Text {
+    is_brought_up(self, other) == (other != name and is_brought_up(old self, other))
+  }
+
   @split_anyway.push(name)
-  @forget_old_answers()
 }
 
 // Gives every piece of a set the same verdict.
@@ -279,7 +298,10 @@ pub fn Plan.reunite(edit self, name: Str, verdict: Verdict) {
 
   claim every id, item in @items { @last_decided.has(id) == (item.set == name) }
 
+  @forget_old_answers()
+  spec answers = (@kept_anyway, @split_anyway)
   for _, edit item in @items {
+    invariant (@kept_anyway, @split_anyway) == answers
     invariant lists_the_same_things(old self, self)
     invariant every id, before in old @items {
       if before.set == name and not _rest.has(id) {
@@ -295,11 +317,17 @@ pub fn Plan.reunite(edit self, name: Str, verdict: Verdict) {
   }
 
   @last_decided = sets.pieces(@items, name).map(piece => piece.id)
-  @forget_old_answers()
 }
 
-// An acceptance lasts only as long as its cause, so that the next time is noticed afresh.
+// An acceptance lasts only as long as its cause, so that the next time is noticed afresh. Every
+// change that could strand an accessory or break a set begins with this.
 fn Plan.forget_old_answers(edit self) {
+  claim identical(self, Plan { ..old self, kept_anyway: @kept_anyway, split_anyway: @split_anyway })
+  claim every name: Text {
+    @split_anyway.has(name)
+      == ((old @split_anyway).has(name) and sets.has_parted_pieces(@items, name))
+  }
+
   @kept_anyway = @kept_anyway.filter(
     id => @items.get(id) is some(item) and accessories.is_stranded(@items, item)
   )

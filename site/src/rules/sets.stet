@@ -4,6 +4,10 @@ import ./tally { Shares, Tally }
 
 // The name of each set, in the order that they were first listed.
 pub fn names(items: Items) -> List<Text> {
+  claim every _, item in items {
+    if item.set is some(name) { result.has(name) }
+  }
+
   var found = List<Text>()
   for _, item in items {
     if item.set is some(name) and not found.has(name) { found.push(name) }
@@ -40,7 +44,7 @@ pub fn is_broken(items: Items, name: Str) -> Bool {
   are_parted(pieces(items, name).map(piece => piece.tally))
 }
 
-// A claim of `Plan.decide` shows that this is `has_parted_pieces` once the verdict has been given.
+// `warning_comes_true` shows that this is `has_parted_pieces` once the verdict has been given.
 spec fn would_have_parted_pieces(items: Items, name: Str, id: Str, proposed: Tally) -> Bool {
   some_stay = any _, item in items {
     item.set == name
@@ -73,4 +77,14 @@ pub fn would_break(items: Items, piece: Item, proposed: Tally) -> Bool {
   tallies =
     pieces(items, name).map(other => if other.id == piece.id { proposed } else { other.tally })
   are_parted(tallies) and not is_broken(items, name)
+}
+
+pub proof fn warning_comes_true(before: Items, after: Items, id: Str, proposed: Tally) {
+  require every other, item in before { item.id == other }
+  require before.get(id) is some(piece) and after.get(id) == Item { ..piece, tally: proposed }
+  require every other: Text { other == id or after.get(other) == before.get(other) }
+
+  claim every name: Text {
+    would_have_parted_pieces(before, name, id, proposed) == has_parted_pieces(after, name)
+  }
 }

@@ -41,3 +41,15 @@ test "a broken set can be sent to one place" {
   tab.click(button)
   expect tab.is_visible("All of China: {outcome}.") and tab.is_visible("{free} L free")
 }
+
+test "a split that was accepted in one round holds up the queue again in the next" {
+  (key, next_round) = each(("k", "Go through Shelves again"), ("b", "Open the boxes"))
+  tab = open_with(plan_of([thing("Plates", owned: 6, set: "China"), thing("Teapot", set: "China")]))
+  tab.press(key)
+  tab.press("s")
+  tab.click("Split it anyway")
+  tab.click(next_round)
+  expect tab.is_visible(css("[data-verdict=give] small"))
+  tab.press("g")
+  expect tab.texts(css(".broken-set :is(h1, small)")) == ["China", "6 to give", "1 to sell"]
+}
