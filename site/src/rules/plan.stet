@@ -26,6 +26,10 @@ pub type Plan {
     lists_the_same_things(old self, self)
   }
   claim every method except [accept_split] { notices_broken_sets(old self, self) }
+  // Those three claim this themselves, of all but the item that gets their verdict.
+  claim every method except [decide, divide, record] {
+    every id, _ in @items { notices_stranding(old self, self, id) }
+  }
 
 pub Plan is Json
 
@@ -45,6 +49,20 @@ spec fn notices_broken_sets(was: Plan, now: Plan) -> Bool {
       == (is_newly_broken(was, now, name)
         or (is_brought_up(was, name) and sets.has_parted_pieces(now.items, name)))
   }
+}
+
+// An accessory is asked about each time that it's stranded, and until it no longer is.
+spec fn notices_stranding(was: Plan, now: Plan, id: Str) -> Bool {
+  is_asked_again(now, id)
+    == (is_stranded(now, id) and (not is_stranded(was, id) or is_asked_again(was, id)))
+}
+
+spec fn is_stranded(plan: Plan, id: Str) -> Bool {
+  plan.items.get(id) is some(item) and accessories.is_stranded(plan.items, item)
+}
+
+spec fn is_asked_again(plan: Plan, id: Str) -> Bool {
+  plan.items.get(id) is some(item) and plan.needs_second_look(item)
 }
 
 pub fn Plan.new() -> Plan { Plan { items: Map(), spaces: [] } }
@@ -203,6 +221,10 @@ pub fn Plan.decide(edit self, id: Str, verdict: Verdict) {
       and (other == id or after == before)
   }
 
+  // A verdict settles this item, and brings back any accessory that it strands.
+  claim not is_asked_again(self, id)
+  claim every other, _ in @items { other == id or notices_stranding(old self, self, other) }
+
   // The card warned of this verdict just if it does break the set.
   claim if (old @items).get(id) is some(before) {
     (old self).would_break_set(before, verdict)
@@ -224,6 +246,8 @@ pub fn Plan.divide(edit self, id: Str, shares: Shares) -> Bool {
   }
 
   claim every other, before in old @items { other == id or @items.get(other) == before }
+  claim if result { not is_asked_again(self, id) }
+  claim every other, _ in @items { other == id or notices_stranding(old self, self, other) }
 
   var tally = copy @items.get(id)?.tally else return false
   if not tally.divide(shares) { return false }
@@ -323,6 +347,10 @@ pub fn Plan.reunite(edit self, name: Str, verdict: Verdict) {
 // change that could strand an accessory or break a set begins with this.
 fn Plan.forget_old_answers(edit self) {
   claim identical(self, Plan { ..old self, kept_anyway: @kept_anyway, split_anyway: @split_anyway })
+  claim every id: Text {
+    @kept_anyway.has(id) == ((old @kept_anyway).has(id) and is_stranded(self, id))
+  }
+
   claim every name: Text {
     @split_anyway.has(name)
       == ((old @split_anyway).has(name) and sets.has_parted_pieces(@items, name))

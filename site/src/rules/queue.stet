@@ -14,7 +14,7 @@ type Rank = (Int, Int, Int, Int, Int)
 pub data Entry { item: Item, reason: Reason, gauge: Gauge }
 
 fn needs_verdict(plan: Plan, item: Item) -> Bool {
-  claim if item.tally.shares.total() < item.tally.owned { result }
+  claim result == (item.tally.shares.total() < item.tally.owned or plan.needs_second_look(item))
   claim if item.is_going() { not result }
 
   item.tally.waiting > 0 or plan.needs_second_look(item)
