@@ -40,6 +40,7 @@ pub fn gauge(items: Items, spaces: [Space], kind: Kind) -> Gauge {
   claim result.kind == kind
   claim result.load == room_needed(items, kind)
   claim result.capacity == room_available(spaces, kind)
+  claim every _, item in items { item.kind != kind or item.is_going() or result.load > 0 }
 
   Gauge {
     kind,

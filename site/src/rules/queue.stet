@@ -21,10 +21,26 @@ fn needs_verdict(plan: Plan, item: Item) -> Bool {
 }
 
 fn serves_latest(plan: Plan, item: Item) -> Bool {
+  claim result == any id in plan.last_decided {
+    accessories.none_is_left(plan.items, id) and item.serves.has(id)
+  }
+
   item.serves.any(id => plan.last_decided.has(id) and accessories.is_going(plan.items, id))
 }
 
 fn reason_for(plan: Plan, item: Item) -> Reason {
+  spec has_lost_one = any id in item.serves { accessories.none_is_left(plan.items, id) }
+  spec follows_a_piece = any id, other in plan.items {
+    id != item.id
+      and other.set is some(name)
+      and item.set == name
+      and other.tally.waiting < other.tally.owned
+  }
+
+  claim (result == :serves_latest) == serves_latest(plan, item)
+  claim (result is (:serves_latest | :serves_earlier)) == has_lost_one
+  claim (result == :room) == not (has_lost_one or follows_a_piece)
+
   if serves_latest(plan, item) { return :serves_latest }
   if item.serves.any(id => accessories.is_going(plan.items, id)) { return :serves_earlier }
   if item.set is none { return :room }
@@ -36,6 +52,26 @@ fn reason_for(plan: Plan, item: Item) -> Reason {
 
 // A kind that has no storage at all is the fullest that there can be.
 fn fullness(gauge: Gauge) -> Int { gauge.percent() else Int.max_value() }
+
+spec fn is_as_full(gauge: Gauge, other: Gauge) -> Bool {
+  percent = gauge.percent() else return true
+  other.percent() is some(others) and percent >= others
+}
+
+spec fn may_come_before(first: Entry, second: Entry) -> Bool {
+  if first.reason != second.reason {
+    return first.reason == :serves_latest
+      or second.reason == :room
+      or (first.reason == :serves_earlier and second.reason == :set_begun)
+  }
+
+  if first.item.kind != second.item.kind { return is_as_full(first.gauge, second.gauge) }
+  if first.item.last_use != second.item.last_use {
+    return Int(first.item.last_use) > Int(second.item.last_use)
+  }
+
+  first.item.tally.staying() * first.item.liters >= second.item.tally.staying() * second.item.liters
+}
 
 // Within the fullest kind of storage, the longest unused come first, and then the bulkiest.
 fn Entry.rank(self) -> Rank {
@@ -68,6 +104,22 @@ pub fn entries(plan: Plan) -> List<Entry> {
 
   claim every entry in result {
     result[0].reason != :room or fullness(entry.gauge) <= fullness(result[0].gauge)
+  }
+
+  // The rest of the queue is in order too.
+  claim every entry in result {
+    plan.items.get(entry.item.id) == entry.item and entry.reason == reason_for(plan, entry.item)
+  }
+
+  claim every later in 0..result.size {
+    every earlier in 0..later { may_come_before(result[earlier], result[later]) }
+  }
+
+  // It never starts on storage that has room while something from overfull storage is waiting.
+  claim every entry in result {
+    if result[0].reason == :room and entry.gauge.load > entry.gauge.capacity {
+      result[0].gauge.load > result[0].gauge.capacity
+    }
   }
 
   gauges = Kind.all.map(kind => fit.gauge(plan.items, plan.spaces, kind))
