@@ -25,11 +25,13 @@ pub fn Gauge.percent(self) -> Int? {
   (@load * 100).ceil_div(@capacity)
 }
 
-spec fn room_needed(items: Items, kind: Kind) -> Int {
-  items.values().sum(item => {
-    let_go = item.tally.shares.sold + item.tally.shares.given
-    if item.kind == kind { (item.tally.owned - let_go) * item.liters } else { 0 }
-  })
+pub spec fn room_taken(item: Item) -> Int {
+  let_go = item.tally.shares.sold + item.tally.shares.given
+  (item.tally.owned - let_go) * item.liters
+}
+
+pub spec fn room_needed(items: Items, kind: Kind) -> Int {
+  items.values().sum(item => if item.kind == kind { room_taken(item) } else { 0 })
 }
 
 spec fn room_available(spaces: [Space], kind: Kind) -> Int {

@@ -2,6 +2,7 @@
 import json { Json }
 import unicode
 import ./accessories
+import ./fit
 import ./items { Item, Items }
 import ./sets
 import ./spaces { Kind, Space }
@@ -183,6 +184,15 @@ pub fn Plan.in_question(self, item: Item) -> Tally {
 }
 
 fn Plan.after_verdict(self, item: Item, verdict: Verdict) -> Tally {
+  claim result.owned == item.tally.owned and result.waiting == 0
+  claim every other: Verdict {
+    other == verdict or result.shares.count(other) == settled(self, item, other)
+  }
+
+  claim if verdict is (:sell | :give) {
+    result.staying() == item.tally.staying() - @in_question(item).waiting
+  }
+
   var tally = @in_question(item)
   tally.decide(verdict)
   tally
@@ -191,6 +201,11 @@ fn Plan.after_verdict(self, item: Item, verdict: Verdict) -> Tally {
 // Whether the card warns that this verdict breaks the item's set.
 pub fn Plan.would_break_set(self, item: Item, verdict: Verdict) -> Bool {
   sets.would_break(@items, item, @after_verdict(item, verdict))
+}
+
+// How far over its kind of storage would be, if all of this item that's in question were let go.
+pub fn Plan.excess_without(self, item: Item) -> Int {
+  fit.gauge(@items, @spaces, item.kind).excess() - @in_question(item).waiting * item.liters
 }
 
 spec fn is_newly_broken(was: Plan, now: Plan, name: Str) -> Bool {
@@ -231,6 +246,11 @@ pub fn Plan.decide(edit self, id: Str, verdict: Verdict) {
       == (before.set is some(name) and is_newly_broken(old self, self, name))
   }
 
+  // Letting it go leaves just the room that the card said it would.
+  claim if verdict is (:sell | :give) and (old @items).get(id) is some(before) {
+    fit.gauge(@items, @spaces, before.kind).excess() == (old self).excess_without(before)
+  }
+
   item = @items.get(id) else return
   tally = @after_verdict(item, verdict)
   @record(id, tally)
@@ -257,6 +277,16 @@ pub fn Plan.divide(edit self, id: Str, shares: Shares) -> Bool {
 
 fn Plan.record(edit self, id: Str, tally: Tally) {
   proved require @items.get(id)?.tally.owned == tally.owned
+
+  claim @last_decided == [id] and not is_asked_again(self, id)
+  claim every other: Text { other == id or @items.get(other) == (old @items).get(other) }
+  claim every other, _ in @items { other == id or notices_stranding(old self, self, other) }
+  claim (old @items).get(id) is some(before) and @items.get(id) == Item { ..before, tally }
+  claim (old @items).get(id) is some(before)
+    and fit.room_needed(@items, before.kind)
+      == fit.room_needed(old @items, before.kind)
+        - fit.room_taken(before)
+        + fit.room_taken(Item { ..before, tally })
 
   @forget_old_answers()
   if edit @items.get(id) is some(item) { item.tally = tally }

@@ -103,7 +103,7 @@ fn place_in_set(item: Item, name: Str) -> Text {
 }
 
 fn effect_of_letting_go(item: Item) -> Text {
-  excess = move.gauges[Int(item.kind)].excess() - move.plan.in_question(item).waiting * item.liters
+  excess = move.plan.excess_without(item)
   outcome = if excess > 0 {
     "still be {liters(excess)} over"
   } else {
