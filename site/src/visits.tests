@@ -6,7 +6,12 @@ import ./rules/plan { Plan }
 // Opens the page as someone who has already saved this plan.
 pub fn open_with(plan: Plan, address: Str = "/") -> BrowserTab {
   tab = open_tab(address)
-  tab.store(:unsent, "move", "\{\"plan\":{json.encode(plan)}}")
+  show(tab, plan)
   tab.reload()
   tab
+}
+
+// Replaces the saved plan, as another tab would.
+pub fn show(tab: BrowserTab, plan: Plan) {
+  tab.store(:unsent, "move", "\{\"plan\":{json.encode(plan)}}")
 }
