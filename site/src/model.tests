@@ -9,7 +9,7 @@ import ./rules/tally { Shares }
 pub type Fate = waiting | kept | boxed | sold | given
 
 // There's a fate for each one that's owned.
-pub data Thing { name: Text, fates: List<Fate>, kind: Kind = :shelves, liters: Liters = 1 }
+pub data Thing { name: Text, fates: List<Fate>, kind: Kind = :shelves, liters: Liters = 1, serves: List<Text> = [] }
 pub data Cupboard { kind: Kind, liters: Length }
 pub data Move { things: List<Thing>, cupboards: List<Cupboard> = [] }
 
@@ -29,6 +29,14 @@ pub fn Move.is_too_big(self, thing: Thing) -> Bool {
     and @cupboards.all(cupboard => cupboard.kind != thing.kind or cupboard.liters < thing.liters)
 }
 
+pub fn Move.thing(self, name: Str) -> Thing {
+  @things.first_where(thing => thing.name == name) else panic("nothing has that name")
+}
+
+pub fn Move.is_stranded(self, thing: Thing) -> Bool {
+  thing.coming() > 0 and thing.serves.size > 0 and thing.serves.all(name => @thing(name).coming() == 0)
+}
+
 // The same move, as the page saves it.
 pub fn Move.plan(self) -> Plan {
   items = @things.map(thing => samples.thing(
@@ -42,6 +50,7 @@ pub fn Move.plan(self) -> Plan {
       given: thing.number(:given),
       boxed: thing.number(:boxed),
     },
+    serves: thing.serves,
   ))
   spaces = List.filled_by(@cupboards.size, i => samples.room("{i}", @cupboards[i].kind, @cupboards[i].liters))
   samples.plan_of(items, spaces)

@@ -1,6 +1,6 @@
 // The brief's rules are about what the page says, which no claim can cover. So these tests read
 // each place where it speaks of them, and compare that with the plain model.
-import test_tabs { BrowserTab, css }
+import test_tabs { BrowserTab, css, open_tab }
 import ./model { Cupboard, Fate, Move, Thing }
 import ./rules/spaces { Kind, Length }
 import ./visits { open_with, show }
@@ -72,6 +72,81 @@ test "all that's said of fitting is true on each side of the limit, for every ki
       expect_true_words_on_fitting(tab, move)
       expect tab.is_visible(css(".finished")) == (fate != :waiting)
       if fate == :waiting { expect_true_forecast(tab, move, vases) }
+    }
+  }
+}
+
+fn badges(move: Move, thing: Thing) -> List<Text> {
+  kept = thing.serves.filter(name => move.thing(name).fates.has(:kept))
+  var shown = List<Text>()
+  if thing.coming() == 0 and not kept.is_empty() {
+    shown.push("You're keeping {kept.join(" and ")}")
+  }
+
+  if move.is_stranded(thing) { shown.push("Nothing left to serve") }
+  shown
+}
+
+fn expect_true_table(tab: BrowserTab, move: Move) {
+  rows = move.things.sorted_by(thing => thing.name)
+  expect tab.texts(css("tbody :is(strong, .badge)"))
+    == rows.flat_map(thing => [thing.name] + badges(move, thing))
+}
+
+table sheet_for(fate: Fate) -> Str {
+  :waiting => "queue"
+  :kept    => "keep"
+  :boxed   => "box"
+  :sold    => "sell"
+  :given   => "give"
+}
+
+fn expect_true_lists(tab: BrowserTab, move: Move) {
+  for fate in Fate.all {
+    var lines = List<Text>()
+    for thing in move.things.sorted_by(thing => Int(thing.kind)) {
+      if not thing.fates.has(fate) { continue }
+      lines.push("{thing.number(fate)} × {thing.name}")
+
+      // If some of it is staying, its badges are on those lines only.
+      if thing.coming() == 0 or fate is not (:sold | :given) { lines += badges(move, thing) }
+    }
+
+    expect tab.texts(css(".paper[data-verdict={sheet_for(fate)}] :is(.what, .badge)")) == lines
+  }
+}
+
+test "the card, the table and the lists suggest removal just when all that's served is going" {
+  set_time_limit(120s)
+  card = open_with(Move { things: [] }.plan())
+  (belongings, lists) = (open_tab("/?step=belongings"), open_tab("/?step=lists"))
+
+  // They're the bulkiest, so they're on the card whenever they're in the queue.
+  tripods = Thing {
+    name: "Tripods",
+    fates: [:given, Fate.all[each(0..Fate.all.size)]],
+    liters: 9,
+    serves: ["Cameras", "Telescope"],
+  }
+
+  for camera in Fate.all {
+    for telescope in Fate.all {
+      move = Move {
+        things: [
+          Thing { name: "Cameras", fates: [:sold, camera] },
+          Thing { name: "Telescope", fates: [telescope] },
+          tripods,
+        ],
+      }
+
+      show(card, move.plan())
+      is_stranded = move.is_stranded(tripods)
+      expect card.is_visible(css("h1", text: "Tripods"))
+        == (is_stranded or tripods.fates.has(:waiting))
+      expect card.is_visible(css(".suggestion")) == is_stranded
+      expect card.screen().contains("Consider letting this go") == is_stranded
+      expect_true_table(belongings, move)
+      expect_true_lists(lists, move)
     }
   }
 }
