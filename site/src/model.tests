@@ -9,9 +9,19 @@ import ./rules/tally { Shares }
 pub type Fate = waiting | kept | boxed | sold | given
 
 // There's a fate for each one that's owned.
-pub data Thing { name: Text, fates: List<Fate>, kind: Kind = :shelves, liters: Liters = 1, serves: List<Text> = [] }
+pub data Thing {
+  name: Text,
+  fates: List<Fate>,
+  kind: Kind = :shelves,
+  liters: Liters = 1,
+  serves: List<Text> = [],
+  is_in_set: Bool = false,
+  // Whether it has had a verdict since it was stranded.
+  is_kept_anyway: Bool = false,
+}
+
 pub data Cupboard { kind: Kind, liters: Length }
-pub data Move { things: List<Thing>, cupboards: List<Cupboard> = [] }
+pub data Move { things: List<Thing>, cupboards: List<Cupboard> = [], is_split_accepted: Bool = false }
 
 pub fn Thing.number(self, fate: Fate) -> Int { @fates.count(other => other == fate) }
 
@@ -37,6 +47,40 @@ pub fn Move.is_stranded(self, thing: Thing) -> Bool {
   thing.coming() > 0 and thing.serves.size > 0 and thing.serves.all(name => @thing(name).coming() == 0)
 }
 
+pub fn Move.is_set_broken(self) -> Bool {
+  places = @things.filter(thing => thing.is_in_set).flat_map(thing => thing.fates)
+    .filter(fate => fate != :waiting)
+    .map(fate => if fate == :boxed { Fate.kept } else { fate })
+  places.any(place => place != places[0])
+}
+
+pub fn Move.is_held_up(self) -> Bool { @is_set_broken() and not @is_split_accepted }
+
+fn Move.is_open(self, thing: Thing, fate: Fate) -> Bool {
+  fate == :waiting or (fate is (:kept | :boxed) and @is_stranded(thing) and not thing.is_kept_anyway)
+}
+
+pub fn Move.in_question(self, thing: Thing) -> Int { thing.fates.count(fate => @is_open(thing, fate)) }
+
+// Gives a fate to each one that's picked. If that's a verdict on one thing, `answered` names it.
+pub fn Move.after(self, fate: Fate, is_picked: fn(Thing, Fate) -> Bool, answered: Str = "") -> Move {
+  var next = copy self
+  for edit thing in next.things {
+    thing.fates = thing.fates.map(had => if is_picked(thing, had) { fate } else { had })
+  }
+
+  next.things = next.things.map(thing => Thing {
+    ..thing,
+    is_kept_anyway: next.is_stranded(thing) and (thing.is_kept_anyway or thing.name == answered),
+  })
+  if not next.is_set_broken() { next.is_split_accepted = false }
+  next
+}
+
+pub fn Move.after_card(self, name: Str, fate: Fate) -> Move {
+  @after(fate, (thing, had) => thing.name == name and @is_open(thing, had), answered: name)
+}
+
 // The same move, as the page saves it.
 pub fn Move.plan(self) -> Plan {
   items = @things.map(thing => samples.thing(
@@ -51,7 +95,10 @@ pub fn Move.plan(self) -> Plan {
       boxed: thing.number(:boxed),
     },
     serves: thing.serves,
+    set: if thing.is_in_set { "China" } else { none },
   ))
   spaces = List.filled_by(@cupboards.size, i => samples.room("{i}", @cupboards[i].kind, @cupboards[i].liters))
-  samples.plan_of(items, spaces)
+
+  // Each is entered twice, so that it can serve one that's listed after it.
+  samples.plan_of(items + items, spaces)
 }

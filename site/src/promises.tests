@@ -3,6 +3,7 @@
 import test_tabs { BrowserTab, css, open_tab }
 import ./model { Cupboard, Fate, Move, Thing }
 import ./rules/spaces { Kind, Length }
+import ./rules/tally { Verdict }
 import ./visits { open_with, show }
 
 with test_tabs
@@ -43,7 +44,7 @@ fn expect_true_words_on_fitting(tab: BrowserTab, move: Move) {
 }
 
 fn expect_true_forecast(tab: BrowserTab, move: Move, thing: Thing) {
-  free = move.free_liters(thing.kind) + thing.number(:waiting) * thing.liters
+  free = move.free_liters(thing.kind) + move.in_question(thing) * thing.liters
   outcome = if free < 0 { "still be {-free} L over" } else { "have {free} L free" }
   expect tab.is_visible("Without this, {thing.kind.label} would {outcome}.")
 }
@@ -84,6 +85,7 @@ fn badges(move: Move, thing: Thing) -> List<Text> {
   }
 
   if move.is_stranded(thing) { shown.push("Nothing left to serve") }
+  if thing.is_in_set and move.is_set_broken() { shown.push("Set split up") }
   shown
 }
 
@@ -149,4 +151,124 @@ test "the card, the table and the lists suggest removal just when all that's ser
       expect_true_lists(lists, move)
     }
   }
+}
+
+table fate_for(verdict: Verdict) -> Fate {
+  :keep => :kept
+  :sell => :sold
+  :give => :given
+  :box  => :boxed
+}
+
+fn expect_true_card(tab: BrowserTab, move: Move) {
+  queued = move.things.filter(thing => move.in_question(thing) > 0)
+  expect tab.is_visible(css(".broken-set")) == move.is_held_up()
+  expect tab.is_visible(css(".finished")) == (queued.is_empty() and not move.is_held_up())
+  if queued.is_empty() or move.is_held_up() { return }
+
+  thing = move.thing(tab.texts(css("h1"))[0])
+  expect queued.has(thing)
+  expect tab.is_visible(css(".suggestion")) == move.is_stranded(thing)
+  if thing.serves.is_empty() { expect_true_forecast(tab, move, thing) }
+  for verdict in Verdict.all {
+    expect tab.is_visible(css(".verdicts [data-verdict={verdict.name}] small"))
+      == (move.after_card(thing.name, fate_for(verdict)).is_set_broken()
+        and not move.is_set_broken())
+  }
+}
+
+fn expect_true_totals(tab: BrowserTab, move: Move) {
+  fates = move.things.flat_map(thing => thing.fates)
+  expect tab.texts(css(".totals strong"))
+    == [
+      fates.count(fate => fate == :kept),
+      fates.count(fate => fate == :sold),
+      fates.count(fate => fate == :given),
+      fates.count(fate => fate is (:waiting | :boxed)),
+      fates.size,
+    ].map(number => "{number}")
+}
+
+// There are few things and little room, so that things serve each other and loads are near limits.
+type Name = a | b | c | d
+type Few = Int where 1 <= it <= 3
+
+data Sketch {
+  owned: Few,
+  liters: Few,
+  first: Fate,
+  is_in_kitchen: Bool,
+  is_in_set: Bool,
+  serves: [Name?; 2],
+}
+
+fn sketched(sketches: [Sketch; 4], sizes: [Few; 3]) -> Move {
+  things = Name.all.map(name => {
+    sketch = sketches[Int(name)]
+    Thing {
+      name: name.name,
+      fates: [sketch.first] + List.filled(sketch.owned - 1, Fate.waiting),
+      kind: if sketch.is_in_kitchen { :kitchen } else { :shelves },
+      liters: sketch.liters,
+      serves: Name.all
+        .filter(other => other != name and sketch.serves.has(other))
+        .map(other => "{other.name}"),
+      is_in_set: sketch.is_in_set,
+    }
+  })
+
+  Move {
+    things,
+    cupboards: [
+      Cupboard { kind: :shelves, liters: sizes[0] * 2 },
+      Cupboard { kind: :shelves, liters: sizes[1] * 2 },
+      Cupboard { kind: :kitchen, liters: sizes[2] * 2 },
+    ],
+  }
+}
+
+// Presses a button on whichever card is showing, and returns the move as it should then be.
+fn answer(tab: BrowserTab, move: Move, verdict: Verdict) -> Move {
+  if move.is_held_up() and verdict == :box {
+    tab.click("Split it anyway")
+    return Move { ..move, is_split_accepted: true }
+  }
+
+  if move.is_held_up() {
+    tab.click(css(".mends [data-verdict={verdict.name}]"))
+    return move.after(fate_for(verdict), (thing, _) => thing.is_in_set)
+  }
+
+  if tab.texts(css(".verdict-card h1")) is [name] {
+    tab.click(css(".verdicts [data-verdict={verdict.name}]"))
+    return move.after_card(name, fate_for(verdict))
+  }
+
+  if Kind.all.first_where(kind => tab.is_visible("Go through {kind.label} again")) is some(kind) {
+    tab.click("Go through {kind.label} again")
+    return move.after(:waiting, (thing, had) => thing.kind == kind and had is (:kept | :boxed))
+  }
+
+  if move.things.any(thing => thing.fates.has(:boxed)) { tab.click("Open the boxes") }
+  move.after(:waiting, (_, had) => had == :boxed)
+}
+
+test "whatever is listed and answered, the page agrees with the model" (
+  sketches: [Sketch; 4],
+  sizes: [Few; 3],
+  answers: [Verdict; 8],
+) {
+  set_time_limit(120s)
+  var move = sketched(sketches, sizes)
+  tab = open_tab("/")
+  show(tab, move.plan())
+  for verdict in answers {
+    expect_true_card(tab, move)
+    expect_true_words_on_fitting(tab, move)
+    move = answer(tab, move, verdict)
+    expect_true_totals(tab, move)
+  }
+
+  tab.click("Lists")
+  expect_true_lists(tab, move)
 }
