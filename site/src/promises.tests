@@ -118,6 +118,12 @@ fn expect_true_lists(tab: BrowserTab, move: Move) {
   }
 }
 
+test "the lists have each thing once, whatever its kind and fate" {
+  fates: List<Fate> = Fate.all.flat_map(fate => List.filled(Int(fate) + 1, fate))
+  move = Move { things: Kind.all.map(kind => Thing { name: kind.name, fates, kind }) }
+  expect_true_lists(open_with(move.plan(), "/?step=lists"), move)
+}
+
 test "the card, the table and the lists suggest removal just when all that's served is going" {
   set_time_limit(120s)
   card = open_with(Move { things: [] }.plan())
@@ -147,6 +153,7 @@ test "the card, the table and the lists suggest removal just when all that's ser
         == (is_stranded or tripods.fates.has(:waiting))
       expect card.is_visible(css(".suggestion")) == is_stranded
       expect card.screen().contains("Consider letting this go") == is_stranded
+      expect card.screen().contains("everything it serves: Cameras and Telescope.") == is_stranded
       expect_true_table(belongings, move)
       expect_true_lists(lists, move)
     }

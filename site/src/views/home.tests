@@ -48,3 +48,13 @@ test "what doesn't fit is drawn on top of its cabinet, which is marked as over" 
   pile = tab.bounding_box(css(".block.outside"))
   expect (pile.y + pile.height - frame.y).abs() < 1.0
 }
+
+test "only what's too big and still coming is named" {
+  things = [
+    thing("Bicycle", kind: :utility, liters: 301),
+    thing("Canoe", kind: :utility, liters: 900, shares: Shares { sold: 1 }),
+    thing("Pump", kind: :utility),
+  ]
+  tab = open_with(plan_of(things, [room("Left", :utility, 300), room("Right", :utility, 300)]))
+  expect tab.texts(css(".outlook p")) == ["No single space of its kind can hold Bicycle."]
+}
