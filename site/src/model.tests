@@ -21,7 +21,12 @@ pub data Thing {
 }
 
 pub data Cupboard { kind: Kind, liters: Length }
-pub data Move { things: List<Thing>, cupboards: List<Cupboard> = [], is_split_accepted: Bool = false }
+
+pub data Move {
+  things: List<Thing>,
+  cupboards: List<Cupboard> = [],
+  is_split_accepted: Bool = false,
+}
 
 pub fn Thing.number(self, fate: Fate) -> Int { @fates.count(other => other == fate) }
 
@@ -29,8 +34,14 @@ pub fn Thing.coming(self) -> Int { @fates.count(fate => fate is not (:sold | :gi
 
 pub fn Move.free_liters(self, kind: Kind) -> Int {
   var free = 0
-  for cupboard in @cupboards { if cupboard.kind == kind { free += cupboard.liters } }
-  for thing in @things { if thing.kind == kind { free -= thing.coming() * thing.liters } }
+  for cupboard in @cupboards {
+    if cupboard.kind == kind { free += cupboard.liters }
+  }
+
+  for thing in @things {
+    if thing.kind == kind { free -= thing.coming() * thing.liters }
+  }
+
   free
 }
 
@@ -44,11 +55,15 @@ pub fn Move.thing(self, name: Str) -> Thing {
 }
 
 pub fn Move.is_stranded(self, thing: Thing) -> Bool {
-  thing.coming() > 0 and thing.serves.size > 0 and thing.serves.all(name => @thing(name).coming() == 0)
+  thing.coming() > 0
+    and thing.serves.size > 0
+    and thing.serves.all(name => @thing(name).coming() == 0)
 }
 
 pub fn Move.is_set_broken(self) -> Bool {
-  places = @things.filter(thing => thing.is_in_set).flat_map(thing => thing.fates)
+  places = @things
+    .filter(thing => thing.is_in_set)
+    .flat_map(thing => thing.fates)
     .filter(fate => fate != :waiting)
     .map(fate => if fate == :boxed { Fate.kept } else { fate })
   places.any(place => place != places[0])
@@ -57,13 +72,21 @@ pub fn Move.is_set_broken(self) -> Bool {
 pub fn Move.is_held_up(self) -> Bool { @is_set_broken() and not @is_split_accepted }
 
 fn Move.is_open(self, thing: Thing, fate: Fate) -> Bool {
-  fate == :waiting or (fate is (:kept | :boxed) and @is_stranded(thing) and not thing.is_kept_anyway)
+  fate == :waiting
+    or (fate is (:kept | :boxed) and @is_stranded(thing) and not thing.is_kept_anyway)
 }
 
-pub fn Move.in_question(self, thing: Thing) -> Int { thing.fates.count(fate => @is_open(thing, fate)) }
+pub fn Move.in_question(self, thing: Thing) -> Int {
+  thing.fates.count(fate => @is_open(thing, fate))
+}
 
 // Gives a fate to each one that's picked. If that's a verdict on one thing, `answered` names it.
-pub fn Move.after(self, fate: Fate, is_picked: fn(Thing, Fate) -> Bool, answered: Str = "") -> Move {
+pub fn Move.after(
+  self,
+  fate: Fate,
+  is_picked: fn(Thing, Fate) -> Bool,
+  answered: Str = "",
+) -> Move {
   var next = copy self
   for edit thing in next.things {
     thing.fates = thing.fates.map(had => if is_picked(thing, had) { fate } else { had })
@@ -73,6 +96,7 @@ pub fn Move.after(self, fate: Fate, is_picked: fn(Thing, Fate) -> Bool, answered
     ..thing,
     is_kept_anyway: next.is_stranded(thing) and (thing.is_kept_anyway or thing.name == answered),
   })
+
   if not next.is_set_broken() { next.is_split_accepted = false }
   next
 }
@@ -83,21 +107,26 @@ pub fn Move.after_card(self, name: Str, fate: Fate) -> Move {
 
 // The same move, as the page saves it.
 pub fn Move.plan(self) -> Plan {
-  items = @things.map(thing => samples.thing(
-    thing.name,
-    kind: thing.kind,
-    liters: thing.liters,
-    owned: thing.fates.size,
-    shares: Shares {
-      kept: thing.number(:kept),
-      sold: thing.number(:sold),
-      given: thing.number(:given),
-      boxed: thing.number(:boxed),
-    },
-    serves: thing.serves,
-    set: if thing.is_in_set { "China" } else { none },
-  ))
-  spaces = List.filled_by(@cupboards.size, i => samples.room("{i}", @cupboards[i].kind, @cupboards[i].liters))
+  items = @things.map(
+    thing => samples.thing(
+      thing.name,
+      kind: thing.kind,
+      liters: thing.liters,
+      owned: thing.fates.size,
+      shares: Shares {
+        kept: thing.number(:kept),
+        sold: thing.number(:sold),
+        given: thing.number(:given),
+        boxed: thing.number(:boxed),
+      },
+      serves: thing.serves,
+      set: if thing.is_in_set { "China" } else { none },
+    )
+  )
+  spaces = List.filled_by(
+    @cupboards.size,
+    i => samples.room("{i}", @cupboards[i].kind, @cupboards[i].liters),
+  )
 
   // Each is entered twice, so that it can serve one that's listed after it.
   samples.plan_of(items + items, spaces)
