@@ -1,5 +1,6 @@
 import test_tabs { BrowserTab, css }
 import ../rules/samples { plan_of, room, thing }
+import ../rules/tally { Shares }
 import ../visits { open_with }
 
 with test_tabs
@@ -52,4 +53,15 @@ test "a split that was accepted in one round holds up the queue again in the nex
   expect tab.is_visible(css("[data-verdict=give] small"))
   tab.press("g")
   expect tab.texts(css(".broken-set :is(h1, small)")) == ["China", "6 to give", "1 to sell"]
+}
+
+test "a double click settles one broken set, and leaves the next to be seen" {
+  set_time_limit(120s)
+  parted = Shares { kept: 1, sold: 1 }
+  tab = open_with(
+    plan_of(["China", "Chess"].map(name => thing(name, owned: 2, shares: parted, set: name)))
+  )
+  tab.set_reduced_motion(true)
+  tab.double_click(each("Sell all", "Split it anyway"))
+  expect tab.texts(css(".broken-set h1")) == ["Chess"]
 }

@@ -45,3 +45,12 @@ test "the largest space that can be entered is measured exactly" {
   tab.type("Unit", "in")
   expect tab.is_visible("That holds 16,382,148,372 L.")
 }
+
+test "a double click removes one row" {
+  tab = open_with(
+    plan_of([], [room("Left", :closet, 9), room("Right", :closet, 9)]),
+    "/?step=storage",
+  )
+  tab.double_click("Remove Left")
+  expect tab.is_visible("Remove Right") and not tab.is_visible("Remove Left")
+}
