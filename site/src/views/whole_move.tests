@@ -1,4 +1,6 @@
 import test_tabs { css, open_tab, role }
+import ../rules/samples { plan_of, room, thing }
+import ../visits { open_with }
 
 with test_tabs
 
@@ -26,6 +28,16 @@ test "work is replaced only after a yes, and Undo brings it back" {
   expect tab.is_visible(css(".empty"))
   tab.click("Undo")
   expect tab.is_visible("1 to sell: change for Film camera")
+}
+
+test "the menu asks before it replaces even one belonging or one space" {
+  tab = open_with(each(plan_of([thing("Wok")]), plan_of([], [room("Shelf", :shelves, 10)])))
+  saved = tab.stored(:unsent, "move")
+  tab.click("More")
+  tab.click(each("Load the example", "Start afresh"))
+  expect tab.is_visible("Replace this move?")
+  tab.click("Cancel")
+  expect tab.stored(:unsent, "move") == saved
 }
 
 test "a backup opens in another browser, unless its quantities don't add up" {
