@@ -34,7 +34,7 @@ pub spec fn room_needed(items: Items, kind: Kind) -> Int {
   items.values().sum(item => if item.kind == kind { room_taken(item) } else { 0 })
 }
 
-spec fn room_available(spaces: [Space], kind: Kind) -> Int {
+pub spec fn room_available(spaces: [Space], kind: Kind) -> Int {
   spaces.sum(space => if space.kind == kind { space.liters() } else { 0 })
 }
 

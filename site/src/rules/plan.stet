@@ -248,7 +248,8 @@ pub fn Plan.decide(edit self, id: Str, verdict: Verdict) {
 
   // Letting it go leaves just the room that the card said it would.
   claim if verdict is (:sell | :give) and (old @items).get(id) is some(before) {
-    fit.gauge(@items, @spaces, before.kind).excess() == (old self).excess_without(before)
+    fit.room_needed(@items, before.kind) - fit.room_available(@spaces, before.kind)
+      == (old self).excess_without(before)
   }
 
   item = @items.get(id) else return
