@@ -30,30 +30,48 @@ boxing never makes things fit. If boxes were meant to be stored elsewhere, that 
 These are proved, of the code in site/src/rules:
 
 - **Quantities add up.** Kept, sold, given and undecided make the quantity owned, for each item and
-  in the totals. A verdict on one item changes no other, and never changes how many are owned.
+  in the totals. Each total counts just its own verdict, and the lists together hold each thing
+  that's owned exactly once.
+- **A verdict does just what was chosen.** On the card it goes to all that are in question, and what
+  was already sold or given stays so. A split is saved as entered, unless it's more than are owned.
+  Neither changes another item. Mending a set gives all of its pieces the one verdict, opening the
+  boxes takes back just what's boxed, and another round takes back just what's kept or boxed in that
+  kind of storage. None of these changes what's listed, or how many are owned.
+- **Adding, correcting or removing something leaves the rest alone,** except that nothing goes on
+  serving a removed item. A corrected item keeps its verdicts, unless its quantity falls below them,
+  which puts them all back in the queue.
 - **An accessory is stranded just when every last one of everything it serves is sold or given,**
-  and some of it is still staying.
+  and some of it is still staying. Each time that happens it's in the queue, even if it was kept or
+  boxed, and one verdict on the card settles it. A split of the accessory itself counts as its
+  answer too, even one that strands it.
 - **Things fit just when** something is listed, no kind of storage is over capacity, and nothing
-  that's staying is bigger than every space of its kind. Turning a space's measurements into liters
-  is only tested.
+  that's staying is bigger than every space of its kind. A space holds its volume, rounded down to a
+  whole liter. The figure for "Without this" is the room that a sale or a gift really leaves.
 - **A set is broken just when its pieces are bound for different places:** the new home (kept or
-  boxed), a sale or a gift.
-- **The queue** has everything that lacks a verdict, and nothing that has wholly gone. Once a verdict
-  on the card lets a thing go, one of its accessories is first, if any is in the queue. If the first
-  item is neither an accessory of something that's going nor a piece of a set, no item in the queue
-  is from a fuller kind of storage. The percentage that measures fullness is only tested.
+  boxed), a sale or a gift. Each time that one is broken, by whatever change, it's among the sets to
+  bring up until it's mended or accepted. A verdict on the card gets a warning just if it would
+  break a whole set.
+- **The queue** has just what lacks a verdict, and those stranded accessories. First come the
+  accessories of what the latest verdict, split or mending let go, then those of other things that
+  are going, then the pieces of a set that has been begun, and then the rest. Within each of those,
+  fuller storage comes first, by its percentage rounded up to a whole number, and a kind with no
+  storage is the fullest. Within a kind, the longest unused come first, and then the bulkiest.
 
-These are only tested:
+The proofs stop at the edge of rules/, and cover the calls that return. These are only tested:
 
-- All that the page shows and prints, including the picture. So it's tests that show that the page
-  suggests removing only a stranded accessory, and says "Everything fits" only by the rule above.
-- The rest of the queue's order. After accessories come the other pieces of a set that has been
-  begun. Within a kind of storage, the longest unused come first, and then the bulkiest.
-- A kept or boxed accessory comes back once when it's stranded. A broken set holds up the queue
-  until it's mended or accepted, and the card's buttons say beforehand which would break it.
-- Lowering a quantity below the verdicts already given puts them all back in the queue.
-- The forms, saving, backups, Undo and use from two tabs. A backup that doesn't add up is refused.
-  A double click or a held key gives one verdict.
+- All that the page shows and prints, including the picture, and that each control calls the right
+  rule. So it's tests that show that the page suggests removing only a stranded accessory, and says
+  that things fit only by the rule above. site/src/promises.tests compares the headline, the closing
+  card, the captions, "Without this", the suggestion, the badges, the warnings, the totals and the
+  lists with a plain model, on each side of the limits and through generated moves.
+- A broken set holds up the queue, and its keys.
+- A set's name is matched whatever its case, and an accessory that's going is marked if something
+  that it serves is kept.
+- The forms, saving, backups, Undo and use from two tabs. Starting afresh or loading the example
+  asks before it replaces any work. A double click or a held key gives one verdict.
+
+A saved move or a backup is checked as it's read, and refused if its quantities don't add up, a
+number is out of range or two spaces share an id.
 
 "Fits" is by volume. The page knows nothing of shapes or of the gaps between things, so measure only
 the room that you'll really use. Quantities, liters and lengths are whole numbers from 1 to 9,999.
@@ -63,6 +81,7 @@ Undo goes back 100 steps, and is forgotten at a reload or when another tab makes
 
 In site/src, rules/ has the rules, with no state or views. move.stet holds the saved move and makes
 every change to it. views/ has the screens, with their styles and page tests beside them.
+model.tests is the plain model. It repeats the rules on purpose, so don't have it call them.
 
 The page uses Stet's look, icons, data table, undo, dialogs, toasts, tabs, menus, tooltips,
 shortcuts, comboboxes and file button. It leaves out extra/sortable, since the queue's order is
