@@ -53,9 +53,9 @@ These are proved, of the code in site/src/rules:
   break a whole set.
 - **The queue** has just what lacks a verdict, and those stranded accessories. First come the
   accessories of what the latest verdict, split or mending let go, then those of other things that
-  are going, then the pieces of a set that has been begun, and then the rest. Within each of those,
-  fuller storage comes first, by its percentage rounded up to a whole number, and a kind with no
-  storage is the fullest. Within a kind, the longest unused come first, and then the bulkiest.
+  are going, then the other pieces of a set that has been begun, and then the rest. Within each of
+  those, fuller storage comes first, by its percentage rounded up to a whole number, and a kind with
+  no storage is the fullest. Within a kind, the longest unused come first, and then the bulkiest.
 
 The proofs stop at the edge of rules/, and cover the calls that return. These are only tested:
 
@@ -64,7 +64,7 @@ The proofs stop at the edge of rules/, and cover the calls that return. These ar
   that things fit only by the rule above. site/src/promises.tests compares the headline, the closing
   card, the captions, "Without this", the suggestion, the badges, the warnings, the totals and the
   lists with a plain model, on each side of the limits and through generated moves.
-- A broken set holds up the queue, and its keys.
+- A broken set holds up the queue, and the verdict keys do nothing meanwhile.
 - A set's name is matched whatever its case, and an accessory that's going is marked if something
   that it serves is kept.
 - The forms, saving, backups, Undo and use from two tabs. Starting afresh or loading the example
