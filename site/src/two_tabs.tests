@@ -1,6 +1,6 @@
 // Nothing that's done in one tab is lost by way of another.
 import json { Json }
-import test_tabs { BrowserTab, open_tab, role }
+import test_tabs { BrowserTab, css, open_tab, role }
 import ./rules/items { Item }
 import ./rules/plan { Plan }
 import ./rules/samples { plan_of, room, thing }
@@ -54,6 +54,10 @@ fn entered_in_two_tabs(plan: Plan, address: Str, button: Str, entries: [Entry]) 
   }
 
   there.click("Save")
+
+  // The first press is stopped, so that the other tab's changes are seen.
+  here.click("Save")
+  expect here.has_text(css("dialog"), "this has changed since you opened it")
   here.click("Save")
   json.decode<Saved>(here.stored(:unsent, "move") else "").plan
 }
@@ -118,4 +122,18 @@ test "two tabs that give different verdicts in a split both have their way" {
   ])
 
   expect after.items.get("Books")?.tally.shares == Shares { kept: 1, sold: 2, given: 3, boxed: 4 }
+}
+
+test "if two tabs change the same field, the second is asked which to keep" {
+  here = open_with(plan_of([thing("Books", owned: 10)]))
+  there = open_tab("/")
+  for (tab, number) in [(here, "3"), (there, "4")] {
+    tab.click("Split them up")
+    tab.type("Number kept", number)
+  }
+
+  there.click("Save")
+  (answer, kept) = each(("Keep mine", 3), ("Use theirs", 4))
+  for target in ["Save", answer, "Save"] { here.click(target) }
+  expect there.is_visible("So far: {kept} kept.")
 }

@@ -6,8 +6,8 @@
 }
 
 .fields.basics { grid-template-columns: minmax(0, 1fr) 6rem 6rem; }
-.fields > label input { width: 100%; min-width: 0; }
-.field, .fields > label { display: grid; grid-template-columns: minmax(0, 1fr); gap: 0.35rem; }
+.basics label input { width: 100%; min-width: 0; }
+.field, .basics label { display: grid; grid-template-columns: minmax(0, 1fr); gap: 0.35rem; }
 
 footer [role="status"] { margin-inline-end: auto; align-self: center; overflow-wrap: anywhere; }
 

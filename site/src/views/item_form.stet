@@ -1,4 +1,7 @@
 // The dialog that adds or corrects one belonging.
+import calls { Edit }
+import editing { Draft }
+import form_state
 import icons { Icon }
 import text_search
 import unicode
@@ -10,7 +13,7 @@ import ../rules/items { Item, LastUse, Liters }
 import ../rules/sets
 import ../rules/spaces { Kind }
 import ../rules/tally { Quantity, Tally }
-import ./pickers { Choice, KindPicker, Picker }
+import ./pickers { KindPicker, Picker }
 
 table RoughSize | label: Str   | liters: Liters {
   paperback     | "Paperback"  | 1
@@ -20,84 +23,125 @@ table RoughSize | label: Str   | liters: Liters {
   suitcase      | "Suitcase"   | 100
 }
 
-pub view ItemDialog(item: Item?, on.close) {
-  var name: Text = item?.name else ""
-  var owned: Quantity? = item?.tally.owned else 1
-  var liters: Liters? = item?.liters else RoughSize.shoebox.liters
-  var kind = item?.kind else Kind.closet
-  var last_use = item?.last_use else LastUse.this_year
-  var serves: List<Text> = item?.serves else []
-  var set: Text = item?.set else ""
-  var just_added: Text? = none
+data Details {
+  name: Text = "",
+  owned: Quantity = 1,
+  liters: Liters = RoughSize.shoebox.liters,
+  kind: Kind,
+  last_use: LastUse = :this_year,
+  serves: List<Text> = [],
+  set_name: Text = "",
+}
 
-  fn save() -> Bool {
-    set_name = unicode.trim(@set)
-    move.put_item(Item {
-      id: item?.id else move.new_id(),
-      name: unicode.trim(@name),
-      kind: @kind,
-      liters: @liters else return false,
-      last_use: @last_use,
-      tally: Tally(@owned else return false),
-      serves: @serves,
-      set: if set_name.is_empty() { none } else { set_name },
-    })
-
-    true
+fn details_of(item: Item) -> Details {
+  Details {
+    name: item.name,
+    owned: item.tally.owned,
+    liters: item.liters,
+    kind: item.kind,
+    last_use: item.last_use,
+    serves: item.serves,
+    set_name: item.set else "",
   }
+}
+
+fn Details.item(self, id: Str) -> Item {
+  set_name = unicode.trim(@set_name)
+  Item {
+    id,
+    name: unicode.trim(@name),
+    kind: @kind,
+    liters: @liters,
+    last_use: @last_use,
+    tally: Tally(@owned),
+    serves: @serves,
+    set: if set_name.is_empty() { none } else { set_name },
+  }
+}
+
+pub view ItemDialog(item: Item?, on.close) {
+  var just_added: Details? = none
+  var draft =
+    Draft.of(item.map(details_of) else Details { kind: @just_added?.kind else Kind.closet })
 
   // People list a closet at a time, so the dialog stays open for the next thing in the same place.
-  fn submit() {
-    if not save() { return }
+  fn save(change: Edit<Details>) {
+    details = form_state.typed(change)
+    move.put_item(details.item(item?.id else move.new_id()))
     if item is not none { return on.close() }
-    @just_added = @name
-    (@name, @owned, @serves, @set) = ("", 1, [], "")
-    (@liters, @last_use) = (RoughSize.shoebox.liters, :this_year)
+    @just_added = details
     Window.focus("item-name")
   }
 
   title = if item is none { "New belongings" } else { "Edit belonging" }
 
   <dialog.AlertDialog class="roomy" aria-label={title} on.close={on.close()}>
-    <form on.submit={submit()}>
+    <form
+      edits={edit @draft}
+      key={item?.id}
+      on.submit={
+        save(form)
+        form.reset()
+      }
+    >
       <h2>{title}</h2>
       <div class="fields basics">
-        <NameField name={edit @name} on.pick={(@kind, @liters) = (value.kind, value.liters)}/>
-        <label>"How many" <input required inputmode="numeric" value={edit @owned}/></label>
-        <label>"Liters each" <input required inputmode="numeric" value={edit @liters}/></label>
+        <NameField
+          name={edit @draft.name}
+          on.pick={
+            @draft.kind.set(value.kind)
+            @draft.liters.set(value.liters)
+          }
+        />
+        <div>
+          <label>"How many" <input required inputmode="numeric" value={edit @draft.owned}/></label>
+        </div>
+        <div>
+          <label>
+            "Liters each" <input required inputmode="numeric" value={edit @draft.liters}/>
+          </label>
+        </div>
       </div>
-      if @owned is some(quantity)
+      if @draft.owned.value() is some(quantity)
           and item is some(listed)
           and quantity < listed.tally.shares.total() {
         <p class="alert warning">
           "That's fewer than you've decided about, so they'll all go back in the queue."
         </p>
       }
+      // These aren't tied to the liters, or they would get that field's error messages.
       <Picker legend="Each is about the size of a">
         for size in RoughSize.all {
-          <Choice group="size" is_chosen={@liters == size.liters} on.choose={@liters = size.liters}>
+          <label>
+            <input
+              type="radio"
+              name="size"
+              checked={@draft.liters.value() == size.liters}
+              on.change={@draft.liters.set(size.liters)}
+            />
             {size.label}
-          </Choice>
+          </label>
         }
       </Picker>
-      <KindPicker legend="Goes in" kind={edit @kind}/>
+      <KindPicker legend="Goes in" kind={edit @draft.kind}/>
       <Picker legend="Last used">
         for use in LastUse.all {
-          <Choice group="last-use" is_chosen={@last_use == use} on.choose={@last_use = use}>
+          <label>
+            <input type="radio" name="last-use" value={use.name} checked={edit @draft.last_use}/>
             {use.label}
-          </Choice>
+          </label>
         }
       </Picker>
       <div class="fields">
-        <ServesField own_id={item?.id} serves={edit @serves}/>
-        <SetField set={edit @set}/>
+        <ServesField own_id={item?.id} serves={edit @draft.serves}/>
+        <SetField set_name={edit @draft.set_name}/>
       </div>
       <footer>
         <span role="status" class="success">
-          if @just_added is some(added) { "Added {added}." }
+          if @just_added is some(added) { "Added {added.name}." }
         </span>
         <button type="button" on.click={on.close()}>
-          if @just_added is not none and @name.is_empty() { "Done" } else { "Cancel" }
+          if @just_added is not none and @draft.name.text().is_empty() { "Done" } else { "Cancel" }
         </button>
         <button class="primary">
           if item is none { "Add" } else { "Save" }
@@ -107,22 +151,24 @@ pub view ItemDialog(item: Item?, on.close) {
   </dialog.AlertDialog>
 }
 
-view NameField(edit name: Text, on.pick: Common) {
-  live matches =
-    Common.all.filter(common => not @name.is_blank() and text_search.contains(common.label, @name))
+view NameField(edit name: Draft<Text>, on.pick: Common) {
+  live matches = Common.all.filter(
+    common => not @name.text().is_blank() and text_search.contains(common.label, @name.text())
+  )
 
   <div class="field">
     <label for="item-name">"What is it?"</label>
     <Combobox
       id="item-name"
+      form-part={edit @name}
       required
       pattern=`.*\S.*`
       autofocus
-      text={@name}
+      text={@name.text()}
       options={@matches}
-      on.input={@name = value}
+      on.input={@name.set(value)}
       on.pick={
-        @name = value.label
+        @name.set(value.label)
         on.pick(value)
       }
     >
@@ -131,7 +177,7 @@ view NameField(edit name: Text, on.pick: Common) {
   </div>
 }
 
-view ServesField(own_id: Text?, edit serves: List<Text>) {
+view ServesField(own_id: Text?, edit serves: Draft<List<Text>>) {
   var search = ""
   live others = move.plan.items.values()
     .filter(item => item.id != own_id)
@@ -141,28 +187,33 @@ view ServesField(own_id: Text?, edit serves: List<Text>) {
     <label for="item-serves">"An accessory for"</label>
     <MultiSelect
       id="item-serves"
+      form-part={edit @serves}
       placeholder="Optional"
-      chosen={@serves.filter_map(id => @others.first_where(option => option.value == id))}
+      chosen={(@serves.value() else []).filter_map(
+        id => @others.first_where(option => option.value == id)
+      )}
       options={@others.filter(option => text_search.contains(option.label, @search))}
       no_options="Add that thing to your list first."
       on.search={@search = value}
-      on.change={@serves = value.map(option => option.value)}
+      on.change={@serves.set(value.map(option => option.value))}
     />
   </div>
 }
 
-view SetField(edit set: Text) {
-  live matches = sets.names(move.plan.items).filter(name => text_search.contains(name, @set))
+view SetField(edit set_name: Draft<Text>) {
+  live matches =
+    sets.names(move.plan.items).filter(name => text_search.contains(name, @set_name.text()))
 
   <div class="field">
     <label for="item-set">"Part of a set called"</label>
     <Combobox
       id="item-set"
+      form-part={edit @set_name}
       placeholder="Optional"
-      text={@set}
+      text={@set_name.text()}
       options={@matches}
-      on.input={@set = value}
-      on.pick={@set = value}
+      on.input={@set_name.set(value)}
+      on.pick={@set_name.set(value)}
     >
       view row(name) { {name} }
     </Combobox>

@@ -15,6 +15,7 @@ test "a camera and its lenses are listed one after the other" {
   tab.type("Part of a set called", "Kit")
   tab.click("Add")
   expect tab.is_visible("Added Camera.") and tab.is_focused("What is it?")
+  expect ["Shoebox", "Shelves", "This year"].all(chip => tab.is_checked(role(:radio, chip)))
 
   tab.type("What is it?", " Zooms ")
   tab.type("How many", "2")
@@ -43,6 +44,7 @@ test "an edit keeps what it doesn't touch, and warns before it takes verdicts ba
   )
   tab = open_with(plan_of([thing("Camera"), lenses]), "/?step=belongings")
   tab.click("Edit Lenses")
+  expect tab.is_checked(role(:radio, "Shelves")) and tab.is_checked(role(:radio, "This year"))
   (owned, verdicts) = each((4, "3 kept, 1 to sell"), (3, "3 in the queue"))
   tab.type("How many", "{owned}")
   expect tab.is_visible(css("dialog .alert")) == (owned == 3)

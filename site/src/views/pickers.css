@@ -1,7 +1,7 @@
 fieldset { min-width: 0; margin: 0; padding: 0; border: 0; }
 .options { display: flex; flex-wrap: wrap; gap: 0.35rem; }
 
-label {
+.options :global(label) {
   position: relative;
   display: flex;
   align-items: center;
@@ -13,15 +13,15 @@ label {
   cursor: pointer;
 }
 
-label:has(:checked) {
+.options :global(label:has(:checked)) {
   border-color: var(--primary);
   background: var(--primary);
   color: var(--primary-foreground);
 }
 
-label:has(:focus-visible) { outline: 2px solid var(--ring); outline-offset: 2px; }
+.options :global(label:has(:focus-visible)) { outline: 2px solid var(--ring); outline-offset: 2px; }
 
-input {
+.options :global(input) {
   position: absolute;
   inset: 0;
   width: 100%;

@@ -1,8 +1,10 @@
 // Rows of radio buttons that look like chips.
+import editing { Draft }
 import icons { Icon }
 import ../catalog
 import ../rules/spaces { Kind }
 
+// Each chip is a label that holds its radio button.
 pub view Picker(legend: Str, children: view()) {
   <fieldset>
     <legend>{legend}</legend>
@@ -10,20 +12,14 @@ pub view Picker(legend: Str, children: view()) {
   </fieldset>
 }
 
-pub view Choice(group: HtmlName, is_chosen: Bool, on.choose, children: view()) {
-  <label>
-    <input type="radio" name={group} checked={is_chosen} on.change={on.choose()}/>
-    children()
-  </label>
-}
-
-pub view KindPicker(legend: Str, edit kind: Kind) {
+pub view KindPicker(legend: Str, edit kind: Draft<Kind>) {
   <Picker legend={legend}>
     for choice in Kind.all {
-      <Choice group="kind" is_chosen={choice == @kind} on.choose={@kind = choice}>
+      <label>
+        <input type="radio" name="kind" value={choice.name} checked={edit @kind}/>
         <Icon name={catalog.kind_icon(choice)}/>
         {choice.label}
-      </Choice>
+      </label>
     }
   </Picker>
 }

@@ -1,4 +1,7 @@
 // The dialog that adds or corrects one storage space.
+import calls { Edit }
+import editing { Draft }
+import form_state
 import unicode
 import widgets/dialog
 import ../move
@@ -15,41 +18,57 @@ table Preset | label: Str       | kind: Kind | width: Length | depth: Length | h
   locker     | "Storage locker" | :utility   | 100           | 100           | 200
 }
 
+data Details {
+  name: Text = "",
+  kind: Kind = :closet,
+  width: Length? = none,
+  depth: Length? = none,
+  height: Length? = none,
+  unit: Unit = :centimeters,
+}
+
+fn details_of(space: Space?, usual_unit: Unit) -> Details {
+  Space { name, kind, width, depth, height, unit, .. } = space
+    else return Details { unit: usual_unit }
+  Details { name, kind, width, depth, height, unit }
+}
+
+// It's none until all three measurements are there.
+fn Details.space(self, id: Str) -> Space? {
+  Space {
+    id,
+    name: unicode.trim(@name),
+    kind: @kind,
+    width: try @width,
+    depth: try @depth,
+    height: try @height,
+    unit: @unit,
+  }
+}
+
 pub view SpaceDialog(space: Space?, on.close) {
   var id = space?.id else move.new_id()
-  var name: Text = space?.name else ""
-  var kind = space?.kind else Kind.closet
-  var width = space?.width
-  var depth = space?.depth
-  var height = space?.height
-  var unit = space?.unit else move.plan.spaces.last()?.unit else Unit.centimeters
-
-  fn entered() -> Space? {
-    Space {
-      id: @id,
-      name: unicode.trim(@name),
-      kind: @kind,
-      width: try @width,
-      depth: try @depth,
-      height: try @height,
-      unit: @unit,
-    }
-  }
+  var draft = Draft.of(details_of(space, move.plan.spaces.last()?.unit else Unit.centimeters))
 
   fn start_from(preset: Preset) {
-    (@name, @kind, @unit) = (preset.label, preset.kind, :centimeters)
-    (@width, @depth, @height) = (preset.width, preset.depth, preset.height)
+    @draft.set(Details {
+      name: preset.label,
+      kind: preset.kind,
+      width: preset.width,
+      depth: preset.depth,
+      height: preset.height,
+    })
   }
 
-  fn save() {
-    move.put_space(entered() else return)
+  fn save(change: Edit<Details>) {
+    move.put_space(form_state.typed(change).space(@id) else return)
     on.close()
   }
 
   title = if space is none { "New storage" } else { "Edit storage" }
 
   <dialog.AlertDialog class="roomy" aria-label={title} on.close={on.close()}>
-    <form on.submit={save()}>
+    <form edits={edit @draft} key={@id} on.submit={save(form)}>
       <h2>{title}</h2>
       if space is none {
         <p class="row presets">
@@ -59,21 +78,29 @@ pub view SpaceDialog(space: Space?, on.close) {
           }
         </p>
       }
-      <label>"Name" <input required pattern=`.*\S.*` autofocus value={edit @name}/></label>
-      <KindPicker legend="Kind of storage" kind={edit @kind}/>
+      <label>"Name" <input required pattern=`.*\S.*` autofocus value={edit @draft.name}/></label>
+      <KindPicker legend="Kind of storage" kind={edit @draft.kind}/>
       <div class="measurements">
-        <label>"Width" <input required inputmode="numeric" value={edit @width}/></label>
-        <label>"Depth" <input required inputmode="numeric" value={edit @depth}/></label>
-        <label>"Height" <input required inputmode="numeric" value={edit @height}/></label>
-        <label>
-          "Unit"
-          <select value={edit @unit}>
-            for choice in Unit.all { <option value={choice.name}>{choice.label}</option> }
-          </select>
-        </label>
+        <div>
+          <label>"Width" <input required inputmode="numeric" value={edit @draft.width}/></label>
+        </div>
+        <div>
+          <label>"Depth" <input required inputmode="numeric" value={edit @draft.depth}/></label>
+        </div>
+        <div>
+          <label>"Height" <input required inputmode="numeric" value={edit @draft.height}/></label>
+        </div>
+        <div>
+          <label>
+            "Unit"
+            <select value={edit @draft.unit}>
+              for choice in Unit.all { <option value={choice.name}>{choice.label}</option> }
+            </select>
+          </label>
+        </div>
       </div>
       <p class="muted" role="status">
-        if entered() is some(measured) {
+        if @draft.value()?.space(@id) is some(measured) {
           "That holds {wording.liters(measured.liters())}."
         } else {
           "Measure the inside, and only the part that you'll use."

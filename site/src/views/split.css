@@ -7,4 +7,5 @@ h2 { overflow-wrap: anywhere; }
   gap: 0.5rem;
 }
 
+.share :global(.field-error) { grid-column: 2 / -1; order: 1; }
 .share input { min-width: 0; text-align: end; }

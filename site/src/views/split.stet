@@ -1,4 +1,7 @@
 // The dialog that shares one item's quantity among the verdicts.
+import calls { Edit }
+import editing { Draft }
+import form_state
 import icons { Icon }
 import widgets/dialog
 import ../catalog
@@ -6,58 +9,36 @@ import ../move
 import ../rules/items { Item }
 import ../rules/tally { Count, Shares, Verdict }
 
+// A blank field counts as zero.
+data Counts { kept: Count?, sold: Count?, given: Count?, boxed: Count? }
+
 pub view SplitDialog(item: Item, on.close) {
-  // There's a field for each verdict, and a blank one counts as zero.
-  var counts: List<Count?> = fields_for(item.tally.shares)
-  live shares = shares_in(@counts)
-  live left = item.tally.owned - @shares.total()
+  var draft = Draft.of(counts_for(item.tally.shares))
+  live left = item.tally.owned
+    - [@draft.kept, @draft.sold, @draft.given, @draft.boxed].sum(count => Int(count.value() else 0))
 
   fn give_all(verdict: Verdict) {
-    @counts = fields_for(Shares {})
-    @counts[Int(verdict)] = item.tally.owned
+    var all = Shares {}
+    all.set(verdict, item.tally.owned)
+    @draft.set(counts_for(all))
   }
 
-  fn save() {
+  fn save(change: Edit<Counts>) {
     if @left < 0 { return }
-    move.divide(item, @shares)
+    move.divide(item, shares_in(form_state.typed(change)))
     on.close()
   }
 
   <dialog.Dialog aria-label="Verdicts for {item.name}" on.close={on.close()}>
-    <form on.submit={save()}>
+    <form edits={edit @draft} key={item.id} on.submit={save(form)}>
       <hgroup>
         <h2>{item.name}</h2>
         <p>"You own {item.tally.owned}. How many go where?"</p>
       </hgroup>
-      for i, verdict in Verdict.all key i {
-        <div class="share" data-verdict={verdict}>
-          <span class="emblem"><Icon name={catalog.verdict_icon(verdict)}/></span>
-          <span>{verdict.label}</span>
-          <input
-            inputmode="numeric"
-            placeholder="0"
-            aria-label="Number {verdict.outcome}"
-            value={edit @counts[i]}
-          />
-          <button
-            type="button"
-            class="small"
-            aria-label="All {verdict.outcome}"
-            on.click={give_all(verdict)}
-          >
-            "All"
-          </button>
-          <button
-            type="button"
-            class="small"
-            aria-label="Rest {verdict.outcome}"
-            disabled={@left <= 0}
-            on.click={@counts[i] = @shares.count(verdict) + @left}
-          >
-            "Rest"
-          </button>
-        </div>
-      }
+      <Share verdict={:keep} count={edit @draft.kept} left={@left} on.all={give_all(value)}/>
+      <Share verdict={:sell} count={edit @draft.sold} left={@left} on.all={give_all(value)}/>
+      <Share verdict={:give} count={edit @draft.given} left={@left} on.all={give_all(value)}/>
+      <Share verdict={:box} count={edit @draft.boxed} left={@left} on.all={give_all(value)}/>
       <p role="status" class="remainder" class.danger={@left < 0}>
         if @left < 0 { "That's {-@left} more than you own." } else { "{@left} left in the queue." }
       </p>
@@ -69,16 +50,54 @@ pub view SplitDialog(item: Item, on.close) {
   </dialog.Dialog>
 }
 
-fn fields_for(shares: Shares) -> List<Count?> {
-  Verdict.all.map(verdict => if shares.count(verdict) > 0 {
-    some(shares.count(verdict))
-  } else {
-    none
-  })
+view Share(verdict: Verdict, edit count: Draft<Count?>, left: Int, on.all: Verdict) {
+  <div class="share" data-verdict={verdict}>
+    <span class="emblem"><Icon name={catalog.verdict_icon(verdict)}/></span>
+    <span>{verdict.label}</span>
+    <input
+      inputmode="numeric"
+      placeholder="0"
+      aria-label="Number {verdict.outcome}"
+      value={edit @count}
+    />
+    <button
+      type="button"
+      class="small"
+      aria-label="All {verdict.outcome}"
+      on.click={on.all(verdict)}
+    >
+      "All"
+    </button>
+    <button
+      type="button"
+      class="small"
+      aria-label="Rest {verdict.outcome}"
+      disabled={left <= 0}
+      on.click={@count.set((@count.value() else 0) + left)}
+    >
+      "Rest"
+    </button>
+  </div>
 }
 
-fn shares_in(counts: [Count?]) -> Shares {
-  var shares = Shares {}
-  for i, verdict in Verdict.all { shares.set(verdict, counts[i] else 0) }
-  shares
+fn shares_in(counts: Counts) -> Shares {
+  Shares {
+    kept: counts.kept else 0,
+    sold: counts.sold else 0,
+    given: counts.given else 0,
+    boxed: counts.boxed else 0,
+  }
+}
+
+fn counts_for(shares: Shares) -> Counts {
+  Counts {
+    kept: unless_zero(shares.kept),
+    sold: unless_zero(shares.sold),
+    given: unless_zero(shares.given),
+    boxed: unless_zero(shares.boxed),
+  }
+}
+
+fn unless_zero(count: Count) -> Count? {
+  if count > 0 { count } else { none }
 }
