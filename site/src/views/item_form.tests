@@ -74,3 +74,19 @@ test "an edit doesn't erase a verdict that another tab gave meanwhile" {
   editing.click("Save")
   expect editing.is_visible("1 to sell: change for Old wok")
 }
+
+test "a camera that's typed but not picked isn't dropped from its accessory" {
+  set_time_limit(120s)
+  tab = open_with(plan_of([thing("Camera")]), "/?step=belongings")
+  tab.click("Add belongings")
+  tab.type("An accessory for", "Camera")
+  tab.type("What is it?", "Flash")
+  tab.click("Add")
+  expect tab.texts(css("tbody strong")) == ["Camera"]
+  expect tab.is_visible("Pick it from the list, or clear this field.")
+
+  tab.click("An accessory for")
+  tab.click(role(:option, "Camera"))
+  tab.click("Add")
+  expect tab.texts(css("tbody :is(strong, small)")) == ["Camera", "Flash", "Serves Camera"]
+}
