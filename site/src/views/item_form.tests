@@ -90,3 +90,22 @@ test "a camera that's typed but not picked isn't dropped from its accessory" {
   tab.click("Add")
   expect tab.texts(css("tbody :is(strong, small)")) == ["Camera", "Flash", "Serves Camera"]
 }
+
+test "nothing is saved while any text is left in the field for what's served" {
+  set_time_limit(120s)
+  things = [thing("Camera"), thing("Telescope"), thing("Tripod", serves: ["Camera"])]
+  tab = open_with(plan_of(things), "/?step=belongings")
+  tab.click(each("Add belongings", "Edit Tripod"))
+  tab.type("What is it?", "Monopod")
+
+  // Without its telescope, the tripod would be suggested for removal as soon as the camera went.
+  for text in ["Telescope", "tele", "Camera", "Drone"] {
+    tab.type("An accessory for", text)
+    tab.press_in("How many", "enter")
+    expect tab.texts(css("tbody strong")) == ["Camera", "Telescope", "Tripod"]
+  }
+
+  tab.type("An accessory for", " ")
+  tab.press_in("How many", "enter")
+  expect tab.texts(css("tbody strong")).has("Monopod")
+}
