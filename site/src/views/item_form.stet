@@ -188,6 +188,7 @@ view ServesField(own_id: Text?, edit serves: Draft<List<Text>>) {
     <MultiSelect
       id="item-serves"
       form-part={edit @serves}
+      form-problem={if not @search.is_blank() { "Pick it from the list, or clear this field." }}
       placeholder="Optional"
       chosen={(@serves.value() else []).filter_map(
         id => @others.first_where(option => option.value == id)
