@@ -1,6 +1,6 @@
 // Helpers for the page tests.
 import json
-import test_tabs { BrowserTab, open_tab }
+import test_tabs { BrowserTab, css, open_tab }
 import ./rules/plan { Plan }
 
 // Opens the page as someone who has already saved this plan.
@@ -14,4 +14,10 @@ pub fn open_with(plan: Plan, address: Str = "/") -> BrowserTab {
 // Replaces the saved plan, as another tab would.
 pub fn show(tab: BrowserTab, plan: Plan) {
   tab.store(:unsent, "move", "\{\"plan\":{json.encode(plan)}}")
+}
+
+pub fn click_beside_dialog(tab: BrowserTab) {
+  tab.point_at(css("dialog"), -20.0, 20.0)
+  tab.pointer_down()
+  tab.pointer_up()
 }
