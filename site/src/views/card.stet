@@ -9,9 +9,8 @@ import ../rules/queue { Entry }
 import ../rules/sets
 import ../rules/tally { Verdict }
 import ../wording { liters, names }
-import ./split { SplitDialog }
 
-pub view Card(entry: Entry) {
+pub view Card(entry: Entry, on.split) {
   live item = entry.item
   live count = move.plan.in_question(@item).waiting
 
@@ -39,7 +38,11 @@ pub view Card(entry: Entry) {
     <div class="verdicts">
       for verdict in Verdict.all { <VerdictButton item={@item} verdict={verdict}/> }
     </div>
-    if @item.tally.owned > 1 { <SplitButton item={@item} key={@item.id}/> }
+    if @item.tally.owned > 1 {
+      <button class="ghost split-up" on.click={on.split()}>
+        <Icon name={icons.split}/>"Split them up"
+      </button>
+    }
   </article>
 }
 
@@ -128,13 +131,4 @@ view VerdictButton(item: Item, verdict: Verdict) {
     </span>
     <kbd class="wide-only" aria-hidden="true">{commands.key_for(verdict)}</kbd>
   </button>
-}
-
-view SplitButton(item: Item) {
-  var is_open = false
-
-  <button class="ghost split-up" on.click={@is_open = true}>
-    <Icon name={icons.split}/>"Split them up"
-  </button>
-  if @is_open { <SplitDialog item={item} on.close={@is_open = false}/> }
 }

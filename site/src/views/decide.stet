@@ -7,15 +7,19 @@ import ./card { Card }
 import ./finished { Finished }
 import ./home { Home }
 import ./news { News }
+import ./split { SplitDialog }
 import ./totals { Totals }
 
 pub view Decide() {
+  // This is an item's id. Its dialog is outside the card, which another tab may replace.
+  var splitting: Text? = none
+
   <div class="beside-home">
     <div class="stack">
       if move.broken_set is some(name) {
         <BrokenSet name={name}/>
       } else if move.current is some(entry) {
-        <Card entry={entry}/>
+        <Card entry={entry} on.split={@splitting = entry.item.id}/>
       } else {
         <Finished/>
       }
@@ -25,6 +29,9 @@ pub view Decide() {
     <Home current={move.current?.item.id}/>
     <Totals/>
   </div>
+  if @splitting is some(id) and move.plan.items.get(id) is some(item) {
+    <SplitDialog key={id} item={item} on.close={@splitting = none}/>
+  }
 }
 
 view UpNext() {

@@ -6,13 +6,13 @@ import icons { Icon }
 import text_search
 import unicode
 import widgets/combobox { Combobox, MultiSelect, Option }
-import widgets/dialog
 import ../catalog { Common }
 import ../move
 import ../rules/items { Item, LastUse, Liters }
 import ../rules/sets
 import ../rules/spaces { Kind }
 import ../rules/tally { Quantity, Tally }
+import ./form_dialog { FormDialog }
 import ./pickers { KindPicker, Picker }
 
 table RoughSize | label: Str   | liters: Liters {
@@ -75,8 +75,9 @@ pub view ItemDialog(item: Item?, on.close) {
 
   title = if item is none { "New belongings" } else { "Edit belonging" }
 
-  <dialog.AlertDialog class="roomy" aria-label={title} on.close={on.close()}>
+  <FormDialog form_id="item-form" class="roomy" aria-label={title} on.close={on.close()}>
     <form
+      id="item-form"
       edits={edit @draft}
       key={item?.id}
       on.submit={
@@ -148,7 +149,7 @@ pub view ItemDialog(item: Item?, on.close) {
         </button>
       </footer>
     </form>
-  </dialog.AlertDialog>
+  </FormDialog>
 }
 
 view NameField(edit name: Draft<Text>, on.pick: Common) {

@@ -3,10 +3,10 @@ import calls { Edit }
 import editing { Draft }
 import form_state
 import unicode
-import widgets/dialog
 import ../move
 import ../rules/spaces { Kind, Length, Space, Unit }
 import ../wording
+import ./form_dialog { FormDialog }
 import ./pickers { KindPicker }
 
 // These are in centimeters.
@@ -67,8 +67,8 @@ pub view SpaceDialog(space: Space?, on.close) {
 
   title = if space is none { "New storage" } else { "Edit storage" }
 
-  <dialog.AlertDialog class="roomy" aria-label={title} on.close={on.close()}>
-    <form edits={edit @draft} key={@id} on.submit={save(form)}>
+  <FormDialog form_id="space-form" class="roomy" aria-label={title} on.close={on.close()}>
+    <form id="space-form" edits={edit @draft} key={@id} on.submit={save(form)}>
       <h2>{title}</h2>
       if space is none {
         <p class="row presets">
@@ -111,5 +111,5 @@ pub view SpaceDialog(space: Space?, on.close) {
         <button class="primary">"Save"</button>
       </footer>
     </form>
-  </dialog.AlertDialog>
+  </FormDialog>
 }

@@ -3,11 +3,11 @@ import calls { Edit }
 import editing { Draft }
 import form_state
 import icons { Icon }
-import widgets/dialog
 import ../catalog
 import ../move
 import ../rules/items { Item }
 import ../rules/tally { Count, Shares, Verdict }
+import ./form_dialog { FormDialog }
 
 // A blank field counts as zero.
 data Counts { kept: Count?, sold: Count?, given: Count?, boxed: Count? }
@@ -29,8 +29,8 @@ pub view SplitDialog(item: Item, on.close) {
     on.close()
   }
 
-  <dialog.Dialog aria-label="Verdicts for {item.name}" on.close={on.close()}>
-    <form edits={edit @draft} key={item.id} on.submit={save(form)}>
+  <FormDialog form_id="split-form" aria-label="Verdicts for {item.name}" on.close={on.close()}>
+    <form id="split-form" edits={edit @draft} key={item.id} on.submit={save(form)}>
       <hgroup>
         <h2>{item.name}</h2>
         <p>"You own {item.tally.owned}. How many go where?"</p>
@@ -47,7 +47,7 @@ pub view SplitDialog(item: Item, on.close) {
         <button class="primary" disabled={@left < 0}>"Save"</button>
       </footer>
     </form>
-  </dialog.Dialog>
+  </FormDialog>
 }
 
 view Share(verdict: Verdict, edit count: Draft<Count?>, left: Int, on.all: Verdict) {
