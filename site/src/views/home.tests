@@ -58,3 +58,15 @@ test "only what's too big and still coming is named" {
   tab = open_with(plan_of(things, [room("Left", :utility, 300), room("Right", :utility, 300)]))
   expect tab.texts(css(".outlook p")) == ["No single space of its kind can hold Bicycle."]
 }
+
+test "the things in a pile can be found out without a mouse" {
+  things = [
+    thing("Atlas", liters: 40, last_use: :this_week),
+    thing("Books", owned: 45, shares: Shares { boxed: 5 }),
+    thing("Wok", kind: :kitchen),
+    thing("Vase", shares: Shares { kept: 1 }),
+  ]
+  tab = open_with(plan_of(things, [room("Shelf", :shelves, 40)]))
+  tab.press_in(css("summary", text: "What's piled on top"), "enter")
+  expect tab.texts(css(".piles li")) == ["Shelves: Atlas and Books", "Kitchen: Wok"]
+}
