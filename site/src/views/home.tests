@@ -1,4 +1,5 @@
 import test_tabs { css, open_tab }
+import ../example
 import ../rules/samples { plan_of, room, thing }
 import ../rules/tally { Shares }
 import ../visits { open_with }
@@ -69,4 +70,19 @@ test "the things in a pile can be found out without a mouse" {
   tab = open_with(plan_of(things, [room("Shelf", :shelves, 40)]))
   tab.press_in(css("summary", text: "What's piled on top"), "enter")
   expect tab.texts(css(".piles li")) == ["Shelves: Atlas and Books", "Kitchen: Wok"]
+}
+
+test "as the piles shrink, their list has just the names that pointing at them shows" {
+  set_time_limit(120s)
+  names = example.plan().items.values().map(item => item.name)
+  tab = open_tab("/")
+  tab.press_in(css("summary"), "enter")
+  while tab.is_visible(css(".outlook.over")) {
+    expect names.filter(name => tab.has_text(css(".piles"), name))
+      == names.filter(name => tab.count(css(".outside[data-tip='{name}']")) > 0)
+    tab.press("s")
+    if tab.is_visible("Sell all") { tab.click("Sell all") }
+  }
+
+  expect not tab.is_visible(css(".piles"))
 }
