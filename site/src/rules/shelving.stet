@@ -50,6 +50,12 @@ pub fn blocks(items: Items, gauge: Gauge) -> List<Block> {
   laid
 }
 
+// The things that are at least partly on top of the cabinet.
+pub fn piled(items: Items, gauge: Gauge) -> List<Item> {
+  outside = blocks(items, gauge).filter(block => block.is_outside())
+  Map.of(outside, block => (block.item.id, block.item)).values()
+}
+
 fn cut_into_rows(item: Item, standing: Standing, start: F64, end: F64) -> List<Block> {
   var parts = List<Block>(), row = 0
   while F64(row) < end {

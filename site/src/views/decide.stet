@@ -5,7 +5,7 @@ import ../move
 import ./broken_set { BrokenSet }
 import ./card { Card }
 import ./finished { Finished }
-import ./home { Home }
+import ./home { Home, Piles }
 import ./news { News }
 import ./split { SplitDialog }
 import ./totals { Totals }
@@ -27,7 +27,7 @@ pub view Decide() {
       <UpNext/>
     </div>
     <Home current={move.current?.item.id}/>
-    <Totals/>
+    <div class="stack"><Totals/><Piles/></div>
   </div>
   if @splitting is some(id) and move.plan.items.get(id) is some(item) {
     <SplitDialog key={id} item={item} on.close={@splitting = none}/>

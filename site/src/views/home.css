@@ -142,6 +142,8 @@ figcaption .kind { font-weight: 600; font-size: 0.9rem; }
 figcaption strong { font: 600 1.35rem var(--font-heading); }
 .over figcaption :is(strong, small) { color: var(--destructive); }
 
+.piles { font-size: 0.85rem; overflow-wrap: anywhere; }
+
 @media (width < 60rem) {
   .home { --row-height: max(0.9rem, 3.9vw); --board: 2px; --floor-height: 3.6rem; }
   header { padding: 0.7rem 1rem 0.5rem; }

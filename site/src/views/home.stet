@@ -26,6 +26,19 @@ pub view Home(current: Text? = none) {
   </section>
 }
 
+// The blocks' tooltips say the same, but only to someone with a mouse.
+pub view Piles() {
+  if move.outlook != :over { return }
+  <details class="piles">
+    <summary>"What's piled on top"</summary>
+    <ul>
+      for gauge in move.gauges if gauge.is_over() {
+        <li>"{gauge.kind.label}: {wording.names(shelving.piled(move.plan.items, gauge))}"</li>
+      }
+    </ul>
+  </details>
+}
+
 view Headline() {
   <hgroup class="outlook {move.outlook.name}">
     match move.outlook {
