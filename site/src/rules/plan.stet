@@ -31,6 +31,8 @@ pub type Plan {
   claim every method except [decide, divide, record] {
     every id, _ in @items { notices_stranding(old self, self, id) }
   }
+  // A camera's lenses stay at the head of the queue until another verdict is given.
+  claim every method except [decide, divide, record, reunite] { @last_decided == old @last_decided }
 
 pub Plan is Json
 

@@ -79,12 +79,13 @@ fn Entry.rank(self) -> Rank {
 }
 
 pub fn entries(plan: Plan) -> List<Entry> {
-  // Nothing that needs a verdict is left out, and nothing else is asked about.
+  // Nothing that needs a verdict is left out or repeated, and nothing else is asked about.
   claim every _, item in plan.items {
     not needs_verdict(plan, item) or result.any(entry => entry.item == item)
   }
 
   claim every entry in result { needs_verdict(plan, entry.item) }
+  claim result.size == plan.items.values().count(item => needs_verdict(plan, item))
 
   // Letting go of a camera brings up its lenses next.
   claim every entry in result {
