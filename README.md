@@ -19,11 +19,22 @@ It's written in Stet, whose pages are experimental. This one has been tried only
     stet prove          # proves the claims
     stet release        # writes the site to site/dist
 
-## An open question
+## Open questions
 
-The brief has four verdicts, but its sum names kept, sold, given and undecided. Here **boxed counts
-as undecided, and undecided things take up room**, since they come along unless they're let go. So
-boxing never makes things fit. If boxes were meant to be stored elsewhere, that would have to change.
+1. **Should "fits" mean that things can be packed?** It goes by each kind's total volume, and by
+   whether each thing alone fits some space. So three trunks of 200 L "fit" two cupboards of 300 L,
+   though only two would go in. The alternative is to give each thing a space, which would
+   sometimes turn down a load that could be packed.
+2. **Do boxed things take up room?** The brief has four verdicts, but its sum names kept, sold,
+   given and undecided. Here boxed counts as undecided, and undecided things take up room, since
+   they come along unless they're let go. So boxing never makes things fit. If boxes were meant to
+   be stored elsewhere, that would have to change.
+3. **Is "most overfull" a share or an amount?** Here it's the whole percentage that the page shows,
+   and a tie goes to the kind with more liters over. So 100.1% can come before 100.9%. It could be
+   the exact share, or the liters alone.
+4. **Should an answer cover what follows it?** After "Split it anyway", sending another piece to a
+   third place gets no warning. And taking back the sale of a lens, after its camera has gone,
+   doesn't bring the lens up. Both get a badge, but the queue could ask again.
 
 ## The rules
 
@@ -51,11 +62,12 @@ These are proved, of the code in site/src/rules:
   boxed), a sale or a gift. Each time that one is broken, by whatever change, it's among the sets to
   bring up until it's mended or accepted. A verdict on the card gets a warning just if it would
   break a whole set.
-- **The queue** has just what lacks a verdict, and those stranded accessories. First come the
-  accessories of what the latest verdict, split or mending let go, then those of other things that
-  are going, then the other pieces of a set that has been begun, and then the rest. Within each of
-  those, fuller storage comes first, by its percentage rounded up to a whole number, and a kind with
-  no storage is the fullest. Within a kind, the longest unused come first, and then the bulkiest.
+- **The queue** has just what lacks a verdict, and those stranded accessories, each once. First come
+  the accessories of what the latest verdict, split or mending let go, then those of other things
+  that are going, then the other pieces of a set that has been begun, and then the rest. Within each
+  of those, fuller storage comes first, by its percentage rounded up to a whole number, and a kind
+  with no storage is the fullest. Within a kind, the longest unused come first, and then the
+  bulkiest.
 
 The proofs stop at the edge of rules/, and cover the calls that return. These are only tested:
 
@@ -69,9 +81,13 @@ The proofs stop at the edge of rules/, and cover the calls that return. These ar
   that it serves is kept.
 - The forms, saving, backups, Undo and use from two tabs. Starting afresh or loading the example
   asks before it replaces any work. A double click or a held key gives one verdict.
+- An open form takes in what another tab saves, and asks about a field that both have changed. It
+  ignores a click outside it, and asks before Back or a reload would lose an entry. It closes if
+  another tab removes what it's about. A name under "An accessory for" has to be picked or cleared.
 
 A saved move or a backup is checked as it's read, and refused if its quantities don't add up, a
-number is out of range or two spaces share an id.
+number is out of range or two spaces share an id. Its accessories and sets aren't checked, so a file
+that was edited by hand can have a thing serve something unlisted, or spell one set in two ways.
 
 "Fits" is by volume. The page knows nothing of shapes or of the gaps between things, so measure only
 the room that you'll really use. Quantities, liters and lengths are whole numbers from 1 to 9,999.
@@ -83,7 +99,7 @@ In site/src, rules/ has the rules, with no state or views. move.stet holds the s
 every change to it. views/ has the screens, with their styles and page tests beside them.
 model.tests is the plain model. It repeats the rules on purpose, so don't have it call them.
 
-The page uses Stet's look, icons, data table, undo, dialogs, toasts, tabs, menus, tooltips,
+The page uses Stet's look, icons, data table, undo, drafts, dialogs, toasts, tabs, menus, tooltips,
 shortcuts, comboboxes and file button. It leaves out extra/sortable, since the queue's order is
 worked out and not dragged, and extra/tree_view, since an accessory can serve several things. A
 verdict is reported in a line under the card and not in a toast, which would cover the next item's
