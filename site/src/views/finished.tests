@@ -35,3 +35,18 @@ test "a kept thing that's too big leads to another round of its storage" {
   expect tab.texts(css(".finished button")) == ["Go through Utility again"]
   expect tab.is_visible("No single space of its kind can hold Bicycle.")
 }
+
+test "three trunks don't fit two cupboards that hold one each, though the liters add up" {
+  shares = each(Shares { kept: 3 }, Shares { kept: 2, boxed: 1 })
+  trunks = thing("Trunks", kind: :utility, liters: 200, owned: 3, shares: shares)
+  tab = open_with(plan_of([trunks], [room("Left", :utility, 300), room("Right", :utility, 300)]))
+  expect tab.texts(css(".outlook > *")) == ["Some things have no place", "1 × Trunks"]
+  expect tab.texts(css(".cabinet[data-kind=utility] :is(strong, small)")) == ["100%", "0 L free"]
+  expect tab.texts(css(".finished :is(h1, button:not(.ghost))"))
+    == ["One more round", "Go through Utility again"]
+
+  for target in ["Go through Utility again", "Split them up"] { tab.click(target) }
+  tab.type("Number kept", "2")
+  for target in ["Rest to sell", "Save"] { tab.click(target) }
+  expect tab.texts(css(".outlook h2")) == ["Everything fits"]
+}
