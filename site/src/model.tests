@@ -50,6 +50,31 @@ pub fn Move.is_too_big(self, thing: Thing) -> Bool {
     and @cupboards.all(cupboard => cupboard.kind != thing.kind or cupboard.liters < thing.liters)
 }
 
+// Packs things one at a time, and gives the name of each one that no space holds, largest first.
+pub fn Move.left_over(self) -> List<Text> {
+  var unpacked = @things.flat_map(thing => List.filled(thing.coming(), thing))
+  var rooms: List<Int> = @cupboards.map(cupboard => Int(cupboard.liters))
+  var names = List<Text>()
+  while not unpacked.is_empty() {
+    var largest = 0
+    for at, other in unpacked {
+      if other.liters > unpacked[largest].liters { largest = at }
+    }
+
+    thing = unpacked.remove(largest)
+    var best: Int? = none
+    for at, room in rooms {
+      if @cupboards[at].kind != thing.kind or room < thing.liters { continue }
+      if best is some(other) and rooms[other] <= room { continue }
+      best = at
+    }
+
+    if best is some(at) { rooms[at] -= thing.liters } else { names.push(thing.name) }
+  }
+
+  names
+}
+
 pub fn Move.thing(self, name: Str) -> Thing {
   @things.first_where(thing => thing.name == name) else panic("nothing has that name")
 }

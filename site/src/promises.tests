@@ -10,22 +10,32 @@ with test_tabs
 
 fn expect_true_words_on_fitting(tab: BrowserTab, move: Move) {
   excess = Kind.all.sum(kind => max(-move.free_liters(kind), 0))
+  left_over = move.left_over()
   short = Kind.all.filter(kind => {
     move.free_liters(kind) < 0
       or move.things.any(thing => thing.kind == kind and move.is_too_big(thing))
+      or left_over.any(name => move.thing(name).kind == kind)
   })
 
   headline = if move.things.is_empty() {
     "An empty home"
   } else if excess > 0 {
     "{excess} L too much"
-  } else if short.is_empty() {
-    "Everything fits"
-  } else {
+  } else if move.things.any(thing => move.is_too_big(thing)) {
     "Something is too big"
+  } else if not left_over.is_empty() {
+    "Some things have no place"
+  } else {
+    "Everything fits"
   }
 
   expect tab.texts(css(".outlook h2")) == [headline]
+  if headline == "Some things have no place" {
+    numbers = Map.of(left_over, name => (name, left_over.count(other => other == name)))
+    expect tab.texts(css(".outlook p")).map(line => line.replace(" and ", ", "))
+      == [numbers.map((name, number) => "{number} × {name}").join(", ")]
+  }
+
   expect tab.is_visible("There's room for all that you haven't let go.")
     == (headline == "Everything fits")
   expect tab.texts(css("figcaption small")) == Kind.all.map(kind => {
@@ -74,6 +84,44 @@ test "all that's said of fitting is true on each side of the limit, for every ki
       expect tab.is_visible(css(".finished")) == (fate != :waiting)
       if fate == :waiting { expect_true_forecast(tab, move, vases) }
     }
+  }
+}
+
+type Bulk = Int where 2 <= it <= 7
+data Lot { fates: [Fate; 3], liters: Bulk, is_in_kitchen: Bool }
+
+// Each kind's liters are shared among its cupboards with little to spare, so packing is what
+// decides.
+fn tight_move(lots: [Lot], spares: [Few]) -> Move {
+  var move = Move {
+    things: List.filled_by(lots.size, i => Thing {
+      name: "Lot {i}",
+      fates: lots[i].fates.list(),
+      kind: if lots[i].is_in_kitchen { :kitchen } else { :shelves },
+      liters: lots[i].liters,
+    }),
+  }
+
+  for kind in [Kind.kitchen, :shelves] {
+    share = -move.free_liters(kind) / spares.size
+    for spare in spares {
+      move.cupboards.push(Cupboard { kind, liters: share + spare })
+    }
+  }
+
+  move
+}
+
+test "when there are only just enough liters, the page says what the model's packing leaves over" (
+  lots: [Lot; 5],
+  spares: [Few; 3],
+) {
+  set_time_limit(120s)
+  move = tight_move(lots, spares)
+  tab = open_tab("/")
+  for stage in [move, move.after(:kept, (_, had) => had == :waiting)] {
+    show(tab, stage.plan())
+    expect_true_words_on_fitting(tab, stage)
   }
 }
 

@@ -1,5 +1,6 @@
 // Measures the belongings against the storage.
 import ./items { Item, Items }
+import ./packing { Placing }
 import ./spaces { Kind, Space }
 
 // How full one kind of storage is, in liters. The load is all that hasn't been let go, since
@@ -74,6 +75,14 @@ pub fn outlook(items: Items, spaces: [Space]) -> Outlook {
   claim (result == :fits) == (items.size > 0 and has_room and each_has_a_place)
   claim (result == :over) == not has_room
   claim (result == :too_big) == (has_room and not each_has_a_place)
+
+  // Nobody is told that things fit, and then arrives with something that won't go in.
+  claim if result == :fits {
+    any placings: List<Placing> {
+      packing.is_possible(placings, items, spaces)
+        and every placing in placings { placing.left_over == 0 }
+    }
+  }
 
   if items.size == 0 { return :nothing_listed }
   if Kind.all.any(kind => gauge(items, spaces, kind).is_over()) { return :over }
