@@ -21,22 +21,38 @@ It's written in Stet, whose pages are experimental. This one has been tried only
 
 ## Open questions
 
-1. **Should "fits" mean that things can be packed?** It goes by each kind's total volume, and by
-   whether each thing alone fits some space. So three trunks of 200 L "fit" two cupboards of 300 L,
-   though only two would go in. The alternative is to give each thing a space, which would
-   sometimes turn down a load that could be packed.
-2. **Do boxed things take up room?** The brief has four verdicts, but its sum names kept, sold,
+1. **Do boxed things take up room?** The brief has four verdicts, but its sum names kept, sold,
    given and undecided. Here boxed counts as undecided, and undecided things take up room, since
    they come along unless they're let go. So boxing never makes things fit. If boxes were meant to
    be stored elsewhere, that would have to change.
-3. **Is "most overfull" a share or an amount?** Here it's the whole percentage that the page shows,
+2. **Is "most overfull" a share or an amount?** Here it's the whole percentage that the page shows,
    and a tie goes to the kind with more liters over. So 100.1% can come before 100.9%. It could be
    the exact share, or the liters alone.
-4. **Should an answer cover what follows it?** After "Split it anyway", sending another piece to a
+3. **Should an answer cover what follows it?** After "Split it anyway", sending another piece to a
    third place gets no warning. And taking back the sale of a lens, after its camera has gone,
    doesn't bring the lens up. Both get a badge, but the queue could ask again.
 
 ## The rules
+
+**Things fit only if this packing finds a place for all that's staying:** kept, boxed or in the
+queue.
+
+1. Within each kind of storage, take things one at a time, largest first, and equal sizes in the
+   order listed. A quantity is that many separate things, which may go in different spaces.
+2. Put each in the space of its kind with the least room left that still holds it, or the first
+   listed of those that tie.
+3. If no space holds it, it's left over. Go on with the rest.
+
+"Too much" and then "Something is too big" come first in the headline. After those comes "Some
+things have no place", with what's left over, largest first. "One more round" offers every kind that
+has something left over. The cabinets, their percentages, "Without this" and the queue's order go by
+volume alone.
+
+**It sometimes turns down a load that cleverer packing would get in.** With two spaces of 100 L, and
+things of 50, 40, 40, 30, 20 and 20 L, the last is left over, though 50 + 30 + 20 and 40 + 40 + 20
+would go in.
+
+## What's proved and what's tested
 
 These are proved, of the code in site/src/rules:
 
@@ -55,9 +71,13 @@ These are proved, of the code in site/src/rules:
   and some of it is still staying. Each time that happens it's in the queue, even if it was kept or
   boxed, and one verdict on the card settles it. A split of the accessory itself counts as its
   answer too, even one that strands it.
-- **Things fit just when** something is listed, no kind of storage is over capacity, and nothing
-  that's staying is bigger than every space of its kind. A space holds its volume, rounded down to a
-  whole liter. The figure for "Without this" is the room that a sale or a gift really leaves.
+- **Things fit just when** something is listed, no kind of storage is over capacity, nothing that's
+  staying is bigger than every space of its kind, and the packing leaves nothing over. A space holds
+  its volume, rounded down to a whole liter. The figure for "Without this" is the room that a sale
+  or a gift really leaves.
+- **The packing could really be done.** Each thing that's placed is whole in one space of its kind,
+  and no space is given more than it holds. For each item, those placed and those left over add up
+  to the number staying. Nothing is left over that would still go in a space of its kind.
 - **A set is broken just when its pieces are bound for different places:** the new home (kept or
   boxed), a sale or a gift. Each time that one is broken, by whatever change, it's among the sets to
   bring up until it's mended or accepted. A verdict on the card gets a warning just if it would
@@ -76,6 +96,9 @@ The proofs stop at the edge of rules/, and cover the calls that return. These ar
   that things fit only by the rule above. site/src/promises.tests compares the headline, the closing
   card, the captions, "Without this", the suggestion, the badges, the warnings, the totals and the
   lists with a plain model, on each side of the limits and through generated moves.
+- The packing is the one that the three steps give. It puts as many of an item into a space as will
+  go, all at once, so that large quantities cost no time, and is compared with a plain model that
+  packs them one at a time.
 - A broken set holds up the queue, and the verdict keys do nothing meanwhile.
 - A set's name is matched whatever its case, and an accessory that's going is marked if something
   that it serves is kept.
@@ -89,8 +112,8 @@ A saved move or a backup is checked as it's read, and refused if its quantities 
 number is out of range or two spaces share an id. Its accessories and sets aren't checked, so a file
 that was edited by hand can have a thing serve something unlisted, or spell one set in two ways.
 
-"Fits" is by volume. The page knows nothing of shapes or of the gaps between things, so measure only
-the room that you'll really use. Quantities, liters and lengths are whole numbers from 1 to 9,999.
+Packing is by volume. The page knows nothing of shapes or of the gaps between things, so measure
+only the room that you'll really use. Quantities, liters and lengths are whole numbers from 1 to 9,999.
 Undo goes back 100 steps, and is forgotten at a reload or when another tab makes a change.
 
 ## The code

@@ -7,6 +7,7 @@ import widgets/toasts
 import ./example
 import ./rules/fit
 import ./rules/items { Item }
+import ./rules/packing
 import ./rules/plan { Plan }
 import ./rules/queue
 import ./rules/spaces { Kind, Space }
@@ -31,6 +32,7 @@ pub live is_example = @store.value.is_example
 pub live is_unreadable = @store.is_unreadable
 pub live gauges = Kind.all.map(kind => fit.gauge(@plan.items, @plan.spaces, kind))
 pub live outlook = fit.outlook(@plan.items, @plan.spaces)
+pub live unplaced = packing.pack(@plan.items, @plan.spaces).filter(placing => placing.left_over > 0)
 pub live entries = queue.entries(@plan)
 pub live broken_set = @plan.broken_sets().first()
 

@@ -1,5 +1,6 @@
 // Phrases that several screens share.
 import ./rules/items { Item }
+import ./rules/packing { Placing }
 import ./rules/tally { Shares, Verdict }
 
 pub fn liters(amount: Int) -> Text { "{amount.with_commas()} L" }
@@ -10,6 +11,11 @@ fn listed(names: [Text]) -> Text {
 }
 
 pub fn names(items: [Item]) -> Text { listed(items.map(item => item.name)) }
+
+// For example, "1 × Trunks and 2 × Lamps".
+pub fn left_over(placings: [Placing]) -> Text {
+  listed(placings.map(placing => "{placing.left_over.with_commas()} × {placing.item.name}"))
+}
 
 // For example, "3 kept, 2 to sell, 1 in the queue".
 pub fn verdicts(shares: Shares, waiting: Int = 0) -> Text {

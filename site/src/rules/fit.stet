@@ -52,29 +52,31 @@ pub fn gauge(items: Items, spaces: [Space], kind: Kind) -> Gauge {
   }
 }
 
-spec fn has_a_place(item: Item, spaces: [Space]) -> Bool {
+spec fn fits_alone(item: Item, spaces: [Space]) -> Bool {
   item.tally.staying() == 0
     or any space in spaces { space.kind == item.kind and item.liters <= space.liters() }
 }
 
 // Two small cupboards don't hold one big thing, whatever they add up to.
 pub fn is_too_big(item: Item, spaces: [Space]) -> Bool {
-  claim result == not has_a_place(item, spaces)
+  claim result == not fits_alone(item, spaces)
 
   not item.is_going()
     and not spaces.any(space => space.kind == item.kind and space.liters() >= item.liters)
 }
 
-pub type Outlook = nothing_listed | over | too_big | fits
+pub type Outlook = nothing_listed | over | too_big | left_over | fits
 
 // This is the one place that decides whether the page may say that things fit.
 pub fn outlook(items: Items, spaces: [Space]) -> Outlook {
   spec has_room = every kind: Kind { room_needed(items, kind) <= room_available(spaces, kind) }
-  spec each_has_a_place = every _, item in items { has_a_place(item, spaces) }
+  spec each_fits_alone = every _, item in items { fits_alone(item, spaces) }
+  spec all_are_placed = every placing in packing.pack(items, spaces) { placing.left_over == 0 }
 
-  claim (result == :fits) == (items.size > 0 and has_room and each_has_a_place)
+  claim (result == :fits) == (items.size > 0 and has_room and each_fits_alone and all_are_placed)
   claim (result == :over) == not has_room
-  claim (result == :too_big) == (has_room and not each_has_a_place)
+  claim (result == :too_big) == (has_room and not each_fits_alone)
+  claim (result == :left_over) == (has_room and each_fits_alone and not all_are_placed)
 
   // Nobody is told that things fit, and then arrives with something that won't go in.
   claim if result == :fits {
@@ -87,5 +89,6 @@ pub fn outlook(items: Items, spaces: [Space]) -> Outlook {
   if items.size == 0 { return :nothing_listed }
   if Kind.all.any(kind => gauge(items, spaces, kind).is_over()) { return :over }
   if items.any((_, item) => is_too_big(item, spaces)) { return :too_big }
+  if packing.pack(items, spaces).any(placing => placing.left_over > 0) { return :left_over }
   :fits
 }

@@ -1,7 +1,7 @@
 // What takes the card's place when the queue is empty.
 import icons { Icon }
 import ../move
-import ../rules/fit { Gauge }
+import ../rules/spaces { Kind }
 import ../steps { Step }
 
 pub view Finished() {
@@ -21,13 +21,13 @@ pub view Finished() {
         <p>"All that you're bringing has a place in the new home."</p>
         <a class="button primary" href={Step.lists.address()}>"See your lists"</a>
       }
-      :over | :too_big => {
+      :over | :too_big | :left_over => {
         <span class="emblem large" data-verdict="box"><Icon name={icons.repeat}/></span>
         <h1>"One more round"</h1>
         <p>"The queue is empty, but what you've kept and boxed needs more room than you have."</p>
-        for gauge in move.gauges if is_short_of_room(gauge) {
-          <button on.click={if event.click_count < 2 { move.reconsider(gauge.kind) }}>
-            "Go through {gauge.kind.label} again"
+        for kind in Kind.all if move.unplaced.any(placing => placing.item.kind == kind) {
+          <button on.click={if event.click_count < 2 { move.reconsider(kind) }}>
+            "Go through {kind.label} again"
           </button>
         }
         <a href={Step.storage.address()}>"Add more storage"</a>
@@ -39,11 +39,4 @@ pub view Finished() {
       </button>
     }
   </article>
-}
-
-fn is_short_of_room(gauge: Gauge) -> Bool {
-  gauge.is_over()
-    or move.plan.items.any(
-      (_, item) => item.kind == gauge.kind and fit.is_too_big(item, move.plan.spaces)
-    )
 }

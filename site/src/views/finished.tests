@@ -1,7 +1,7 @@
 import test_tabs { css }
 import ../rules/samples { plan_of, room, thing }
 import ../rules/tally { Shares }
-import ../visits { open_with }
+import ../visits { open_with, show }
 
 with test_tabs
 
@@ -49,4 +49,23 @@ test "three trunks don't fit two cupboards that hold one each, though the liters
   tab.type("Number kept", "2")
   for target in ["Rest to sell", "Save"] { tab.click(target) }
   expect tab.texts(css(".outlook h2")) == ["Everything fits"]
+}
+
+test "another round is offered for every kind that has something left over" {
+  things = [
+    thing("Trunks", kind: :utility, liters: 200, owned: 3, shares: Shares { kept: 3 }),
+    thing("Toolboxes", kind: :utility, liters: 50, owned: 2, shares: Shares { kept: 2 }),
+    thing("Mugs", kind: :kitchen, owned: 11, shares: Shares { kept: 11 }),
+  ]
+  spaces = [room("Left", :utility, 350), room("Right", :utility, 350), room("Pantry", :kitchen, 10)]
+  var plan = plan_of(things, spaces)
+  tab = open_with(plan)
+  expect tab.texts(css(".outlook h2")) == ["1 L too much"]
+  expect tab.texts(css(".finished button"))
+    == ["Go through Kitchen again", "Go through Utility again"]
+
+  expect plan.divide("Mugs", Shares { kept: 10, sold: 1 })
+  show(tab, plan)
+  expect tab.texts(css(".outlook > *")) == ["Some things have no place", "1 × Trunks"]
+  expect tab.texts(css(".finished button")) == ["Go through Utility again"]
 }

@@ -17,7 +17,7 @@ header {
 
 .outlook h2 { font-size: 2rem; line-height: 1.15; }
 .outlook p { color: var(--muted-foreground); margin: 0.2rem 0 0; overflow-wrap: anywhere; }
-.outlook:is(.over, .too_big) h2 { color: var(--destructive); }
+.outlook:is(.over, .too_big, .left_over) h2 { color: var(--destructive); }
 .outlook.fits h2 { color: var(--success); }
 
 .legend {

@@ -57,6 +57,10 @@ view Headline() {
         <h2>"Something is too big"</h2>
         <p>"No single space of its kind can hold {wording.names(bulky)}."</p>
       }
+      :left_over => {
+        <h2>"Some things have no place"</h2>
+        <p>{wording.left_over(move.unplaced)}</p>
+      }
       :fits => {
         <h2>"Everything fits"</h2>
         <p>"There's room for all that you haven't let go."</p>

@@ -86,3 +86,36 @@ test "as the piles shrink, their list has just the names that pointing at them s
 
   expect not tab.is_visible(css(".piles"))
 }
+
+test "two duvets fit, since the suitcase is packed first and takes the smaller space" {
+  things = [
+    thing("Duvets", kind: :closet, liters: 50, owned: 2),
+    thing("Suitcase", kind: :closet, liters: 60),
+  ]
+  tab = open_with(plan_of(things, [room("Wide", :closet, 100), room("Narrow", :closet, 60)]))
+  expect tab.texts(css(".outlook h2")) == ["Everything fits"]
+}
+
+test "the lamp is left over, though cleverer packing would get it in" {
+  things = [
+    thing("Printer", liters: 50),
+    thing("Crates", liters: 40, owned: 2),
+    thing("Speaker", liters: 30),
+    thing("Basket", liters: 20),
+    thing("Lamp", liters: 20),
+  ]
+  tab = open_with(plan_of(things, [room("Upper", :shelves, 100), room("Lower", :shelves, 100)]))
+  expect tab.texts(css(".outlook > *")) == ["Some things have no place", "1 × Lamp"]
+}
+
+test "the largest quantity is shared among spaces, and what's left over is counted" {
+  books = thing("Books", liters: 2, owned: 9999)
+  tab = open_with(plan_of([books], [room("Upper", :shelves, 9999), room("Lower", :shelves, 9999)]))
+  expect tab.texts(css(".outlook > *")) == ["Some things have no place", "1 × Books"]
+}
+
+test "all that's left over is named, largest first" {
+  things = [thing("Jugs", liters: 6, owned: 2), thing("Urns", liters: 7, owned: 8), thing("Cup")]
+  tab = open_with(plan_of(things, List.filled_by(7, i => room("Niche {i}", :shelves, 10))))
+  expect tab.texts(css(".outlook p")) == ["1 × Urns and 2 × Jugs"]
+}
