@@ -52,6 +52,10 @@ volume alone.
 things of 50, 40, 40, 30, 20 and 20 L, the last is left over, though 50 + 30 + 20 and 40 + 40 + 20
 would go in.
 
+**A saved move that can't be read gets a warning,** which offers its text exactly as it was. That
+stays, in every tab and through changes and reloads, until it's dismissed, which deletes the text. A
+later unreadable move gets a warning of its own, beside any that's still there.
+
 ## What's proved and what's tested
 
 These are proved, of the code in site/src/rules:
@@ -102,8 +106,9 @@ The proofs stop at the edge of rules/, and cover the calls that return. These ar
 - A broken set holds up the queue, and the verdict keys do nothing meanwhile.
 - A set's name is matched whatever its case, and an accessory that's going is marked if something
   that it serves is kept.
-- The forms, saving, backups, Undo and use from two tabs. Starting afresh or loading the example
-  asks before it replaces any work. A double click or a held key gives one verdict.
+- The forms, saving, backups, the warning of an unreadable move, Undo and use from two tabs.
+  Starting afresh or loading the example asks before it replaces any work. A double click or a held
+  key gives one verdict.
 - An open form takes in what another tab saves, and asks about a field that both have changed. It
   ignores a click outside it, and asks before Back or a reload would lose an entry. It closes if
   another tab removes what it's about. A name under "An accessory for" has to be picked or cleared.

@@ -19,8 +19,10 @@ Saved is Json
 
 fn example_move() -> Saved { Saved { plan: example.plan(), is_example: true } }
 
+pub const storage_key = "move"
+
 live store =
-  storage.slot("move", example_move(), area: :unsent, on.outside_change: forget_history())
+  storage.slot(storage_key, example_move(), area: :unsent, on.outside_change: forget_history())
 
 var history = History<Saved>.new(max_steps: 100)
 
@@ -29,7 +31,6 @@ pub var news = ""
 
 pub live plan = @store.value.plan
 pub live is_example = @store.value.is_example
-pub live is_unreadable = @store.is_unreadable
 pub live gauges = Kind.all.map(kind => fit.gauge(@plan.items, @plan.spaces, kind))
 pub live outlook = fit.outlook(@plan.items, @plan.spaces)
 pub live unplaced = packing.pack(@plan.items, @plan.spaces).filter(placing => placing.left_over > 0)
@@ -41,6 +42,12 @@ pub live current = if @broken_set is none { @entries.first() } else { none }
 
 pub live can_undo = @history.can_undo()
 pub live can_redo = @history.can_redo()
+
+// This looks afresh, since another tab may have saved a good move that this one hasn't heard of.
+pub fn is_unreadable() -> Bool {
+  @store.read_again()
+  @store.is_unreadable
+}
 
 // Makes a change as one step for Undo.
 fn take_step(description: Str, make_change: pure fn(edit Saved)) {

@@ -1,5 +1,5 @@
 // A saved move that can't be read has to stay within its owner's reach, whatever they do next.
-import test_tabs { BrowserTab, css, open_tab }
+import test_tabs { BrowserTab, css, open_tab, wait }
 
 with test_tabs
 
@@ -13,6 +13,7 @@ type Step = damage(Damage) | give_verdict | undo | load_example | reload | dismi
 
 // Downloads what each warning offers.
 fn offered(tab: BrowserTab) -> List<Text> {
+  wait(1s)  // A browser drops downloads past the tenth in a second.
   earlier = tab.downloads().size
   for nth in 1..=tab.count(css(".unreadable")) {
     tab.click(css(".unreadable:nth-child({nth}) button", text: "Download its text"))
@@ -50,4 +51,64 @@ test "in every tab, each unreadable move is offered exactly as it was until it's
 
     for other in tabs { expect offered(other).sorted() == unanswered.sorted() }
   }
+}
+
+fn open_damaged() -> BrowserTab {
+  tab = open_tab("/")
+  tab.store(:unsent, "move", "[1, 2")
+  tab.reload()
+  tab
+}
+
+test "a warning that's dismissed before any change stays gone, until the move is damaged again" {
+  tab = open_damaged()
+  tab.click("Dismiss")
+  for _ in 0..2 {
+    tab.reload()
+    expect offered(tab).is_empty()
+    tab.press("k")
+  }
+
+  tab.store(:unsent, "move", "[1, 2")
+  expect offered(tab) == ["[1, 2"]
+}
+
+test "an unreadable move is still offered after another is written straight over it" {
+  tab = open_damaged()
+  tab.store(:unsent, "move", "")
+  expect offered(tab).sorted() == ["", "[1, 2"]
+}
+
+test "damage that a tab hasn't heard of is offered once it saves over it" {
+  tab = open_tab("/")
+  tab.press("k")
+  tab.store(:unsent, "move", "[1, 2", is_heard: false)
+  tab.press(each("k", "ctrl+z"))
+  expect offered(tab) == ["[1, 2"]
+}
+
+test "dismissing a warning leaves alone a move that another tab has saved since" {
+  tab = open_damaged()
+  saved = `{"plan":{"items":{},"spaces":[]}}`
+  tab.store(:unsent, "move", saved, is_heard: false)
+  tab.click("Dismiss")
+  expect tab.stored(:unsent, "move") == saved and offered(tab).is_empty()
+}
+
+test "with the browser's storage full, the text is offered, and dismissing it loses no verdict" {
+  tab = open_damaged()
+  tab.set_storage_full(true)
+  tab.press("s")
+  expect offered(tab) == ["[1, 2"]
+  tab.click(css(".unreadable button", text: "Dismiss"))
+  expect offered(tab).is_empty() and tab.texts(css("h1")) == ["Camera lenses"]
+}
+
+test "a double click dismisses one warning" {
+  set_time_limit(120s)
+  tab = open_damaged()
+  tab.press("k")
+  tab.store(:unsent, "move", "[3, 4")
+  tab.double_click(css(".unreadable:first-child button", text: "Dismiss"))
+  expect offered(tab).size == 1
 }

@@ -11,3 +11,6 @@
 }
 
 .example button { flex: none; }
+
+.unreadable { display: flex; flex-wrap: wrap; align-items: center; gap: 0.5rem 1rem; }
+.unreadable p { flex: 1 1 20rem; max-width: none; margin: 0; }

@@ -7,6 +7,7 @@ import widgets/dialog
 import widgets/menus
 import ../move
 import ../steps { Step }
+import ../unreadable
 
 pub view MoveMenu() {
   var is_opening = false
@@ -24,11 +25,7 @@ pub view MoveMenu() {
 }
 
 pub view Banners() {
-  if move.is_unreadable {
-    <p class="alert danger screen-only" role="alert">
-      "The move that was saved in this browser couldn't be read. If you have a backup, open it from the menu."
-    </p>
-  }
+  for text in unreadable.texts { <Unreadable text={text}/> }
   if move.is_example {
     <p class="example screen-only">
       <span>
@@ -40,6 +37,23 @@ pub view Banners() {
       <button class="small" on.click={start_afresh()}>"Start my own"</button>
     </p>
   }
+}
+
+view Unreadable(text: Str) {
+  <div class="alert danger screen-only unreadable">
+    <p role="alert">
+      "A move that was saved in this browser couldn't be read. Download its text and repair it, then open that or a backup from the menu. Dismissing this deletes the text."
+    </p>
+    <div class="row">
+      <button class="small" on.click={Files.download(File([text], "unreadable-move.json"))}>
+        "Download its text"
+      </button>
+      // The second half of a double click would land on the next warning.
+      <button class="small" on.click={if event.click_count < 2 { unreadable.dismiss(text) }}>
+        "Dismiss"
+      </button>
+    </div>
+  </div>
 }
 
 fn may_replace() -> Bool {
