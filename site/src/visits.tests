@@ -16,6 +16,12 @@ pub fn show(tab: BrowserTab, plan: Plan) {
   tab.store(:unsent, "move", "\{\"plan\":{json.encode(plan)}}")
 }
 
+pub fn open_backup(tab: BrowserTab, text: Str) {
+  tab.add_file("backup.json", "application/json", text.bytes)
+  for target in ["More", "Open a backup"] { tab.click(target) }
+  tab.type("Choose a file", "backup.json")
+}
+
 pub fn click_beside_dialog(tab: BrowserTab) {
   tab.point_at(css("dialog"), -20.0, 20.0)
   tab.pointer_down()
