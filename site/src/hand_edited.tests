@@ -1,8 +1,8 @@
 // A backup or a saved move may have been edited by hand, into something that no form would save.
 import json
-import test_tabs { css, open_tab }
+import test_tabs { BrowserTab, css, open_tab }
 import ./rules/items { Item }
-import ./rules/samples { thing, things }
+import ./rules/samples { plan_of, thing, things }
 import ./rules/tally { Shares }
 import ./visits { open_backup }
 
@@ -28,4 +28,50 @@ test "a backup that was edited by hand hides neither a broken set nor a stranded
   tab.click("Split it anyway")
   expect tab.texts(css("h1")) == ["Lens"]
   expect tab.has_text(css(".suggestion"), "everything it serves: Camera.")
+}
+
+type Name = a | b | c | d | unlisted
+type Few = Int where 0 <= it <= 2
+
+table Spelling | text: Str {
+  capital      | "Café set"
+  lower        | "café set"
+  padded       | " CAFÉ SET "
+  another      | "Cafe set"
+}
+
+data Sketch { kept: Few, sold: Few, boxed: Few, serves: [Name?; 3], set: Spelling? }
+
+fn backup_from(tab: BrowserTab) -> Text {
+  for target in ["More", "Download a backup"] { tab.click(target) }
+  (tab.downloads().last() else panic("nothing was downloaded")).text()
+}
+
+test "a backup or a saved move opens as if each thing in it had been entered in the form" (
+  sketches: [Sketch; 4],
+  is_backup: Bool,
+) {
+  set_time_limit(120s)
+  listed = List.filled_by(sketches.size, i => {
+    sketch = sketches[i]
+    thing(
+      Name.all[i].name,
+      owned: 6,
+      shares: Shares { kept: sketch.kept, sold: sketch.sold, boxed: sketch.boxed },
+      serves: sketch.serves.filter_map(served => served.map(it => "{it.name}")),
+      set: sketch.set.map(it => "{it.text}"),
+    )
+  })
+
+  tab = open_tab("/")
+  if is_backup {
+    open_backup(tab, file_of(listed))
+  } else {
+    tab.store(:unsent, "move", file_of(listed))
+  }
+
+  opened = backup_from(tab)
+
+  // Each is entered twice, so that it can serve one that's listed after it.
+  expect opened == `{"plan":` + json.encode(plan_of(listed + listed)) + `,"is_example":false}`
 }
