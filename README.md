@@ -114,8 +114,11 @@ The proofs stop at the edge of rules/, and cover the calls that return. These ar
   another tab removes what it's about. A name under "An accessory for" has to be picked or cleared.
 
 A saved move or a backup is checked as it's read, and refused if its quantities don't add up, a
-number is out of range or two spaces share an id. Its accessories and sets aren't checked, so a file
-that was edited by hand can have a thing serve something unlisted, or spell one set in two ways.
+number is out of range or two spaces share an id. Otherwise it's read as the form would save it, even
+if it was edited by hand. That's proved to change no quantity and no verdict, to leave each thing
+serving just the other listed things that it named, and to give each set one spelling. It's only
+tested that this is the spelling of the set's first listed piece, and that "Split it anyway" stands
+whichever spelling it was given under.
 
 Packing is by volume. The page knows nothing of shapes or of the gaps between things, so measure
 only the room that you'll really use. Quantities, liters and lengths are whole numbers from 1 to 9,999.

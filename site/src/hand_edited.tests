@@ -75,3 +75,10 @@ test "a backup or a saved move opens as if each thing in it had been entered in 
   // Each is entered twice, so that it can serve one that's listed after it.
   expect opened == `{"plan":` + json.encode(plan_of(listed + listed)) + `,"is_example":false}`
 }
+
+test "the answers in a hand-edited file stand, under either spelling of the set" {
+  answers = `"kept_anyway":["Lens"],"split_anyway":["` + each("China", "china") + `"],"spaces"`
+  tab = open_tab("/")
+  open_backup(tab, file_of(camera_and_china()).replace(`"spaces"`, answers))
+  expect tab.texts(css("h1")) == ["One more round"]
+}

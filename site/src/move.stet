@@ -19,10 +19,21 @@ Saved is Json
 
 fn example_move() -> Saved { Saved { plan: example.plan(), is_example: true } }
 
+// The saved move and a backup both come in through here.
+fn read_move(text: Str) -> Saved? {
+  saved = try json.try_decode<Saved>(text)
+  Saved { ..saved, plan: saved.plan.tidied() }
+}
+
 pub const storage_key = "move"
 
-live store =
-  storage.slot(storage_key, example_move(), area: :unsent, on.outside_change: forget_history())
+live store = storage.slot(
+  storage_key,
+  example_move(),
+  from_text: read_move,
+  area: :unsent,
+  on.outside_change: forget_history(),
+)
 
 var history = History<Saved>.new(max_steps: 100)
 
@@ -122,7 +133,7 @@ pub fn backup() -> Text { json.encode(@store.value) }
 
 // Returns false, and changes nothing, if the text isn't a backup.
 pub fn restore(text: Str) -> Bool {
-  restored = json.try_decode<Saved>(text) else return false
+  restored = read_move(text) else return false
   take_step("Opened the backup.", saved => saved = copy restored)
   true
 }

@@ -135,6 +135,56 @@ fn Plan.set_spelling(self, name: Str, own_id: Str) -> Text {
   name
 }
 
+// Reads a plan that may have been edited by hand as `put_item` would have saved it.
+pub fn Plan.tidied(self) -> Plan {
+  claim result.spaces == @spaces and result.items.keys() == @items.keys()
+  claim result.last_decided == @last_decided and result.kept_anyway == @kept_anyway
+
+  // No quantity or verdict changes, and a thing serves just the other listed things that it named.
+  claim every id, before in @items {
+    result.items.get(id) is some(after)
+      and after == Item { ..before, serves: after.serves, set: after.set }
+      and after.serves == before.serves.filter(served => served != id and @items.has(served))
+  }
+
+  // Each piece stays in its set, and no set is spelled in two ways.
+  claim every id, before in @items {
+    result.items.get(id) is some(after) and set_key(after) == set_key(before)
+  }
+
+  claim every _, one in result.items {
+    every _, other in result.items { set_key(one) != set_key(other) or one.set == other.set }
+  }
+
+  spellings = sets.first_spellings(@items)
+  var items = copy @items, split_anyway = copy @split_anyway
+  for id, edit item in items {
+    invariant every other, before in @items {
+      items.get(other) is some(after)
+        and if _rest.has(other) {
+          after == before
+        } else {
+          after == Item { ..before, serves: after.serves, set: after.set }
+            and after.serves
+              == before.serves.filter(served => served != other and @items.has(served))
+            and after.set == (if set_key(before) is some(key) { spellings.get(key) } else { none })
+        }
+    }
+
+    item.serves.retain(served => served != id and @items.has(served))
+    name = copy item.set else continue
+    spelling = spellings[unicode.name_key(name)]
+    item.set = spelling
+
+    // A split that was accepted under any of the set's spellings stays accepted.
+    if split_anyway.has(name) and not split_anyway.has(spelling) { split_anyway.push(spelling) }
+  }
+
+  Plan { ..self, items, split_anyway }
+}
+
+spec fn set_key(item: Item) -> Text? { item.set.map(name => unicode.name_key(name)) }
+
 pub fn Plan.remove_item(edit self, id: Str) {
   claim @spaces == old @spaces
   claim every other, _ in @items { other != id and (old @items).has(other) }

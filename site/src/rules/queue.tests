@@ -130,3 +130,9 @@ test "whatever came before, the queue ends having asked about each thing at most
   expect order(plan).is_empty() and plan.items.all((_, item) => item.tally.waiting == 0)
   expect asked.all(name => asked.count(other => other == name) <= 2)
 }
+
+test "reading back a move that the page saved changes nothing" (steps: List<Step>) {
+  var plan = plan_of(Name.all.map(id => thing(id.name)))
+  for step in steps { apply(edit plan, step) }
+  expect plan.tidied() == plan
+}

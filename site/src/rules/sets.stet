@@ -1,4 +1,5 @@
 // Notices when the pieces of a set are being sent to different places.
+import unicode
 import ./items { Item, Items }
 import ./tally { Shares, Tally }
 
@@ -14,6 +15,21 @@ pub fn names(items: Items) -> List<Text> {
   }
 
   found
+}
+
+// How each set's first listed piece spells its name, under that name's `name_key`.
+pub fn first_spellings(items: Items) -> Map<Text, Text> {
+  claim every key, name in result { key == unicode.name_key(name) }
+  claim every _, item in items {
+    if item.set is some(name) { result.has(unicode.name_key(name)) }
+  }
+
+  var spellings = Map<Text, Text>()
+  for _, item in items {
+    if item.set is some(name) { _ = spellings.get_or_insert(unicode.name_key(name), name) }
+  }
+
+  spellings
 }
 
 pub fn pieces(items: Items, name: Str) -> List<Item> {
