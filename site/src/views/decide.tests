@@ -1,5 +1,6 @@
 import test_tabs { css, open_tab }
 import ../rules/samples { plan_of, room, thing }
+import ../rules/spaces { Space }
 import ../rules/tally { Shares }
 import ../visits { open_with }
 
@@ -52,4 +53,12 @@ test "a double click gives one verdict, and it outlasts a reload" {
   tab.double_click("Sell")
   tab.reload()
   expect tab.texts(css("h1")) == ["Camera lenses"]
+}
+
+test "a ring box that holds less than a liter is still listed storage" {
+  ring_box = Space { id: "a", name: "Ring box", kind: :drawers, width: 9, depth: 9, height: 9 }
+  tab = open_with(plan_of([thing("Watch", kind: :drawers)], [ring_box]))
+  expect tab.texts(css(".verdict-card .eyebrow")) == ["Drawers · no space holds a liter"]
+  for target in ["Storage", "Remove Ring box", "Decide"] { tab.click(target) }
+  expect tab.texts(css(".verdict-card .eyebrow")) == ["Drawers · no storage listed"]
 }
