@@ -1,8 +1,8 @@
 import test_tabs { css, open_tab }
 import ../rules/samples { plan_of, room, thing }
-import ../rules/spaces { Space }
+import ../rules/spaces { Kind, Space }
 import ../rules/tally { Shares }
-import ../visits { open_with }
+import ../visits { open_with, show }
 
 with test_tabs
 
@@ -61,4 +61,26 @@ test "a ring box that holds less than a liter is still listed storage" {
   expect tab.texts(css(".verdict-card .eyebrow")) == ["Drawers · no space holds a liter"]
   for target in ["Storage", "Remove Ring box", "Decide"] { tab.click(target) }
   expect tab.texts(css(".verdict-card .eyebrow")) == ["Drawers · no storage listed"]
+}
+
+test "the card says that no storage is listed just when its kind has no space, however small" {
+  set_time_limit(120s)
+  kind = Kind.all[each(0..Kind.all.size)]
+  others = Kind.all.filter(other => other != kind).map(other => room(other.name, other, 9))
+
+  // These two are just under a liter, and together they still hold none.
+  tin = Space { id: "a", name: "Tin", kind, width: 9, depth: 3, height: 37 }
+  tube = Space { id: "b", name: "Tube", kind, width: 1, depth: 1, height: 61, unit: :inches }
+  cases: List<(List<Space>, Text)> = [
+    ([], "no storage listed"),
+    ([tin], "no space holds a liter"),
+    ([tin, tube], "no space holds a liter"),
+    ([tin, room("Jar", kind, 1)], "100% full"),
+  ]
+
+  tab = open_tab("/")
+  for (spaces, words) in cases {
+    show(tab, plan_of([thing("Watch", kind: kind)], others + spaces))
+    expect tab.texts(css(".verdict-card .eyebrow")) == ["{kind.label} · {words}"]
+  }
 }
