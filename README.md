@@ -90,8 +90,8 @@ These are proved, of the code in site/src/rules:
   the accessories of what the latest verdict, split or mending let go, then those of other things
   that are going, then the other pieces of a set that has been begun, and then the rest. Within each
   of those, fuller storage comes first, by its percentage rounded up to a whole number, and a kind
-  with no storage is the fullest. Within a kind, the longest unused come first, and then the
-  bulkiest.
+  where no space holds a liter is the fullest. Within a kind, the longest unused come first, and
+  then the bulkiest.
 
 The proofs stop at the edge of rules/, and cover the calls that return. These are only tested:
 

@@ -12,8 +12,8 @@ pub fn Gauge.is_over(self) -> Bool { @load > @capacity }
 // This is negative when there's room to spare.
 pub fn Gauge.excess(self) -> Int { @load - @capacity }
 
-// It's rounded up, so that storage that's just over never reads 100%. It's none if there's no
-// storage of this kind.
+// It's rounded up, so that storage that's just over never reads 100%. It's none if no space of this
+// kind holds a liter, which doesn't mean that none is listed.
 pub fn Gauge.percent(self) -> Int? {
   claim (result is none) == (@capacity <= 0)
   claim if result is some(percent) {

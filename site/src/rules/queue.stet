@@ -50,7 +50,7 @@ fn reason_for(plan: Plan, item: Item) -> Reason {
   if is_begun { :set_begun } else { :room }
 }
 
-// A kind that has no storage at all is the fullest that there can be.
+// A kind that has not a liter of storage is the fullest that there can be.
 fn fullness(gauge: Gauge) -> Int { gauge.percent() else Int.max_value() }
 
 spec fn is_as_full(gauge: Gauge, other: Gauge) -> Bool {

@@ -48,10 +48,12 @@ pub view Card(entry: Entry, on.split) {
 
 fn why_now(entry: Entry) -> Text {
   kind = entry.item.kind.label
+  has_storage = move.plan.spaces.any(space => space.kind == entry.item.kind)
   match entry.reason {
     :serves_latest | :serves_earlier => "{kind} · an accessory"
     :set_begun => "{kind} · the rest of a set"
     :room if entry.gauge.percent() is some(percent) => "{kind} · {percent.with_commas()}% full"
+    :room if has_storage => "{kind} · no space holds a liter"
     :room => "{kind} · no storage listed"
   }
 }
