@@ -19,19 +19,6 @@ It's written in Stet, whose pages are experimental. This one has been tried only
     stet prove          # proves the claims
     stet release        # writes the site to site/dist
 
-## Open questions
-
-1. **Do boxed things take up room?** The brief has four verdicts, but its sum names kept, sold,
-   given and undecided. Here boxed counts as undecided, and undecided things take up room, since
-   they come along unless they're let go. So boxing never makes things fit. If boxes were meant to
-   be stored elsewhere, that would have to change.
-2. **Is "most overfull" a share or an amount?** Here it's the whole percentage that the page shows,
-   and a tie goes to the kind with more liters over. So 100.1% can come before 100.9%. It could be
-   the exact share, or the liters alone.
-3. **Should an answer cover what follows it?** After "Split it anyway", sending another piece to a
-   third place gets no warning. And taking back the sale of a lens, after its camera has gone,
-   doesn't bring the lens up. Both get a badge, but the queue could ask again.
-
 ## The rules
 
 **Things fit only if this packing finds a place for all that's staying:** kept, boxed or in the
@@ -51,6 +38,14 @@ volume alone.
 **It sometimes turns down a load that cleverer packing would get in.** With two spaces of 100 L, and
 things of 50, 40, 40, 30, 20 and 20 L, the last is left over, though 50 + 30 + 20 and 40 + 40 + 20
 would go in.
+
+**Boxed things count as undecided, and take up room.** So boxing never makes things fit.
+
+**"Most overfull" is the whole percentage shown, and then the liters over.** So 100.1% can come
+before 100.9%.
+
+**An answer covers what follows it.** "Split it anyway" stands until the set is whole again, and
+changing an accessory's own verdict counts as its answer.
 
 **A saved move that can't be read gets a warning,** which offers its text exactly as it was. That
 stays, in every tab and through changes and reloads, until it's dismissed, which deletes the text. A
@@ -90,8 +85,8 @@ These are proved, of the code in site/src/rules:
   the accessories of what the latest verdict, split or mending let go, then those of other things
   that are going, then the other pieces of a set that has been begun, and then the rest. Within each
   of those, fuller storage comes first, by its percentage rounded up to a whole number, and a kind
-  where no space holds a liter is the fullest. Within a kind, the longest unused come first, and
-  then the bulkiest.
+  where no space holds a liter is the fullest. A tie goes to the kind with more liters over. Within
+  a kind, the longest unused come first, and then the bulkiest.
 
 The proofs stop at the edge of rules/, and cover the calls that return. These are only tested:
 

@@ -54,6 +54,10 @@ fn reason_for(plan: Plan, item: Item) -> Reason {
 fn fullness(gauge: Gauge) -> Int { gauge.percent() else Int.max_value() }
 
 spec fn is_as_full(gauge: Gauge, other: Gauge) -> Bool {
+  if gauge.percent() == other.percent() {
+    return gauge.load - gauge.capacity >= other.load - other.capacity
+  }
+
   percent = gauge.percent() else return true
   other.percent() is some(others) and percent >= others
 }

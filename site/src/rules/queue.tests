@@ -20,6 +20,14 @@ test "the queue starts with the fullest kind of storage, and moves on as that em
   expect order(plan) == ["Hammer", "Coats", "Wok"]
 }
 
+test "of two kinds that both read 101%, the one with more liters over comes first" {
+  plan = plan_of(
+    [thing("Pans", kind: :kitchen, liters: 112), thing("Coats", kind: :closet, liters: 2002)],
+    [room("Pantry", :kitchen, 111), room("Closet", :closet, 2000)],
+  )
+  expect order(plan) == ["Coats", "Pans"]
+}
+
 test "within a kind, the longest unused come first, and then the bulkiest" {
   plan = plan_of([
     thing("Speakers", liters: 90, last_use: :this_week),
