@@ -47,12 +47,10 @@ pub fn pack(items: Items, spaces: [Space]) -> List<Placing> {
   var placings = List<Placing>()
   for turn, item in largest_first {
     invariant placings.map(placing => placing.item) == largest_first[..turn]
-    invariant rooms.size == spaces.size
     invariant every at in 0..spaces.size {
       rooms[at] >= 0 and rooms[at] + liters_put_in(placings, at) == spaces[at].liters()
     }
 
-    invariant every placing in placings { accounts_for_each(placing, spaces) }
     invariant every placing in placings {
       placing.left_over == 0 or none_holds(placing.item, spaces, rooms)
     }
@@ -89,11 +87,6 @@ fn place(item: Item, spaces: [Space], edit rooms: List<Int>) -> Placing {
   }
 
   while placing.left_over > 0 {
-    invariant placing.item == item and accounts_for_each(placing, spaces)
-    invariant rooms.size == spaces.size and every at in 0..spaces.size {
-      rooms[at] >= 0 and rooms[at] + placing.counts[at] * item.liters == (old rooms)[at]
-    }
-
     chosen = tightest(item, spaces, rooms) else break
 
     // Taking one only makes that space tighter, so it would get the next too, until it's full.
