@@ -109,21 +109,22 @@ The proofs stop at the edge of rules/, and cover the calls that return. These ar
   another tab removes what it's about. A name under "An accessory for" has to be picked or cleared.
 
 A saved move or a backup is checked as it's read, and refused if its quantities don't add up, a
-number is out of range or two spaces share an id. Otherwise it's read as the form would save it, even
-if it was edited by hand. That's proved to change no quantity and no verdict, to leave each thing
-serving just the other listed things that it named, and to give each set one spelling. It's only
-tested that this is the spelling of the set's first listed piece, and that "Split it anyway" stands
-whichever spelling it was given under.
+number is out of range or two spaces share an id. Otherwise it's read as the form would save it,
+even if it was edited by hand. That's proved to change no quantity and no verdict, to leave each
+thing serving just the other listed things that it named, and to give each set one spelling. It's
+only tested that this is the spelling of the set's first listed piece, and that "Split it anyway"
+stands whichever spelling it was given under.
 
 Packing is by volume. The page knows nothing of shapes or of the gaps between things, so measure
-only the room that you'll really use. Quantities, liters and lengths are whole numbers from 1 to 9,999.
-Undo goes back 100 steps, and is forgotten at a reload or when another tab makes a change.
+only the room that you'll really use. Quantities, liters and lengths are whole numbers from 1 to
+9,999. Undo goes back 100 steps, and is forgotten at a reload or when another tab makes a change.
 
 ## The code
 
 In site/src, rules/ has the rules, with no state or views. move.stet holds the saved move and makes
-every change to it. views/ has the screens, with their styles and page tests beside them.
-model.tests is the plain model. It repeats the rules on purpose, so don't have it call them.
+every change to it, and unreadable.stet looks after any that couldn't be read. views/ has the
+screens, with their styles and page tests beside them. model.tests is the plain model. It repeats
+the rules on purpose, so don't have it call them.
 
 The page uses Stet's look, icons, data table, undo, drafts, dialogs, toasts, tabs, menus, tooltips,
 shortcuts, comboboxes and file button. It leaves out extra/sortable, since the queue's order is
