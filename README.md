@@ -4,10 +4,11 @@ A decluttering queue for someone who's moving to a smaller home. It draws the ne
 five cabinets, piles whatever doesn't fit on top, and brings up your things one at a time.
 
 1. **Belongings.** List what you own, with rough sizes, last use, accessories and sets.
-2. **Storage.** List the closets, shelves and cupboards that you'll have.
+2. **Storage.** List the closets, shelves and cupboards that you'll have, and see what goes in each.
+   To overrule that, click a line and pin things to a space. The card and Belongings can pin too.
 3. **Decide.** Keep (K), sell (S), give away (G) or box for later (B), or split a quantity among
    those. Ctrl+Z undoes a step. To change an older verdict, click it under Belongings.
-4. **Lists.** Print a sheet for each destination.
+4. **Lists.** Print a sheet for each destination, and one to unpack by.
 
 A first visit opens an example, and "Start my own" clears it. There's no server. The move is saved
 in the browser, and the menu downloads or opens a backup.
@@ -24,20 +25,44 @@ It's written in Stet, whose pages are experimental. This one has been tried only
 **Things fit only if this packing finds a place for all that's staying:** kept, boxed or in the
 queue.
 
-1. Within each kind of storage, take things one at a time, largest first, and equal sizes in the
-   order listed. A quantity is that many separate things, which may go in different spaces.
-2. Put each in the space of its kind with the least room left that still holds it, or the first
-   listed of those that tie.
-3. If no space holds it, it's left over. Go on with the rest.
+1. Take things one at a time, largest first, and equal sizes in the order listed. A quantity is that
+   many separate things, which may go in different spaces.
+2. Begin with the pinned ones. Put each where it's pinned. If that space no longer holds it, it's
+   left over, and is never put elsewhere.
+3. Then put each unpinned one in the space of its kind with the least room left that still holds it,
+   or the first listed of those that tie. If no space holds it, it's left over.
 
-"Too much" and then "Something is too big" come first in the headline. After those comes "Some
-things have no place", with what's left over, largest first. "One more round" offers every kind that
-has something left over. The cabinets, their percentages, "Without this" and the queue's order go by
-volume alone.
+"Too much" and then "Something is too big", which is only about unpinned things, come first in the
+headline. After those comes "Some things have no place", with what's left over, largest first. The
+cabinets, their percentages, "Without this" and the queue's order go by volume alone.
 
 **It sometimes turns down a load that cleverer packing would get in.** With two spaces of 100 L, and
 things of 50, 40, 40, 30, 20 and 20 L, the last is left over, though 50 + 30 + 20 and 40 + 40 + 20
-would go in.
+would go in. Pinning both 40s to the second space gets them in.
+
+**Storage and the Unpacking sheet show that packing,** with a line for each item in each space, and
+"No place yet" for what's left over. Lines go largest thing first, and then in the order listed.
+Under Storage, a long list shows its first ten lines, and the rest unfold. On the sheet, a line says
+"Not all decided" if any of that item is boxed or in the queue, as a kept accessory is when it has
+been stranded.
+
+**Any number of an item can be pinned to each space, of any kind,** unless that's more in all than
+are staying. Lack of room never refuses a pin. Pinning gives no verdict, and is one step for Undo.
+
+**A pinned thing counts in its space's kind instead of its own, even if it's left over.**
+
+- An item's turn in the queue, its card's caption and "Without this" go by the fullest kind that any
+  of it counts in. A tie goes to the leftmost cabinet.
+- "One more round" offers each kind in which something left over counts, and that kind's cabinet has
+  no ornament. Going through it again takes back what's kept or boxed of every item that has any
+  counted there, and leaves the pins.
+- A pin doesn't say which ones are meant. The cabinets draw the kept ones as the pinned ones, then
+  the boxed, and then those in the queue.
+
+**When fewer are staying, the unpinned ones go first.** Then pins come off, from the last listed
+space backward. Taking a verdict back doesn't restore them, but Undo does. Removing a space unpins
+what was pinned to it, and any other correction leaves the pins alone. In a file that was edited by
+hand, pins to an unlisted space are dropped, and then any excess comes off in the same way.
 
 **Boxed things count as undecided, and take up room.** So boxing never makes things fit.
 
