@@ -5,6 +5,7 @@ import uuid
 import extra/undo { History }
 import widgets/toasts
 import ./example
+import ./rules/contents
 import ./rules/fit
 import ./rules/items { Item }
 import ./rules/packing
@@ -44,7 +45,9 @@ pub live plan = @store.value.plan
 pub live is_example = @store.value.is_example
 pub live gauges = Kind.all.map(kind => fit.gauge(@plan.items, @plan.spaces, kind))
 pub live outlook = fit.outlook(@plan.items, @plan.spaces)
-pub live unplaced = packing.pack(@plan.items, @plan.spaces).filter(placing => placing.left_over > 0)
+pub live placings = packing.pack(@plan.items, @plan.spaces)
+pub live unplaced = contents.left_over(@placings)
+pub live short_kinds = Kind.all.filter(kind => @unplaced.any(line => line.item.kind == kind))
 pub live entries = queue.entries(@plan)
 pub live broken_set = @plan.broken_sets().first()
 

@@ -27,3 +27,8 @@ pub fn click_beside_dialog(tab: BrowserTab) {
   tab.pointer_down()
   tab.pointer_up()
 }
+
+// What Storage says of the packing, from top to bottom.
+pub fn storage_shown(tab: BrowserTab) -> List<Text> {
+  tab.texts(css(":is(.no-place, .space) :is(h2, .number, .what, .pinned)"))
+}

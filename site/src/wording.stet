@@ -1,6 +1,6 @@
 // Phrases that several screens share.
+import ./rules/contents { Line }
 import ./rules/items { Item }
-import ./rules/packing { Placing }
 import ./rules/tally { Shares, Verdict }
 
 pub fn liters(amount: Int) -> Text { "{amount.with_commas()} L" }
@@ -12,10 +12,10 @@ fn listed(names: [Text]) -> Text {
 
 pub fn names(items: [Item]) -> Text { listed(items.map(item => item.name)) }
 
+pub fn line(packed: Line) -> Text { "{packed.count.with_commas()} × {packed.item.name}" }
+
 // For example, "1 × Trunks and 2 × Lamps".
-pub fn left_over(placings: [Placing]) -> Text {
-  listed(placings.map(placing => "{placing.left_over.with_commas()} × {placing.item.name}"))
-}
+pub fn left_over(lines: [Line]) -> Text { listed(lines.map(line)) }
 
 // For example, "3 kept, 2 to sell, 1 in the queue".
 pub fn verdicts(shares: Shares, waiting: Int = 0) -> Text {

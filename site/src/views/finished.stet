@@ -1,7 +1,6 @@
 // What takes the card's place when the queue is empty.
 import icons { Icon }
 import ../move
-import ../rules/spaces { Kind }
 import ../steps { Step }
 
 pub view Finished() {
@@ -25,7 +24,7 @@ pub view Finished() {
         <span class="emblem large" data-verdict="box"><Icon name={icons.repeat}/></span>
         <h1>"One more round"</h1>
         <p>"The queue is empty, but what you've kept and boxed needs more room than you have."</p>
-        for kind in Kind.all if move.unplaced.any(placing => placing.item.kind == kind) {
+        for kind in move.short_kinds {
           <button on.click={if event.click_count < 2 { move.reconsider(kind) }}>
             "Go through {kind.label} again"
           </button>

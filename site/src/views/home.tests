@@ -94,6 +94,7 @@ test "two duvets fit, since the suitcase is packed first and takes the smaller s
   ]
   tab = open_with(plan_of(things, [room("Wide", :closet, 100), room("Narrow", :closet, 60)]))
   expect tab.texts(css(".outlook h2")) == ["Everything fits"]
+  expect tab.count(css(".ornament")) == 1
 }
 
 test "the lamp is left over, though cleverer packing would get it in" {
@@ -106,6 +107,7 @@ test "the lamp is left over, though cleverer packing would get it in" {
   ]
   tab = open_with(plan_of(things, [room("Upper", :shelves, 100), room("Lower", :shelves, 100)]))
   expect tab.texts(css(".outlook > *")) == ["Some things have no place", "1 × Lamp"]
+  expect tab.count(css(".ornament")) == 0
 }
 
 test "the largest quantity is shared among spaces, and what's left over is counted" {

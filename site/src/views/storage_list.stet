@@ -2,11 +2,12 @@
 import icons { Icon }
 import ../catalog
 import ../move
+import ../rules/contents { Line }
 import ../rules/spaces { Space }
-import ../wording
 import ./buttons { IconButton, RemoveButton }
 import ./home { Home }
 import ./next_step { NextStep }
+import ./packed { Contents, Fullness }
 import ./space_form { SpaceDialog }
 
 pub view StorageList() {
@@ -24,9 +25,18 @@ pub view StorageList() {
         <p class="empty">
           "Add each closet, bookcase and cupboard. A guess will do until you can measure."
         </p>
-      } else {
-        <ul class="list" tabindex="-1">
-          for space in move.plan.spaces { <SpaceRow space={space}/> }
+      }
+      if not move.unplaced.is_empty() {
+        <section class="no-place">
+          <h2>"No place yet"</h2>
+          <Contents lines={move.unplaced}/>
+        </section>
+      }
+      if not move.plan.spaces.is_empty() {
+        <ul class="spaces" tabindex="-1">
+          for at, space in move.plan.spaces {
+            <SpaceRow space={space} lines={contents.in_space(move.placings, at)}/>
+          }
         </ul>
         <NextStep step={:decide}>"Next, decide what stays"</NextStep>
       }
@@ -38,22 +48,25 @@ pub view StorageList() {
   }
 }
 
-view SpaceRow(space: Space) {
+view SpaceRow(space: Space, lines: List<Line>) {
   var is_editing = false
 
-  <li data-kind={space.kind}>
-    <span class="emblem"><Icon name={catalog.kind_icon(space.kind)}/></span>
-    <div>
-      {space.name}
-      <small>
-        "{space.kind.label} · {space.width} × {space.depth} × {space.height} {space.unit.label}"
-      </small>
-    </div>
-    <span class="number">{wording.liters(space.liters())}</span>
-    <span class="tools">
-      <IconButton icon={icons.pencil} label="Edit {space.name}" on.click={@is_editing = true}/>
-      <RemoveButton name={space.name} on.remove={move.remove_space(space)}/>
-    </span>
+  <li class="space" data-kind={space.kind}>
+    <header>
+      <span class="emblem"><Icon name={catalog.kind_icon(space.kind)}/></span>
+      <div>
+        <h2>{space.name}</h2>
+        <small>
+          "{space.kind.label} · {space.width} × {space.depth} × {space.height} {space.unit.label}"
+        </small>
+      </div>
+      <span class="tools">
+        <IconButton icon={icons.pencil} label="Edit {space.name}" on.click={@is_editing = true}/>
+        <RemoveButton name={space.name} on.remove={move.remove_space(space)}/>
+      </span>
+    </header>
+    <Fullness space={space} used={contents.liters(lines)}/>
+    <Contents lines={lines}/>
     if @is_editing {
       <SpaceDialog space={space} on.close={@is_editing = false}/>
     }

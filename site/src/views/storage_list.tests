@@ -1,6 +1,7 @@
 import test_tabs { css, role }
 import ../rules/samples { plan_of, room, thing }
-import ../visits { open_with }
+import ../rules/tally { Shares }
+import ../visits { open_with, storage_shown }
 
 with test_tabs
 
@@ -18,7 +19,7 @@ test "storage that's added, corrected or removed changes whether things fit" {
   }
 
   tab.click("Save")
-  expect tab.texts(css(".list :is(small, .number)")) == ["Shelves · 30 × 10 × 20 in", "98 L"]
+  expect tab.texts(css(".space :is(small, .number)")) == ["Shelves · 30 × 10 × 20 in", "98 of 98 L"]
   expect tab.texts(css(".outlook h2")) == ["2 L too much"]
 
   tab.click("Remove Bookcase")
@@ -53,4 +54,46 @@ test "a double click removes one row" {
   )
   tab.double_click("Remove Left")
   expect tab.is_visible("Remove Right") and not tab.is_visible("Remove Left")
+}
+
+test "each space shows what's packed in it, largest first and then in the order listed" {
+  things = [
+    thing("Vases", liters: 5, owned: 9, shares: Shares { kept: 1, boxed: 2, sold: 3, given: 1 }),
+    thing("Jugs", liters: 5),
+    thing("Urn", liters: 20),
+    thing("Wok", kind: :kitchen, liters: 9),
+  ]
+  spaces = [room("Long", :shelves, 1200), room("Short", :shelves, 32), room("Rail", :closet, 7)]
+  tab = open_with(plan_of(things, spaces), "/?step=storage")
+  expect storage_shown(tab) == [
+    "No place yet", "1 × Wok",
+    "Long", "20 of 1,200 L", "3 × Vases", "1 × Jugs",
+    "Short", "30 of 32 L", "1 × Urn", "2 × Vases",
+    "Rail", "0 of 7 L",
+  ]
+}
+
+test "with no storage, everything has no place yet" {
+  tab = open_with(plan_of([thing("Books", owned: 1200)]), "/?step=storage")
+  expect storage_shown(tab) == ["No place yet", "1,200 × Books"]
+}
+
+test "a space's bar is as full as the space" {
+  tab = open_with(
+    plan_of([thing("Books", owned: 30)], [room("Shelf", :shelves, 40)]),
+    "/?step=storage",
+  )
+  bar = tab.bounding_box(css(".space .bar"))
+  expect (tab.bounding_box(css(".space .used")).width - bar.width * 0.75).abs() < 1.0
+}
+
+test "a long list is folded after ten lines, and unfolds to show each item once" {
+  set_time_limit(120s)
+  things = List.filled_by(300, i => thing("Book {i}"))
+  tab = open_with(plan_of(things, [room("Shelf", :shelves, 289)]), "/?step=storage")
+  lines = things.map(book => "1 × {book.name}")
+  expect tab.texts(css(".no-place .what")) == lines[289..]
+  expect tab.texts(css(".space .what")) == lines[..10]
+  tab.click(css("summary", text: "279 more items"))
+  expect tab.texts(css(".space .what")) == lines[..289]
 }

@@ -1,0 +1,39 @@
+// How full a space is, and the lines for what's in it.
+import ../rules/contents { Line }
+import ../rules/spaces { Space }
+import ../wording
+
+// A longer list is folded after this many, so that the next space isn't screens away.
+const unfolded_lines = 10
+
+pub view Fullness(space: Space, used: Int) {
+  <div class="fullness">
+    <div class="bar" aria-hidden="true">
+      <span class="used" style.flex-grow={used}></span>
+      <span style.flex-grow={space.liters() - used}></span>
+    </div>
+    <span class="number">"{used.with_commas()} of {wording.liters(space.liters())}"</span>
+  </div>
+}
+
+pub view Contents(lines: List<Line>) {
+  // Folding a single line would save no room.
+  if lines.size <= unfolded_lines + 1 {
+    <Lines lines={lines}/>
+  } else {
+    <Lines lines={lines[..unfolded_lines]}/>
+    <details>
+      <summary>"{(lines.size - unfolded_lines).with_commas()} more items"</summary>
+      <Lines lines={lines[unfolded_lines..]}/>
+    </details>
+  }
+}
+
+view Lines(lines: List<Line>) {
+  if lines.is_empty() { return }
+  <ul class="lines">
+    for line in lines key line.item.id {
+      <li><span class="what">{wording.line(line)}</span></li>
+    }
+  </ul>
+}
