@@ -66,7 +66,7 @@ test "someone goes from an empty page to a finished list" {
   expect tab.texts(css(".outlook h2")) == ["Everything fits"]
   tab.click("See your lists")
   expect tab.texts(css(".paper :is(h2, .what)"))
-    == ["Keep", "9 × Quilts", "Give away", "3 × Quilts"]
+    == ["Keep", "9 × Quilts", "Give away", "3 × Quilts", "Unpacking", "9 × Quilts"]
 }
 
 test "every screen fits a phone, even with long names and large numbers" {

@@ -32,3 +32,7 @@ pub fn click_beside_dialog(tab: BrowserTab) {
 pub fn storage_shown(tab: BrowserTab) -> List<Text> {
   tab.texts(css(":is(.no-place, .space) :is(h2, .number, .what, .pinned)"))
 }
+
+pub fn unpacking_shown(tab: BrowserTab) -> List<Text> {
+  tab.texts(css(".unpacking :is(h3, .what, small)"))
+}

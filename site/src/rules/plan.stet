@@ -235,6 +235,13 @@ pub fn Plan.in_question(self, item: Item) -> Tally {
   tally
 }
 
+// Whether any of an item is boxed or in the queue, where a stranded accessory is even if it's kept.
+pub fn Plan.is_undecided(self, item: Item) -> Bool {
+  claim result == (item.tally.shares.boxed + item.tally.waiting > 0 or @needs_second_look(item))
+
+  @in_question(item).undecided() > 0
+}
+
 fn Plan.after_verdict(self, item: Item, verdict: Verdict) -> Tally {
   claim result.owned == item.tally.owned and result.waiting == 0
   claim every other: Verdict {

@@ -1,8 +1,9 @@
-// The list for each destination, on the screen and on paper.
+// The list for each destination and the one to unpack by, on the screen and on paper.
 import icons { Icon }
 import widgets/tabs
 import ../move
 import ../rules/accessories
+import ../rules/contents
 import ../rules/items { Item }
 import ../rules/lists { Destination }
 import ../rules/spaces { Kind }
@@ -10,15 +11,30 @@ import ../wording { liters }
 import ./flags { Flags }
 import ./totals { Totals }
 
+type Sheet = bound_for(Destination) | unpacking
+
+const sheets: List<Sheet> =
+  Destination.all.map(destination => Sheet.bound_for(destination)) + [Sheet.unpacking]
+
+fn Sheet.title(self) -> Str {
+  match self {
+    :bound_for(destination) => destination.title
+    :unpacking => "Unpacking"
+  }
+}
+
+fn has_lines(sheet: Sheet) -> Bool {
+  match sheet {
+    :bound_for(destination) => not lists.bound_for(move.plan.items, destination).is_empty()
+    :unpacking => move.plan.items.any((_, item) => not item.is_going())
+  }
+}
+
 pub view Lists() {
   // With none chosen, every list that has something on it is shown.
-  var chosen: Destination? = none
-  live shown = Destination.all.filter(destination => {
-    (@chosen is none or @chosen == destination)
-      and not lists.bound_for(move.plan.items, destination).is_empty()
-  })
-
-  live choices: List<Destination?> = [none] + Destination.all.map(destination => some(destination))
+  var chosen: Sheet? = none
+  live shown = sheets.filter(sheet => (@chosen is none or @chosen == sheet) and has_lines(sheet))
+  live choices: List<Sheet?> = [none] + sheets.map(sheet => some(sheet))
 
   <div class="stack screen">
     <header class="screen-only">
@@ -37,13 +53,18 @@ pub view Lists() {
         selected={@chosen}
         on.select={@chosen = value}
       >
-        view label(choice) { {choice?.title else "All"} }
+        view label(choice) { {choice?.title() else "All"} }
       </tabs.Tabs>
     </div>
     <tabs.Panel id="lists">
       if @shown.is_empty() { <p class="empty">"There's nothing here yet."</p> }
       <div class="papers">
-        for destination in @shown { <Paper destination={destination}/> }
+        for sheet in @shown key sheet.title() {
+          match sheet {
+            :bound_for(destination) => <Paper destination={destination}/>
+            :unpacking => <Unpacking/>
+          }
+        }
       </div>
     </tabs.Panel>
   </div>
@@ -82,4 +103,35 @@ view Line(item: Item, destination: Destination) {
     if destination == :sell { <span class="blank">"Price"</span> }
     if destination == :give { <span class="blank">"For"</span> }
   </li>
+}
+
+view Unpacking() {
+  live count = move.plan.items.values().sum(item => Int(item.tally.staying()))
+  live volume = move.plan.items.values().sum(item => item.staying_liters())
+
+  <article class="panel paper unpacking">
+    <header>
+      <h2>"Unpacking"</h2>
+      <p class="muted">"{@count.with_noun("thing", "things")}, {liters(@volume)}"</p>
+    </header>
+    for at, space in move.plan.spaces {
+      <Place name={space.name} lines={contents.in_space(move.placings, at)}/>
+    }
+    <Place name="No place yet" lines={move.unplaced}/>
+  </article>
+}
+
+view Place(name: Str, lines: List<contents.Line>) {
+  if lines.is_empty() { return }
+  <h3 class="eyebrow">{name}</h3>
+  <ul>
+    for line in lines key line.item.id {
+      <li>
+        <div>
+          <span class="what">{wording.line(line)}</span>
+          if move.plan.is_undecided(line.item) { <small>"Not all decided"</small> }
+        </div>
+      </li>
+    }
+  </ul>
 }

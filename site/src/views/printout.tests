@@ -1,7 +1,7 @@
 import test_tabs { BrowserTab, css, role }
-import ../rules/samples { plan_of, thing }
+import ../rules/samples { plan_of, room, thing }
 import ../rules/tally { Shares }
-import ../visits { open_with }
+import ../visits { open_with, unpacking_shown }
 
 with test_tabs
 
@@ -25,6 +25,7 @@ test "each destination lists its own share of each thing" {
     "Give away", "4 things, 8 L", "Shelves", "4 × Books",
     "Boxed for later", "8 things, 16 L", "Shelves", "8 × Books",
     "Still in the queue", "16 things, 32 L", "Shelves", "16 × Books",
+    "Unpacking", "26 things, 51 L", "No place yet", "25 × Books", "1 × Lenses",
   ]
   expect tab.texts(css(".paper[data-verdict=keep] :is(small, .badge)")) == ["Nothing left to serve"]
   expect tab.texts(css(".paper[data-verdict=sell] :is(small, .badge)")) == ["Goes with Camera"]
@@ -58,4 +59,37 @@ test "an accessory that's going without the thing it serves is marked" {
   boots = thing("Boots", shares: Shares { sold: 1 }, serves: ["Skis"])
   tab = open_with(plan_of([skis, boots]), "/?step=lists")
   expect tab.texts(css(".paper[data-verdict=sell] .badge")) == ["You're keeping Skis"]
+}
+
+test "the Unpacking sheet has each space that holds something, and then what has no place" {
+  things = [
+    thing("Cups", kind: :kitchen, owned: 4, shares: Shares { kept: 3, sold: 1 }),
+    thing("Pans", kind: :kitchen, liters: 4, owned: 3, shares: Shares { kept: 2, boxed: 1 }),
+    thing("Books", owned: 5, shares: Shares { kept: 4 }),
+    thing("Globe", shares: Shares { given: 1 }),
+  ]
+  spaces = [room("Pantry", :kitchen, 11), room("Rail", :closet, 9), room("Shelf", :shelves, 9)]
+  tab = open_with(plan_of(things, spaces), "/?step=lists")
+  tab.click(role(:tab, "Unpacking"))
+  expect tab.texts(css(".paper header > *")) == ["Unpacking", "11 things, 20 L"]
+  expect unpacking_shown(tab) == [
+    "Pantry", "2 × Pans", "Not all decided", "3 × Cups",
+    "Shelf", "5 × Books", "Not all decided",
+    "No place yet", "1 × Pans", "Not all decided",
+  ]
+}
+
+test "a kept lens isn't all decided while it's back in the queue" {
+  camera = thing("Camera", shares: Shares { sold: 1 })
+  lens = thing("Lens", shares: Shares { kept: 1 }, serves: ["Camera"])
+  tab = open_with(plan_of([camera, lens], [room("Shelf", :shelves, 9)]), "/?step=lists")
+  expect unpacking_shown(tab) == ["Shelf", "1 × Lens", "Not all decided"]
+  for target in ["Decide", "Keep", "Lists"] { tab.click(target) }
+  expect unpacking_shown(tab) == ["Shelf", "1 × Lens"]
+}
+
+test "with nothing staying, there's nothing to unpack" {
+  tab = open_with(plan_of([thing("Globe", shares: Shares { sold: 1 })]), "/?step=lists")
+  tab.click(role(:tab, "Unpacking"))
+  expect tab.is_visible("There's nothing here yet.") and tab.is_disabled("Print this list")
 }
