@@ -2,14 +2,15 @@
 import json
 import test_tabs { BrowserTab, css, open_tab }
 import ./rules/items { Item }
-import ./rules/samples { plan_of, thing, things }
+import ./rules/samples { pinned, plan_of, room, thing, things }
+import ./rules/spaces { Space }
 import ./rules/tally { Shares }
 import ./visits { open_backup }
 
 with test_tabs
 
-fn file_of(listed: [Item]) -> Text {
-  `{"plan":{"spaces":[],"items":` + json.encode(things(listed)) + "}}"
+fn file_of(listed: [Item], spaces: List<Space> = []) -> Text {
+  `{"plan":{"spaces":` + json.encode(spaces) + `,"items":` + json.encode(things(listed)) + "}}"
 }
 
 fn camera_and_china() -> List<Item> {
@@ -81,4 +82,35 @@ test "the answers in a hand-edited file stand, under either spelling of the set"
   tab = open_tab("/")
   open_backup(tab, file_of(camera_and_china()).replace(`"spaces"`, answers))
   expect tab.texts(css("h1")) == ["One more round"]
+}
+
+fn towels_file(pins: [(Str, Size)]) -> Text {
+  shares = Shares { kept: 5, given: 5 }
+  file_of(
+    [thing("Towels", kind: :drawers, liters: 5, owned: 10, shares: shares, pins: pinned(pins))],
+    spaces: [room("Dresser", :drawers, 50), room("Chest", :utility, 50)],
+  )
+}
+
+test "pins to an unlisted space are dropped, and then the excess comes off the last space" {
+  text = towels_file([("Shed", 2), ("Chest", each(4, 10_000)), ("Dresser", 3)])
+  tab = open_tab("/")
+  if each(true, false) { open_backup(tab, text) } else { tab.store(:unsent, "move", text) }
+  opened = backup_from(tab)
+  expect opened.contains(`"pins":{"Dresser":3,"Chest":2}`)
+  expect opened.contains(`"shares":{"kept":5,"sold":0,"given":5,"boxed":0}`)
+}
+
+test "a backup with a negative pin is refused" {
+  tab = open_tab("/")
+  open_backup(tab, towels_file([("Chest", 4)]).replace(`"Chest":4`, `"Chest":-4`))
+  expect tab.has_text(css("dialog .alert"), "nothing has changed")
+}
+
+test "a move that was saved before there were pins opens with none" {
+  older = towels_file([]).replace(`,"pins":{}`, "")
+  tab = open_tab("/")
+  tab.store(:unsent, "move", older)
+  expect not older.contains("pins") and backup_from(tab).contains(`"pins":{}`)
+  expect tab.texts(css(".cabinet[data-kind=drawers] strong")) == ["50%"]
 }

@@ -9,7 +9,7 @@ import ./rules/contents
 import ./rules/fit
 import ./rules/items { Item }
 import ./rules/packing
-import ./rules/plan { Plan }
+import ./rules/plan { Plan, Written }
 import ./rules/queue
 import ./rules/spaces { Kind, Space }
 import ./rules/tally { Shares, Verdict }
@@ -18,12 +18,15 @@ import ./wording
 data Saved { plan: Plan, is_example: Bool = false }
 Saved is Json
 
+data WrittenMove { plan: Written, is_example: Bool = false }
+WrittenMove is Json { is_saved = true }
+
 fn example_move() -> Saved { Saved { plan: example.plan(), is_example: true } }
 
 // The saved move and a backup both come in through here.
 fn read_move(text: Str) -> Saved? {
-  saved = try json.try_decode<Saved>(text)
-  Saved { ..saved, plan: saved.plan.tidied() }
+  written = try json.try_decode<WrittenMove>(text)
+  Saved { plan: written.plan.tidied(), is_example: written.is_example }
 }
 
 pub const storage_key = "move"

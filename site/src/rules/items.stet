@@ -1,6 +1,7 @@
 // The belongings that someone has listed.
 import json { Json }
-import ./spaces { Kind }
+import ./pins { Pins }
+import ./spaces { Kind, Space, have_own_ids }
 import ./tally { Tally }
 
 pub type Liters = Int where 1 <= it <= 9999, "Enter a whole number from 1 to 9,999."
@@ -28,6 +29,7 @@ pub data Item {
   serves: List<Text> = [],
   // The name of the set that it's a piece of.
   set: Text? = none,
+  pins: Pins = Map(),
 }
 
 Item is Json
@@ -38,3 +40,17 @@ pub type Items = Map<Text, Item>
 pub fn Item.is_going(self) -> Bool { @tally.is_going() }
 
 pub fn Item.staying_liters(self) -> Int { @tally.staying() * @liters }
+
+pub fn Item.has_sound_pins(self, spaces: [Space]) -> Bool {
+  pins.are_sound(@pins, spaces, @tally.staying())
+}
+
+// This follows every change that could leave fewer staying, or take a space away.
+pub fn Item.trim_pins(edit self, spaces: [Space]) {
+  proved require have_own_ids(spaces)
+
+  claim self == Item { ..old self, pins: @pins } and @has_sound_pins(spaces)
+  claim pins.give_way(old @pins, @pins, spaces, @tally.staying())
+
+  @pins = pins.trimmed(@pins, spaces, @tally.staying())
+}

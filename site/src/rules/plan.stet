@@ -4,8 +4,9 @@ import unicode
 import ./accessories
 import ./fit
 import ./items { Item, Items }
+import ./pins { Pins }
 import ./sets
-import ./spaces { Kind, Space }
+import ./spaces { Kind, Space, have_own_ids }
 import ./tally { Shares, Tally, Verdict }
 
 pub type Plan {
@@ -18,10 +19,10 @@ pub type Plan {
   split_anyway: List<Text> = [],
 }
   claim every id, item in @items { item.id == id }
-  // allow(slow-guard): A home has a few dozen spaces at most.
-  claim every later in 0..@spaces.size {
-    every earlier in 0..later { @spaces[earlier].id != @spaces[later].id }
-  }
+  claim have_own_ids(@spaces)
+  // Never are more pinned than are staying, and nothing is pinned to a space that isn't listed.
+  claim every _, item in @items { item.has_sound_pins(@spaces) }
+  claim every method except [pin] { pins_only_give_way(old self, self) }
   // This covers every way to give or take back a verdict, including one that's added later.
   claim every method except [put_space, remove_space, put_item, remove_item] {
     lists_the_same_things(old self, self)
@@ -36,11 +37,34 @@ pub type Plan {
 
 pub Plan is Json
 
-// The storage and the belongings are the same, in the same quantities. Only verdicts may differ.
+// A plan as a file has it. If that was edited by hand, it may have pins that no Plan can.
+pub type Written {
+  items: Items,
+  spaces: List<Space>,
+  last_decided: List<Text> = [],
+  kept_anyway: List<Text> = [],
+  split_anyway: List<Text> = [],
+}
+  claim every id, item in @items { item.id == id }
+  claim have_own_ids(@spaces)
+
+pub Written is Json
+
+// A pin stays as it is until its space is removed, or too few are staying.
+spec fn pins_only_give_way(was: Plan, now: Plan) -> Bool {
+  every id, before in was.items {
+    if now.items.get(id) is some(after) {
+      pins.give_way(before.pins, after.pins, now.spaces, after.tally.staying())
+    }
+  }
+}
+
+// The storage and the belongings are the same, in the same quantities. Only verdicts and pins may
+// differ.
 spec fn lists_the_same_things(was: Plan, now: Plan) -> Bool {
   now.spaces == was.spaces and now.items.size == was.items.size and every id, before in was.items {
     now.items.get(id) is some(after)
-      and after == Item { ..before, tally: after.tally }
+      and after == Item { ..before, tally: after.tally, pins: after.pins }
       and after.tally.owned == before.tally.owned
   }
 }
@@ -83,13 +107,17 @@ pub fn Plan.put_space(edit self, take space: Space) {
 }
 
 pub fn Plan.remove_space(edit self, id: Str) {
-  claim identical(self, Plan { ..old self, spaces: @spaces })
+  claim identical(self, Plan { ..old self, spaces: @spaces, items: @items })
   claim @spaces == (old @spaces).filter(space => space.id != id)
+  claim @items.keys() == (old @items).keys() and every other, before in old @items {
+    @items.get(other) is some(after) and after == Item { ..before, pins: after.pins }
+  }
 
   @spaces.retain(space => space.id != id)
+  for _, edit item in @items { item.trim_pins(@spaces) }
 }
 
-// Adds an item, or corrects the one that has its id. That one keeps its own verdicts.
+// Adds an item, or corrects the one that has its id. That one keeps its own verdicts and pins.
 pub fn Plan.put_item(edit self, take item: Item) {
   spec entered = old item
   claim @spaces == old @spaces
@@ -97,7 +125,13 @@ pub fn Plan.put_item(edit self, take item: Item) {
 
   // It's saved as it was entered, except that it can serve only other things that are listed.
   claim @items.get(entered.id) is some(saved)
-    and saved == Item { ..entered, tally: saved.tally, serves: saved.serves, set: saved.set }
+    and saved == Item {
+      ..entered,
+      tally: saved.tally,
+      serves: saved.serves,
+      set: saved.set,
+      pins: saved.pins,
+    }
     and saved.tally.owned == entered.tally.owned
     and saved.serves == entered.serves.filter(id => id != entered.id and (old @items).has(id))
     and saved.set.map(name => unicode.name_key(name))
@@ -115,10 +149,12 @@ pub fn Plan.put_item(edit self, take item: Item) {
     owned = item.tally.owned
     item.tally = listed.tally
     item.tally.recount(owned)
+    item.pins = listed.pins
   }
 
   item.serves = item.serves.filter(id => id != item.id and @items.has(id))
   item.set = item.set.map(name => @set_spelling(name, item.id))
+  item.trim_pins(@spaces)
   @items[item.id] = item
 }
 
@@ -136,15 +172,16 @@ fn Plan.set_spelling(self, name: Str, own_id: Str) -> Text {
 }
 
 // Reads a plan that may have been edited by hand as `put_item` would have saved it.
-pub fn Plan.tidied(self) -> Plan {
+pub fn Written.tidied(self) -> Plan {
   claim result.spaces == @spaces and result.items.keys() == @items.keys()
   claim result.last_decided == @last_decided and result.kept_anyway == @kept_anyway
 
   // No quantity or verdict changes, and a thing serves just the other listed things that it named.
   claim every id, before in @items {
     result.items.get(id) is some(after)
-      and after == Item { ..before, serves: after.serves, set: after.set }
+      and after == Item { ..before, serves: after.serves, set: after.set, pins: after.pins }
       and after.serves == before.serves.filter(served => served != id and @items.has(served))
+      and pins.give_way(before.pins, after.pins, @spaces, before.tally.staying())
   }
 
   // Each piece stays in its set, and no set is spelled in two ways.
@@ -164,13 +201,16 @@ pub fn Plan.tidied(self) -> Plan {
         and if _rest.has(other) {
           after == before
         } else {
-          after == Item { ..before, serves: after.serves, set: after.set }
+          after == Item { ..before, serves: after.serves, set: after.set, pins: after.pins }
+            and after.has_sound_pins(@spaces)
+            and pins.give_way(before.pins, after.pins, @spaces, before.tally.staying())
             and after.serves
               == before.serves.filter(served => served != other and @items.has(served))
             and after.set == (if set_key(before) is some(key) { spellings.get(key) } else { none })
         }
     }
 
+    item.trim_pins(@spaces)
     item.serves.retain(served => served != id and @items.has(served))
     name = copy item.set else continue
     spelling = spellings[unicode.name_key(name)]
@@ -180,7 +220,13 @@ pub fn Plan.tidied(self) -> Plan {
     if split_anyway.has(name) and not split_anyway.has(spelling) { split_anyway.push(spelling) }
   }
 
-  Plan { ..self, items, split_anyway }
+  Plan {
+    items,
+    spaces: @spaces,
+    last_decided: @last_decided,
+    kept_anyway: @kept_anyway,
+    split_anyway,
+  }
 }
 
 spec fn set_key(item: Item) -> Text? { item.set.map(name => unicode.name_key(name)) }
@@ -341,7 +387,9 @@ fn Plan.record(edit self, id: Str, tally: Tally) {
   claim @last_decided == [id] and not is_asked_again(self, id)
   claim every other: Text { other == id or @items.get(other) == (old @items).get(other) }
   claim every other, _ in @items { other == id or notices_stranding(old self, self, other) }
-  claim (old @items).get(id) is some(before) and @items.get(id) == Item { ..before, tally }
+  claim (old @items).get(id) is some(before)
+    and @items.get(id) is some(after)
+    and after == Item { ..before, tally, pins: after.pins }
   claim (old @items).get(id) is some(before)
     and fit.room_needed(@items, before.kind)
       == fit.room_needed(old @items, before.kind)
@@ -349,9 +397,37 @@ fn Plan.record(edit self, id: Str, tally: Tally) {
         + fit.room_taken(Item { ..before, tally })
 
   @forget_old_answers()
-  if edit @items.get(id) is some(item) { item.tally = tally }
+  if edit @items.get(id) is some(item) {
+    item.tally = tally
+    item.trim_pins(@spaces)
+  }
+
   @last_decided = [id]
   if @items.get(id) is some(item) and @needs_second_look(item) { @kept_anyway.push(id) }
+}
+
+// Replaces all of an item's pins. Returns false if it's gone, or that's more than are staying.
+pub fn Plan.pin(edit self, id: Str, wanted: Pins) -> Bool {
+  claim result
+    == ((old @items).get(id) is some(item) and pins.total(wanted, @spaces) <= item.tally.staying())
+  claim result or identical(self, old self)
+  claim if result {
+    @items.get(id) is some(after)
+      and every space in @spaces { pins.number(after.pins, space) == pins.number(wanted, space) }
+  }
+
+  // Pinning changes no quantity, no verdict and no other item.
+  claim identical(self, Plan { ..old self, items: @items })
+  claim every other, before in old @items {
+    @items.get(other) is some(after)
+      and after == Item { ..before, pins: after.pins }
+      and (other == id or after == before)
+  }
+
+  edit item = @items.get(id) else return false
+  if pins.total(wanted, @spaces) > item.tally.staying() { return false }
+  item.pins = pins.trimmed(wanted, @spaces, item.tally.staying())
+  true
 }
 
 // Puts all that's boxed back in the queue.
@@ -428,6 +504,7 @@ pub fn Plan.reunite(edit self, name: Str, verdict: Verdict) {
     if item.set != name { continue }
     item.tally = Tally(item.tally.owned)
     item.tally.decide(verdict)
+    item.trim_pins(@spaces)
   }
 
   @last_decided = sets.pieces(@items, name).map(piece => piece.id)

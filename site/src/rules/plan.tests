@@ -1,4 +1,4 @@
-import ./samples { plan_of, room, thing }
+import ./samples { pinned, plan_of, room, thing }
 
 test "correcting an item keeps its verdicts and its place in the list" {
   var plan = plan_of([thing("Books", owned: 5), thing("Lamp")])
@@ -50,6 +50,63 @@ test "opening the boxes leaves the other verdicts alone" {
 
 test "a saved plan with two spaces of one id is refused" {
   saved = json.encode(plan_of([], [room("A", :closet, 1), room("B", :closet, 2)]))
-  expect json.try_decode<Plan>(saved) is not none
-  expect json.try_decode<Plan>(saved.replace(`"B"`, `"A"`)) is none
+  expect json.try_decode<Written>(saved) is not none
+  expect json.try_decode<Written>(saved.replace(`"B"`, `"A"`)) is none
+}
+
+// The pins are given in the opposite order to the spaces, which is the one that matters.
+fn towels() -> Plan {
+  pins = pinned([("Chest", 4), ("Dresser", 3)])
+  plan_of(
+    [thing("Towels", kind: :drawers, liters: 5, owned: 10, set: "Linen", pins: pins)],
+    [
+      room("Dresser", :drawers, 50),
+      room("Chest", :utility, 50),
+    ],
+  )
+}
+
+fn towel_pins(plan: Plan) -> List<Int> {
+  item = plan.items.get("Towels") else panic("the towels have gone")
+  plan.spaces.map(space => pins.number(item.pins, space))
+}
+
+test "the unpinned ones go first, then the last space's pins, and they don't come back" {
+  var plan = towels()
+  expect plan.divide("Towels", Shares { kept: 7, given: 3 }) and towel_pins(plan) == [3, 4]
+  expect plan.divide("Towels", Shares { kept: 5, given: 5 }) and towel_pins(plan) == [3, 2]
+  expect plan.divide("Towels", Shares { kept: 10 }) and towel_pins(plan) == [3, 2]
+  expect plan.divide("Towels", Shares { kept: 2 }) and towel_pins(plan) == [3, 2]
+  plan.decide("Towels", :sell)
+  expect towel_pins(plan) == [2, 0]
+  plan.reunite("Linen", :keep)
+  expect towel_pins(plan) == [2, 0]
+  plan.reunite("Linen", :give)
+  expect towel_pins(plan) == [0, 0]
+}
+
+test "a correction leaves the pins alone, unless too few are then staying" {
+  var plan = towels()
+  plan.put_item(thing("Towels", kind: :closet, liters: 900, owned: 7))
+  plan.put_space(room("Dresser", :kitchen, 1))
+  expect towel_pins(plan) == [3, 4]
+  plan.put_item(thing("Towels", owned: 4))
+  expect towel_pins(plan) == [3, 1]
+}
+
+test "removing a space unpins just what was pinned to it" {
+  var plan = towels()
+  plan.remove_space("Dresser")
+  plan.put_space(room("Dresser", :drawers, 50))
+  expect towel_pins(plan) == [4, 0]
+}
+
+test "all that are staying can be pinned, whatever the room, but no more" {
+  var plan = towels()
+  plan.put_space(room("Dresser", :drawers, 1))
+  expect plan.divide("Towels", Shares { sold: 1 })
+  expect not plan.pin("Towels", pinned([("Dresser", 9), ("Chest", 1)]))
+  expect towel_pins(plan) == [3, 4]
+  expect plan.pin("Towels", pinned([("Dresser", 9), ("Chest", 0), ("Shed", 5)]))
+  expect plan.items.get("Towels")?.pins == pinned([("Dresser", 9)])
 }

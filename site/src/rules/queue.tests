@@ -1,3 +1,5 @@
+import json
+import ./plan { Written }
 import ./samples { plan_of, room, thing }
 import ./tally { Shares, Verdict }
 
@@ -142,5 +144,5 @@ test "whatever came before, the queue ends having asked about each thing at most
 test "reading back a move that the page saved changes nothing" (steps: List<Step>) {
   var plan = plan_of(Name.all.map(id => thing(id.name)))
   for step in steps { apply(edit plan, step) }
-  expect plan.tidied() == plan
+  expect json.decode<Written>(json.encode(plan)).tidied() == plan
 }

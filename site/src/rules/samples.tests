@@ -1,5 +1,6 @@
 // Short ways for tests to make belongings and storage. A thing's id is its name.
 import ./items { Item, Items, LastUse, Liters }
+import ./pins { Pins }
 import ./plan { Plan }
 import ./spaces { Kind, Length, Space }
 import ./tally { Quantity, Shares, Tally }
@@ -13,10 +14,15 @@ pub fn thing(
   last_use: LastUse = :this_year,
   serves: List<Text> = [],
   set: Text? = none,
+  pins: Pins = Map(),
 ) -> Item {
   var tally = Tally(owned)
   if not tally.divide(shares) { panic("more are shared out than are owned") }
-  Item { id: name, name, kind, liters, last_use, tally, serves, set }
+  Item { id: name, name, kind, liters, last_use, tally, serves, set, pins }
+}
+
+pub fn pinned(numbers: [(Str, Size)]) -> Pins {
+  Map.of(numbers, ((space, number)) => (Text(space), number))
 }
 
 pub fn things(list: [Item]) -> Items { Map.of(list, item => (item.id, item)) }

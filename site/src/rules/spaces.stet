@@ -33,6 +33,13 @@ pub data Space {
 
 Space is Json
 
+pub fn have_own_ids(spaces: [Space]) -> Bool {
+  // allow(slow-guard): A home has a few dozen spaces at most.
+  every later in 0..spaces.size {
+    every earlier in 0..later { spaces[earlier].id != spaces[later].id }
+  }
+}
+
 spec fn cubic_microns(space: Space) -> Int {
   microns = match space.unit {
     :centimeters => 10_000
