@@ -18,6 +18,8 @@ pub data Thing {
   is_in_set: Bool = false,
   // Whether it has had a verdict since it was stranded.
   is_kept_anyway: Bool = false,
+  // There's a cupboard's position for each one that's pinned.
+  pins: List<Int> = [],
 }
 
 pub data Cupboard { kind: Kind, liters: Length }
@@ -32,6 +34,21 @@ pub fn Thing.number(self, fate: Fate) -> Int { @fates.count(other => other == fa
 
 pub fn Thing.coming(self) -> Int { @fates.count(fate => fate is not (:sold | :given)) }
 
+// Each one that's coming, with the cupboard that it's pinned to.
+data Piece { thing: Thing, pin: Int? }
+
+fn Thing.pieces(self) -> List<Piece> {
+  List.filled_by(@coming(), i => Piece { thing: self, pin: @pins.get(i) })
+}
+
+fn Move.kind_of(self, piece: Piece) -> Kind {
+  if piece.pin is some(at) { @cupboards[at].kind } else { piece.thing.kind }
+}
+
+pub fn Move.counts_in(self, thing: Thing, kind: Kind) -> Bool {
+  thing.pieces().any(piece => @kind_of(piece) == kind)
+}
+
 pub fn Move.free_liters(self, kind: Kind) -> Int {
   var free = 0
   for cupboard in @cupboards {
@@ -39,40 +56,76 @@ pub fn Move.free_liters(self, kind: Kind) -> Int {
   }
 
   for thing in @things {
-    if thing.kind == kind { free -= thing.coming() * thing.liters }
+    for piece in thing.pieces() {
+      if @kind_of(piece) == kind { free -= thing.liters }
+    }
   }
 
   free
 }
 
 pub fn Move.is_too_big(self, thing: Thing) -> Bool {
-  thing.coming() > 0
+  thing.coming() > thing.pins.size
     and @cupboards.all(cupboard => cupboard.kind != thing.kind or cupboard.liters < thing.liters)
 }
 
-// Packs things one at a time, and gives the name of each one that no space holds, largest first.
-pub fn Move.left_over(self) -> List<Text> {
-  var unpacked = @things.flat_map(thing => List.filled(thing.coming(), thing))
+// One thing, the kind that it counts in, and its cupboard, which is none if it's left over.
+pub data Packed { name: Text, kind: Kind, is_pinned: Bool, cupboard: Int? }
+
+fn goes_in_before(one: Piece, other: Piece) -> Bool {
+  if (one.pin is none) != (other.pin is none) { return other.pin is none }
+  one.thing.liters > other.thing.liters
+}
+
+// Packs things one at a time.
+pub fn Move.packed(self) -> List<Packed> {
+  var unpacked = @things.flat_map(thing => thing.pieces())
   var rooms: List<Int> = @cupboards.map(cupboard => Int(cupboard.liters))
-  var names = List<Text>()
+  var packed = List<Packed>()
   while not unpacked.is_empty() {
-    var largest = 0
+    var next = 0
     for at, other in unpacked {
-      if other.liters > unpacked[largest].liters { largest = at }
+      if goes_in_before(other, unpacked[next]) { next = at }
     }
 
-    thing = unpacked.remove(largest)
+    piece = unpacked.remove(next)
+    thing = piece.thing
     var best: Int? = none
     for at, room in rooms {
-      if @cupboards[at].kind != thing.kind or room < thing.liters { continue }
+      may_go = if piece.pin is none { @cupboards[at].kind == thing.kind } else { piece.pin == at }
+      if not may_go or room < thing.liters { continue }
       if best is some(other) and rooms[other] <= room { continue }
       best = at
     }
 
-    if best is some(at) { rooms[at] -= thing.liters } else { names.push(thing.name) }
+    if best is some(at) { rooms[at] -= thing.liters }
+    packed.push(Packed {
+      name: thing.name,
+      kind: @kind_of(piece),
+      is_pinned: piece.pin is not none,
+      cupboard: best,
+    })
   }
 
-  names
+  packed
+}
+
+// The name, the number and the number pinned of each thing in a cupboard, or else of each that's
+// left over. The largest come first.
+pub fn Move.lines(self, cupboard: Int?) -> List<(Text, Int, Int)> {
+  here = @packed().filter(one => one.cupboard == cupboard)
+  var lines = List<(Text, Int, Int)>()
+  for thing in @things.sorted_by(it => -it.liters) {
+    own = here.filter(one => one.name == thing.name)
+    if not own.is_empty() { lines.push((thing.name, own.size, own.count(one => one.is_pinned))) }
+  }
+
+  lines
+}
+
+pub fn Move.short_kinds(self) -> List<Kind> {
+  packed = @packed()
+  Kind.all.filter(kind => packed.any(one => one.cupboard is none and one.kind == kind))
 }
 
 pub fn Move.thing(self, name: Str) -> Thing {
@@ -115,6 +168,8 @@ pub fn Move.after(
   var next = copy self
   for edit thing in next.things {
     thing.fates = thing.fates.map(had => if is_picked(thing, had) { fate } else { had })
+    thing.pins.sort()
+    while thing.pins.size > thing.coming() { _ = thing.pins.pop() }
   }
 
   next.things = next.things.map(thing => Thing {
@@ -146,6 +201,7 @@ pub fn Move.plan(self) -> Plan {
       },
       serves: thing.serves,
       set: if thing.is_in_set { "China" } else { none },
+      pins: Map.of(thing.pins, at => ("{at}", thing.pins.count(other => other == at))),
     )
   )
   spaces = List.filled_by(

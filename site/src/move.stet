@@ -50,7 +50,7 @@ pub live gauges = Kind.all.map(kind => fit.gauge(@plan.items, @plan.spaces, kind
 pub live outlook = fit.outlook(@plan.items, @plan.spaces)
 pub live placings = packing.pack(@plan.items, @plan.spaces)
 pub live unplaced = contents.left_over(@placings)
-pub live short_kinds = Kind.all.filter(kind => @unplaced.any(line => line.item.kind == kind))
+pub live short_kinds = Kind.all.filter(kind => packing.is_short(@placings, @plan.spaces, kind))
 pub live entries = queue.entries(@plan)
 pub live broken_set = @plan.broken_sets().first()
 

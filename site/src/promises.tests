@@ -10,11 +10,12 @@ with test_tabs
 
 fn expect_true_words_on_fitting(tab: BrowserTab, move: Move) {
   excess = Kind.all.sum(kind => max(-move.free_liters(kind), 0))
-  left_over = move.left_over()
+  left_over = move.lines(none)
+  short_of_room = move.short_kinds()
   short = Kind.all.filter(kind => {
     move.free_liters(kind) < 0
       or move.things.any(thing => thing.kind == kind and move.is_too_big(thing))
-      or left_over.any(name => move.thing(name).kind == kind)
+      or short_of_room.has(kind)
   })
 
   headline = if move.things.is_empty() {
@@ -31,9 +32,8 @@ fn expect_true_words_on_fitting(tab: BrowserTab, move: Move) {
 
   expect tab.texts(css(".outlook h2")) == [headline]
   if headline == "Some things have no place" {
-    numbers = Map.of(left_over, name => (name, left_over.count(other => other == name)))
     expect tab.texts(css(".outlook p")).map(line => line.replace(" and ", ", "))
-      == [numbers.map((name, number) => "{number} × {name}").join(", ")]
+      == [left_over.map(((name, number, _)) => "{number} × {name}").join(", ")]
   }
 
   expect tab.is_visible("There's room for all that you haven't let go.")

@@ -14,6 +14,8 @@ pub fn names(items: [Item]) -> Text { listed(items.map(item => item.name)) }
 
 pub fn line(packed: Line) -> Text { "{packed.count.with_commas()} × {packed.item.name}" }
 
+pub fn pinned(number: Int) -> Text { "{number.with_commas()} pinned" }
+
 // For example, "1 × Trunks and 2 × Lamps".
 pub fn left_over(lines: [Line]) -> Text { listed(lines.map(line)) }
 

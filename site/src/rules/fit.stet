@@ -1,6 +1,7 @@
 // Measures the belongings against the storage.
 import ./items { Item, Items }
 import ./packing { Placing }
+import ./pins
 import ./spaces { Kind, Space }
 
 // How full one kind of storage is, in liters. The load is all that hasn't been let go, since
@@ -26,13 +27,18 @@ pub fn Gauge.percent(self) -> Int? {
   (@load * 100).ceil_div(@capacity)
 }
 
-pub spec fn room_taken(item: Item) -> Int {
+spec fn number_unpinned(item: Item, spaces: [Space]) -> Int {
   let_go = item.tally.shares.sold + item.tally.shares.given
-  (item.tally.owned - let_go) * item.liters
+  item.tally.owned - let_go - spaces.sum(space => pins.number(item.pins, space))
 }
 
-pub spec fn room_needed(items: Items, kind: Kind) -> Int {
-  items.values().sum(item => if item.kind == kind { room_taken(item) } else { 0 })
+pub spec fn room_taken(item: Item, spaces: [Space], kind: Kind) -> Int {
+  pinned = spaces.sum(space => if space.kind == kind { pins.number(item.pins, space) } else { 0 })
+  (pinned + (if item.kind == kind { number_unpinned(item, spaces) } else { 0 })) * item.liters
+}
+
+pub spec fn room_needed(items: Items, spaces: [Space], kind: Kind) -> Int {
+  items.values().sum(item => room_taken(item, spaces, kind))
 }
 
 pub spec fn room_available(spaces: [Space], kind: Kind) -> Int {
@@ -41,27 +47,40 @@ pub spec fn room_available(spaces: [Space], kind: Kind) -> Int {
 
 pub fn gauge(items: Items, spaces: [Space], kind: Kind) -> Gauge {
   claim result.kind == kind
-  claim result.load == room_needed(items, kind)
+  claim result.load == room_needed(items, spaces, kind)
   claim result.capacity == room_available(spaces, kind)
-  claim every _, item in items { item.kind != kind or item.is_going() or result.load > 0 }
+  claim if items.all((_, item) => item.has_sound_pins(spaces)) {
+    every _, item in items { item.counted_in(kind, spaces) == 0 or result.load > 0 }
+  }
 
   Gauge {
     kind,
     capacity: spaces.sum(space => if space.kind == kind { space.liters() } else { 0 }),
-    load: items.values().sum(item => if item.kind == kind { item.staying_liters() } else { 0 }),
+    load: items.values().sum(item => item.counted_in(kind, spaces) * item.liters),
   }
 }
 
+// Pins move liters from one cabinet to another, and never lose or add any.
+pub proof fn the_kinds_count_all_that_stays(items: Items, spaces: [Space]) {
+  claim room_needed(items, spaces, :closet)
+      + room_needed(items, spaces, :shelves)
+      + room_needed(items, spaces, :kitchen)
+      + room_needed(items, spaces, :drawers)
+      + room_needed(items, spaces, :utility)
+    == items.values().sum(item => item.tally.staying() * item.liters)
+}
+
 spec fn fits_alone(item: Item, spaces: [Space]) -> Bool {
-  item.tally.staying() == 0
+  number_unpinned(item, spaces) <= 0
     or any space in spaces { space.kind == item.kind and item.liters <= space.liters() }
 }
 
-// Two small cupboards don't hold one big thing, whatever they add up to.
+// Two small cupboards don't hold one big thing, whatever they add up to. This is only about the
+// unpinned ones.
 pub fn is_too_big(item: Item, spaces: [Space]) -> Bool {
   claim result == not fits_alone(item, spaces)
 
-  not item.is_going()
+  item.unpinned(spaces) > 0
     and not spaces.any(space => space.kind == item.kind and space.liters() >= item.liters)
 }
 
@@ -69,9 +88,14 @@ pub type Outlook = nothing_listed | over | too_big | left_over | fits
 
 // This is the one place that decides whether the page may say that things fit.
 pub fn outlook(items: Items, spaces: [Space]) -> Outlook {
-  spec has_room = every kind: Kind { room_needed(items, kind) <= room_available(spaces, kind) }
+  proved require every _, item in items { item.has_sound_pins(spaces) }
+
+  spec has_room = every kind: Kind {
+    room_needed(items, spaces, kind) <= room_available(spaces, kind)
+  }
+
   spec each_fits_alone = every _, item in items { fits_alone(item, spaces) }
-  spec all_are_placed = every placing in packing.pack(items, spaces) { placing.left_over == 0 }
+  spec all_are_placed = every placing in packing.pack(items, spaces) { placing.left_over() == 0 }
 
   claim (result == :fits) == (items.size > 0 and has_room and each_fits_alone and all_are_placed)
   claim (result == :over) == not has_room
@@ -82,13 +106,13 @@ pub fn outlook(items: Items, spaces: [Space]) -> Outlook {
   claim if result == :fits {
     any placings: List<Placing> {
       packing.is_possible(placings, items, spaces)
-        and every placing in placings { placing.left_over == 0 }
+        and every placing in placings { placing.left_over() == 0 }
     }
   }
 
   if items.size == 0 { return :nothing_listed }
   if Kind.all.any(kind => gauge(items, spaces, kind).is_over()) { return :over }
   if items.any((_, item) => is_too_big(item, spaces)) { return :too_big }
-  if packing.pack(items, spaces).any(placing => placing.left_over > 0) { return :left_over }
+  if packing.pack(items, spaces).any(placing => placing.left_over() > 0) { return :left_over }
   :fits
 }

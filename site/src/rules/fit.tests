@@ -1,4 +1,4 @@
-import ./samples { room, thing, things }
+import ./samples { pinned, room, thing, things }
 import ./tally { Shares }
 
 test "kept, boxed and waiting things take room, and sold and given ones don't" {
@@ -23,6 +23,13 @@ test "one big thing doesn't fit in two small spaces" {
 
   sold = thing("Bicycle", kind: :utility, liters: 400, shares: Shares { sold: 1 })
   expect outlook(things([sold]), spaces) == :fits
+}
+
+test "a pinned thing counts in its space's kind, even if it's left over, and is never too big" {
+  spaces = [room("Shelf", :shelves, 99), room("Left", :utility, 30), room("Right", :utility, 30)]
+  items = things([thing("Printers", liters: 45, owned: 3, pins: pinned([("Left", 1)]))])
+  expect gauge(items, spaces, :shelves).load == 90 and gauge(items, spaces, :utility).load == 45
+  expect outlook(items, spaces) == :left_over
 }
 
 expect Gauge { kind: :closet, capacity: 1000, load: 1001 }.percent() == 101

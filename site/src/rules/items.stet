@@ -45,6 +45,22 @@ pub fn Item.has_sound_pins(self, spaces: [Space]) -> Bool {
   pins.are_sound(@pins, spaces, @tally.staying())
 }
 
+pub fn Item.unpinned(self, spaces: [Space]) -> Int { @tally.staying() - pins.total(@pins, spaces) }
+
+// A pinned thing counts in its space's kind instead of its own.
+pub fn Item.counted_in(self, kind: Kind, spaces: [Space]) -> Int {
+  pins.total_in(@pins, spaces, kind) + (if kind == @kind { @unpinned(spaces) } else { 0 })
+}
+
+// How many would still count there, if only this many were staying.
+pub fn Item.still_counted_in(self, kind: Kind, spaces: [Space], staying: Size) -> Int {
+  proved require have_own_ids(spaces)
+
+  left = pins.trimmed(@pins, spaces, staying)
+  unpinned = staying - pins.total(left, spaces)
+  pins.total_in(left, spaces, kind) + (if kind == @kind { unpinned } else { 0 })
+}
+
 // This follows every change that could leave fewer staying, or take a space away.
 pub fn Item.trim_pins(edit self, spaces: [Space]) {
   proved require have_own_ids(spaces)

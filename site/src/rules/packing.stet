@@ -1,43 +1,83 @@
 // Finds a space for each thing that's staying.
 import ./items { Item, Items }
-import ./spaces { Space }
+import ./pins
+import ./spaces { Kind, Space }
 
-// Where one item goes. `counts` has how many are in each space, in the order that those are listed.
-pub data Placing { item: Item, counts: List<Int>, left_over: Int }
+// Where some things go. `counts` has how many are in each space, in the order that those are
+// listed.
+pub data Spread { counts: List<Int>, left_over: Int }
 
-// Each one that's staying is either whole in one space of its kind, or left over.
-spec fn accounts_for_each(placing: Placing, spaces: [Space]) -> Bool {
-  placing.counts.size == spaces.size
-    and placing.left_over >= 0
-    and placing.counts.sum() + placing.left_over == placing.item.tally.staying()
+pub data Placing { item: Item, pinned: Spread, unpinned: Spread }
+
+pub fn Placing.count(self, at: Int) -> Int { @pinned.counts[at] + @unpinned.counts[at] }
+
+pub fn Placing.left_over(self) -> Int { @pinned.left_over + @unpinned.left_over }
+
+// Each pinned one is either whole in the space that it's pinned to, or left over.
+spec fn accounts_for_pinned(spread: Spread, item: Item, spaces: [Space]) -> Bool {
+  spread.counts.size == spaces.size
+    and spread.left_over >= 0
+    and spread.counts.sum() + spread.left_over == pins.total(item.pins, spaces)
+    and every at in 0..spaces.size { 0 <= spread.counts[at] <= pins.number(item.pins, spaces[at]) }
+}
+
+// Each of the rest that's staying is either whole in one space of its kind, or left over.
+spec fn accounts_for_unpinned(spread: Spread, item: Item, spaces: [Space]) -> Bool {
+  spread.counts.size == spaces.size
+    and spread.left_over >= 0
+    and spread.counts.sum() + spread.left_over
+      == item.tally.staying() - pins.total(item.pins, spaces)
     and every at in 0..spaces.size {
-      placing.counts[at] == 0 or (placing.counts[at] > 0 and spaces[at].kind == placing.item.kind)
+      spread.counts[at] == 0 or (spread.counts[at] > 0 and spaces[at].kind == item.kind)
     }
 }
 
+pub spec fn pinned_liters(placings: [Placing], at: Int) -> Int {
+  placings.sum(placing => (placing.pinned.counts.get(at) else 0) * placing.item.liters)
+}
+
+pub spec fn unpinned_liters(placings: [Placing], at: Int) -> Int {
+  placings.sum(placing => (placing.unpinned.counts.get(at) else 0) * placing.item.liters)
+}
+
 spec fn liters_put_in(placings: [Placing], at: Int) -> Int {
-  placings.sum(placing => (placing.counts.get(at) else 0) * placing.item.liters)
+  pinned_liters(placings, at) + unpinned_liters(placings, at)
 }
 
 // It could really be packed this way, whatever rule came up with it.
 pub spec fn is_possible(placings: [Placing], items: Items, spaces: [Space]) -> Bool {
   is_permutation(placings.map(placing => placing.item), items.values())
-    and every placing in placings { accounts_for_each(placing, spaces) }
+    and every placing in placings {
+      accounts_for_pinned(placing.pinned, placing.item, spaces)
+        and accounts_for_unpinned(placing.unpinned, placing.item, spaces)
+    }
     and every at in 0..spaces.size { liters_put_in(placings, at) <= spaces[at].liters() }
 }
 
-// Takes the largest things first, and puts each in the tightest space that holds it.
+// Takes the largest things first. The pinned ones go where they're pinned, and then each of the
+// rest goes in the tightest space that holds it.
 pub fn pack(items: Items, spaces: [Space]) -> List<Placing> {
+  proved require every _, item in items { item.has_sound_pins(spaces) }
+
   claim is_possible(result, items, spaces)
   claim every later in 0..result.size {
     every earlier in 0..later { result[earlier].item.liters >= result[later].item.liters }
   }
 
-  // Nothing is left over that would still go in somewhere.
+  // Nothing unpinned is left over that would still go in somewhere.
   claim every placing in result {
     every at in 0..spaces.size {
-      if placing.left_over > 0 and spaces[at].kind == placing.item.kind {
+      if placing.unpinned.left_over > 0 and spaces[at].kind == placing.item.kind {
         liters_put_in(result, at) + placing.item.liters > spaces[at].liters()
+      }
+    }
+  }
+
+  // A pinned thing is kept out of its space only by its own size and by other pinned things.
+  claim every placing in result {
+    every at in 0..spaces.size {
+      if placing.pinned.counts[at] < pins.number(placing.item.pins, spaces[at]) {
+        pinned_liters(result, at) + placing.item.liters > spaces[at].liters()
       }
     }
   }
@@ -45,20 +85,44 @@ pub fn pack(items: Items, spaces: [Space]) -> List<Placing> {
   largest_first = items.values().sorted_by(item => -item.liters)
   var rooms = spaces.map(space => space.liters())
   var placings = List<Placing>()
-  for turn, item in largest_first {
-    invariant placings.map(placing => placing.item) == largest_first[..turn]
-    invariant every at in 0..spaces.size {
-      rooms[at] >= 0 and rooms[at] + liters_put_in(placings, at) == spaces[at].liters()
-    }
-
-    invariant every placing in placings {
-      placing.left_over == 0 or none_holds(placing.item, spaces, rooms)
-    }
-
-    placings.push(place(item, spaces, edit rooms))
+  for item in largest_first {
+    placings.push(Placing {
+      item,
+      pinned: place_pinned(item, spaces, edit rooms),
+      unpinned: unplaced(item.unpinned(spaces), spaces),
+    })
   }
 
+  for edit placing in placings { placing.unpinned = place(placing.item, spaces, edit rooms) }
+
   placings
+}
+
+fn unplaced(number: Int, spaces: [Space]) -> Spread {
+  Spread { counts: List.filled(spaces.size, 0), left_over: number }
+}
+
+// `rooms` has the liters that are left in each space.
+fn place_pinned(item: Item, spaces: [Space], edit rooms: List<Int>) -> Spread {
+  proved require rooms.size == spaces.size and every room in rooms { room >= 0 }
+
+  claim accounts_for_pinned(result, item, spaces)
+  claim rooms.size == spaces.size and every at in 0..spaces.size {
+    rooms[at] >= 0
+      and rooms[at] + result.counts[at] * item.liters == (old rooms)[at]
+      and (result.counts[at] == pins.number(item.pins, spaces[at]) or rooms[at] < item.liters)
+  }
+
+  var spread = unplaced(pins.total(item.pins, spaces), spaces)
+  if spread.left_over == 0 { return spread }
+  for at, space in spaces {
+    count = min(pins.number(item.pins, space), rooms[at] / item.liters)
+    rooms[at] -= count * item.liters
+    spread.counts[at] = count
+    spread.left_over -= count
+  }
+
+  spread
 }
 
 spec fn holds(space: Space, room: Int, item: Item) -> Bool {
@@ -70,33 +134,28 @@ spec fn none_holds(item: Item, spaces: [Space], rooms: [Int]) -> Bool {
     and every at in 0..spaces.size { not holds(spaces[at], rooms[at], item) }
 }
 
-// `rooms` has the liters that are left in each space.
-fn place(item: Item, spaces: [Space], edit rooms: List<Int>) -> Placing {
+fn place(item: Item, spaces: [Space], edit rooms: List<Int>) -> Spread {
   proved require rooms.size == spaces.size and every room in rooms { room >= 0 }
+  proved require item.has_sound_pins(spaces)
 
-  claim result.item == item and accounts_for_each(result, spaces)
+  claim accounts_for_unpinned(result, item, spaces)
   claim result.left_over == 0 or none_holds(item, spaces, rooms)
   claim rooms.size == spaces.size and every at in 0..spaces.size {
     rooms[at] >= 0 and rooms[at] + result.counts[at] * item.liters == (old rooms)[at]
   }
 
-  var placing = Placing {
-    item,
-    counts: List.filled(spaces.size, 0),
-    left_over: item.tally.staying(),
-  }
-
-  while placing.left_over > 0 {
+  var spread = unplaced(item.unpinned(spaces), spaces)
+  while spread.left_over > 0 {
     chosen = tightest(item, spaces, rooms) else break
 
     // Taking one only makes that space tighter, so it would get the next too, until it's full.
-    count = min(placing.left_over, rooms[chosen] / item.liters)
+    count = min(spread.left_over, rooms[chosen] / item.liters)
     rooms[chosen] -= count * item.liters
-    placing.counts[chosen] += count
-    placing.left_over -= count
+    spread.counts[chosen] += count
+    spread.left_over -= count
   }
 
-  placing
+  spread
 }
 
 // Of the spaces that still hold one of the item, the first of those with the least room.
@@ -120,4 +179,19 @@ fn tightest(item: Item, spaces: [Space], rooms: [Int]) -> Int? {
   }
 
   best
+}
+
+// Whether something that's left over counts in this kind of storage.
+pub fn is_short(placings: [Placing], spaces: [Space], kind: Kind) -> Bool {
+  for placing in placings {
+    if placing.unpinned.left_over > 0 and placing.item.kind == kind { return true }
+    if placing.pinned.left_over == 0 { continue }
+    for at, space in spaces {
+      if space.kind == kind and placing.pinned.counts[at] < pins.number(placing.item.pins, space) {
+        return true
+      }
+    }
+  }
+
+  false
 }

@@ -1,11 +1,13 @@
 import ../model { Cupboard, Fate, Move, Thing }
-import ./samples { room, thing, things }
+import ./contents { Line }
+import ./samples { pinned, room, thing, things }
 import ./spaces { Kind }
 
 fn summary(listed: [Item], spaces: [Space]) -> List<Text> {
-  pack(things(listed), spaces).map(
-    placing => "{placing.item.name}: {placing.counts.map(n => "{n}").join(" ")}, {placing.left_over} over"
-  )
+  pack(things(listed), spaces).map(placing => {
+    counts = List.filled_by(spaces.size, at => "{placing.count(at)}")
+    "{placing.item.name}: {counts.join(" ")}, {placing.left_over()} over"
+  })
 }
 
 test "the largest goes first, into the tightest space of its kind" {
@@ -23,6 +25,16 @@ test "things and spaces that tie are taken in the order listed" {
     == ["Vases: 2 1, 0 over", "Jugs: 0 1, 2 over"]
 }
 
+test "pinned things go in before larger unpinned ones, and are never put elsewhere" {
+  listed = [
+    thing("Urn", liters: 8),
+    thing("Jugs", liters: 3, owned: 5, pins: pinned([("Upper", 4)])),
+  ]
+  expect summary(listed, [room("Upper", :shelves, 10), room("Lower", :shelves, 7)])
+    == ["Urn: 0 0, 1 over", "Jugs: 3 1, 1 over"]
+}
+
+type Position = Int where 0 <= it <= 5
 type Bulk = Int where 1 <= it <= 7
 type Room = Int where 1 <= it <= 20
 
@@ -30,14 +42,21 @@ fn kind_for(is_in_kitchen: Bool) -> Kind {
   if is_in_kitchen { :kitchen } else { :shelves }
 }
 
-test "packing a quantity at once leaves over just what packing one at a time does" (
-  lots: [(List<Fate>, Bulk, Bool); 6],
+fn figures(lines: [Line]) -> List<(Text, Int, Int)> {
+  lines.map(line => (line.item.name, line.count, line.pinned))
+}
+
+test "packing a quantity at once puts each thing just where packing one at a time does" (
+  lots: [(List<Fate>, Bulk, Bool, List<Position>); 6],
+  has_pins: Bool,
   cupboards: [(Room, Bool); 6],
 ) {
   move = Move {
     things: List.filled_by(lots.size, i => {
-      (fates, liters, is_in_kitchen) = lots[i]
-      Thing { name: "{i}", fates: fates + [Fate.kept], kind: kind_for(is_in_kitchen), liters }
+      (fates, liters, is_in_kitchen, pins) = lots[i]
+      lot = Thing { name: "{i}", fates: fates + [Fate.kept], kind: kind_for(is_in_kitchen), liters }
+      number = if has_pins { min(pins.size, lot.coming()) } else { 0 }
+      Thing { ..lot, pins: pins[..number].map(at => Int(at)) }
     }),
     cupboards: cupboards.map(((liters, is_in_kitchen)) => Cupboard {
       kind: kind_for(is_in_kitchen),
@@ -47,6 +66,10 @@ test "packing a quantity at once leaves over just what packing one at a time doe
 
   plan = move.plan()
   placings = pack(plan.items, plan.spaces)
-  expect placings.flat_map(placing => List.filled(placing.left_over, placing.item.name))
-    == move.left_over()
+  expect figures(contents.left_over(placings)) == move.lines(none)
+  for at in 0..cupboards.size {
+    expect figures(contents.in_space(placings, at)) == move.lines(at)
+  }
+
+  expect Kind.all.filter(kind => is_short(placings, plan.spaces, kind)) == move.short_kinds()
 }

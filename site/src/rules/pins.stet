@@ -1,5 +1,5 @@
 // How many of one item its owner has pinned to each space.
-import ./spaces { Space, have_own_ids }
+import ./spaces { Kind, Space, have_own_ids }
 
 // Each number is under its space's id. A file that was edited by hand may have one of any size.
 pub type Pins = Map<Text, Size>
@@ -11,6 +11,13 @@ pub fn total(pins: Pins, spaces: [Space]) -> Int {
 
   if pins.size == 0 { return 0 }
   spaces.sum(space => number(pins, space))
+}
+
+pub fn total_in(pins: Pins, spaces: [Space], kind: Kind) -> Int {
+  claim result == spaces.sum(space => if space.kind == kind { number(pins, space) } else { 0 })
+
+  if pins.size == 0 { return 0 }
+  spaces.sum(space => if space.kind == kind { number(pins, space) } else { 0 })
 }
 
 // Each pin is to a listed space, and no more are pinned than are staying.

@@ -353,7 +353,7 @@ pub fn Plan.decide(edit self, id: Str, verdict: Verdict) {
 
   // Letting it go leaves just the room that the card said it would.
   claim if verdict is (:sell | :give) and (old @items).get(id) is some(before) {
-    fit.room_needed(@items, before.kind) - fit.room_available(@spaces, before.kind)
+    fit.room_needed(@items, @spaces, before.kind) - fit.room_available(@spaces, before.kind)
       == (old self).excess_without(before)
   }
 
@@ -391,10 +391,13 @@ fn Plan.record(edit self, id: Str, tally: Tally) {
     and @items.get(id) is some(after)
     and after == Item { ..before, tally, pins: after.pins }
   claim (old @items).get(id) is some(before)
-    and fit.room_needed(@items, before.kind)
-      == fit.room_needed(old @items, before.kind)
-        - fit.room_taken(before)
-        + fit.room_taken(Item { ..before, tally })
+    and @items.get(id) is some(after)
+    and every kind: Kind {
+      fit.room_needed(@items, @spaces, kind)
+        == fit.room_needed(old @items, @spaces, kind)
+          - fit.room_taken(before, @spaces, kind)
+          + fit.room_taken(after, @spaces, kind)
+    }
 
   @forget_old_answers()
   if edit @items.get(id) is some(item) {

@@ -1,7 +1,9 @@
 // Lays out the picture of one kind of storage. It's a cabinet that fills from the bottom, and
 // whatever doesn't fit is piled on top.
 import ./fit { Gauge }
-import ./items { Item, Items }
+import ./items { Item }
+import ./plan { Plan }
+import ./spaces { Kind }
 
 const cabinet_rows = 4.0
 const pile_rows = 3.0
@@ -14,12 +16,18 @@ pub data Block { item: Item, standing: Standing, row: Int, left: F64, width: F64
 
 pub fn Block.is_outside(self) -> Bool { F64(@row) >= cabinet_rows }
 
-fn count_of(item: Item, standing: Standing) -> Int {
-  match standing {
-    :kept => item.tally.shares.kept
-    :boxed => item.tally.shares.boxed
-    :waiting => item.tally.waiting
+// The pins go to the kept ones first, and then to the boxed. So those that are drawn as waiting are
+// the ones that would leave this cabinet if they were let go.
+fn count_of(plan: Plan, item: Item, standing: Standing, kind: Kind) -> Int {
+  (kept, boxed) = (item.tally.shares.kept, item.tally.shares.boxed)
+  (from, to) = match standing {
+    :kept => (0, kept)
+    :boxed => (kept, kept + boxed)
+    :waiting => (kept + boxed, item.tally.staying())
   }
+
+  if from == to { return 0 }
+  item.still_counted_in(kind, plan.spaces, to) - item.still_counted_in(kind, plan.spaces, from)
 }
 
 // How many rows the first `liters` reach. A pile that would be too tall is squeezed.
@@ -29,19 +37,20 @@ fn reach(gauge: Gauge, liters: Int) -> F64 {
   cabinet_rows + pile_rows * F64(liters - gauge.capacity) / pile_liters
 }
 
-pub fn blocks(items: Items, gauge: Gauge) -> List<Block> {
+pub fn blocks(plan: Plan, gauge: Gauge) -> List<Block> {
   // What the queue will ask about first goes on top.
-  stored = items.values()
-    .filter(item => item.kind == gauge.kind)
+  stored = plan.items.values()
+    .filter(item => item.counted_in(gauge.kind, plan.spaces) > 0)
     .sorted_by(item => (Int(item.last_use), item.staying_liters()))
 
   var laid = List<Block>(), filled = 0
   for standing in Standing.all {
     for item in stored {
-      liters = count_of(item, standing) * item.liters
+      count = count_of(plan, item, standing, gauge.kind)
+      liters = count * item.liters
       if liters == 0 { continue }
       laid.append(
-        cut_into_rows(item, standing, reach(gauge, filled), reach(gauge, filled + liters))
+        cut_into_rows(item, standing, count, reach(gauge, filled), reach(gauge, filled + liters))
       )
       filled += liters
     }
@@ -51,19 +60,19 @@ pub fn blocks(items: Items, gauge: Gauge) -> List<Block> {
 }
 
 // The things that are at least partly on top of the cabinet.
-pub fn piled(items: Items, gauge: Gauge) -> List<Item> {
-  outside = blocks(items, gauge).filter(block => block.is_outside())
+pub fn piled(plan: Plan, gauge: Gauge) -> List<Item> {
+  outside = blocks(plan, gauge).filter(block => block.is_outside())
   Map.of(outside, block => (block.item.id, block.item)).values()
 }
 
-fn cut_into_rows(item: Item, standing: Standing, start: F64, end: F64) -> List<Block> {
+fn cut_into_rows(item: Item, standing: Standing, count: Int, start: F64, end: F64) -> List<Block> {
   var parts = List<Block>(), row = 0
   while F64(row) < end {
     left = max(start - F64(row), 0.0)
     width = min(end - F64(row), 1.0) - left
     if width > 0.0 {
       // Thinner pieces than a twentieth of a row would blur together.
-      pieces = min(F64(count_of(item, standing)) * width / (end - start), width * 20.0)
+      pieces = min(F64(count) * width / (end - start), width * 20.0)
       parts.push(Block {
         item,
         standing,

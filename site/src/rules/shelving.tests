@@ -1,11 +1,11 @@
 import ./fit
-import ./samples { room, thing, things }
+import ./samples { pinned, plan_of, room, thing }
 import ./spaces { Length, Space }
 import ./tally { Shares }
 
-fn drawn(list: [Item], spaces: [Space]) -> List<Text> {
-  items = things(list)
-  blocks(items, fit.gauge(items, spaces, :shelves)).map(block => {
+fn drawn(list: [Item], spaces: [Space], kind: Kind = :shelves) -> List<Text> {
+  plan = plan_of(list, spaces)
+  blocks(plan, fit.gauge(plan.items, spaces, kind)).map(block => {
     "{block.item.name} {block.standing.name} {block.row}: {block.left.to_fixed(1)}+{block.width.to_fixed(1)}"
   })
 }
@@ -31,8 +31,18 @@ test "there's a pile just when the storage is over capacity" (
   sizes: List<items.Liters>,
   capacity: Length,
 ) {
-  listed = things(List.filled_by(sizes.size, i => thing("{i}", liters: sizes[i])))
-  gauge = fit.gauge(listed, [room("Shelf", :shelves, capacity)], :shelves)
-  expect blocks(listed, gauge).any(block => block.is_outside())
+  listed = List.filled_by(sizes.size, i => thing("{i}", liters: sizes[i]))
+  plan = plan_of(listed, [room("Shelf", :shelves, capacity)])
+  gauge = fit.gauge(plan.items, plan.spaces, :shelves)
+  expect blocks(plan, gauge).any(block => block.is_outside())
     == (sizes.sum(size => Int(size)) > capacity)
+}
+
+test "pinned things are drawn in their space's cabinet, and the kept ones are the pinned ones" {
+  pins = pinned([("Pantry", 4)])
+  books = thing("Books", owned: 9, shares: Shares { kept: 3, boxed: 3, sold: 1 }, pins: pins)
+  spaces = [room("Shelf", :shelves, 40), room("Pantry", :kitchen, 40)]
+  expect drawn([books], spaces, kind: :kitchen)
+    == ["Books kept 0: 0.0+0.3", "Books boxed 0: 0.3+0.1"]
+  expect drawn([books], spaces) == ["Books boxed 0: 0.0+0.2", "Books waiting 0: 0.2+0.2"]
 }

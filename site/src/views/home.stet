@@ -33,7 +33,7 @@ pub view Piles() {
     <summary>"What's piled on top"</summary>
     <ul>
       for gauge in move.gauges if gauge.is_over() {
-        <li>"{gauge.kind.label}: {wording.names(shelving.piled(move.plan.items, gauge))}"</li>
+        <li>"{gauge.kind.label}: {wording.names(shelving.piled(move.plan, gauge))}"</li>
       }
     </ul>
   </details>
@@ -79,7 +79,7 @@ table ornament(kind: Kind) -> Drawing {
 }
 
 view Cabinet(gauge: Gauge, current: Text?) {
-  live blocks = shelving.blocks(move.plan.items, gauge)
+  live blocks = shelving.blocks(move.plan, gauge)
 
   <figure
     class="cabinet"

@@ -33,7 +33,10 @@ view Lines(lines: List<Line>) {
   if lines.is_empty() { return }
   <ul class="lines">
     for line in lines key line.item.id {
-      <li><span class="what">{wording.line(line)}</span></li>
+      <li>
+        <span class="what">{wording.line(line)}</span>
+        if line.pinned > 0 { <span class="pinned">{wording.pinned(line.pinned)}</span> }
+      </li>
     }
   </ul>
 }

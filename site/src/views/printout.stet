@@ -129,6 +129,7 @@ view Place(name: Str, lines: List<contents.Line>) {
       <li>
         <div>
           <span class="what">{wording.line(line)}</span>
+          if line.pinned > 0 { <small>{wording.pinned(line.pinned)}</small> }
           if move.plan.is_undecided(line.item) { <small>"Not all decided"</small> }
         </div>
       </li>
