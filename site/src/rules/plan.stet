@@ -308,9 +308,11 @@ pub fn Plan.would_break_set(self, item: Item, verdict: Verdict) -> Bool {
   sets.would_break(@items, item, @after_verdict(item, verdict))
 }
 
-// How far over its kind of storage would be, if all of this item that's in question were let go.
-pub fn Plan.excess_without(self, item: Item) -> Int {
-  fit.gauge(@items, @spaces, item.kind).excess() - @in_question(item).waiting * item.liters
+// How far over a kind of storage would be, if all of this item that's in question were let go.
+pub fn Plan.excess_without(self, item: Item, kind: Kind) -> Int {
+  staying = item.tally.staying() - @in_question(item).waiting
+  leaving = item.counted_in(kind, @spaces) - item.still_counted_in(kind, @spaces, staying)
+  fit.gauge(@items, @spaces, kind).excess() - leaving * item.liters
 }
 
 spec fn is_newly_broken(was: Plan, now: Plan, name: Str) -> Bool {
@@ -353,8 +355,10 @@ pub fn Plan.decide(edit self, id: Str, verdict: Verdict) {
 
   // Letting it go leaves just the room that the card said it would.
   claim if verdict is (:sell | :give) and (old @items).get(id) is some(before) {
-    fit.room_needed(@items, @spaces, before.kind) - fit.room_available(@spaces, before.kind)
-      == (old self).excess_without(before)
+    every kind: Kind {
+      fit.room_needed(@items, @spaces, kind) - fit.room_available(@spaces, kind)
+        == (old self).excess_without(before, kind)
+    }
   }
 
   item = @items.get(id) else return
@@ -442,10 +446,10 @@ pub fn Plan.unbox(edit self) {
   for _, edit item in @items { item.tally.reopen(:box) }
 }
 
-// Puts all that's kept or boxed for one kind of storage back in the queue.
+// Puts back in the queue what's kept or boxed of each item that has any counted in this kind.
 pub fn Plan.reconsider(edit self, kind: Kind) {
   claim every id, before in old @items {
-    if before.kind == kind {
+    if before.counted_in(kind, @spaces) > 0 {
       @items.get(id)?.tally.shares == Shares { ..before.tally.shares, kept: 0, boxed: 0 }
     } else {
       @items.get(id) == before
@@ -453,7 +457,7 @@ pub fn Plan.reconsider(edit self, kind: Kind) {
   }
 
   for _, edit item in @items {
-    if item.kind != kind { continue }
+    if item.counted_in(kind, @spaces) <= 0 { continue }
     item.tally.reopen(:keep)
     item.tally.reopen(:box)
   }

@@ -11,6 +11,7 @@ pub type Reason = serves_latest | serves_earlier | set_begun | room
 // The queue is in ascending order of these.
 type Rank = (Int, Int, Int, Int, Int)
 
+// The gauge is that of the fullest kind that any of the item counts in.
 pub data Entry { item: Item, reason: Reason, gauge: Gauge }
 
 fn needs_verdict(plan: Plan, item: Item) -> Bool {
@@ -62,6 +63,26 @@ spec fn is_as_full(gauge: Gauge, other: Gauge) -> Bool {
   other.percent() is some(others) and percent >= others
 }
 
+// Of the kinds that any of the item counts in, it's the fullest, and the leftmost of those that
+// tie.
+spec fn is_fullest_for(gauge: Gauge, item: Item, plan: Plan) -> Bool {
+  gauge == fit.gauge(plan.items, plan.spaces, gauge.kind)
+    and item.counted_in(gauge.kind, plan.spaces) > 0
+    and every kind: Kind {
+      other = fit.gauge(plan.items, plan.spaces, kind)
+      item.counted_in(kind, plan.spaces) <= 0
+        or (is_as_full(gauge, other)
+          and (Int(gauge.kind) <= Int(kind) or not is_as_full(other, gauge)))
+    }
+}
+
+fn fullest_for(item: Item, plan: Plan, gauges: [Gauge]) -> Gauge {
+  gauges
+      .filter(gauge => item.counted_in(gauge.kind, plan.spaces) > 0)
+      .min_by(gauge => (-fullness(gauge), -gauge.excess(), Int(gauge.kind)))
+    else panic("something that's staying counts in no kind")
+}
+
 spec fn may_come_before(first: Entry, second: Entry) -> Bool {
   if first.reason != second.reason {
     return first.reason == :serves_latest
@@ -69,7 +90,7 @@ spec fn may_come_before(first: Entry, second: Entry) -> Bool {
       or (first.reason == :serves_earlier and second.reason == :set_begun)
   }
 
-  if first.item.kind != second.item.kind { return is_as_full(first.gauge, second.gauge) }
+  if first.gauge.kind != second.gauge.kind { return is_as_full(first.gauge, second.gauge) }
   if first.item.last_use != second.item.last_use {
     return Int(first.item.last_use) > Int(second.item.last_use)
   }
@@ -103,9 +124,7 @@ pub fn entries(plan: Plan) -> List<Entry> {
       or entry.item.serves.any(id => accessories.is_going(plan.items, id))
   }
 
-  claim every entry in result {
-    entry.gauge == fit.gauge(plan.items, plan.spaces, entry.item.kind)
-  }
+  claim every entry in result { is_fullest_for(entry.gauge, entry.item, plan) }
 
   claim every entry in result {
     result[0].reason != :room or fullness(entry.gauge) <= fullness(result[0].gauge)
@@ -130,6 +149,10 @@ pub fn entries(plan: Plan) -> List<Entry> {
   gauges = Kind.all.map(kind => fit.gauge(plan.items, plan.spaces, kind))
   plan.items.values()
     .filter(item => needs_verdict(plan, item))
-    .map(item => Entry { item, reason: reason_for(plan, item), gauge: gauges[Int(item.kind)] })
+    .map(item => Entry {
+      item,
+      reason: reason_for(plan, item),
+      gauge: fullest_for(item, plan, gauges),
+    })
     .sorted_by(entry => entry.rank())
 }

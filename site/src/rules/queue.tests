@@ -1,6 +1,6 @@
 import json
 import ./plan { Written }
-import ./samples { plan_of, room, thing }
+import ./samples { pinned, plan_of, room, thing }
 import ./tally { Shares, Verdict }
 
 fn order(plan: Plan) -> List<Text> { entries(plan).map(entry => entry.item.name) }
@@ -28,6 +28,27 @@ test "of two kinds that both read 101%, the one with more liters over comes firs
     [room("Pantry", :kitchen, 111), room("Closet", :closet, 2000)],
   )
   expect order(plan) == ["Coats", "Pans"]
+}
+
+test "an item goes by the fullest kind that any of it counts in, or the leftmost that ties" {
+  (liters, kind) = each((90, Kind.drawers), (100, Kind.closet), (110, Kind.closet))
+  pins = pinned([("Dresser", 1), ("Rail", 1)])
+  plan = plan_of(
+    [
+      thing("Quilts", liters: 50, owned: 2, pins: pins),
+      thing("Books", owned: 9, pins: pinned([("Attic", 9)])),
+    ],
+    [room("Dresser", :drawers, liters), room("Rail", :closet, 100), room("Attic", :utility, 10)],
+  )
+
+  // Shelves has no storage, but nothing counts there any more.
+  expect entries(plan).map(entry => entry.gauge.kind) == [:utility, kind]
+}
+
+test "of two kinds that read the same percentage, an item goes by the one with more liters over" {
+  quilts = thing("Quilts", kind: :closet, liters: 10, owned: 3, pins: pinned([("Dresser", 2)]))
+  plan = plan_of([quilts], [room("Rail", :closet, 5), room("Dresser", :drawers, 10)])
+  expect entries(plan).map(entry => entry.gauge.kind) == [:drawers]
 }
 
 test "within a kind, the longest unused come first, and then the bulkiest" {
@@ -96,6 +117,7 @@ type Step =
   | divide(Name, Verdict, Few)
   | answer(Verdict)
   | reunite(Verdict)
+  | pin(Name, Few)
   | unbox
   | reconsider
 
@@ -119,6 +141,10 @@ fn apply(edit plan: Plan, step: Step) {
       plan.decide(entry.item.id, verdict)
     }
     :reunite(verdict) => plan.reunite("Set", verdict)
+    :pin(id, count) => {
+      plan.put_space(room("Pantry", :kitchen, 2))
+      _ = plan.pin(id.name, pinned([("Pantry", count)]))
+    }
     :unbox => plan.unbox()
     :reconsider => plan.reconsider(:shelves)
   }

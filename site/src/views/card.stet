@@ -7,6 +7,7 @@ import ../rules/accessories
 import ../rules/items { Item }
 import ../rules/queue { Entry }
 import ../rules/sets
+import ../rules/spaces { Kind }
 import ../rules/tally { Verdict }
 import ../wording { liters, names }
 
@@ -14,7 +15,7 @@ pub view Card(entry: Entry, on.split) {
   live item = entry.item
   live count = move.plan.in_question(@item).waiting
 
-  <article class="panel stack verdict-card" data-kind={@item.kind}>
+  <article class="panel stack verdict-card" data-kind={entry.gauge.kind}>
     <div aria-live="polite">
       <header key={@item.id}>
         <span class="emblem large"><Icon name={catalog.item_icon(@item)}/></span>
@@ -34,7 +35,7 @@ pub view Card(entry: Entry, on.split) {
       <div><dt>"Room taken"</dt><dd>{liters(@count * @item.liters)}</dd></div>
       <div><dt>"Last used"</dt><dd>{@item.last_use.label}</dd></div>
     </dl>
-    <Ties item={@item}/>
+    <Ties item={@item} kind={entry.gauge.kind}/>
     <div class="verdicts">
       for verdict in Verdict.all { <VerdictButton item={@item} verdict={verdict}/> }
     </div>
@@ -47,8 +48,8 @@ pub view Card(entry: Entry, on.split) {
 }
 
 fn why_now(entry: Entry) -> Text {
-  kind = entry.item.kind.label
-  has_storage = move.plan.spaces.any(space => space.kind == entry.item.kind)
+  kind = entry.gauge.kind.label
+  has_storage = move.plan.spaces.any(space => space.kind == entry.gauge.kind)
   match entry.reason {
     :serves_latest | :serves_earlier => "{kind} · an accessory"
     :set_begun => "{kind} · the rest of a set"
@@ -59,7 +60,7 @@ fn why_now(entry: Entry) -> Text {
 }
 
 // Says what the item goes with, and what that means for its verdict.
-view Ties(item: Item) {
+view Ties(item: Item, kind: Kind) {
   live served = accessories.served_by(move.plan.items, item)
   live gone = @served.filter(other => other.is_going())
   live left = @served.filter(other => not other.is_going())
@@ -93,7 +94,7 @@ view Ties(item: Item) {
       <li><Icon name={icons.history}/>"So far: {wording.verdicts(item.tally.shares)}."</li>
     }
     if @served.is_empty() {
-      <li><Icon name={icons.ruler}/>{effect_of_letting_go(item)}</li>
+      <li><Icon name={icons.ruler}/>{effect_of_letting_go(item, kind)}</li>
     }
   </ul>
 }
@@ -107,15 +108,15 @@ fn place_in_set(item: Item, name: Str) -> Text {
   }
 }
 
-fn effect_of_letting_go(item: Item) -> Text {
-  excess = move.plan.excess_without(item)
+fn effect_of_letting_go(item: Item, kind: Kind) -> Text {
+  excess = move.plan.excess_without(item, kind)
   outcome = if excess > 0 {
     "still be {liters(excess)} over"
   } else {
     "have {liters(-excess)} free"
   }
 
-  "Without this, {item.kind.label} would {outcome}."
+  "Without this, {kind.label} would {outcome}."
 }
 
 view VerdictButton(item: Item, verdict: Verdict) {

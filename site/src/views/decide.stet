@@ -40,7 +40,7 @@ view UpNext() {
     <h2 class="eyebrow">"{move.entries.size - 1} more in the queue"</h2>
     <ol>
       for entry in move.entries[1..min(move.entries.size, 4)] key entry.item.id {
-        <li data-kind={entry.item.kind}>
+        <li data-kind={entry.gauge.kind}>
           <span class="emblem"><Icon name={catalog.item_icon(entry.item)}/></span>
           {entry.item.name}
         </li>

@@ -1,8 +1,8 @@
 import test_tabs { css, open_tab }
-import ../rules/samples { plan_of, room, thing }
+import ../rules/samples { pinned, plan_of, room, thing }
 import ../rules/spaces { Kind, Space }
 import ../rules/tally { Shares }
-import ../visits { open_with, show }
+import ../visits { open_with, show, unpacking_shown }
 
 with test_tabs
 
@@ -83,4 +83,38 @@ test "the card says that no storage is listed just when its kind has no space, h
     show(tab, plan_of([thing("Watch", kind: kind)], others + spaces))
     expect tab.texts(css(".verdict-card .eyebrow")) == ["{kind.label} · {words}"]
   }
+}
+
+test "shirts that are pinned to a full dresser come up first, and again in its next round" {
+  pins = pinned([("Dresser", 3)])
+  things = [
+    thing("Coat", kind: :closet, liters: 45, last_use: :forgotten),
+    thing("Shirts", kind: :closet, liters: 8, owned: 4, last_use: :this_week, pins: pins),
+  ]
+  tab = open_with(plan_of(things, [room("Wardrobe", :closet, 100), room("Dresser", :drawers, 20)]))
+  expect tab.texts(css(".cabinet[data-kind=closet] strong")) == ["53%"]
+  expect tab.texts(css(".verdict-card :is(.eyebrow, h1)")) == ["Drawers · 120% full", "Shirts"]
+  expect tab.is_visible("Without this, Drawers would have 20 L free.")
+
+  for _ in 0..2 { tab.press("k") }
+  expect tab.texts(css(".outlook h2")) == ["4 L too much"]
+  expect tab.texts(css(".finished button")) == ["Go through Drawers again"]
+
+  tab.click("Go through Drawers again")
+  expect tab.texts(css(".verdict-card :is(h1, dd)")) == ["Shirts", "4", "32 L", "This week"]
+  tab.click("Lists")
+  expect unpacking_shown(tab) == [
+    "Wardrobe", "1 × Coat", "1 × Shirts", "Not all decided",
+    "Dresser", "2 × Shirts", "2 pinned", "Not all decided",
+    "No place yet", "1 × Shirts", "1 pinned", "Not all decided",
+  ]
+}
+
+test "the forecast frees only the pins that would come off" {
+  shirts =
+    thing("Shirts", liters: 8, owned: 5, shares: Shares { kept: 2 }, pins: pinned([("Dresser", 3)]))
+  tab = open_with(plan_of([shirts], [room("Shelf", :shelves, 100), room("Dresser", :drawers, 20)]))
+  expect tab.is_visible("Without this, Drawers would have 4 L free.")
+  tab.click("Sell")
+  expect tab.texts(css(".cabinet[data-kind=drawers] small")) == ["4 L free"]
 }
