@@ -9,6 +9,7 @@ import ./rules/contents
 import ./rules/fit
 import ./rules/items { Item }
 import ./rules/packing
+import ./rules/pins { Pins }
 import ./rules/plan { Plan, Written }
 import ./rules/queue
 import ./rules/spaces { Kind, Space }
@@ -106,6 +107,11 @@ pub fn decide(item: Item, verdict: Verdict) {
 pub fn divide(item: Item, shares: Shares) {
   outcome = wording.verdicts(shares, waiting: item.tally.owned - shares.total())
   change("{item.name}: {outcome}.", it => { _ = it.divide(item.id, shares) })
+}
+
+pub fn pin(item: Item, wanted: Pins) {
+  outcome = wording.pinned(pins.total(wanted, @plan.spaces))
+  change("{item.name}: {outcome}.", it => { _ = it.pin(item.id, wanted) })
 }
 
 pub fn reunite(name: Str, verdict: Verdict) {

@@ -12,6 +12,7 @@ import ./buttons { IconButton, RemoveButton }
 import ./flags { Flags }
 import ./item_form { ItemDialog }
 import ./next_step { NextStep }
+import ./pin_form { PinDialog }
 import ./split { SplitDialog }
 
 // What the table sorts, searches and filters an item by.
@@ -76,6 +77,7 @@ view ItemTable() {
   // These are items' ids. Their dialogs are outside the table, so that they outlast a row.
   var editing: Text? = none
   var splitting: Text? = none
+  var pinning: Text? = none
 
   live columns = [
     column("name", "Name", cell_class: "wrap", also_shows: ["ties"]),
@@ -90,7 +92,7 @@ view ItemTable() {
       label: use.label,
     })),
     column("verdicts", "Verdict"),
-    data_table.actions_column("Actions", width: 96),
+    data_table.actions_column("Actions", width: 132),
   ]
   live table = data_table.table(
     move.plan.items.values().map(item => row_for(item)),
@@ -119,6 +121,7 @@ view ItemTable() {
         }
         else => {
           <span class="tools">
+            <IconButton icon={icons.pin} label="Pin {row.name}" on.click={@pinning = row.id}/>
             <IconButton icon={icons.pencil} label="Edit {row.name}" on.click={@editing = row.id}/>
             <RemoveButton name={row.name} on.remove={move.remove_item(item)}/>
           </span>
@@ -131,6 +134,9 @@ view ItemTable() {
   }
   if @splitting is some(id) and move.plan.items.get(id) is some(item) {
     <SplitDialog key={id} item={item} on.close={@splitting = none}/>
+  }
+  if @pinning is some(id) and move.plan.items.get(id) is some(item) {
+    <PinDialog key={id} item={item} on.close={@pinning = none}/>
   }
 }
 

@@ -49,7 +49,8 @@ dd { margin: 0; font-weight: 600; }
 .verdicts kbd { margin-inline-start: auto; text-transform: uppercase; }
 .verdicts :global(svg) { width: 1.25rem; height: 1.25rem; }
 
-.split-up { width: 100%; margin-block: -0.4rem -0.6rem; }
+.more { display: flex; flex-wrap: wrap; margin-block: -0.4rem -0.6rem; }
+.more button { flex: 1; }
 
 @media (width < 60rem) {
   .verdict-card { --gap: 0.6rem; }

@@ -11,7 +11,7 @@ import ../rules/spaces { Kind }
 import ../rules/tally { Verdict }
 import ../wording { liters, names }
 
-pub view Card(entry: Entry, on.split) {
+pub view Card(entry: Entry, on.split, on.pin) {
   live item = entry.item
   live count = move.plan.in_question(@item).waiting
 
@@ -39,11 +39,12 @@ pub view Card(entry: Entry, on.split) {
     <div class="verdicts">
       for verdict in Verdict.all { <VerdictButton item={@item} verdict={verdict}/> }
     </div>
-    if @item.tally.owned > 1 {
-      <button class="ghost split-up" on.click={on.split()}>
-        <Icon name={icons.split}/>"Split them up"
-      </button>
-    }
+    <div class="more">
+      if @item.tally.owned > 1 {
+        <button class="ghost" on.click={on.split()}><Icon name={icons.split}/>"Split them up"</button>
+      }
+      <button class="ghost" on.click={on.pin()}><Icon name={icons.pin}/>"Pin to a space"</button>
+    </div>
   </article>
 }
 

@@ -7,19 +7,21 @@ import ./card { Card }
 import ./finished { Finished }
 import ./home { Home, Piles }
 import ./news { News }
+import ./pin_form { PinDialog }
 import ./split { SplitDialog }
 import ./totals { Totals }
 
 pub view Decide() {
-  // This is an item's id. Its dialog is outside the card, which another tab may replace.
+  // These are items' ids. Their dialogs are outside the card, which another tab may replace.
   var splitting: Text? = none
+  var pinning: Text? = none
 
   <div class="beside-home">
     <div class="stack">
       if move.broken_set is some(name) {
         <BrokenSet name={name}/>
       } else if move.current is some(entry) {
-        <Card entry={entry} on.split={@splitting = entry.item.id}/>
+        <Card entry={entry} on.split={@splitting = entry.item.id} on.pin={@pinning = entry.item.id}/>
       } else {
         <Finished/>
       }
@@ -31,6 +33,9 @@ pub view Decide() {
   </div>
   if @splitting is some(id) and move.plan.items.get(id) is some(item) {
     <SplitDialog key={id} item={item} on.close={@splitting = none}/>
+  }
+  if @pinning is some(id) and move.plan.items.get(id) is some(item) {
+    <PinDialog key={id} item={item} on.close={@pinning = none}/>
   }
 }
 

@@ -1,4 +1,5 @@
 // How full a space is, and the lines for what's in it.
+import icons { Icon }
 import ../rules/contents { Line }
 import ../rules/spaces { Space }
 import ../wording
@@ -16,26 +17,30 @@ pub view Fullness(space: Space, used: Int) {
   </div>
 }
 
-pub view Contents(lines: List<Line>) {
+// `on.pick` gets the id of the item whose line was pressed.
+pub view Contents(lines: List<Line>, on.pick: Text) {
   // Folding a single line would save no room.
   if lines.size <= unfolded_lines + 1 {
-    <Lines lines={lines}/>
+    <Lines lines={lines} on.pick={on.pick(value)}/>
   } else {
-    <Lines lines={lines[..unfolded_lines]}/>
+    <Lines lines={lines[..unfolded_lines]} on.pick={on.pick(value)}/>
     <details>
       <summary>"{(lines.size - unfolded_lines).with_commas()} more items"</summary>
-      <Lines lines={lines[unfolded_lines..]}/>
+      <Lines lines={lines[unfolded_lines..]} on.pick={on.pick(value)}/>
     </details>
   }
 }
 
-view Lines(lines: List<Line>) {
+view Lines(lines: List<Line>, on.pick: Text) {
   if lines.is_empty() { return }
   <ul class="lines">
     for line in lines key line.item.id {
       <li>
-        <span class="what">{wording.line(line)}</span>
-        if line.pinned > 0 { <span class="pinned">{wording.pinned(line.pinned)}</span> }
+        <button class="plain" aria-haspopup="dialog" on.click={on.pick(line.item.id)}>
+          <span class="what">{wording.line(line)}</span>
+          if line.pinned > 0 { <span class="pinned">{wording.pinned(line.pinned)}</span> }
+          <Icon name={icons.pin} aria-label="Pin to a space"/>
+        </button>
       </li>
     }
   </ul>

@@ -1,4 +1,10 @@
-.spaces { display: grid; grid-template-columns: minmax(0, 1fr); gap: 0.75rem; margin: 0; padding: 0; }
+.spaces {
+  display: grid;
+  grid-template-columns: minmax(0, 1fr);
+  gap: 0.75rem;
+  margin: 0;
+  padding: 0;
+}
 
 .space, .no-place {
   display: grid;
@@ -19,6 +25,9 @@
 
 .no-place { --hue: var(--destructive); border: 1px dashed var(--hue); }
 .no-place h2 { color: var(--hue); }
+
+/* A headline that names hundreds of things mustn't push the rest away. */
+.beside-home :global(.outlook p) { max-height: 6em; overflow-y: auto; }
 
 /* The cabinets stay in view beside a long list. */
 @media (width >= 60rem) and (height >= 44rem) {

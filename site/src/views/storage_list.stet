@@ -8,13 +8,17 @@ import ./buttons { IconButton, RemoveButton }
 import ./home { Home }
 import ./next_step { NextStep }
 import ./packed { Contents, Fullness }
+import ./pin_form { PinDialog }
 import ./space_form { SpaceDialog }
 
 pub view StorageList() {
   var is_adding = false
 
+  // This is an item's id. Its dialog is outside the lines, which move as things are pinned.
+  var pinning: Text? = none
+
   <div class="beside-home">
-    <div class="stack screen">
+    <div class="stack screen" tabindex="-1">
       <header>
         <hgroup><h1>"Storage"</h1><p>"What will the new home have?"</p></hgroup>
         <button class="primary" on.click={@is_adding = true}>
@@ -29,13 +33,17 @@ pub view StorageList() {
       if not move.unplaced.is_empty() {
         <section class="no-place">
           <h2>"No place yet"</h2>
-          <Contents lines={move.unplaced}/>
+          <Contents lines={move.unplaced} on.pick={@pinning = value}/>
         </section>
       }
       if not move.plan.spaces.is_empty() {
         <ul class="spaces" tabindex="-1">
           for at, space in move.plan.spaces {
-            <SpaceRow space={space} lines={contents.in_space(move.placings, at)}/>
+            <SpaceRow
+              space={space}
+              lines={contents.in_space(move.placings, at)}
+              on.pick={@pinning = value}
+            />
           }
         </ul>
         <NextStep step={:decide}>"Next, decide what stays"</NextStep>
@@ -46,9 +54,12 @@ pub view StorageList() {
   if @is_adding {
     <SpaceDialog key="new" space={none} on.close={@is_adding = false}/>
   }
+  if @pinning is some(id) and move.plan.items.get(id) is some(item) {
+    <PinDialog key={id} item={item} on.close={@pinning = none}/>
+  }
 }
 
-view SpaceRow(space: Space, lines: List<Line>) {
+view SpaceRow(space: Space, lines: List<Line>, on.pick: Text) {
   var is_editing = false
 
   <li class="space" data-kind={space.kind}>
@@ -66,7 +77,7 @@ view SpaceRow(space: Space, lines: List<Line>) {
       </span>
     </header>
     <Fullness space={space} used={contents.liters(lines)}/>
-    <Contents lines={lines}/>
+    <Contents lines={lines} on.pick={on.pick(value)}/>
     if @is_editing {
       <SpaceDialog space={space} on.close={@is_editing = false}/>
     }
