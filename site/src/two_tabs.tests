@@ -3,10 +3,10 @@ import json { Json }
 import test_tabs { BrowserTab, css, open_tab, role }
 import ./rules/items { Item }
 import ./rules/plan { Plan }
-import ./rules/samples { plan_of, room, thing }
+import ./rules/samples { pinned, plan_of, room, thing }
 import ./rules/spaces { Space }
 import ./rules/tally { Shares }
-import ./visits { open_with }
+import ./visits { open_with, show, storage_shown }
 
 with test_tabs
 
@@ -136,4 +136,91 @@ test "if two tabs change the same field, the second is asked which to keep" {
   (answer, kept) = each(("Keep mine", 3), ("Use theirs", 4))
   for target in ["Save", answer, "Save"] { here.click(target) }
   expect there.is_visible("So far: {kept} kept.")
+}
+
+const books = thing("Books", owned: 10)
+
+const cupboards = [
+  room("Left", :utility, 20), room("Right", :utility, 20), room("Top", :closet, 20),
+]
+
+test "two tabs that pin to different spaces both have their way" {
+  set_time_limit(120s)
+  after = entered_in_two_tabs(plan_of([books], cupboards), "/", "Pin to a space", [
+    :typed("Pinned to Left", "1"),
+    :typed("Pinned to Right", "2"),
+    :typed("Pinned to Top", "3"),
+  ])
+
+  expect after.items.get("Books")?.pins == pinned([("Left", 1), ("Right", 2), ("Top", 3)])
+}
+
+fn open_pinning(field: Str, number: Str) -> BrowserTab {
+  tab = open_with(plan_of([books], cupboards), "/?step=belongings")
+  tab.click("Pin Books")
+  tab.type(field, number)
+  tab
+}
+
+fn pin_in_another_tab(field: Str, number: Str) -> BrowserTab {
+  tab = open_tab("/?step=belongings")
+  tab.click("Pin Books")
+  tab.type(field, number)
+  for target in ["Save", "Storage"] { tab.click(target) }
+  tab
+}
+
+test "if two tabs pin to the same space, the second is asked which to keep" {
+  here = open_pinning("Pinned to Left", "3")
+  there = pin_in_another_tab("Pinned to Left", "4")
+  (answer, number) = each(("Keep mine", 3), ("Use theirs", 4))
+  for target in ["Save", answer, "Save"] { here.click(target) }
+  expect there.texts(css(".pinned")) == ["{number} pinned"]
+}
+
+test "two tabs can't pin more between them than are staying" {
+  here = open_pinning("Pinned to Left", "7")
+  if each(true, false) {
+    _ = pin_in_another_tab("Pinned to Right", "4")
+  } else {
+    show(here, plan_of([thing("Books", owned: 10, shares: Shares { sold: 4 })], cupboards))
+  }
+
+  expect here.is_visible("That's 1 more than are staying.") and here.is_disabled("Save")
+}
+
+test "a form for pins follows the spaces that another tab adds and removes" {
+  here = open_pinning("Pinned to Top", "3")
+  show(here, plan_of([books], [cupboards[1], cupboards[2], room("New", :kitchen, 5)]))
+  expect ["Right", "Top", "New"].map(name => here.value("Pinned to {name}")) == ["", "3", ""]
+  expect here.count(css("dialog input")) == 3
+
+  here.click("Save")
+  expect here.has_text(css("dialog"), "this has changed since you opened it")
+  for target in ["Save", "Storage"] { here.click(target) }
+  expect storage_shown(here)[4..8] == ["Top", "3 of 20 L", "3 × Books", "3 pinned"]
+}
+
+test "a number for a space that another tab has removed is asked about, and never saved" {
+  here = open_pinning("Pinned to Left", "3")
+  here.type("Pinned to Top", "2")
+  show(here, plan_of([books], cupboards[1..]))
+  for target in ["Save", each("Keep mine", "Use theirs"), "Save"] { here.click(target) }
+  saved = json.decode<Saved>(here.stored(:unsent, "move") else "")
+  expect saved.plan.items.get("Books")?.pins == pinned([("Top", 2)])
+}
+
+test "a form for pins closes if another tab removes its item" {
+  here = open_pinning("Pinned to Left", "3")
+  show(here, plan_of([thing("Wok")], cupboards))
+  expect not here.is_visible(css("dialog"))
+}
+
+test "a correction that was left open doesn't take back another tab's pins" {
+  here = open_with(plan_of([books], cupboards), "/?step=belongings")
+  here.click("Edit Books")
+  here.type("What is it?", "Novels")
+  there = pin_in_another_tab("Pinned to Top", "10")
+  here.click("Save")
+  expect storage_shown(there)[4..] == ["Top", "10 of 20 L", "10 × Novels", "10 pinned"]
 }

@@ -12,6 +12,9 @@ table Form  | screen: Str  | button: Str                         | field: Str {
   new_space | "Storage"    | "Add storage"                       | "Name"
   space     | "Storage"    | "Edit Shelf"                        | "Width"
   split     | "Decide"     | "Split them up"                     | "Number kept"
+  card_pins | "Decide"     | "Pin to a space"                    | "Pinned to Shelf"
+  row_pins  | "Belongings" | "Pin Books"                         | "Pinned to Shelf"
+  line_pins | "Storage"    | "10 × Books Pin to a space"         | "Pinned to Shelf"
 }
 
 const books = thing("Books", owned: 40)

@@ -39,7 +39,8 @@ view Lines(lines: List<Line>, on.pick: Text) {
         <button class="plain" aria-haspopup="dialog" on.click={on.pick(line.item.id)}>
           <span class="what">{wording.line(line)}</span>
           if line.pinned > 0 { <span class="pinned">{wording.pinned(line.pinned)}</span> }
-          <Icon name={icons.pin} aria-label="Pin to a space"/>
+          <Icon name={icons.pin}/>
+          <span class="sr-only">"Pin to a space"</span>
         </button>
       </li>
     }

@@ -17,11 +17,11 @@ import ./packed { Fullness }
 
 // A blank field counts as zero.
 data Row { key space_id: Text, count: Count? }
-data Choices { rows: List<Row> }
+data Choices { spaces: List<Row> }
 
 fn choices_for(item: Item, spaces: [Space]) -> Choices {
   Choices {
-    rows: spaces.map(space => {
+    spaces: spaces.map(space => {
       number = pins.number(item.pins, space)
       Row { space_id: space.id, count: if number > 0 { Count(number) } else { none } }
     }),
@@ -45,7 +45,7 @@ pub view PinDialog(item: Item, on.close) {
   var draft = Draft.of(choices_for(item, move.plan.spaces))
   live staying = item.tally.staying()
   live wanted =
-    pins_in(@draft.rows.map(row => Row { space_id: row.space_id.text(), count: row.count.value() }))
+    pins_in(@draft.spaces.map(row => Row { space_id: row.space_id.text(), count: row.count.value() }))
   live pinned = pins.total(@wanted, move.plan.spaces)
   live is_refused = @pinned > @staying
   live placings = packed_with(item.id, @wanted)
@@ -53,14 +53,14 @@ pub view PinDialog(item: Item, on.close) {
   live pushed_out = others_left_over(item.id, @placings) - others_left_over(item.id, move.placings)
 
   fn pin_all(space: Space) {
-    for edit row in @draft.rows {
+    for edit row in @draft.spaces {
       row.count.set(if row.space_id.text() == space.id { @staying } else { none })
     }
   }
 
   fn save(change: Edit<Choices>) {
     if @is_refused { return }
-    move.pin(item, pins_in(form_state.typed(change).rows))
+    move.pin(item, pins_in(form_state.typed(change).spaces))
     on.close()
   }
 
@@ -79,7 +79,7 @@ pub view PinDialog(item: Item, on.close) {
       </hgroup>
       if move.plan.spaces.is_empty() { <p class="empty">"List some storage first."</p> }
       <div class="choices">
-        for i, row in @draft.rows {
+        for i, row in @draft.spaces {
           // Another tab may have removed the space.
           at = move.plan.spaces.find_where(space => space.id == row.space_id.text()) else continue
           space = move.plan.spaces[at]
@@ -88,7 +88,7 @@ pub view PinDialog(item: Item, on.close) {
             space={space}
             used={contents.liters(contents.in_space(@placings, at))}
             kept_out={pins.number(placing.item.pins, space) - placing.pinned.counts[at]}
-            count={edit @draft.rows[i].count}
+            count={edit @draft.spaces[i].count}
             on.all={pin_all(space)}
           />
         }
