@@ -64,6 +64,26 @@ pub fn Move.free_liters(self, kind: Kind) -> Int {
   free
 }
 
+// The whole percentage, rounded up, and then the liters over. With no storage, it's the fullest.
+fn Move.fullness(self, kind: Kind) -> (Int, Int) {
+  capacity = @cupboards.sum(cupboard => if cupboard.kind == kind { Int(cupboard.liters) } else { 0 })
+  over = -@free_liters(kind)
+  if capacity == 0 { return (Int.max_value(), over) }
+  var percent = 0
+  while percent * capacity < (capacity + over) * 100 { percent += 1 }
+  (percent, over)
+}
+
+pub fn Move.fullest_kind(self, thing: Thing) -> Kind {
+  kinds = Kind.all.filter(kind => @counts_in(thing, kind))
+  var fullest = kinds[0]
+  for kind in kinds {
+    if @fullness(kind) > @fullness(fullest) { fullest = kind }
+  }
+
+  fullest
+}
+
 pub fn Move.is_too_big(self, thing: Thing) -> Bool {
   thing.coming() > thing.pins.size
     and @cupboards.all(cupboard => cupboard.kind != thing.kind or cupboard.liters < thing.liters)

@@ -4,7 +4,7 @@ import test_tabs { BrowserTab, css, open_tab }
 import ./model { Cupboard, Fate, Move, Thing }
 import ./rules/spaces { Kind, Length }
 import ./rules/tally { Verdict }
-import ./visits { open_with, show }
+import ./visits { open_with, show, storage_shown, unpacking_shown }
 
 with test_tabs
 
@@ -46,6 +46,11 @@ fn expect_true_words_on_fitting(tab: BrowserTab, move: Move) {
   expect tab.texts(css(".cabinet.over .kind"))
     == Kind.all.filter(kind => move.free_liters(kind) < 0).map(kind => "{kind.label}")
 
+  expect tab.texts(css(".cabinet:has(.ornament) .kind"))
+    == Kind.all
+      .filter(kind => move.cupboards.any(cupboard => cupboard.kind == kind) and not short.has(kind))
+      .map(kind => "{kind.label}")
+
   is_finished = tab.is_visible(css(".finished"))
   expect tab.is_visible("All that you're bringing has a place in the new home.")
     == (is_finished and headline == "Everything fits")
@@ -54,9 +59,49 @@ fn expect_true_words_on_fitting(tab: BrowserTab, move: Move) {
 }
 
 fn expect_true_forecast(tab: BrowserTab, move: Move, thing: Thing) {
-  free = move.free_liters(thing.kind) + move.in_question(thing) * thing.liters
+  kind = move.fullest_kind(thing)
+  free = move.after_card(thing.name, :sold).free_liters(kind)
   outcome = if free < 0 { "still be {-free} L over" } else { "have {free} L free" }
-  expect tab.is_visible("Without this, {thing.kind.label} would {outcome}.")
+  expect tab.is_visible("Without this, {kind.label} would {outcome}.")
+}
+
+// `notes` gives whatever else is said on a thing's line.
+fn lines_for(move: Move, cupboard: Int?, notes: fn(Thing) -> List<Text>) -> List<Text> {
+  var words = List<Text>()
+  for (name, number, pinned) in move.lines(cupboard) {
+    words.push("{number} × {name}")
+    if pinned > 0 { words.push("{pinned} pinned") }
+    words += notes(move.thing(name))
+  }
+
+  words
+}
+
+fn expect_true_storage(tab: BrowserTab, move: Move) {
+  var words = lines_for(move, none, _ => [])
+  if not words.is_empty() { words.insert(0, "No place yet") }
+  for at, cupboard in move.cupboards {
+    used = move.lines(at).sum(((name, number, _)) => number * move.thing(name).liters)
+    words += ["{at}", "{used} of {cupboard.liters} L"]
+    words += lines_for(move, at, _ => [])
+  }
+
+  expect storage_shown(tab) == words
+}
+
+fn expect_true_unpacking(tab: BrowserTab, move: Move) {
+  var words = List<Text>()
+  for cupboard in List.filled_by(move.cupboards.size, at => some(Int(at))) + [none] {
+    lines = lines_for(move, cupboard, thing => {
+      if thing.fates.has(:boxed) or move.in_question(thing) > 0 { ["Not all decided"] } else { [] }
+    })
+
+    if lines.is_empty() { continue }
+    words.push(if cupboard is some(at) { "{at}" } else { "No place yet" })
+    words += lines
+  }
+
+  expect unpacking_shown(tab) == words
 }
 
 // These are just under, at and just over what one or two vases need, in one space or several.
@@ -223,6 +268,7 @@ fn expect_true_card(tab: BrowserTab, move: Move) {
 
   thing = move.thing(tab.texts(css("h1"))[0])
   expect queued.has(thing)
+  expect tab.has_text(css(".verdict-card .eyebrow"), "{move.fullest_kind(thing).label} · ")
   expect tab.is_visible(css(".suggestion")) == move.is_stranded(thing)
   if thing.serves.is_empty() { expect_true_forecast(tab, move, thing) }
   for verdict in Verdict.all {
@@ -301,20 +347,37 @@ fn answer(tab: BrowserTab, move: Move, verdict: Verdict) -> Move {
 
   if Kind.all.first_where(kind => tab.is_visible("Go through {kind.label} again")) is some(kind) {
     tab.click("Go through {kind.label} again")
-    return move.after(:waiting, (thing, had) => thing.kind == kind and had is (:kept | :boxed))
+    return move.after(
+      :waiting,
+      (thing, had) => move.counts_in(thing, kind) and had is (:kept | :boxed),
+    )
   }
 
   if move.things.any(thing => thing.fates.has(:boxed)) { tab.click("Open the boxes") }
   move.after(:waiting, (_, had) => had == :boxed)
 }
 
-test "whatever is listed and answered, the page agrees with the model" (
+type Position = Int where 0 <= it <= 2
+
+// Pins one more of a thing for each of these, so long as it has one that's coming.
+fn with_pins(take move: Move, pins: [(Name, Position)]) -> Move {
+  for (name, at) in pins {
+    edit thing = move.things[Int(name)]
+    if thing.pins.size < thing.coming() { thing.pins.push(at) }
+  }
+
+  move
+}
+
+test "whatever is listed, pinned and answered, the page agrees with the model" (
   sketches: [Sketch; 4],
   sizes: [Few; 3],
+  pins: [(Name, Position); 5]?,
   answers: [Verdict; 8],
 ) {
   set_time_limit(120s)
   var move = sketched(sketches, sizes)
+  if pins is some(chosen) { move = with_pins(move, chosen) }
   tab = open_tab("/")
   show(tab, move.plan())
   for verdict in answers {
@@ -326,4 +389,7 @@ test "whatever is listed and answered, the page agrees with the model" (
 
   tab.click("Lists")
   expect_true_lists(tab, move)
+  expect_true_unpacking(tab, move)
+  tab.click("Storage")
+  expect_true_storage(tab, move)
 }
