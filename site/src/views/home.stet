@@ -89,7 +89,7 @@ view Cabinet(gauge: Gauge, current: Text?) {
   >
     <div class="drawing" aria-hidden="true">
       <div class="frame"></div>
-      if gauge.capacity > 0 and not move.short_kinds.has(gauge.kind) {
+      if gauge.capacity > 0 and not gauge.is_over() and not move.short_kinds.has(gauge.kind) {
         <Icon class="ornament" name={ornament(gauge.kind)}/>
       }
       for block in @blocks key "{block.item.id} {block.standing.name} {block.row}" {
