@@ -66,7 +66,8 @@ pub fn Move.free_liters(self, kind: Kind) -> Int {
 
 // The whole percentage, rounded up, and then the liters over. With no storage, it's the fullest.
 fn Move.fullness(self, kind: Kind) -> (Int, Int) {
-  capacity = @cupboards.sum(cupboard => if cupboard.kind == kind { Int(cupboard.liters) } else { 0 })
+  capacity =
+    @cupboards.sum(cupboard => if cupboard.kind == kind { Int(cupboard.liters) } else { 0 })
   over = -@free_liters(kind)
   if capacity == 0 { return (Int.max_value(), over) }
   var percent = 0
@@ -137,7 +138,9 @@ pub fn Move.lines(self, cupboard: Int?) -> List<(Text, Int, Int)> {
   var lines = List<(Text, Int, Int)>()
   for thing in @things.sorted_by(it => -it.liters) {
     own = here.filter(one => one.name == thing.name)
-    if not own.is_empty() { lines.push((thing.name, own.size, own.count(one => one.is_pinned))) }
+    if not own.is_empty() {
+      lines.push((thing.name, own.size, own.count(one => one.is_pinned)))
+    }
   }
 
   lines

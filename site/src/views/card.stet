@@ -41,7 +41,9 @@ pub view Card(entry: Entry, on.split, on.pin) {
     </div>
     <div class="more">
       if @item.tally.owned > 1 {
-        <button class="ghost" on.click={on.split()}><Icon name={icons.split}/>"Split them up"</button>
+        <button class="ghost" on.click={on.split()}>
+          <Icon name={icons.split}/>"Split them up"
+        </button>
       }
       <button class="ghost" on.click={on.pin()}><Icon name={icons.pin}/>"Pin to a space"</button>
     </div>

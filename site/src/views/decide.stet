@@ -21,7 +21,11 @@ pub view Decide() {
       if move.broken_set is some(name) {
         <BrokenSet name={name}/>
       } else if move.current is some(entry) {
-        <Card entry={entry} on.split={@splitting = entry.item.id} on.pin={@pinning = entry.item.id}/>
+        <Card
+          entry={entry}
+          on.split={@splitting = entry.item.id}
+          on.pin={@pinning = entry.item.id}
+        />
       } else {
         <Finished/>
       }

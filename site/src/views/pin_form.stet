@@ -44,8 +44,11 @@ fn others_left_over(id: Str, placings: [Placing]) -> Int {
 pub view PinDialog(item: Item, on.close) {
   var draft = Draft.of(choices_for(item, move.plan.spaces))
   live staying = item.tally.staying()
-  live wanted =
-    pins_in(@draft.spaces.map(row => Row { space_id: row.space_id.text(), count: row.count.value() }))
+  live wanted = pins_in(@draft.spaces.map(row => Row {
+    space_id: row.space_id.text(),
+    count: row.count.value(),
+  }))
+
   live pinned = pins.total(@wanted, move.plan.spaces)
   live is_refused = @pinned > @staying
   live placings = packed_with(item.id, @wanted)
