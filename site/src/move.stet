@@ -10,7 +10,7 @@ import ./rules/fit
 import ./rules/items { Item }
 import ./rules/packing
 import ./rules/pins { Pins }
-import ./rules/plan { Plan, Written }
+import ./rules/plan { Plan }
 import ./rules/queue
 import ./rules/spaces { Kind, Space }
 import ./rules/tally { Shares, Verdict }
@@ -19,23 +19,13 @@ import ./wording
 data Saved { plan: Plan, is_example: Bool = false }
 Saved is Json
 
-data WrittenMove { plan: Written, is_example: Bool = false }
-WrittenMove is Json { is_saved = true }
-
 fn example_move() -> Saved { Saved { plan: example.plan(), is_example: true } }
-
-// The saved move and a backup both come in through here.
-fn read_move(text: Str) -> Saved? {
-  written = try json.try_decode<WrittenMove>(text)
-  Saved { plan: written.plan.tidied(), is_example: written.is_example }
-}
 
 pub const storage_key = "move"
 
 live store = storage.slot(
   storage_key,
   example_move(),
-  from_text: read_move,
   area: :unsent,
   on.outside_change: forget_history(),
 )
@@ -145,7 +135,7 @@ pub fn backup() -> Text { json.encode(@store.value) }
 
 // Returns false, and changes nothing, if the text isn't a backup.
 pub fn restore(text: Str) -> Bool {
-  restored = read_move(text) else return false
+  restored = json.try_decode<Saved>(text) else return false
   take_step("Opened the backup.", saved => saved = copy restored)
   true
 }

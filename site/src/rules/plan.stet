@@ -35,8 +35,6 @@ pub type Plan {
   // A camera's lenses stay at the head of the queue until another verdict is given.
   claim every method except [decide, divide, record, reunite] { @last_decided == old @last_decided }
 
-pub Plan is Json
-
 // A plan as a file has it. If that was edited by hand, it may have pins that no Plan can.
 pub type Written {
   items: Items,
@@ -49,6 +47,21 @@ pub type Written {
   claim have_own_ids(@spaces)
 
 pub Written is Json
+
+// The saved move and a backup both come in through here.
+pub Plan is StandIn {
+  fn stand_in(self) -> Written {
+    Written {
+      items: @items,
+      spaces: @spaces,
+      last_decided: @last_decided,
+      kept_anyway: @kept_anyway,
+      split_anyway: @split_anyway,
+    }
+  }
+
+  fn from_stand_in(take written: Written) -> Plan? { written.tidied() }
+}
 
 // A pin stays as it is until its space is removed, or too few are staying.
 spec fn pins_only_give_way(was: Plan, now: Plan) -> Bool {
@@ -172,7 +185,7 @@ fn Plan.set_spelling(self, name: Str, own_id: Str) -> Text {
 }
 
 // Reads a plan that may have been edited by hand as `put_item` would have saved it.
-pub fn Written.tidied(self) -> Plan {
+fn Written.tidied(self) -> Plan {
   claim result.spaces == @spaces and result.items.keys() == @items.keys()
   claim result.last_decided == @last_decided and result.kept_anyway == @kept_anyway
 

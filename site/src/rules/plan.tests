@@ -50,8 +50,8 @@ test "opening the boxes leaves the other verdicts alone" {
 
 test "a saved plan with two spaces of one id is refused" {
   saved = json.encode(plan_of([], [room("A", :closet, 1), room("B", :closet, 2)]))
-  expect json.try_decode<Written>(saved) is not none
-  expect json.try_decode<Written>(saved.replace(`"B"`, `"A"`)) is none
+  expect json.try_decode<Plan>(saved) is not none
+  expect json.try_decode<Plan>(saved.replace(`"B"`, `"A"`)) is none
 }
 
 // The pins are given in the opposite order to the spaces, which is the one that matters.
