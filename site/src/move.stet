@@ -23,12 +23,8 @@ fn example_move() -> Saved { Saved { plan: example.plan(), is_example: true } }
 
 pub const storage_key = "move"
 
-live store = storage.slot(
-  storage_key,
-  example_move(),
-  area: :unsent,
-  on.outside_change: forget_history(),
-)
+live store =
+  storage.slot(storage_key, example_move(), area: :unsent, on.outside_change: forget_history())
 
 var history = History<Saved>.new(max_steps: 100)
 
@@ -38,8 +34,8 @@ pub var news = ""
 pub live plan = @store.value.plan
 pub live is_example = @store.value.is_example
 pub live gauges = Kind.all.map(kind => fit.gauge(@plan.items, @plan.spaces, kind))
-pub live outlook = fit.outlook(@plan.items, @plan.spaces)
-pub live placings = packing.pack(@plan.items, @plan.spaces)
+pub live outlook = @plan.outlook()
+pub live placings = @plan.placings()
 pub live unplaced = contents.left_over(@placings)
 pub live short_kinds = Kind.all.filter(kind => packing.is_short(@placings, @plan.spaces, kind))
 pub live entries = queue.entries(@plan)

@@ -1,5 +1,5 @@
 // Measures the belongings against the storage.
-import ./items { Item, Items }
+import ./items { Item, Items, has_sound_pins, number_counted }
 import ./packing { Placing }
 import ./pins
 import ./spaces { Kind, Space }
@@ -27,14 +27,8 @@ pub fn Gauge.percent(self) -> Int? {
   (@load * 100).ceil_div(@capacity)
 }
 
-spec fn number_unpinned(item: Item, spaces: [Space]) -> Int {
-  let_go = item.tally.shares.sold + item.tally.shares.given
-  item.tally.owned - let_go - spaces.sum(space => pins.number(item.pins, space))
-}
-
 pub spec fn room_taken(item: Item, spaces: [Space], kind: Kind) -> Int {
-  pinned = spaces.sum(space => if space.kind == kind { pins.number(item.pins, space) } else { 0 })
-  (pinned + (if item.kind == kind { number_unpinned(item, spaces) } else { 0 })) * item.liters
+  number_counted(item, spaces, kind) * item.liters
 }
 
 pub spec fn room_needed(items: Items, spaces: [Space], kind: Kind) -> Int {
@@ -49,8 +43,8 @@ pub fn gauge(items: Items, spaces: [Space], kind: Kind) -> Gauge {
   claim result.kind == kind
   claim result.load == room_needed(items, spaces, kind)
   claim result.capacity == room_available(spaces, kind)
-  claim if items.all((_, item) => item.has_sound_pins(spaces)) {
-    every _, item in items { item.counted_in(kind, spaces) == 0 or result.load > 0 }
+  claim if every _, item in items { has_sound_pins(item, spaces) } {
+    every _, item in items { number_counted(item, spaces, kind) == 0 or result.load > 0 }
   }
 
   Gauge {
@@ -68,10 +62,21 @@ pub proof fn the_kinds_count_all_that_stays(items: Items, spaces: [Space]) {
       + room_needed(items, spaces, :drawers)
       + room_needed(items, spaces, :utility)
     == items.values().sum(item => item.tally.staying() * item.liters)
+
+  prove every item in items.values() {
+    room_taken(item, spaces, :closet)
+        + room_taken(item, spaces, :shelves)
+        + room_taken(item, spaces, :kitchen)
+        + room_taken(item, spaces, :drawers)
+        + room_taken(item, spaces, :utility)
+      == item.tally.staying() * item.liters
+  } by {
+    pins.each_pin_has_one_kind(item.pins, spaces)
+  }
 }
 
 spec fn fits_alone(item: Item, spaces: [Space]) -> Bool {
-  number_unpinned(item, spaces) <= 0
+  item.tally.staying() <= pins.in_all(item.pins, spaces)
     or any space in spaces { space.kind == item.kind and item.liters <= space.liters() }
 }
 
@@ -88,7 +93,7 @@ pub type Outlook = nothing_listed | over | too_big | left_over | fits
 
 // This is the one place that decides whether the page may say that things fit.
 pub fn outlook(items: Items, spaces: [Space]) -> Outlook {
-  proved require every _, item in items { item.has_sound_pins(spaces) }
+  proved require every _, item in items { has_sound_pins(item, spaces) }
 
   spec has_room = every kind: Kind {
     room_needed(items, spaces, kind) <= room_available(spaces, kind)

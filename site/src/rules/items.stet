@@ -41,14 +41,26 @@ pub fn Item.is_going(self) -> Bool { @tally.is_going() }
 
 pub fn Item.staying_liters(self) -> Int { @tally.staying() * @liters }
 
-pub fn Item.has_sound_pins(self, spaces: [Space]) -> Bool {
-  pins.are_sound(@pins, spaces, @tally.staying())
+pub spec fn has_sound_pins(item: Item, spaces: [Space]) -> Bool {
+  pins.are_sound(item.pins, spaces, item.tally.staying())
 }
 
-pub fn Item.unpinned(self, spaces: [Space]) -> Int { @tally.staying() - pins.total(@pins, spaces) }
-
 // A pinned thing counts in its space's kind instead of its own.
+pub spec fn number_counted(item: Item, spaces: [Space], kind: Kind) -> Int {
+  let_go = item.tally.shares.sold + item.tally.shares.given
+  unpinned = item.tally.owned - let_go - pins.in_all(item.pins, spaces)
+  pins.in_kind(item.pins, spaces, kind) + (if item.kind == kind { unpinned } else { 0 })
+}
+
+pub fn Item.unpinned(self, spaces: [Space]) -> Int {
+  claim result == @tally.staying() - pins.in_all(@pins, spaces)
+
+  @tally.staying() - pins.total(@pins, spaces)
+}
+
 pub fn Item.counted_in(self, kind: Kind, spaces: [Space]) -> Int {
+  claim result == number_counted(self, spaces, kind)
+
   pins.total_in(@pins, spaces, kind) + (if kind == @kind { @unpinned(spaces) } else { 0 })
 }
 
@@ -65,7 +77,8 @@ pub fn Item.still_counted_in(self, kind: Kind, spaces: [Space], staying: Size) -
 pub fn Item.trim_pins(edit self, spaces: [Space]) {
   proved require have_own_ids(spaces)
 
-  claim self == Item { ..old self, pins: @pins } and @has_sound_pins(spaces)
+  claim identical(self, Item { ..old self, pins: @pins }) and has_sound_pins(self, spaces)
+  claim identical(@pins, pins.trimmed(old @pins, spaces, @tally.staying()))
   claim pins.give_way(old @pins, @pins, spaces, @tally.staying())
 
   @pins = pins.trimmed(@pins, spaces, @tally.staying())

@@ -1,11 +1,11 @@
 // Finds a space for each thing that's staying.
-import ./items { Item, Items }
+import ./items { Item, Items, has_sound_pins }
 import ./pins
 import ./spaces { Kind, Space }
 
 // Where some things go. `counts` has how many are in each space, in the order that those are
 // listed.
-pub data Spread { counts: List<Int>, left_over: Int }
+pub data Spread { counts: List<Size>, left_over: Size }
 
 pub data Placing { item: Item, pinned: Spread, unpinned: Spread }
 
@@ -17,7 +17,7 @@ pub fn Placing.left_over(self) -> Int { @pinned.left_over + @unpinned.left_over 
 spec fn accounts_for_pinned(spread: Spread, item: Item, spaces: [Space]) -> Bool {
   spread.counts.size == spaces.size
     and spread.left_over >= 0
-    and spread.counts.sum() + spread.left_over == pins.total(item.pins, spaces)
+    and spread.counts.sum() + spread.left_over == pins.in_all(item.pins, spaces)
     and every at in 0..spaces.size { 0 <= spread.counts[at] <= pins.number(item.pins, spaces[at]) }
 }
 
@@ -26,21 +26,21 @@ spec fn accounts_for_unpinned(spread: Spread, item: Item, spaces: [Space]) -> Bo
   spread.counts.size == spaces.size
     and spread.left_over >= 0
     and spread.counts.sum() + spread.left_over
-      == item.tally.staying() - pins.total(item.pins, spaces)
+      == item.tally.staying() - pins.in_all(item.pins, spaces)
     and every at in 0..spaces.size {
       spread.counts[at] == 0 or (spread.counts[at] > 0 and spaces[at].kind == item.kind)
     }
 }
 
-pub spec fn pinned_liters(placings: [Placing], at: Int) -> Int {
+spec fn pinned_liters(placings: [Placing], at: Int) -> Int {
   placings.sum(placing => (placing.pinned.counts.get(at) else 0) * placing.item.liters)
 }
 
-pub spec fn unpinned_liters(placings: [Placing], at: Int) -> Int {
+spec fn unpinned_liters(placings: [Placing], at: Int) -> Int {
   placings.sum(placing => (placing.unpinned.counts.get(at) else 0) * placing.item.liters)
 }
 
-spec fn liters_put_in(placings: [Placing], at: Int) -> Int {
+pub spec fn liters_put_in(placings: [Placing], at: Int) -> Int {
   pinned_liters(placings, at) + unpinned_liters(placings, at)
 }
 
@@ -57,7 +57,7 @@ pub spec fn is_possible(placings: [Placing], items: Items, spaces: [Space]) -> B
 // Takes the largest things first. The pinned ones go where they're pinned, and then each of the
 // rest goes in the tightest space that holds it.
 pub fn pack(items: Items, spaces: [Space]) -> List<Placing> {
-  proved require every _, item in items { item.has_sound_pins(spaces) }
+  proved require every _, item in items { has_sound_pins(item, spaces) }
 
   claim is_possible(result, items, spaces)
   claim every later in 0..result.size {
@@ -76,7 +76,7 @@ pub fn pack(items: Items, spaces: [Space]) -> List<Placing> {
   // A pinned thing is kept out of its space only by its own size and by other pinned things.
   claim every placing in result {
     every at in 0..spaces.size {
-      if placing.pinned.counts[at] < pins.number(placing.item.pins, spaces[at]) {
+      if is_kept_out(placing, spaces, at) {
         pinned_liters(result, at) + placing.item.liters > spaces[at].liters()
       }
     }
@@ -84,25 +84,75 @@ pub fn pack(items: Items, spaces: [Space]) -> List<Placing> {
 
   largest_first = items.values().sorted_by(item => -item.liters)
   var rooms = spaces.map(space => space.liters())
+  begun = pack_pinned(largest_first, spaces, edit rooms)
+  spec rooms_after_pins = rooms
   var placings = List<Placing>()
-  for item in largest_first {
-    placings.push(Placing {
-      item,
-      pinned: place_pinned(item, spaces, edit rooms),
-      unpinned: unplaced(item.unpinned(spaces), spaces),
-    })
-  }
+  for turn, placing in begun {
+    invariant identical(placings.map(it => it.item), largest_first[..turn])
+    invariant rooms.size == spaces.size and every at in 0..spaces.size {
+      rooms[at] >= 0 and rooms[at] + unpinned_liters(placings, at) == rooms_after_pins[at]
+    }
 
-  for edit placing in placings { placing.unpinned = place(placing.item, spaces, edit rooms) }
+    invariant every at in 0..spaces.size {
+      pinned_liters(placings, at) == pinned_liters(begun[..turn], at)
+    }
+
+    invariant every done in placings {
+      has_pinned_all_it_can(done, spaces, rooms_after_pins)
+        and accounts_for_unpinned(done.unpinned, done.item, spaces)
+        and (done.unpinned.left_over == 0 or none_holds(done.item, spaces, rooms))
+    }
+
+    placings.push(Placing { ..placing, unpinned: place(placing.item, spaces, edit rooms) })
+  }
 
   placings
 }
 
-fn unplaced(number: Int, spaces: [Space]) -> Spread {
+// Some that are pinned to this space aren't in it.
+spec fn is_kept_out(placing: Placing, spaces: [Space], at: Int) -> Bool {
+  spaces.get(at) is some(space)
+    and (placing.pinned.counts.get(at) else 0) < pins.number(placing.item.pins, space)
+}
+
+spec fn has_pinned_all_it_can(placing: Placing, spaces: [Space], rooms: [Int]) -> Bool {
+  accounts_for_pinned(placing.pinned, placing.item, spaces)
+    and rooms.size == spaces.size
+    and every at in 0..spaces.size {
+      not is_kept_out(placing, spaces, at) or rooms[at] < placing.item.liters
+    }
+}
+
+// `rooms` has the liters that are left in each space. The placings have nothing unpinned yet.
+fn pack_pinned(in_order: [Item], spaces: [Space], edit rooms: List<Int>) -> List<Placing> {
+  proved require rooms.size == spaces.size and every room in rooms { room >= 0 }
+
+  claim identical(result.map(placing => placing.item), in_order)
+  claim every placing in result { has_pinned_all_it_can(placing, spaces, rooms) }
+  claim rooms.size == spaces.size and every at in 0..spaces.size {
+    rooms[at] >= 0 and rooms[at] + pinned_liters(result, at) == (old rooms)[at]
+  }
+
+  var placings = List<Placing>()
+  for turn, item in in_order {
+    invariant identical(placings.map(placing => placing.item), in_order[..turn])
+    invariant rooms.size == spaces.size and every at in 0..spaces.size {
+      rooms[at] >= 0 and rooms[at] + pinned_liters(placings, at) == (old rooms)[at]
+    }
+
+    invariant every placing in placings { has_pinned_all_it_can(placing, spaces, rooms) }
+
+    pinned = place_pinned(item, spaces, edit rooms)
+    placings.push(Placing { item, pinned, unpinned: Spread { counts: [], left_over: 0 } })
+  }
+
+  placings
+}
+
+fn unplaced(number: Size, spaces: [Space]) -> Spread {
   Spread { counts: List.filled(spaces.size, 0), left_over: number }
 }
 
-// `rooms` has the liters that are left in each space.
 fn place_pinned(item: Item, spaces: [Space], edit rooms: List<Int>) -> Spread {
   proved require rooms.size == spaces.size and every room in rooms { room >= 0 }
 
@@ -136,7 +186,7 @@ spec fn none_holds(item: Item, spaces: [Space], rooms: [Int]) -> Bool {
 
 fn place(item: Item, spaces: [Space], edit rooms: List<Int>) -> Spread {
   proved require rooms.size == spaces.size and every room in rooms { room >= 0 }
-  proved require item.has_sound_pins(spaces)
+  proved require has_sound_pins(item, spaces)
 
   claim accounts_for_unpinned(result, item, spaces)
   claim result.left_over == 0 or none_holds(item, spaces, rooms)
@@ -183,9 +233,14 @@ fn tightest(item: Item, spaces: [Space], rooms: [Int]) -> Int? {
 
 // Whether something that's left over counts in this kind of storage.
 pub fn is_short(placings: [Placing], spaces: [Space], kind: Kind) -> Bool {
+  claim result == any placing in placings {
+    (placing.item.kind == kind and placing.unpinned.left_over > 0)
+      or any at in 0..spaces.size { spaces[at].kind == kind and is_kept_out(placing, spaces, at) }
+  }
+
   for placing in placings {
     if placing.unpinned.left_over > 0 and placing.item.kind == kind { return true }
-    if placing.pinned.left_over == 0 { continue }
+    if placing.item.pins.size == 0 { continue }
     for at, space in spaces {
       if space.kind == kind and placing.pinned.counts[at] < pins.number(placing.item.pins, space) {
         return true

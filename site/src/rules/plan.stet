@@ -2,8 +2,9 @@
 import json { Json }
 import unicode
 import ./accessories
-import ./fit
-import ./items { Item, Items }
+import ./fit { Outlook }
+import ./items { Item, Items, has_sound_pins, number_counted }
+import ./packing { Placing }
 import ./pins { Pins }
 import ./sets
 import ./spaces { Kind, Space, have_own_ids }
@@ -21,7 +22,7 @@ pub type Plan {
   claim every id, item in @items { item.id == id }
   claim have_own_ids(@spaces)
   // Never are more pinned than are staying, and nothing is pinned to a space that isn't listed.
-  claim every _, item in @items { item.has_sound_pins(@spaces) }
+  claim every _, item in @items { has_sound_pins(item, @spaces) }
   claim every method except [pin] { pins_only_give_way(old self, self) }
   // This covers every way to give or take back a verdict, including one that's added later.
   claim every method except [put_space, remove_space, put_item, remove_item] {
@@ -106,6 +107,10 @@ spec fn is_asked_again(plan: Plan, id: Str) -> Bool {
 }
 
 pub fn Plan.new() -> Plan { Plan { items: Map(), spaces: [] } }
+
+pub fn Plan.outlook(self) -> Outlook { fit.outlook(@items, @spaces) }
+
+pub fn Plan.placings(self) -> List<Placing> { packing.pack(@items, @spaces) }
 
 pub fn Plan.put_space(edit self, take space: Space) {
   claim identical(self, Plan { ..old self, spaces: @spaces })
@@ -215,7 +220,7 @@ fn Written.tidied(self) -> Plan {
           after == before
         } else {
           after == Item { ..before, serves: after.serves, set: after.set, pins: after.pins }
-            and after.has_sound_pins(@spaces)
+            and has_sound_pins(after, @spaces)
             and pins.give_way(before.pins, after.pins, @spaces, before.tally.staying())
             and after.serves
               == before.serves.filter(served => served != other and @items.has(served))
@@ -407,6 +412,7 @@ fn Plan.record(edit self, id: Str, tally: Tally) {
   claim (old @items).get(id) is some(before)
     and @items.get(id) is some(after)
     and after == Item { ..before, tally, pins: after.pins }
+    and identical(after.pins, pins.trimmed(before.pins, @spaces, tally.staying()))
   claim (old @items).get(id) is some(before)
     and @items.get(id) is some(after)
     and every kind: Kind {
@@ -429,7 +435,7 @@ fn Plan.record(edit self, id: Str, tally: Tally) {
 // Replaces all of an item's pins. Returns false if it's gone, or that's more than are staying.
 pub fn Plan.pin(edit self, id: Str, wanted: Pins) -> Bool {
   claim result
-    == ((old @items).get(id) is some(item) and pins.total(wanted, @spaces) <= item.tally.staying())
+    == ((old @items).get(id) is some(item) and pins.in_all(wanted, @spaces) <= item.tally.staying())
   claim result or identical(self, old self)
   claim if result {
     @items.get(id) is some(after)
@@ -462,7 +468,7 @@ pub fn Plan.unbox(edit self) {
 // Puts back in the queue what's kept or boxed of each item that has any counted in this kind.
 pub fn Plan.reconsider(edit self, kind: Kind) {
   claim every id, before in old @items {
-    if before.counted_in(kind, @spaces) > 0 {
+    if number_counted(before, @spaces, kind) > 0 {
       @items.get(id)?.tally.shares == Shares { ..before.tally.shares, kept: 0, boxed: 0 }
     } else {
       @items.get(id) == before

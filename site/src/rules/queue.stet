@@ -1,7 +1,7 @@
 // The order in which things come up for a verdict. It's worked out afresh after every change.
 import ./accessories
 import ./fit { Gauge }
-import ./items { Item }
+import ./items { Item, number_counted }
 import ./plan { Plan }
 import ./spaces { Kind }
 
@@ -67,10 +67,11 @@ spec fn is_as_full(gauge: Gauge, other: Gauge) -> Bool {
 // tie.
 spec fn is_fullest_for(gauge: Gauge, item: Item, plan: Plan) -> Bool {
   gauge == fit.gauge(plan.items, plan.spaces, gauge.kind)
-    and item.counted_in(gauge.kind, plan.spaces) > 0
+    and gauge.load > 0
+    and number_counted(item, plan.spaces, gauge.kind) > 0
     and every kind: Kind {
       other = fit.gauge(plan.items, plan.spaces, kind)
-      item.counted_in(kind, plan.spaces) <= 0
+      number_counted(item, plan.spaces, kind) <= 0
         or (is_as_full(gauge, other)
           and (Int(gauge.kind) <= Int(kind) or not is_as_full(other, gauge)))
     }

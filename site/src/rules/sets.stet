@@ -97,7 +97,9 @@ pub fn would_break(items: Items, piece: Item, proposed: Tally) -> Bool {
 
 pub proof fn warning_comes_true(before: Items, after: Items, id: Str, proposed: Tally) {
   require every other, item in before { item.id == other }
-  require before.get(id) is some(piece) and after.get(id) == Item { ..piece, tally: proposed }
+  require before.get(id) is some(piece)
+    and after.get(id) is some(changed)
+    and changed == Item { ..piece, tally: proposed, pins: changed.pins }
   require every other: Text { other == id or after.get(other) == before.get(other) }
 
   claim every name: Text {

@@ -34,7 +34,7 @@ fn pins_in(rows: [Row]) -> Pins { Map.of(rows, row => (row.space_id, row.count e
 fn packed_with(id: Str, wanted: Pins) -> List<Placing> {
   var plan = copy move.plan
   _ = plan.pin(id, wanted)
-  packing.pack(plan.items, plan.spaces)
+  plan.placings()
 }
 
 fn others_left_over(id: Str, placings: [Placing]) -> Int {
