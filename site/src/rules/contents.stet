@@ -57,11 +57,7 @@ pub fn left_over(placings: [Placing]) -> List<Line> {
   claim every id: Text { number_shown(result, id) == number_left_over(placings, id) }
 
   var lines = List<Line>()
-  for done, placing in placings {
-    invariant every id: Text {
-      number_shown(lines, id) == number_left_over(placings[..done], id)
-    }
-
+  for placing in placings {
     count = placing.left_over()
     if count > 0 {
       lines.push(Line { item: placing.item, count, pinned: placing.pinned.left_over })

@@ -134,14 +134,7 @@ fn pack_pinned(in_order: [Item], spaces: [Space], edit rooms: List<Int>) -> List
   }
 
   var placings = List<Placing>()
-  for turn, item in in_order {
-    invariant identical(placings.map(placing => placing.item), in_order[..turn])
-    invariant rooms.size == spaces.size and every at in 0..spaces.size {
-      rooms[at] >= 0 and rooms[at] + pinned_liters(placings, at) == (old rooms)[at]
-    }
-
-    invariant every placing in placings { has_pinned_all_it_can(placing, spaces, rooms) }
-
+  for item in in_order {
     pinned = place_pinned(item, spaces, edit rooms)
     placings.push(Placing { item, pinned, unpinned: Spread { counts: [], left_over: 0 } })
   }

@@ -476,6 +476,18 @@ pub fn Plan.reconsider(edit self, kind: Kind) {
   }
 
   for _, edit item in @items {
+    // The proof is found without this, but only by a long search.
+    invariant every id, before in old @items {
+      @items.get(id) is some(after)
+        and if _rest.has(id) or number_counted(before, @spaces, kind) <= 0 {
+          identical(after, before)
+        } else {
+          identical(after, Item { ..before, tally: after.tally })
+            and after.tally.owned == before.tally.owned
+            and after.tally.shares == Shares { ..before.tally.shares, kept: 0, boxed: 0 }
+        }
+    }
+
     if item.counted_in(kind, @spaces) <= 0 { continue }
     item.tally.reopen(:keep)
     item.tally.reopen(:box)
@@ -515,9 +527,7 @@ pub fn Plan.reunite(edit self, name: Str, verdict: Verdict) {
   claim every id, item in @items { @last_decided.has(id) == (item.set == name) }
 
   @forget_old_answers()
-  spec answers = (@kept_anyway, @split_anyway)
   for _, edit item in @items {
-    invariant (@kept_anyway, @split_anyway) == answers
     invariant lists_the_same_things(old self, self)
     invariant every id, before in old @items {
       if before.set == name and not _rest.has(id) {
