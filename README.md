@@ -42,7 +42,7 @@ would go in. Pinning both 40s to the second space gets them in.
 
 **Storage and the Unpacking sheet show that packing,** with a line for each item in each space, and
 "No place yet" for what's left over. Lines go largest thing first, and then in the order listed.
-Under Storage, a long list shows its first ten lines, and the rest unfold. On the sheet, a line says
+Under Storage, a list of twelve or more shows ten, and the rest unfold. On the sheet, a line says
 "Not all decided" if any of that item is boxed or in the queue, as a kept accessory is when it has
 been stranded.
 
@@ -86,22 +86,34 @@ These are proved, of the code in site/src/rules:
 - **A verdict does just what was chosen.** On the card it goes to all that are in question, and what
   was already sold or given stays so. A split is saved as entered, unless it's more than are owned.
   Neither changes another item. Mending a set gives all of its pieces the one verdict, opening the
-  boxes takes back just what's boxed, and another round takes back just what's kept or boxed in that
-  kind of storage. None of these changes what's listed, or how many are owned.
+  boxes takes back just what's boxed, and another round takes back just what's kept or boxed of the
+  items that count in that kind of storage. None of these changes what's listed, or how many are
+  owned.
 - **Adding, correcting or removing something leaves the rest alone,** except that nothing goes on
-  serving a removed item. A corrected item keeps its verdicts, unless its quantity falls below them,
-  which puts them all back in the queue.
+  serving a removed item, or stays pinned to a removed space. A corrected item keeps its verdicts,
+  unless its quantity falls below them, which puts them all back in the queue.
+- **Never are more pinned than are staying,** and every pin is to a listed space. Pins are saved as
+  entered, and are refused just if they're too many or the item has gone. Pinning changes no
+  quantity, no verdict and no other item. Any other change leaves a listed space's pins alone,
+  unless too few are then staying, when just the excess comes off, from the last listed space
+  backward.
+- **The liters that the five kinds count add up to all that's staying,** with each pinned thing in
+  its space's kind, and each of the rest in its own.
 - **An accessory is stranded just when every last one of everything it serves is sold or given,**
   and some of it is still staying. Each time that happens it's in the queue, even if it was kept or
   boxed, and one verdict on the card settles it. A split of the accessory itself counts as its
   answer too, even one that strands it.
 - **Things fit just when** something is listed, no kind of storage is over capacity, nothing that's
-  staying is bigger than every space of its kind, and the packing leaves nothing over. A space holds
-  its volume, rounded down to a whole liter. The figure for "Without this" is the room that a sale
-  or a gift really leaves.
-- **The packing could really be done.** Each thing that's placed is whole in one space of its kind,
-  and no space is given more than it holds. For each item, those placed and those left over add up
-  to the number staying. Nothing is left over that would still go in a space of its kind.
+  staying and unpinned is bigger than every space of its kind, and the packing leaves nothing over.
+  A space holds its volume, rounded down to a whole liter. The figure for "Without this" is the room
+  that a sale or a gift really leaves.
+- **The packing could really be done.** A pinned thing is whole in the space that it's pinned to, or
+  is left over. Each of the rest is whole in one space of its kind, or is left over. No space is
+  given more than it holds. Nothing unpinned is left over that would still go in a space of its
+  kind, and a pinned thing is left over only if it wouldn't go in beside the other pinned ones. The
+  kinds for "One more round" are just those in which something left over counts.
+- **Each thing that's staying is on just one line,** in a space or with no place, and a space's
+  lines add up to no more liters than it holds.
 - **A set is broken just when its pieces are bound for different places:** the new home (kept or
   boxed), a sale or a gift. Each time that one is broken, by whatever change, it's among the sets to
   bring up until it's mended or accepted. A verdict on the card gets a warning just if it would
@@ -111,18 +123,20 @@ These are proved, of the code in site/src/rules:
   that are going, then the other pieces of a set that has been begun, and then the rest. Within each
   of those, fuller storage comes first, by its percentage rounded up to a whole number, and a kind
   where no space holds a liter is the fullest. A tie goes to the kind with more liters over. Within
-  a kind, the longest unused come first, and then the bulkiest.
+  a kind, the longest unused come first, and then the bulkiest, by all of it that's staying. An
+  item's kind here is the fullest that any of it counts in, or the leftmost of those that tie.
 
 The proofs stop at the edge of rules/, and cover the calls that return. These are only tested:
 
 - All that the page shows and prints, including the picture, and that each control calls the right
   rule. So it's tests that show that the page suggests removing only a stranded accessory, and says
   that things fit only by the rule above. site/src/promises.tests compares the headline, the closing
-  card, the captions, "Without this", the suggestion, the badges, the warnings, the totals and the
-  lists with a plain model, on each side of the limits and through generated moves.
+  card, the captions, "Without this", the suggestion, the badges, the warnings, the totals, the
+  lists, the ornaments and the lines under Storage with a plain model, on each side of the limits
+  and through generated moves, with and without pins.
 - The packing is the one that the three steps give. It puts as many of an item into a space as will
   go, all at once, so that large quantities cost no time, and is compared with a plain model that
-  packs them one at a time.
+  packs them one at a time. So are the order of the lines, and the number pinned on each.
 - A broken set holds up the queue, and the verdict keys do nothing meanwhile.
 - A set's name is matched whatever its case, and an accessory that's going is marked if something
   that it serves is kept.
@@ -132,13 +146,17 @@ The proofs stop at the edge of rules/, and cover the calls that return. These ar
 - An open form takes in what another tab saves, and asks about a field that both have changed. It
   ignores a click outside it, and asks before Back or a reload would lose an entry. It closes if
   another tab removes what it's about. A name under "An accessory for" has to be picked or cleared.
+- The form for pins shows each space's room as it would be with what's typed, and says what would
+  have no place or be pushed out. It follows the spaces that another tab adds or removes, and asks
+  before saving if a number was typed for one of those.
 
 A saved move or a backup is checked as it's read, and refused if its quantities don't add up, a
-number is out of range or two spaces share an id. Otherwise it's read as the form would save it,
-even if it was edited by hand. That's proved to change no quantity and no verdict, to leave each
-thing serving just the other listed things that it named, and to give each set one spelling. It's
-only tested that this is the spelling of the set's first listed piece, and that "Split it anyway"
-stands whichever spelling it was given under.
+number is out of range, as a negative pin is, or two spaces share an id. Otherwise it's read as the
+form would save it, even if it was edited by hand. That's proved to change no quantity and no
+verdict, to take off just the pins that the rule above does, to leave each thing serving just the
+other listed things that it named, and to give each set one spelling. It's only tested that this is
+the spelling of the set's first listed piece, and that "Split it anyway" stands whichever spelling
+it was given under.
 
 Packing is by volume. The page knows nothing of shapes or of the gaps between things, so measure
 only the room that you'll really use. Quantities, liters and lengths are whole numbers from 1 to
@@ -149,10 +167,12 @@ only the room that you'll really use. Quantities, liters and lengths are whole n
 In site/src, rules/ has the rules, with no state or views. move.stet holds the saved move and makes
 every change to it, and unreadable.stet looks after any that couldn't be read. views/ has the
 screens, with their styles and page tests beside them. model.tests is the plain model. It repeats
-the rules on purpose, so don't have it call them.
+the rules on purpose, so don't have it call them. A plan is saved and read as plan.stet's `Written`,
+so a new field goes in both, and a change to how that's tidied needs `stet accept`.
 
 The page uses Stet's look, icons, data table, undo, drafts, dialogs, toasts, tabs, menus, tooltips,
 shortcuts, comboboxes and file button. It leaves out extra/sortable, since the queue's order is
 worked out and not dragged, and extra/tree_view, since an accessory can serve several things. A
+space's lines are a plain list and not a data table, since they have one column and a fixed order. A
 verdict is reported in a line under the card and not in a toast, which would cover the next item's
 buttons on a phone.
