@@ -7,7 +7,8 @@ five cabinets, piles whatever doesn't fit on top, and brings up your things one 
 2. **Storage.** List the closets, shelves and cupboards that you'll have, and see what goes in each.
    To overrule that, click a line and pin things to a space. The card and Belongings can pin too.
 3. **Decide.** Keep (K), sell (S), give away (G) or box for later (B), or split a quantity among
-   those. Ctrl+Z undoes a step. To change an older verdict, click it under Belongings.
+   those. One click sells or gives a thing with its accessories. Ctrl+Z undoes a step. To change an
+   older verdict, click it under Belongings.
 4. **Lists.** Print a sheet for each destination, and one to unpack by.
 
 A first visit opens an example, and "Start my own" clears it. There's no server. The move is saved
@@ -63,6 +64,20 @@ are staying. Lack of room never refuses a pin. Pinning gives no verdict, and is 
 space backward. Taking a verdict back doesn't restore them, but Undo does. Removing a space unpins
 what was pinned to it, and any other correction leaves the pins alone. In a file that was edited by
 hand, pins to an unlisted space are dropped, and then any excess comes off in the same way.
+
+**A thing can go together with its accessories.** The card names its item's accessories, theirs and
+so on, in the order listed. But an accessory is suggested for removal only when everything it serves
+is going, so these are left out:
+
+- One that also serves something that would stay, and so its own accessories too. A tripod isn't
+  named with the camera while it serves a telescope that's kept, boxed or in the queue. Accessories
+  that serve each other can go together.
+- All of them, if Sell would leave some of the card's item kept or boxed.
+- One that's already all sold or given. Any accessories of its own that are staying are still named.
+
+"Sell with accessories" and "Give with accessories" give the item its verdict as Sell and Give away
+do, and give the same to all that's kept, boxed or in the queue of each one named. That's one step
+for Undo. They say "Breaks the set" if they'd break any whole set, the item's or an accessory's.
 
 **Boxed things count as undecided, and take up room.** So boxing never makes things fit.
 
