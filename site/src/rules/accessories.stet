@@ -43,3 +43,38 @@ pub fn accessories_of(items: Items, id: Str) -> List<Item> {
 pub fn left_without(items: Items, accessory: Item) -> List<Item> {
   served_by(items, accessory).filter(item => accessory.is_going() and item.tally.shares.kept > 0)
 }
+
+// The ids of this thing, its accessories, theirs and so on.
+fn family_of(items: Items, id: Str) -> Set<Text> {
+  var family = Set.of([Text(id)])
+  loop {
+    var has_grown = false
+    for other, item in items {
+      if family.has(other) or not item.serves.any(served => family.has(served)) { continue }
+      family.add(other)
+      has_grown = true
+    }
+
+    if not has_grown { return family }
+  }
+}
+
+// The ids of the accessories that can go along if all of this thing goes, in the order listed.
+pub fn going_along(items: Items, id: Str) -> List<Text> {
+  var lot = family_of(items, id)
+
+  // One that has to stay may be served by another, which then has to stay too.
+  loop {
+    var has_shrunk = false
+    for other, item in items {
+      if other == id or not lot.has(other) { continue }
+      if item.serves.all(served => lot.has(served) or is_going(items, served)) { continue }
+      _ = lot.swap_remove(other)
+      has_shrunk = true
+    }
+
+    if not has_shrunk { break }
+  }
+
+  items.keys().filter(other => other != id and lot.has(other) and not is_going(items, other))
+}

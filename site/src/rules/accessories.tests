@@ -24,3 +24,52 @@ test "a thing that serves nothing, or something unknown, isn't stranded" {
   expect not is_stranded(things([]), thing("Lamp"))
   expect not is_stranded(things([]), thing("Lens", serves: ["Camera"]))
 }
+
+test "accessories of accessories go along, in the order listed" {
+  items = things([
+    thing("Filters", serves: ["Lenses"]),
+    thing("Camera", serves: ["Drone"]),
+    thing("Drone"),
+    thing("Lenses", serves: ["Camera"]),
+    thing("Bag", serves: ["Camera", "Lenses"]),
+  ])
+  expect going_along(items, "Camera") == ["Filters", "Lenses", "Bag"]
+  expect going_along(items, "Lenses") == ["Filters"]
+  expect going_along(items, "Bag").is_empty()
+}
+
+fn along_with_camera(telescopes: Shares) -> List<Text> {
+  items = things([
+    thing("Tripod bag", serves: ["Tripod"]),
+    thing("Camera"),
+    thing("Telescopes", owned: 2, shares: telescopes),
+    thing("Tripod", serves: ["Camera", "Telescopes"]),
+    thing("Eyepiece", serves: ["Telescopes"]),
+  ])
+  going_along(items, "Camera")
+}
+
+test "a tripod and its bag stay for as long as a telescope does" {
+  expect along_with_camera(Shares { sold: 1, given: 1 }) == ["Tripod bag", "Tripod"]
+  staying = each(Shares { sold: 1 }, Shares { sold: 1, kept: 1 }, Shares { sold: 1, boxed: 1 })
+  expect along_with_camera(staying).is_empty()
+}
+
+test "an accessory that has all gone isn't named, but its own accessories are" {
+  items = things([
+    thing("Camera"),
+    thing("Lenses", owned: 2, shares: Shares { sold: 1, given: 1 }, serves: ["Camera"]),
+    thing("Filters", shares: Shares { kept: 1 }, serves: ["Lenses"]),
+  ])
+  expect going_along(items, "Camera") == ["Filters"]
+}
+
+test "things that serve each other go together, and none goes along with itself" {
+  items = things([
+    thing("Camera", serves: ["Lens"]),
+    thing("Lens", serves: ["Camera", "Adapter"]),
+    thing("Adapter", serves: ["Lens"]),
+  ])
+  expect going_along(items, "Camera") == ["Lens", "Adapter"]
+  expect going_along(items, "Adapter") == ["Camera", "Lens"]
+}

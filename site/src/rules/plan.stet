@@ -326,6 +326,11 @@ pub fn Plan.would_break_set(self, item: Item, verdict: Verdict) -> Bool {
   sets.would_break(@items, item, @after_verdict(item, verdict))
 }
 
+// The ids of the accessories that the card suggests letting go together with this item.
+pub fn Plan.going_along(self, item: Item) -> List<Text> {
+  if @after_verdict(item, :sell).is_going() { accessories.going_along(@items, item.id) } else { [] }
+}
+
 // How far over a kind of storage would be, if all of this item that's in question were let go.
 pub fn Plan.excess_without(self, item: Item, kind: Kind) -> Int {
   staying = item.tally.staying() - @in_question(item).waiting

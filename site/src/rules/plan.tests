@@ -110,3 +110,20 @@ test "all that are staying can be pinned, whatever the room, but no more" {
   expect plan.pin("Towels", pinned([("Dresser", 9), ("Chest", 0), ("Shed", 5)]))
   expect plan.items.get("Towels")?.pins == pinned([("Dresser", 9)])
 }
+
+test "nothing goes along with a camera while another is kept or boxed" {
+  (shares, along) = each<(Shares, List<Text>)>(
+    (Shares { kept: 1 }, []),
+    (Shares { boxed: 1 }, []),
+    (Shares { given: 1 }, ["Lens"]),
+  )
+  cameras = thing("Cameras", owned: 2, shares: shares)
+  expect plan_of([cameras, thing("Lens", serves: ["Cameras"])]).going_along(cameras) == along
+}
+
+test "a kept lens that's asked about again can take its filter along" {
+  lens = thing("Lens", shares: Shares { kept: 1 }, serves: ["Camera"])
+  var plan = plan_of([thing("Camera"), lens, thing("Filter", serves: ["Lens"])])
+  plan.decide("Camera", :sell)
+  expect plan.going_along(lens) == ["Filter"]
+}
