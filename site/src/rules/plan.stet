@@ -8,7 +8,7 @@ import ./packing { Placing }
 import ./pins { Pins }
 import ./sets
 import ./spaces { Kind, Space, have_own_ids }
-import ./tally { Shares, Tally, Verdict }
+import ./tally { Parting, Shares, Tally, Verdict }
 
 pub type Plan {
   pub readonly items: Items,
@@ -34,7 +34,9 @@ pub type Plan {
     every id, _ in @items { notices_stranding(old self, self, id) }
   }
   // A camera's lenses stay at the head of the queue until another verdict is given.
-  claim every method except [decide, divide, record, reunite] { @last_decided == old @last_decided }
+  claim every method except [decide, decide_together, divide, record, reunite] {
+    @last_decided == old @last_decided
+  }
 
 // A plan as a file has it. If that was edited by hand, it may have pins that no Plan can.
 pub type Written {
@@ -388,6 +390,36 @@ pub fn Plan.decide(edit self, id: Str, verdict: Verdict) {
   tally = @after_verdict(item, verdict)
   @record(id, tally)
   proof sets.warning_comes_true(old @items, @items, id, tally)
+}
+
+// Gives an item its verdict, and the same to all that's staying of each accessory in `along`. Those
+// are the ones that the card named, and aren't looked for again, since another tab may have just
+// added one.
+pub fn Plan.decide_together(edit self, id: Str, along: [Text], verdict: Parting) {
+  decided = @items.get(id) else return
+  tally = @after_verdict(decided, verdict)
+  @forget_old_answers()
+  for other, edit item in @items {
+    if other == id {
+      item.tally = tally
+    } else if along.has(other) {
+      item.tally.let_go(verdict)
+    } else {
+      continue
+    }
+
+    item.trim_pins(@spaces)
+  }
+
+  @last_decided = [Text(id)] + along
+}
+
+// Whether the card warns that letting these go together breaks a set, whichever of them is in it.
+pub fn Plan.would_break_any_set(self, id: Str, along: [Text], verdict: Parting) -> Bool {
+  var after = copy self
+  after.decide_together(id, along, verdict)
+  sets.names(@items)
+    .any(name => sets.is_broken(after.items, name) and not sets.is_broken(@items, name))
 }
 
 // Replaces all of an item's verdicts. Returns false if it's gone, or doesn't have that many.

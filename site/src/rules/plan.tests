@@ -127,3 +127,51 @@ test "a kept lens that's asked about again can take its filter along" {
   plan.decide("Camera", :sell)
   expect plan.going_along(lens) == ["Filter"]
 }
+
+test "going together takes all that's staying of those named, and leaves the rest as it was" {
+  mixed = Shares { kept: 1, sold: 2, given: 3, boxed: 4 }
+  var plan = plan_of([
+    thing("Cameras", owned: 3, shares: Shares { sold: 1, given: 1 }),
+    thing("Lenses", owned: 15, shares: mixed, serves: ["Cameras"]),
+    thing("Straps", owned: 15, shares: mixed, serves: ["Cameras"]),
+  ])
+  (verdict, cameras, lenses) = each(
+    (Verdict.sell, Shares { sold: 2, given: 1 }, Shares { sold: 12, given: 3 }),
+    (Verdict.give, Shares { sold: 1, given: 2 }, Shares { sold: 2, given: 13 }),
+  )
+  plan.decide_together("Cameras", ["Lenses"], verdict)
+  expect plan.items.values().map(item => item.tally.shares) == [cameras, lenses, mixed]
+}
+
+test "accessories don't go along with an item that has been removed" {
+  var plan = plan_of([thing("Lens")])
+  plan.decide_together("Camera", ["Lens"], :sell)
+  expect plan == plan_of([thing("Lens")])
+}
+
+test "a set that goes as one lot isn't broken on the way" {
+  var plan = plan_of([
+    thing("Teapot", set: "Tea things"),
+    thing("Warmer", shares: Shares { kept: 1 }, serves: ["Teapot"], set: "Tea things"),
+  ])
+  expect not plan.would_break_any_set("Teapot", ["Warmer"], :sell)
+  plan.decide_together("Teapot", ["Warmer"], :sell)
+  expect plan.broken_sets().is_empty()
+}
+
+test "going together warns of a set that's whole, and only for the verdict that parts it" {
+  (cups, warned) = each<(Shares, List<Verdict>)>(
+    (Shares {}, []),
+    (Shares { sold: 2 }, [:give]),
+    (Shares { boxed: 2 }, [:sell, :give]),
+    (Shares { kept: 1, sold: 1 }, []),
+  )
+  plan = plan_of([
+    thing("Teapot"),
+    thing("Warmer", serves: ["Teapot"], set: "Tea things"),
+    thing("Cups", owned: 2, shares: cups, set: "Tea things"),
+  ])
+  expect [Verdict.sell, :give].filter(
+    verdict => plan.would_break_any_set("Teapot", ["Warmer"], verdict)
+  ) == warned
+}

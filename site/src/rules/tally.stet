@@ -11,6 +11,9 @@ pub table Verdict | label: Str      | outcome: Str {
   box             | "Box for later" | "boxed"
 }
 
+// The verdicts that let a thing go.
+pub type Parting = Verdict where it is (:sell | :give)
+
 // How many get each verdict.
 pub data Shares { kept: Count = 0, sold: Count = 0, given: Count = 0, boxed: Count = 0 }
 Shares is Json
@@ -100,6 +103,13 @@ pub fn Tally.reopen(edit self, verdict: Verdict) {
 
   @waiting += @shares.count(verdict)
   @shares.set(verdict, 0)
+}
+
+// Lets go of all that are staying.
+pub fn Tally.let_go(edit self, verdict: Parting) {
+  @reopen(:keep)
+  @reopen(:box)
+  @decide(verdict)
 }
 
 // Replaces every verdict. Returns false if that would share out more than are owned.
