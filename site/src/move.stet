@@ -13,7 +13,7 @@ import ./rules/pins { Pins }
 import ./rules/plan { Plan }
 import ./rules/queue
 import ./rules/spaces { Kind, Space }
-import ./rules/tally { Shares, Verdict }
+import ./rules/tally { Parting, Shares, Verdict }
 import ./wording
 
 data Saved { plan: Plan, is_example: Bool = false }
@@ -88,6 +88,14 @@ pub fn remove_item(item: Item) {
 
 pub fn decide(item: Item, verdict: Verdict) {
   change("{item.name}: {verdict.outcome}.", it => it.decide(item.id, verdict))
+}
+
+pub fn decide_together(item: Item, along: [Item], verdict: Parting) {
+  ids = along.map(accessory => accessory.id)
+  change(
+    "{wording.names([item] + along)}: {verdict.outcome}.",
+    it => it.decide_together(item.id, ids, verdict),
+  )
 }
 
 pub fn divide(item: Item, shares: Shares) {

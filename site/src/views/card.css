@@ -33,7 +33,7 @@ dd { margin: 0; font-weight: 600; }
 
 .suggestion strong, .suggestion :global(svg) { color: var(--warning); }
 
-.verdicts { display: grid; grid-template-columns: 1fr 1fr; gap: 0.6rem; }
+.verdicts, .together { display: grid; grid-template-columns: 1fr 1fr; gap: 0.6rem; }
 
 .verdicts button {
   justify-content: start;
@@ -45,9 +45,21 @@ dd { margin: 0; font-weight: 600; }
   line-height: 1.2;
 }
 
-.verdicts small { display: block; font-size: 0.72rem; font-weight: 400; color: var(--warning); }
+button small { display: block; font-size: 0.72rem; font-weight: 400; color: var(--warning); }
 .verdicts kbd { margin-inline-start: auto; text-transform: uppercase; }
 .verdicts :global(svg) { width: 1.25rem; height: 1.25rem; }
+
+.together { padding-top: 0.7rem; border-top: 1px solid var(--border); font-size: 0.92rem; }
+.together p { grid-column: span 2; margin: 0; }
+
+.together button {
+  height: auto;
+  min-height: 2.9rem;
+  padding: 0.2rem 0.3rem;
+  font-size: inherit;
+  line-height: 1.2;
+  white-space: normal;
+}
 
 .more { display: flex; flex-wrap: wrap; margin-block: -0.4rem -0.6rem; }
 .more button { flex: 1; }
@@ -57,4 +69,5 @@ dd { margin: 0; font-weight: 600; }
   dl { padding: 0.4rem 0; font-size: 0.9rem; }
   .ties { min-height: 4.3rem; font-size: 0.85rem; }
   .verdicts button { height: 3rem; }
+  .together { padding-top: 0.5rem; font-size: 0.85rem; }
 }

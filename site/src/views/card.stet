@@ -8,7 +8,7 @@ import ../rules/items { Item }
 import ../rules/queue { Entry }
 import ../rules/sets
 import ../rules/spaces { Kind }
-import ../rules/tally { Verdict }
+import ../rules/tally { Parting, Verdict }
 import ../wording { liters, names }
 
 pub view Card(entry: Entry, on.split, on.pin) {
@@ -39,6 +39,8 @@ pub view Card(entry: Entry, on.split, on.pin) {
     <div class="verdicts">
       for verdict in Verdict.all { <VerdictButton item={@item} verdict={verdict}/> }
     </div>
+    // This comes after the four verdicts, so that it doesn't move them.
+    <Together item={@item}/>
     <div class="more">
       if @item.tally.owned > 1 {
         <button class="ghost" on.click={on.split()}>
@@ -136,5 +138,35 @@ view VerdictButton(item: Item, verdict: Verdict) {
       {verdict.label} if @breaks_set { <small>"Breaks the set"</small> }
     </span>
     <kbd class="wide-only" aria-hidden="true">{commands.key_for(verdict)}</kbd>
+  </button>
+}
+
+view Together(item: Item) {
+  live along = move.plan.going_along(item).map(id => move.plan.items[id])
+
+  if @along.is_empty() { return }
+  <div class="together">
+    <p>"{names(@along)} could go along with it."</p>
+    <TogetherButton item={item} along={@along} verdict={:sell}>
+      "Sell with accessories"
+    </TogetherButton>
+    <TogetherButton item={item} along={@along} verdict={:give}>
+      "Give with accessories"
+    </TogetherButton>
+  </div>
+}
+
+view TogetherButton(item: Item, along: [Item], verdict: Parting, children: view()) {
+  live breaks_set =
+    move.plan.would_break_any_set(item.id, along.map(accessory => accessory.id), verdict)
+
+  <button
+    class="tinted"
+    data-verdict={verdict}
+    on.click={if event.click_count < 2 { move.decide_together(item, along, verdict) }}
+  >
+    <span>
+      children() if @breaks_set { <small>"Breaks the set"</small> }
+    </span>
   </button>
 }
