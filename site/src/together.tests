@@ -1,5 +1,6 @@
 // Whole stories of letting a thing go with its accessories, with figures worked out by hand.
 import test_tabs { BrowserTab, css, open_tab }
+import ./rules/items { Item }
 import ./rules/plan { Plan }
 import ./rules/samples { pinned, plan_of, room, thing }
 import ./rules/tally { Shares }
@@ -141,4 +142,37 @@ test "on a phone, the four verdicts are where they'd be with nothing to take alo
   plan.put_item(thing("Lenses", liters: 3, owned: 3, serves: ["Camera", "Vase"]))
   show(tab, plan)
   expect card(tab) == ["Camera"] and tab.bounding_box(css(".verdicts")) == verdicts
+}
+
+fn camera_and_then(others: [Item]) -> Plan {
+  plan_of([thing("Camera", last_use: :forgotten), thing("Lens", serves: ["Camera"])] + others, [
+    room("Bookcase", :shelves, 100),
+  ])
+}
+
+fn skis() -> List<Item> { [thing("Skis", liters: 9), thing("Boots", serves: ["Skis"])] }
+
+// That may be the next lot's button, "Undo that", or a button that opens a form.
+test "the second half of a double click does nothing, whatever has come under the pointer" {
+  set_time_limit(120s)
+  (others, next) = each((skis(), "Skis"), ([thing("Vases", owned: 2)].list(), "Vases"))
+  tab = open_with(camera_and_then(others))
+  tab.set_reduced_motion(true)
+  tab.resize(each(360, 1280), 1000)
+  for y in [4.0, 22.0, 40.0] {
+    tab.point_at("Give with accessories", 20.0, y)
+    tab.double_click("Give with accessories")
+    expect tab.texts(css("h1")) == [next] and not tab.is_visible(css("dialog"))
+    tab.click("Undo")
+    expect tab.is_disabled("Undo")
+  }
+}
+
+test "Enter that's held down lets one lot go" {
+  tab = open_with(camera_and_then(skis()))
+  tab.focus("Sell with accessories")
+  tab.key_down("enter")
+  tab.key_repeat("enter")
+  tab.key_up("enter")
+  expect card(tab) == offer("Skis", "Boots")
 }
