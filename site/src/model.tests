@@ -208,6 +208,42 @@ pub fn Move.after_card(self, name: Str, fate: Fate) -> Move {
   @after(fate, (thing, had) => thing.name == name and @is_open(thing, had), answered: name)
 }
 
+// Whether this is an accessory of the named thing, or of one of those, within so many steps.
+fn Move.leads_to(self, thing: Thing, name: Str, steps: Int) -> Bool {
+  steps > 0
+    and thing.serves.any(served => served == name or @leads_to(@thing(served), name, steps - 1))
+}
+
+pub fn Move.after_together(self, name: Str, along: [Text], fate: Fate) -> Move {
+  @after(
+    fate,
+    (thing, had) => (thing.name == name and @is_open(thing, had))
+      or (along.has(thing.name) and had is not (:sold | :given)),
+    answered: name,
+  )
+}
+
+// Tries every choice of a thing's accessories, for the most that can go without any of them leaving
+// behind something that it serves.
+pub fn Move.going_along(self, name: Str) -> List<Text> {
+  if @after_card(name, :sold).thing(name).coming() > 0 { return [] }
+  var choices: List<List<Text>> = [[]]
+  for thing in @things {
+    if thing.name == name or thing.coming() == 0 { continue }
+    if @leads_to(thing, name, @things.size) {
+      choices += choices.map(choice => choice + [thing.name])
+    }
+  }
+
+  choices
+    .filter(choice => {
+      after = @after_together(name, choice, :sold)
+      choice.all(one => @thing(one).serves.all(served => after.thing(served).coming() == 0))
+    })
+    .max_by(choice => choice.size)
+    else panic("taking nothing along is always a choice")
+}
+
 // The same move, as the page saves it.
 pub fn Move.plan(self) -> Plan {
   items = @things.map(

@@ -3,7 +3,7 @@
 import test_tabs { BrowserTab, css, open_tab }
 import ./model { Cupboard, Fate, Move, Thing }
 import ./rules/spaces { Kind, Length }
-import ./rules/tally { Verdict }
+import ./rules/tally { Parting, Verdict }
 import ./visits { open_with, show, storage_shown, unpacking_shown }
 
 with test_tabs
@@ -276,6 +276,24 @@ fn expect_true_card(tab: BrowserTab, move: Move) {
       == (move.after_card(thing.name, fate_for(verdict)).is_set_broken()
         and not move.is_set_broken())
   }
+
+  expect_true_offer(tab, move, thing)
+}
+
+fn expect_true_offer(tab: BrowserTab, move: Move, thing: Thing) {
+  along = move.going_along(thing.name)
+  if along.is_empty() {
+    expect not tab.screen().contains("go along") and not tab.screen().contains("with accessories")
+    return
+  }
+
+  expect tab.texts(css(".together p")).map(line => line.replace(" and ", ", "))
+    == ["{along.join(", ")} could go along with it."]
+  for verdict in [Verdict.sell, :give] {
+    expect tab.is_visible(css(".together [data-verdict={verdict.name}] small"))
+      == (move.after_together(thing.name, along, fate_for(verdict)).is_set_broken()
+        and not move.is_set_broken())
+  }
 }
 
 fn expect_true_totals(tab: BrowserTab, move: Move) {
@@ -392,4 +410,71 @@ test "whatever is listed, pinned and answered, the page agrees with the model" (
   expect_true_unpacking(tab, move)
   tab.click("Storage")
   expect_true_storage(tab, move)
+}
+
+// Presses one of the two buttons that take accessories along, or else answers as usual.
+fn answer_together(tab: BrowserTab, move: Move, verdict: Verdict) -> Move {
+  button = css(".together [data-verdict={verdict.name}]")
+  if not tab.is_visible(button) { return answer(tab, move, verdict) }
+  name = tab.texts(css("h1"))[0]
+  along = move.going_along(name)
+  tab.click(button)
+  expect tab.texts(css(".news [role=status]")).map(line => line.replace(" and ", ", "))
+    == ["{name}, {along.join(", ")}: {verdict.outcome}."]
+  move.after_together(name, along, fate_for(verdict))
+}
+
+test "whatever goes together with its accessories, the page agrees with the model" (
+  sketches: [Sketch; 4],
+  pins: [(Name, Position); 3],
+  answers: [Verdict; 5],
+) {
+  set_time_limit(120s)
+  var move = with_pins(sketched(sketches, [3, 3, 3]), pins)
+  tab = open_tab("/")
+  show(tab, move.plan())
+  for verdict in answers {
+    expect_true_card(tab, move)
+    move = answer_together(tab, move, verdict)
+    expect_true_totals(tab, move)
+  }
+
+  expect_true_card(tab, move)
+  tab.click("Lists")
+  expect_true_lists(tab, move)
+  expect_true_unpacking(tab, move)
+}
+
+// Each of these serves the ones at its positions, in a chain, a fork or a circle, and is in the
+// queue unless it has another fate.
+type Link = Int where 0 <= it <= 5
+data Linked { serves: (Link, Link?), fate: Fate? }
+
+test "however things serve each other, the rules take along just what the model does" (
+  links: [Linked; 6],
+  verdict: Parting,
+) {
+  set_time_limit(120s)
+  things = List.filled_by(links.size, at => {
+    link = links[at]
+    served = List
+      .filled_by(links.size, other => Int(other))
+      .filter(other => other != at and (link.serves.0 == other or link.serves.1 == other))
+    Thing {
+      name: "{at}",
+      fates: [link.fate else Fate.waiting],
+      serves: served.map(other => "{other}"),
+    }
+  })
+
+  move = Move { things }
+  plan = move.plan()
+  for id, item in plan.items {
+    if move.in_question(move.thing(id)) == 0 { continue }
+    along = plan.going_along(item)
+    expect along == move.going_along(id)
+    var after = copy plan
+    after.decide_together(id, along, verdict)
+    expect after.items == move.after_together(id, along, fate_for(verdict)).plan().items
+  }
 }
