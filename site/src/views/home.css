@@ -38,7 +38,8 @@ header {
   grid-template-columns: repeat(5, minmax(0, 1fr));
   gap: 3.5%;
   padding: 0 4%;
-  background: linear-gradient(to top, var(--floor) var(--floor-height), transparent 0);
+  /* The floor starts at the cabinets' feet, and is as deep as their captions need. */
+  background: linear-gradient(transparent calc(7 * var(--row-height) + 2.4 * var(--board)), var(--floor) 0);
 }
 
 .cabinet { margin: 0; }
@@ -131,8 +132,10 @@ header {
 figcaption {
   display: grid;
   align-content: center;
-  height: var(--floor-height);
+  box-sizing: border-box;
+  min-height: var(--floor-height);
   margin: 0;
+  padding-block: 0.3rem;
   text-align: center;
   line-height: 1.3;
   color: var(--foreground);

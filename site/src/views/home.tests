@@ -121,3 +121,16 @@ test "all that's left over is named, largest first" {
   tab = open_with(plan_of(things, List.filled_by(7, i => room("Niche {i}", :shelves, 10))))
   expect tab.texts(css(".outlook p")) == ["1 × Urns and 2 × Jugs"]
 }
+
+test "on a narrow phone, a long caption is clear of its cabinet and of the picture's edge" {
+  set_time_limit(120s)
+  crates = thing("Crates", liters: 1580, owned: each(1, 9999))
+  tab = open_with(plan_of([crates], [room("Shelf", :shelves, 100)]))
+  tab.resize(360, 740)
+  home = tab.bounding_box(css(".home"))
+  drawing = tab.bounding_box(css(".cabinet.over .drawing"))
+  first = tab.bounding_box(css(".cabinet.over .kind"))
+  last = tab.bounding_box(css(".cabinet.over small"))
+  expect first.y - (drawing.y + drawing.height) > 8.0
+  expect home.y + home.height - (last.y + last.height) > 4.0
+}
