@@ -236,11 +236,11 @@ pub fn Move.going_along(self, name: Str) -> List<Text> {
   }
 
   choices
-    .filter(choice => {
-      after = @after_together(name, choice, :sold)
-      choice.all(one => @thing(one).serves.all(served => after.thing(served).coming() == 0))
-    })
-    .max_by(choice => choice.size)
+      .filter(choice => {
+        after = @after_together(name, choice, :sold)
+        choice.all(one => @thing(one).serves.all(served => after.thing(served).coming() == 0))
+      })
+      .max_by(choice => choice.size)
     else panic("taking nothing along is always a choice")
 }
 

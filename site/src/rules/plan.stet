@@ -330,6 +330,12 @@ pub fn Plan.would_break_set(self, item: Item, verdict: Verdict) -> Bool {
 
 // The ids of the accessories that the card suggests letting go together with this item.
 pub fn Plan.going_along(self, item: Item) -> List<Text> {
+  claim if @in_question(item).waiting == item.tally.staying() {
+    result == accessories.going_along(@items, item.id)
+  } else {
+    result.is_empty()
+  }
+
   if @after_verdict(item, :sell).is_going() { accessories.going_along(@items, item.id) } else { [] }
 }
 
@@ -396,10 +402,67 @@ pub fn Plan.decide(edit self, id: Str, verdict: Verdict) {
 // are the ones that the card named, and aren't looked for again, since another tab may have just
 // added one.
 pub fn Plan.decide_together(edit self, id: Str, along: [Text], verdict: Parting) {
+  claim if (old @items).has(id) {
+    @last_decided == [Text(id)] + along
+  } else {
+    identical(self, old self)
+  }
+
+  // The item gets its verdict just as `decide` would give it.
+  claim if (old @items).get(id) is some(before) {
+    @items.get(id) is some(after) and after.tally.waiting == 0 and every other: Verdict {
+      other == verdict or after.tally.shares.count(other) == settled(old self, before, other)
+    }
+  }
+
+  // All that was staying of each named accessory gets the same verdict.
+  claim every other, before in old @items {
+    if (old @items).has(id) and other != id and along.has(other) {
+      @items.get(other) is some(after) and has_all_gone(before.tally, after.tally, verdict)
+    }
+  }
+
+  // Nothing goes that the card didn't name.
+  claim every other, before in old @items {
+    other == id or along.has(other) or @items.get(other) == before
+  }
+
+  // What was promised to a buyer or a friend isn't taken back, or promised to the other.
+  claim every other, before in old @items {
+    @items.get(other) is some(after)
+      and after.tally.shares.sold >= before.tally.shares.sold
+      and after.tally.shares.given >= before.tally.shares.given
+  }
+
+  // If it's what the card suggests that goes along, nothing that stays loses an accessory by it.
+  claim if (old @items).get(id) is some(item) and along == (old self).going_along(item) {
+    every named in along {
+      @items.get(named) is some(accessory)
+        and every served in accessory.serves { accessories.none_is_left(@items, served) }
+    }
+  }
+
   decided = @items.get(id) else return
   tally = @after_verdict(decided, verdict)
   @forget_old_answers()
   for other, edit item in @items {
+    invariant every seen, before in old @items {
+      @items.get(seen) is some(after)
+        and if _rest.has(seen) or (seen != id and not along.has(seen)) {
+          identical(after, before)
+        } else {
+          identical(after, Item { ..before, tally: after.tally, pins: after.pins })
+            and after.tally.owned == before.tally.owned
+            and has_sound_pins(after, @spaces)
+            and pins.give_way(before.pins, after.pins, @spaces, after.tally.staying())
+            and if seen == id {
+              after.tally == tally
+            } else {
+              has_all_gone(before.tally, after.tally, verdict)
+            }
+        }
+    }
+
     if other == id {
       item.tally = tally
     } else if along.has(other) {
@@ -412,6 +475,11 @@ pub fn Plan.decide_together(edit self, id: Str, along: [Text], verdict: Parting)
   }
 
   @last_decided = [Text(id)] + along
+}
+
+spec fn has_all_gone(before: Tally, after: Tally, verdict: Parting) -> Bool {
+  after.staying() == 0
+    and after.shares.count(verdict) == before.shares.count(verdict) + before.staying()
 }
 
 // Whether the card warns that letting these go together breaks a set, whichever of them is in it.

@@ -107,6 +107,9 @@ pub fn Tally.reopen(edit self, verdict: Verdict) {
 
 // Lets go of all that are staying.
 pub fn Tally.let_go(edit self, verdict: Parting) {
+  claim @owned == old @owned and @staying() == 0
+  claim @shares.count(verdict) == (old @shares).count(verdict) + (old self).staying()
+
   @reopen(:keep)
   @reopen(:box)
   @decide(verdict)
