@@ -484,10 +484,19 @@ spec fn has_all_gone(before: Tally, after: Tally, verdict: Parting) -> Bool {
 
 // Whether the card warns that letting these go together breaks a set, whichever of them is in it.
 pub fn Plan.would_break_any_set(self, id: Str, along: [Text], verdict: Parting) -> Bool {
+  claim result == any name: Text {
+    is_newly_broken(self, @after_going_together(id, along, verdict), name)
+  }
+
+  after = @after_going_together(id, along, verdict)
+  sets.names(after.items)
+    .any(name => sets.is_broken(after.items, name) and not sets.is_broken(@items, name))
+}
+
+fn Plan.after_going_together(self, id: Str, along: [Text], verdict: Parting) -> Plan {
   var after = copy self
   after.decide_together(id, along, verdict)
-  sets.names(@items)
-    .any(name => sets.is_broken(after.items, name) and not sets.is_broken(@items, name))
+  after
 }
 
 // Replaces all of an item's verdicts. Returns false if it's gone, or doesn't have that many.
