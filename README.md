@@ -104,6 +104,15 @@ These are proved, of the code in site/src/rules:
   boxes takes back just what's boxed, and another round takes back just what's kept or boxed of the
   items that count in that kind of storage. None of these changes what's listed, or how many are
   owned.
+- **Going together lets go of just the item and the accessories that were named.** The item gets its
+  verdict as from Sell or Give away, and all that's staying of each accessory gets the same. No
+  other item changes, and what was already sold or given stays so. There's a warning just if it
+  would break a whole set.
+- **An accessory is named to go along only if all that it serves would then be gone.** Each is the
+  item's accessory, directly or through others, has some staying, and is named once, in the order
+  listed. None is named if some of the item would stay. Otherwise, an accessory of the item or of a
+  named one is left out only if it has all gone, or serves something else that's staying and isn't
+  named.
 - **Adding, correcting or removing something leaves the rest alone,** except that nothing goes on
   serving a removed item, or stays pinned to a removed space. A corrected item keeps its verdicts,
   unless its quantity falls below them, which puts them all back in the queue.
@@ -144,11 +153,14 @@ These are proved, of the code in site/src/rules:
 The proofs stop at the edge of rules/, and cover the calls that return. These are only tested:
 
 - All that the page shows and prints, including the picture, and that each control calls the right
-  rule. So it's tests that show that the page suggests removing only a stranded accessory, and says
-  that things fit only by the rule above. site/src/promises.tests compares the headline, the closing
-  card, the captions, "Without this", the suggestion, the badges, the warnings, the totals, the
-  lists, the ornaments and the lines under Storage with a plain model, on each side of the limits
-  and through generated moves, with and without pins.
+  rule. So it's tests that show that the page suggests removing only an accessory that's stranded or
+  can go along, that a click takes the ones that the card named, and that the page says that things
+  fit only by the rule above. site/src/promises.tests compares the headline, the closing card, the
+  captions, "Without this", the suggestions, the badges, the warnings, the totals, the lists, the
+  ornaments and the lines under Storage with a plain model, on each side of the limits and through
+  generated moves, with and without pins.
+- Accessories that serve each other are named to go along, and so are those of one that has all
+  gone. The model tries every choice of accessories, and takes the most that can go.
 - The packing is the one that the three steps give. It puts as many of an item into a space as will
   go, all at once, so that large quantities cost no time, and is compared with a plain model that
   packs them one at a time. So are the order of the lines, and the number pinned on each.
