@@ -93,64 +93,67 @@ later unreadable move gets a warning of its own, beside any that's still there.
 
 ## What's proved and what's tested
 
+Here an *item* is one row under Belongings, which may be several *things*. A thing is *going* if
+it's to be sold or given, and *staying* if it's kept, boxed or in the queue.
+
 These are proved, of the code in site/src/rules:
 
 - **Quantities add up.** Kept, sold, given and undecided make the quantity owned, for each item and
-  in the totals. Each total counts just its own verdict, and the lists together hold each thing
-  that's owned exactly once.
-- **A verdict does just what was chosen.** On the card it goes to all that are in question, and what
-  was already sold or given stays so. A split is saved as entered, unless it's more than are owned.
-  Neither changes another item. Mending a set gives all of its pieces the one verdict, opening the
-  boxes takes back just what's boxed, and another round takes back just what's kept or boxed of the
-  items that count in that kind of storage. None of these changes what's listed, or how many are
-  owned.
+  in the totals. Each total counts just its own verdict, and each thing is on the list for just one
+  destination.
+- **A verdict does just what was chosen.** None of these changes what's listed or how many are
+  owned, and the first two change no other item.
+  - On the card, it goes to all that the card asks about. What was already sold or given stays so.
+  - A split is saved as entered, unless it's more than are owned.
+  - Mending a set gives all of its pieces the one verdict, even those already sold or given.
+  - Opening the boxes takes back just what's boxed.
+  - Another round takes back just what's kept or boxed of the items that count in that kind.
 - **Going together lets go of just the item and the accessories that were named.** The item gets its
   verdict as from Sell or Give away, and all that's staying of each accessory gets the same. No
-  other item changes, and what was already sold or given stays so. There's a warning just if it
-  would break a whole set.
-- **An accessory is named to go along only if all that it serves would then be gone.** Each is the
+  other item changes, and what was already sold or given stays so.
+- **An accessory is named to go along only if all that it serves would then be going.** Each is the
   item's accessory, directly or through others, has some staying, and is named once, in the order
   listed. None is named if some of the item would stay. Otherwise, an accessory of the item or of a
-  named one is left out only if it has all gone, or serves something else that's staying and isn't
-  named.
+  named one is left out only if it's all going already, or serves something else that would stay.
 - **Adding, correcting or removing something leaves the rest alone,** except that nothing goes on
   serving a removed item, or stays pinned to a removed space. A corrected item keeps its verdicts,
-  unless its quantity falls below them, which puts them all back in the queue.
+  unless its quantity falls below them, which puts them all back in the queue. It isn't proved that
+  adding or correcting keeps the order listed, which settles ties in the packing.
 - **Never are more pinned than are staying,** and every pin is to a listed space. Pins are saved as
-  entered, and are refused just if they're too many or the item has gone. Pinning changes no
-  quantity, no verdict and no other item. Any other change leaves a listed space's pins alone,
-  unless too few are then staying, when just the excess comes off, from the last listed space
-  backward.
+  entered, unless they're too many or the item has been removed. Pinning changes no quantity, no
+  verdict and no other item. When too few are staying, just the excess pins come off, from the last
+  listed space backward. Otherwise, no verdict or correction changes a listed space's pins.
 - **The liters that the five kinds count add up to all that's staying,** with each pinned thing in
   its space's kind, and each of the rest in its own.
-- **An accessory is stranded just when every last one of everything it serves is sold or given,**
-  and some of it is still staying. Each time that happens it's in the queue, even if it was kept or
-  boxed, and one verdict on the card settles it. A split of the accessory itself counts as its
-  answer too, even one that strands it.
+- **An accessory is stranded just when some of it is staying, and all that it serves is going,**
+  down to the last one. Each time that happens it's in the queue, even if it was kept or boxed, and
+  one verdict on the card settles it. So does a split of the accessory, even one that strands it.
 - **Things fit just when** something is listed, no kind of storage is over capacity, nothing that's
   staying and unpinned is bigger than every space of its kind, and the packing leaves nothing over.
   A space holds its volume, rounded down to a whole liter. The figure for "Without this" is the room
   that a sale or a gift really leaves.
-- **The packing could really be done.** A pinned thing is whole in the space that it's pinned to, or
-  is left over. Each of the rest is whole in one space of its kind, or is left over. No space is
-  given more than it holds. Nothing unpinned is left over that would still go in a space of its
-  kind, and a pinned thing is left over only if it wouldn't go in beside the other pinned ones. The
-  kinds for "One more round" are just those in which something left over counts.
-- **Each thing that's staying is on just one line,** in a space or with no place, and a space's
-  lines add up to no more liters than it holds.
+- **The packing could really be done, going by volume.** A pinned thing is whole in the space that
+  it's pinned to, or is left over. Each of the rest is whole in one space of its kind, or is left
+  over. No space is given more than it holds.
+- **Nothing is left over that would still go in** a space of its kind or, if it's pinned, beside the
+  other pinned things in its space. The kinds for "One more round" are just those in which something
+  left over counts.
+- **Each thing that's staying is counted on just one line** of the packing, in a space or with no
+  place, and a space's lines add up to no more liters than it holds.
 - **A set is broken just when its pieces are bound for different places:** the new home (kept or
   boxed), a sale or a gift. Each time that one is broken, by whatever change, it's among the sets to
-  bring up until it's mended or accepted. A verdict on the card gets a warning just if it would
+  bring up until it's mended or accepted. Each of the four verdicts gets a warning just if it would
   break a whole set.
-- **The queue** has just what lacks a verdict, and those stranded accessories, each once. First come
-  the accessories of what the latest verdict, split or mending let go, then those of other things
-  that are going, then the other pieces of a set that has been begun, and then the rest. Within each
-  of those, fuller storage comes first, by its percentage rounded up to a whole number, and a kind
-  where no space holds a liter is the fullest. A tie goes to the kind with more liters over. Within
-  a kind, the longest unused come first, and then the bulkiest, by all of it that's staying. An
-  item's kind here is the fullest that any of it counts in, or the leftmost of those that tie.
+- **The queue** has just the items that still need a verdict, including those stranded accessories,
+  each once. They come in this order:
+  1. First the accessories of what the latest verdict, split or mending let go, then those of other
+     items that are all going, then the other pieces of a set that has been begun, then the rest.
+  2. Within each of those, fuller storage first, by its percentage rounded up to a whole number, and
+     then by its liters over. A kind where no space holds a liter is the fullest. An item goes by
+     the fullest kind that any of it counts in, or the leftmost of those that tie.
+  3. Within a kind, the longest unused first, and then the bulkiest, by all of it that's staying.
 
-The proofs stop at the edge of rules/, and cover the calls that return. These are only tested:
+The proofs stop at the edge of rules/, and don't rule out a panic or a hang. These are only tested:
 
 - All that the page shows and prints, including the picture, and that each control calls the right
   rule. So it's tests that show that the page suggests removing only an accessory that's stranded or
@@ -159,8 +162,11 @@ The proofs stop at the edge of rules/, and cover the calls that return. These ar
   captions, "Without this", the suggestions, the badges, the warnings, the totals, the lists, the
   ornaments and the lines under Storage with a plain model, on each side of the limits and through
   generated moves, with and without pins.
-- Accessories that serve each other are named to go along, and so are those of one that has all
-  gone. The model tries every choice of accessories, and takes the most that can go.
+- "Sell with accessories" and "Give with accessories" warn just if they'd break a whole set. It's
+  proved that the warning is right for a trial copy of the move, but not that the trial does what
+  the click would.
+- Accessories that serve each other are named to go along, and so are those of one that's all going
+  already. The model tries every choice of accessories, and takes the most that can go.
 - The packing is the one that the three steps give. It puts as many of an item into a space as will
   go, all at once, so that large quantities cost no time, and is compared with a plain model that
   packs them one at a time. So are the order of the lines, and the number pinned on each.
@@ -179,11 +185,14 @@ The proofs stop at the edge of rules/, and cover the calls that return. These ar
 
 A saved move or a backup is checked as it's read, and refused if its quantities don't add up, a
 number is out of range, as a negative pin is, or two spaces share an id. Otherwise it's read as the
-form would save it, even if it was edited by hand. That's proved to change no quantity and no
-verdict, to take off just the pins that the rule above does, to leave each thing serving just the
-other listed things that it named, and to give each set one spelling. It's only tested that this is
-the spelling of the set's first listed piece, and that "Split it anyway" stands whichever spelling
-it was given under.
+form would save it, even if it was edited by hand. Only part of that is proved:
+
+- **Proved:** no quantity or verdict changes, and pins come off just as the rule above says. Each
+  item serves just the other listed items that it named, and each set has one spelling.
+- **Only tested:** that's the spelling of the set's first listed piece, and "Split it anyway" stands
+  whichever spelling it was given under.
+- **Not yet true:** a blank name is left blank, so items whose set name is blank are taken for one
+  set. An accessory that names the same item twice keeps both. REVIEWS.md has this bug.
 
 Packing is by volume. The page knows nothing of shapes or of the gaps between things, so measure
 only the room that you'll really use. Quantities, liters and lengths are whole numbers from 1 to
