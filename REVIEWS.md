@@ -67,3 +67,76 @@ The built site was driven in Chromium, at widths from 360 to 1,920 px.
   and sorting the table, and printing, in dark mode too.
 - **Size.** With many sets and pins, a verdict took 0.3 s for 300 items and 0.8 s for 1,000. For
   5,000 items in 1,250 sets it took 14 s, which is more than a household would list.
+
+## 2027-01-08, a second look, of a6a3e1d
+
+One more bug, which shows in the example on a first visit. The code is as the first review found it,
+so that one's bug and questions still stand.
+
+### Bug: the form for pins misses or understates what a pin pushes out
+
+**Input.** On a first visit, go to Storage, click "1 × Skis", and click "All" beside the Bookcase.
+
+**Right answer.** A warning that it pushes out 90 L: 12 College textbooks and 54 Paperbacks that
+have a place now, and won't. README.md says that the form "says what would have no place or be
+pushed out".
+
+**What it did.** It says only "1 pinned, 0 unpinned." After Save, "No place yet" has "12 × College
+textbooks", which it didn't before, and the Paperbacks there have gone from 64 to 118. Two Boxes of
+decorations did gain a place in the Hall cupboard, and the form doesn't say that either.
+
+It can also give a wrong figure. In the untouched example, pin 1 of the Spare duvets to the
+Bookcase. It says "That pushes out 4 L of other things", and 60 L lose their place: 2 textbooks and
+54 paperbacks. Both pins take a thing out of storage that's overfull, which is the usual reason to
+pin. Nothing is lost, and Undo takes the pin back.
+
+### For the owner to decide
+
+Each was seen. They're numbered on from the first review's.
+
+6. **Should set names that look alike be one set?** Cups are kept in "Tea things". Add a Pot to a
+   set of that name, typed with two spaces between the words. Belongings shows both as "Part of Tea
+   things", but selling the Pot gets no warning, and no set comes up. A curly apostrophe for a
+   straight one makes two sets too, though there the form does suggest the first spelling.
+7. **Should mending a set warn that it takes back a promise?** Of one set, 4 Cups are to give, and
+   4 Plates are then sold. "Sell all" moves the cups to the Sell sheet without asking. The card does
+   list them, and README.md allows it, but "Sell with accessories" may never do so.
+8. **Should "Still in the queue" list a kept accessory that has come back?** Keep 3 Lenses, and sell
+   their Camera. Decide asks about all 3, and README.md calls them in the queue. But the totals say
+   "0 undecided", and that sheet says "There's nothing here yet." The Keep sheet has them.
+9. **Should "Keep all" count as an accessory's answer?** Two lenses make a set. Sell their camera,
+   keep one lens, sell the other, and click "Keep all". The second comes straight back with
+   "Consider letting this go too". README.md says that "changing an accessory's own verdict counts
+   as its answer", though its proved list names only the card and a split.
+10. **Should a move that began as the example stop being called one?** Remove its 30 items and add
+    your own. "This is an example move" stays, through a reload too, and its only button clears the
+    move, after asking.
+11. **Should two things with one name be told apart?** Using the "Bookcase" preset twice gives an
+    Unpacking sheet with two headings that are the same. Two items called "Camera" look the same
+    under "An accessory for".
+12. **Should a set's capitals be correctable?** With two pieces in "grandma's china", changing it to
+    "Grandma's China" on one and saving changes nothing, and doesn't say so.
+13. **Should a new space take its unit from another tab?** Open "Add storage" and pick "Bookcase",
+    of 76 × 26 × 180 cm. In another tab, add a closet in inches. The bookcase turns to inches, and
+    from 355 L to 5,828 L. Save is then refused with "This changed while you were editing".
+
+### What was tried
+
+The built site was driven in Chromium, on what the first review doesn't list. Nothing else was found.
+
+- **Forms.** What the form for pins foretells, against what Save then does, for 18 pins in the
+  example. Adding several things in a row, at full speed and through an input method. Enter, Tab and
+  Escape in the suggestion lists. "All" and "Rest" over a bad number. Back after an entry that was
+  made only by clicking. Numbers in German, French and Arabic settings.
+- **Keys and taps.** The verdict keys with Ctrl, Alt, Shift, capitals and a Russian layout, where
+  they do nothing though Ctrl+Z works. Ctrl+Z in a form, Enter held on Remove, and a double tap on
+  "Start afresh" where "Replace" comes under the finger.
+- **The table.** Filters, editing a row out of one, and removing the last row of the last page.
+- **Saved work.** Storage blocked by the browser, which gets a warning. A dismissed warning after a
+  restart, and Undo while a second tab opens and closes. A backup of odd names, and files with odd
+  or mismatched ids, huge pins, or another encoding.
+- **Where it runs.** In a subfolder, at 320 px, on a phone held sideways, and printing 150 items.
+- **Size.** With 1,000 items and 30 spaces, the form for pins opens in 0.5 s, and a key in it or in
+  the form for belongings takes about 0.1 s.
+
+Not tried: any other browser, or a real phone's Back gesture while a form is open.
