@@ -1,4 +1,4 @@
-import test_tabs { BrowserTab, css, role }
+import test_tabs { BrowserTab, css, open_tab, role }
 import ../rules/samples { pinned, plan_of, room, thing }
 import ../rules/tally { Shares }
 import ../visits { open_with, storage_shown }
@@ -70,6 +70,37 @@ test "the form says when a pin would push other things out" {
   tab.click("All to Pantry")
   expect tab.texts(css(".remainder"))
     == ["3 pinned, 0 unpinned. That pushes out 4 L of other things."]
+}
+
+test "in the example, what gains a place doesn't hide what the skis or a duvet push out" {
+  tab = open_tab("/?step=storage")
+  tab.click(css(".lines .what", text: "1 × Skis"))
+  tab.click("All to Bookcase")
+  expect tab.texts(css(".remainder"))
+    == ["1 pinned, 0 unpinned. That pushes out 90 L of other things."]
+
+  for target in ["Cancel", "Belongings"] { tab.click(target) }
+  tab.click("Pin Spare duvets")
+  tab.type("Pinned to Bookcase", "1")
+  expect tab.texts(css(".remainder"))
+    == ["1 pinned, 3 unpinned. That pushes out 60 L of other things."]
+}
+
+test "books that only move to another shelf aren't pushed out" {
+  (wall_shelves, warning) = each<(List<Space>, Text)>(
+    ([], " That pushes out 60 L of other things."),
+    ([room("Wall shelf", :shelves, 25)], " That pushes out 35 L of other things."),
+    ([room("Wall shelf", :shelves, 60)], ""),
+  )
+  things = [
+    thing("Books", owned: 100),
+    thing("Duvet", kind: :closet, liters: 60),
+    thing("Shirts", kind: :closet, liters: 10, owned: 6),
+  ]
+  spaces = [room("Bookcase", :shelves, 100), room("Wardrobe", :closet, 60)] + wall_shelves
+  tab = open_with(plan_of(things, spaces), "/?step=belongings")
+  for target in ["Pin Duvet", "All to Bookcase"] { tab.click(target) }
+  expect tab.texts(css(".remainder")) == ["1 pinned, 0 unpinned.{warning}"]
 }
 
 test "more than are staying are refused with the reason, and so is what isn't a number" {
