@@ -146,6 +146,21 @@ pub fn Move.lines(self, cupboard: Int?) -> List<(Text, Int, Int)> {
   lines
 }
 
+// The liters of the other things that have a place now, and wouldn't in `next`.
+pub fn Move.pushed_out(self, name: Str, next: Move) -> Int {
+  var had_no_place = @packed().filter(one => one.cupboard is none).map(one => one.name)
+  var liters = 0
+  for one in next.packed() {
+    if one.name == name or one.cupboard is not none { continue }
+    match had_no_place.find(one.name) {
+      some(at) => _ = had_no_place.remove(at)
+      none => liters += @thing(one.name).liters
+    }
+  }
+
+  liters
+}
+
 pub fn Move.short_kinds(self) -> List<Kind> {
   packed = @packed()
   Kind.all.filter(kind => packed.any(one => one.cupboard is none and one.kind == kind))

@@ -412,6 +412,37 @@ test "whatever is listed, pinned and answered, the page agrees with the model" (
   expect_true_storage(tab, move)
 }
 
+test "the form for pins gives just the liters of other things that Save leaves without a place" (
+  sketches: [Sketch; 4],
+  sizes: [Few; 3],
+  pins: [(Name, Position); 2]?,
+  chosen: Name,
+  wanted: [Position; 3],
+) {
+  set_time_limit(120s)
+  var move = sketched(sketches, sizes)
+  if pins is some(earlier) { move = with_pins(move, earlier) }
+  if move.thing(chosen.name).coming() == 0 { return }
+  tab = open_tab("/?step=belongings")
+  show(tab, move.plan())
+  tab.click("Pin {chosen.name}")
+  for at in 0..move.cupboards.size { tab.type("Pinned to {at}", "") }
+
+  var next = copy move
+  next.things[Int(chosen)].pins.clear()
+  for at in wanted {
+    next = with_pins(next, [(chosen, at)])
+    tab.type("Pinned to {at}", "{next.thing(chosen.name).pins.count(other => other == at)}")
+    liters = move.pushed_out(chosen.name, next)
+    remainder = tab.texts(css(".remainder"))[0]
+    (_, warning) = remainder.cut_text(" That pushes out ")
+    expect if liters > 0 { warning == "{liters} L of other things." } else { warning is none }
+  }
+
+  for target in ["Save", "Storage"] { tab.click(target) }
+  expect_true_storage(tab, next)
+}
+
 // Presses one of the two buttons that take accessories along, or else answers as usual.
 fn answer_together(tab: BrowserTab, move: Move, verdict: Verdict) -> Move {
   button = css(".together [data-verdict={verdict.name}]")
