@@ -50,6 +50,10 @@ been stranded.
 **Any number of an item can be pinned to each space, of any kind,** unless that's more in all than
 are staying. Lack of room never refuses a pin. Pinning gives no verdict, and is one step for Undo.
 
+**The form for pins gives the liters that Save would push out.** For each other item, it counts how
+many more would have no place than now. Nothing is taken off for what gains a place, and a thing
+that only moves to another space isn't pushed out.
+
 **A pinned thing counts in its space's kind instead of its own, even if it's left over.**
 
 - An item's turn in the queue, its card's caption and "Without this" go by the fullest kind that any
@@ -180,8 +184,9 @@ The proofs stop at the edge of rules/, and don't rule out a panic or a hang. The
   ignores a click outside it, and asks before Back or a reload would lose an entry. It closes if
   another tab removes what it's about. A name under "An accessory for" has to be picked or cleared.
 - The form for pins shows each space's room as it would be with what's typed, and says what would
-  have no place or be pushed out. It follows the spaces that another tab adds or removes, and asks
-  before saving if a number was typed for one of those.
+  have no place. The liters that it says are pushed out are compared with the plain model. It
+  follows the spaces that another tab adds or removes, and asks before saving if a number was typed
+  for one of those.
 
 A saved move or a backup is checked as it's read, and refused if its quantities don't add up, a
 number is out of range, as a negative pin is, or two spaces share an id. Otherwise it's read as the

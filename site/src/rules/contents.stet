@@ -69,6 +69,17 @@ pub fn left_over(placings: [Placing]) -> List<Line> {
 
 pub fn liters(lines: [Line]) -> Int { lines.sum(line => line.count * line.item.liters) }
 
+// The liters that lose their place from one packing to the next, of all but the item `id`. It goes
+// item by item, so that one which gains a place doesn't hide another's loss.
+pub fn pushed_out(before: [Placing], after: [Placing], id: Str) -> Int {
+  had_no_place = Map.of(before, placing => (placing.item.id, placing.left_over()))
+  after
+    .filter(placing => placing.item.id != id)
+    .sum(
+      placing => max(placing.left_over() - had_no_place[placing.item.id], 0) * placing.item.liters
+    )
+}
+
 // With the claims above, each thing that's staying is on just one line, in a space or left over.
 pub proof fn each_thing_is_shown_once(placings: [Placing], items: Items, spaces: [Space], id: Str) {
   require every listed_id, item in items { item.id == listed_id }

@@ -37,10 +37,6 @@ fn packed_with(id: Str, wanted: Pins) -> List<Placing> {
   plan.placings()
 }
 
-fn others_left_over(id: Str, placings: [Placing]) -> Int {
-  contents.liters(contents.left_over(placings).filter(line => line.item.id != id))
-}
-
 pub view PinDialog(item: Item, on.close) {
   var draft = Draft.of(choices_for(item, move.plan.spaces))
   live staying = item.tally.staying()
@@ -53,7 +49,7 @@ pub view PinDialog(item: Item, on.close) {
   live is_refused = @pinned > @staying
   live placings = packed_with(item.id, @wanted)
   live own = @placings.first_where(placing => placing.item.id == item.id)
-  live pushed_out = others_left_over(item.id, @placings) - others_left_over(item.id, move.placings)
+  live pushed_out = contents.pushed_out(move.placings, @placings, item.id)
 
   fn pin_all(space: Space) {
     for edit row in @draft.spaces {
