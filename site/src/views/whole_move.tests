@@ -1,6 +1,7 @@
-import test_tabs { css, open_tab, role }
+import json
+import test_tabs { BrowserTab, css, open_tab, role }
 import ../rules/samples { plan_of, room, thing }
-import ../visits { open_with }
+import ../visits { open_backup, open_with }
 
 with test_tabs
 
@@ -38,6 +39,48 @@ test "the menu asks before it replaces even one belonging or one space" {
   expect tab.is_visible("Replace this move?")
   tab.click("Cancel")
   expect tab.stored(:unsent, "move") == saved
+}
+
+fn lamp_backup() -> Text { `{"plan":` + json.encode(plan_of([thing("Lamp")])) + "}" }
+
+fn listed(tab: BrowserTab) -> List<Text> { tab.texts(css("tbody strong")) }
+
+test "a backup replaces work only after a yes, and one Undo brings it back" {
+  set_time_limit(120s)
+  tab = open_with(plan_of([thing("Vase")]), "/?step=belongings")
+  open_backup(tab, lamp_backup())
+  expect tab.is_visible("Replace this move?")
+  tab.click("Cancel")
+  tab.reload()
+  expect listed(tab) == ["Vase"]
+
+  open_backup(tab, lamp_backup())
+  tab.click("Cancel")
+  tab.type("Choose a file", "backup.json")
+  tab.click("Replace")
+  expect listed(tab) == ["Lamp"] and not tab.is_visible(css("dialog"))
+  tab.click("Undo")
+  expect listed(tab) == ["Vase"] and tab.is_disabled("Undo")
+}
+
+test "a backup replaces an empty move or the untouched example without a question" {
+  address = "/?step=belongings"
+  tab = if each(true, false) { open_tab(address) } else { open_with(plan_of([]), address) }
+  open_backup(tab, lamp_backup())
+  expect listed(tab) == ["Lamp"] and not tab.is_visible(css("dialog"))
+}
+
+test "a file that isn't a backup is refused without a question, until a good one is chosen" {
+  tab = open_with(plan_of([thing("Vase")]))
+  saved = tab.stored(:unsent, "move")
+  open_backup(tab, "[1, 2")
+  expect tab.has_text(css("dialog .alert"), "nothing has changed")
+  expect not tab.is_visible("Replace this move?")
+
+  tab.add_file("good.json", "application/json", lamp_backup().bytes)
+  tab.type("Choose a file", "good.json")
+  tab.click("Cancel")
+  expect not tab.is_visible(css("dialog .alert")) and tab.stored(:unsent, "move") == saved
 }
 
 test "a backup opens in another browser, unless its quantities don't add up" {
