@@ -16,6 +16,21 @@ import ./views/whole_move { Banners, MoveMenu }
 
 const config = site.Config { base: "./" }
 
+// Nobody's work is replaced without a yes. The last claim keeps a new way to replace the move from
+// going round the others.
+claim before move.start_afresh() { may_lose_the_move() }
+claim before move.load_example() { may_lose_the_move() }
+claim before move.restore(_) { may_lose_the_move() }
+
+claim never uses move.take_step except [
+  move.change,
+  move.start_afresh,
+  move.load_example,
+  move.restore,
+]
+
+spec fn may_lose_the_move() -> Bool { move.has_work returned false or dialog.confirm returned true }
+
 view Page() {
   <div class="shell" on.keydown={commands.press(event)}>
     <header class="screen-only">
