@@ -91,6 +91,10 @@ before 100.9%.
 **An answer covers what follows it.** "Split it anyway" stands until the set is whole again, and
 changing an accessory's own verdict counts as its answer.
 
+**Starting afresh, loading the example and opening a backup ask "Replace this move?"** unless it's
+empty or the untouched example. Replacing it is one step for Undo. A file that can't be read is
+refused without the question.
+
 **A saved move that can't be read gets a warning,** which offers its text exactly as it was. That
 stays, in every tab and through changes and reloads, until it's dismissed, which deletes the text. A
 later unreadable move gets a warning of its own, beside any that's still there.
@@ -157,7 +161,12 @@ These are proved, of the code in site/src/rules:
      the fullest kind that any of it counts in, or the leftmost of those that tie.
   3. Within a kind, the longest unused first, and then the bulkiest, by all of it that's staying.
 
-The proofs stop at the edge of rules/, and don't rule out a panic or a hang. These are only tested:
+One thing is proved of the page itself: **starting afresh, loading the example or opening a backup
+goes ahead only after a yes, or after finding that there's no work to lose.** What counts as work,
+and what the question says, are only tested.
+
+Otherwise the proofs stop at the edge of rules/, and none rules out a panic or a hang. These are
+only tested:
 
 - All that the page shows and prints, including the picture, and that each control calls the right
   rule. So it's tests that show that the page suggests removing only an accessory that's stranded or
@@ -178,8 +187,7 @@ The proofs stop at the edge of rules/, and don't rule out a panic or a hang. The
 - A set's name is matched whatever its case, and an accessory that's going is marked if something
   that it serves is kept.
 - The forms, saving, backups, the warning of an unreadable move, Undo and use from two tabs.
-  Starting afresh or loading the example asks before it replaces any work. A double click or a held
-  key gives one verdict.
+  A double click or a held key gives one verdict.
 - An open form takes in what another tab saves, and asks about a field that both have changed. It
   ignores a click outside it, and asks before Back or a reload would lose an entry. It closes if
   another tab removes what it's about. A name under "An accessory for" has to be picked or cleared.

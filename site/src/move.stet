@@ -16,7 +16,7 @@ import ./rules/spaces { Kind, Space }
 import ./rules/tally { Parting, Shares, Verdict }
 import ./wording
 
-data Saved { plan: Plan, is_example: Bool = false }
+pub data Saved { plan: Plan, is_example: Bool = false }
 Saved is Json
 
 fn example_move() -> Saved { Saved { plan: example.plan(), is_example: true } }
@@ -137,11 +137,10 @@ pub fn load_example() {
 
 pub fn backup() -> Text { json.encode(@store.value) }
 
-// Returns false, and changes nothing, if the text isn't a backup.
-pub fn restore(text: Str) -> Bool {
-  restored = json.try_decode<Saved>(text) else return false
+pub fn read_backup(text: Str) -> Saved? { json.try_decode<Saved>(text) }
+
+pub fn restore(restored: Saved) {
   take_step("Opened the backup.", saved => saved = copy restored)
-  true
 }
 
 pub fn undo_step() {

@@ -87,8 +87,12 @@ view OpenDialog(on.close) {
     skip if running
 
     text = await Files.read_text(file)
-    @is_refused = not move.restore(text else "")
-    if not @is_refused { await on.close() }
+    found = move.read_backup(text else "")
+    @is_refused = found is none
+    restored = found else return
+    if not await may_replace() { return }
+    move.restore(restored)
+    await on.close()
   }
 
   <dialog.Dialog aria-label="Backup to open" on.close={on.close()}>
