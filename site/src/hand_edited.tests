@@ -84,6 +84,29 @@ test "the answers in a hand-edited file stand, under either spelling of the set"
   expect tab.texts(css("h1")) == ["One more round"]
 }
 
+fn open_file(text: Str) -> BrowserTab {
+  tab = open_tab("/")
+  if each(true, false) { open_backup(tab, text) } else { tab.store(:unsent, "move", text) }
+  tab
+}
+
+fn grandmas_china() -> Text {
+  file_of([
+    thing("Cups", owned: 4, shares: Shares { kept: 4 }, set: "Grandma's china"),
+    thing("Pot", shares: Shares { sold: 1 }, set: "Grandma’s china"),
+  ])
+}
+
+test "a curly apostrophe doesn't hide a broken set" {
+  expect open_file(grandmas_china()).texts(css(".broken-set :is(h1, small)"))
+    == ["Grandma's china", "4 kept", "1 to sell"]
+}
+
+test "a split that was accepted with either apostrophe stands" {
+  answer = `"split_anyway":["` + each("Grandma's china", "Grandma’s china") + `"],"spaces"`
+  expect open_file(grandmas_china().replace(`"spaces"`, answer)).is_visible(css(".finished"))
+}
+
 fn towels_file(pins: [(Str, Size)]) -> Text {
   shares = Shares { kept: 5, given: 5 }
   file_of(
@@ -94,9 +117,7 @@ fn towels_file(pins: [(Str, Size)]) -> Text {
 
 test "pins to an unlisted space are dropped, and then the excess comes off the last space" {
   text = towels_file([("Shed", 2), ("Chest", each(4, 10_000)), ("Dresser", 3)])
-  tab = open_tab("/")
-  if each(true, false) { open_backup(tab, text) } else { tab.store(:unsent, "move", text) }
-  opened = backup_from(tab)
+  opened = backup_from(open_file(text))
   expect opened.contains(`"pins":{"Dresser":3,"Chest":2}`)
   expect opened.contains(`"shares":{"kept":5,"sold":0,"given":5,"boxed":0}`)
 }

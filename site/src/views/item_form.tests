@@ -54,6 +54,29 @@ test "an edit keeps what it doesn't touch, and warns before it takes verdicts ba
   expect tab.texts(css("tbody small")) == ["Serves Camera · Part of Kit"]
 }
 
+test "a pot joins the cups' set however its name is spaced, and selling it gets a warning" {
+  set_time_limit(120s)
+  (typed, set_name) = each(
+    ("tea  things", "Tea things"),
+    ("tea\u{a0}things", "Tea things"),
+    ("tea things\u{200b}", "Tea things"),
+    ("Teathings", "Teathings"),
+  )
+  cups = thing("Cups", owned: 4, shares: Shares { kept: 4 }, set: "Tea things")
+  tab = open_with(plan_of([cups]), "/?step=belongings")
+  tab.click("Add belongings")
+  tab.type("What is it?", "Pot")
+  tab.type("Part of a set called", typed)
+  for target in ["Add", "Done"] { tab.click(target) }
+  expect tab.texts(css("tbody small")) == ["Part of Tea things", "Part of {set_name}"]
+
+  tab.click("Decide")
+  for verdict in ["sell", "give"] {
+    expect tab.is_visible(css("[data-verdict={verdict}] small", text: "Breaks the set"))
+      == (set_name == "Tea things")
+  }
+}
+
 test "a belonging with no name or a bad number isn't saved" {
   set_time_limit(120s)
   tab = open_with(plan_of([thing("Wok")]), "/?step=belongings")
