@@ -88,6 +88,12 @@ for Undo. They say "Breaks the set" if they'd break any whole set, the item's or
 **"Most overfull" is the whole percentage shown, and then the liters over.** So 100.1% can come
 before 100.9%.
 
+**Set names that read the same make one set.** Matching ignores case, the number and kind of spaces
+between words, characters that don't show, such as a zero-width space, and whether apostrophes and
+quotation marks are curly or straight. In the form, a piece takes the spelling that the set's other
+pieces have. **Other look-alikes stay different sets,** such as a hyphen and a dash, an apostrophe
+and a prime (′), or a Latin and a Cyrillic "e". So do "Tea things" and "Teathings".
+
 **An answer covers what follows it.** "Split it anyway" stands until the set is whole again, and
 changing an accessory's own verdict counts as its answer.
 
@@ -184,8 +190,8 @@ only tested:
   go, all at once, so that large quantities cost no time, and is compared with a plain model that
   packs them one at a time. So are the order of the lines, and the number pinned on each.
 - A broken set holds up the queue, and the verdict keys do nothing meanwhile.
-- A set's name is matched whatever its case, and an accessory that's going is marked if something
-  that it serves is kept.
+- Which set names match, on names that are drawn and typed in different ways.
+- An accessory that's going is marked if something that it serves is kept.
 - The forms, saving, backups, the warning of an unreadable move, Undo and use from two tabs.
   A double click or a held key gives one verdict.
 - An open form takes in what another tab saves, and asks about a field that both have changed. It

@@ -1,9 +1,9 @@
 // Everything that someone has listed and decided, and the ways that it can change.
 import json { Json }
-import unicode
 import ./accessories
 import ./fit { Outlook }
 import ./items { Item, Items, has_sound_pins, number_counted }
+import ./naming
 import ./packing { Placing }
 import ./pins { Pins }
 import ./sets
@@ -154,8 +154,7 @@ pub fn Plan.put_item(edit self, take item: Item) {
     }
     and saved.tally.owned == entered.tally.owned
     and saved.serves == entered.serves.filter(id => id != entered.id and (old @items).has(id))
-    and saved.set.map(name => unicode.name_key(name))
-      == entered.set.map(name => unicode.name_key(name))
+    and saved.set.map(name => naming.key(name)) == entered.set.map(name => naming.key(name))
 
   // A quantity below the verdicts already given puts them all back in the queue.
   claim @items.get(entered.id)?.tally.shares == match (old @items).get(entered.id) {
@@ -181,9 +180,7 @@ pub fn Plan.put_item(edit self, take item: Item) {
 // "good china" joins the set that another item has as "Good China".
 fn Plan.set_spelling(self, name: Str, own_id: Str) -> Text {
   for id, item in @items {
-    if id != own_id
-        and item.set is some(other)
-        and unicode.name_key(other) == unicode.name_key(name) {
+    if id != own_id and item.set is some(other) and naming.key(other) == naming.key(name) {
       return other
     }
   }
@@ -233,7 +230,7 @@ fn Written.tidied(self) -> Plan {
     item.trim_pins(@spaces)
     item.serves.retain(served => served != id and @items.has(served))
     name = copy item.set else continue
-    spelling = spellings[unicode.name_key(name)]
+    spelling = spellings[naming.key(name)]
     item.set = spelling
 
     // A split that was accepted under any of the set's spellings stays accepted.
@@ -249,7 +246,7 @@ fn Written.tidied(self) -> Plan {
   }
 }
 
-spec fn set_key(item: Item) -> Text? { item.set.map(name => unicode.name_key(name)) }
+spec fn set_key(item: Item) -> Text? { item.set.map(name => naming.key(name)) }
 
 pub fn Plan.remove_item(edit self, id: Str) {
   claim @spaces == old @spaces

@@ -1,6 +1,6 @@
 // Notices when the pieces of a set are being sent to different places.
-import unicode
 import ./items { Item, Items }
+import ./naming
 import ./tally { Shares, Tally }
 
 // The name of each set, in the order that they were first listed.
@@ -17,16 +17,16 @@ pub fn names(items: Items) -> List<Text> {
   found
 }
 
-// How each set's first listed piece spells its name, under that name's `name_key`.
+// How each set's first listed piece spells its name, under that name's key.
 pub fn first_spellings(items: Items) -> Map<Text, Text> {
-  claim every key, name in result { key == unicode.name_key(name) }
+  claim every key, name in result { key == naming.key(name) }
   claim every _, item in items {
-    if item.set is some(name) { result.has(unicode.name_key(name)) }
+    if item.set is some(name) { result.has(naming.key(name)) }
   }
 
   var spellings = Map<Text, Text>()
   for _, item in items {
-    if item.set is some(name) { _ = spellings.get_or_insert(unicode.name_key(name), name) }
+    if item.set is some(name) { _ = spellings.get_or_insert(naming.key(name), name) }
   }
 
   spellings

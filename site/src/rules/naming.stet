@@ -1,0 +1,23 @@
+// Takes a name as someone who reads it would, whichever characters it was typed with.
+import unicode
+
+fn is_unseen(char: Char) -> Bool {
+  unicode.is_default_ignorable(char) or (unicode.category(char) == :control and not char.is_space())
+}
+
+table straightened(char: Char) -> Char {
+  '\u{2018}'..='\u{201b}' => '\''
+  '\u{201c}'..='\u{201f}' => '"'
+  else                    => char
+}
+
+// Two names have the same key if they differ only in case, spacing, characters that don't show, or
+// the curl of their apostrophes and quotation marks.
+pub fn key(name: Str) -> Text {
+  var plain = ""
+  for char in name.chars {
+    if not is_unseen(char) { plain.push_char(straightened(char)) }
+  }
+
+  unicode.name_key(unicode.words(plain).join(" "))
+}
