@@ -42,6 +42,22 @@ test "an accepted split is noticed again once the set has been mended and broken
   expect plan.broken_sets() == ["China"]
 }
 
+test "keeping all of a set answers for no other item, nor for a piece that's stranded later" {
+  (kept, sold) = (Shares { kept: 1 }, Shares { sold: 1 })
+  var plan = plan_of([
+    thing("Camera", shares: sold),
+    thing("Drone"),
+    thing("Strap", shares: kept, serves: ["Camera"]),
+    thing("Wide lens", shares: kept, serves: ["Camera"], set: "Kit"),
+    thing("Long lens", shares: sold, serves: ["Camera"], set: "Kit"),
+    thing("Filter", shares: sold, serves: ["Drone"], set: "Kit"),
+  ])
+  plan.reunite("Kit", :keep)
+  plan.decide("Drone", :sell)
+  expect plan.items.keys().filter(id => plan.needs_second_look(plan.items[id]))
+    == ["Strap", "Filter"]
+}
+
 test "opening the boxes leaves the other verdicts alone" {
   var plan = plan_of([thing("Books", owned: 5, shares: Shares { kept: 2, boxed: 3 })])
   plan.unbox()

@@ -43,6 +43,36 @@ test "a broken set can be sent to one place" {
   expect tab.is_visible("All of China: {outcome}.") and tab.is_visible("{free} L free")
 }
 
+fn change_camera(tab: BrowserTab, kept: Int, sold: Int) {
+  tab.click(css("[aria-label$='change for Camera']"))
+  tab.type("Number kept", "{kept}")
+  tab.type("Number to sell", "{sold}")
+  tab.click("Save")
+}
+
+test "keeping all of a set is the answer for its stranded pieces, until they're stranded again" {
+  set_time_limit(120s)
+  lenses = ["Wide lens", "Long lens"].map(name => thing(name, serves: ["Camera"], set: "Lens kit"))
+  camera = thing("Camera", last_use: :forgotten)
+  tab = open_with(plan_of([camera] + lenses, [room("Bookcase", :shelves, 100)]))
+  for key in ["s", "k", "s"] { tab.press(key) }
+  tab.click("Keep all")
+  for _ in 0..2 {
+    expect tab.is_visible("That was the last one")
+    expect tab.texts(css(".totals strong")) == ["2", "1", "0", "0", "3"]
+    tab.reload()
+  }
+
+  tab.click("Belongings")
+  change_camera(tab, 1, 0)
+  change_camera(tab, 0, 1)
+  tab.click("Decide")
+  for name in ["Wide lens", "Long lens"] {
+    expect tab.texts(css("h1")) == [name] and tab.is_visible(css(".suggestion"))
+    tab.press("k")
+  }
+}
+
 test "a split that was accepted in one round holds up the queue again in the next" {
   (key, next_round) = each(("k", "Go through Shelves again"), ("b", "Open the boxes"))
   tab = open_with(plan_of([thing("Plates", owned: 6, set: "China"), thing("Teapot", set: "China")]))
