@@ -196,12 +196,12 @@ pub fn Move.in_question(self, thing: Thing) -> Int {
   thing.fates.count(fate => @is_open(thing, fate))
 }
 
-// Gives a fate to each one that's picked. If that's a verdict on one thing, `answered` names it.
+// Gives a fate to each one that's picked. `answered` names the things that it's a verdict on.
 pub fn Move.after(
   self,
   fate: Fate,
   is_picked: fn(Thing, Fate) -> Bool,
-  answered: Str = "",
+  answered: [Text] = [],
 ) -> Move {
   var next = copy self
   for edit thing in next.things {
@@ -212,7 +212,7 @@ pub fn Move.after(
 
   next.things = next.things.map(thing => Thing {
     ..thing,
-    is_kept_anyway: next.is_stranded(thing) and (thing.is_kept_anyway or thing.name == answered),
+    is_kept_anyway: next.is_stranded(thing) and (thing.is_kept_anyway or answered.has(thing.name)),
   })
 
   if not next.is_set_broken() { next.is_split_accepted = false }
@@ -220,7 +220,12 @@ pub fn Move.after(
 }
 
 pub fn Move.after_card(self, name: Str, fate: Fate) -> Move {
-  @after(fate, (thing, had) => thing.name == name and @is_open(thing, had), answered: name)
+  @after(fate, (thing, had) => thing.name == name and @is_open(thing, had), answered: [Text(name)])
+}
+
+pub fn Move.after_mending(self, fate: Fate) -> Move {
+  pieces = @things.filter(thing => thing.is_in_set).map(thing => thing.name)
+  @after(fate, (thing, _) => thing.is_in_set, answered: pieces)
 }
 
 // Whether this is an accessory of the named thing, or of one of those, within so many steps.
@@ -234,7 +239,7 @@ pub fn Move.after_together(self, name: Str, along: [Text], fate: Fate) -> Move {
     fate,
     (thing, had) => (thing.name == name and @is_open(thing, had))
       or (along.has(thing.name) and had is not (:sold | :given)),
-    answered: name,
+    answered: [Text(name)],
   )
 }
 

@@ -355,7 +355,7 @@ fn answer(tab: BrowserTab, move: Move, verdict: Verdict) -> Move {
 
   if move.is_held_up() {
     tab.click(css(".mends [data-verdict={verdict.name}]"))
-    return move.after(fate_for(verdict), (thing, _) => thing.is_in_set)
+    return move.after_mending(fate_for(verdict))
   }
 
   if tab.texts(css(".verdict-card h1")) is [name] {

@@ -29,10 +29,11 @@ pub type Plan {
     lists_the_same_things(old self, self)
   }
   claim every method except [accept_split] { notices_broken_sets(old self, self) }
-  // Those three claim this themselves, of all but the item that gets their verdict.
-  claim every method except [decide, divide, record] {
+  // Those four claim this themselves, of all but the items that get their verdict.
+  claim every method except [decide, divide, record, reunite] {
     every id, _ in @items { notices_stranding(old self, self, id) }
   }
+  claim every method { takes_keeping_as_an_answer(old self, self) }
   // A camera's lenses stay at the head of the queue until another verdict is given.
   claim every method except [decide, decide_together, divide, record, reunite] {
     @last_decided == old @last_decided
@@ -98,6 +99,17 @@ spec fn notices_broken_sets(was: Plan, now: Plan) -> Bool {
 spec fn notices_stranding(was: Plan, now: Plan, id: Str) -> Bool {
   is_asked_again(now, id)
     == (is_stranded(now, id) and (not is_stranded(was, id) or is_asked_again(was, id)))
+}
+
+// Nobody is told to let go of what they've just chosen to keep or box, however they chose it.
+spec fn takes_keeping_as_an_answer(was: Plan, now: Plan) -> Bool {
+  every id, before in was.items {
+    if now.items.get(id) is some(after)
+        and (after.tally.shares.kept > before.tally.shares.kept
+          or after.tally.shares.boxed > before.tally.shares.boxed) {
+      not is_asked_again(now, id)
+    }
+  }
 }
 
 spec fn is_stranded(plan: Plan, id: Str) -> Bool {
@@ -636,6 +648,15 @@ pub fn Plan.reunite(edit self, name: Str, verdict: Verdict) {
   }
 
   claim every id, item in @items { @last_decided.has(id) == (item.set == name) }
+
+  // It settles each piece, and brings back any other accessory that it strands.
+  claim every id, item in @items {
+    if item.set == name {
+      not is_asked_again(self, id)
+    } else {
+      notices_stranding(old self, self, id)
+    }
+  }
 
   @forget_old_answers()
   for _, edit item in @items {
