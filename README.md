@@ -95,7 +95,8 @@ pieces have. **Other look-alikes stay different sets,** such as a hyphen and a d
 and a prime (′), or a Latin and a Cyrillic "e". So do "Tea things" and "Teathings".
 
 **An answer covers what follows it.** "Split it anyway" stands until the set is whole again, and
-changing an accessory's own verdict counts as its answer.
+changing an accessory's own verdict counts as its answer. "Keep all" is the answer for every piece
+of that set that's then stranded. It answers for no other item, and for no later stranding.
 
 **Starting afresh, loading the example and opening a backup ask "Replace this move?"** unless it's
 empty or the untouched example. Replacing it is one step for Undo. A file that can't be read is
@@ -141,7 +142,8 @@ These are proved, of the code in site/src/rules:
   its space's kind, and each of the rest in its own.
 - **An accessory is stranded just when some of it is staying, and all that it serves is going,**
   down to the last one. Each time that happens it's in the queue, even if it was kept or boxed, and
-  one verdict on the card settles it. So does a split of the accessory, even one that strands it.
+  one verdict on the card settles it. So does a split of the accessory or mending its set, even if
+  that's what strands it. No change that keeps or boxes more of an item leaves it to be asked again.
 - **Things fit just when** something is listed, no kind of storage is over capacity, nothing that's
   staying and unpinned is bigger than every space of its kind, and the packing leaves nothing over.
   A space holds its volume, rounded down to a whole liter. The figure for "Without this" is the room

@@ -675,7 +675,9 @@ pub fn Plan.reunite(edit self, name: Str, verdict: Verdict) {
     item.trim_pins(@spaces)
   }
 
-  @last_decided = sets.pieces(@items, name).map(piece => piece.id)
+  pieces = sets.pieces(@items, name)
+  @last_decided = pieces.map(piece => piece.id)
+  @kept_anyway += pieces.filter(piece => @needs_second_look(piece)).map(piece => piece.id)
 }
 
 // An acceptance lasts only as long as its cause, so that the next time is noticed afresh. Every
