@@ -1,6 +1,6 @@
 // A backup or a saved move may have been edited by hand, into something that no form would save.
 import json
-import test_tabs { BrowserTab, css, open_tab }
+import test_tabs { BrowserTab, css, open_tab, role }
 import ./rules/items { Item }
 import ./rules/samples { pinned, plan_of, room, thing, things }
 import ./rules/spaces { Space }
@@ -105,6 +105,34 @@ test "a curly apostrophe doesn't hide a broken set" {
 test "a split that was accepted with either apostrophe stands" {
   answer = `"split_anyway":["` + each("Grandma's china", "Grandma’s china") + `"],"spaces"`
   expect open_file(grandmas_china().replace(`"spaces"`, answer)).is_visible(css(".finished"))
+}
+
+test "things whose set name is blank are in no set" {
+  blank = each("", "  ", "\u{200b}")
+  tab = open_file(file_of([
+    thing("Plates", owned: 4, shares: Shares { kept: 4 }, set: blank),
+    thing("Skis", shares: Shares { sold: 1 }, set: blank),
+  ]))
+  expect tab.is_visible(css(".finished"))
+  expect tab.texts(css(".totals strong")) == ["4", "1", "0", "0", "5"]
+  for step in ["Belongings", "Lists"] {
+    tab.click(role(:link, step))
+    expect not tab.screen().contains("Part of") and not tab.screen().contains("Set split up")
+  }
+}
+
+test "a blank name is read as Unnamed, and a camera that's served twice counts once" {
+  listed = [
+    thing("Camera", shares: Shares { sold: 1 }),
+    thing("Lens", serves: ["Camera", "Camera"]),
+    thing("  "),
+  ]
+  tab = open_file(file_of(listed, spaces: [room("  ", :shelves, 10)]))
+  expect tab.has_text(css(".suggestion"), "You're parting with everything it serves: Camera.")
+  tab.click("Belongings")
+  expect tab.texts(css("tbody strong")) == ["Camera", "Lens", "Unnamed"]
+  tab.click("Storage")
+  expect tab.texts(css(".space h2")) == ["Unnamed"]
 }
 
 fn towels_file(pins: [(Str, Size)]) -> Text {

@@ -89,6 +89,19 @@ test "a belonging with no name or a bad number isn't saved" {
   expect tab.is_disabled("Undo")
 }
 
+test "a name that doesn't show is refused with the reason, until it's corrected" {
+  set_time_limit(120s)
+  tab = open_with(plan_of([thing("Wok")]), "/?step=belongings")
+  tab.click("Edit Wok")
+  tab.type("What is it?", "\u{200b}")
+  tab.click("Save")
+  expect tab.texts(css(".field-error")) == ["Enter a name."]
+  tab.type("What is it?", "Old wok")
+  tab.type("Part of a set called", "\u{200b}")
+  tab.click("Save")
+  expect tab.texts(css("tbody :is(strong, small)")) == ["Old wok"]
+}
+
 test "an edit doesn't erase a verdict that another tab gave meanwhile" {
   editing = open_with(plan_of([thing("Wok")]), "/?step=belongings")
   editing.click("Edit Wok")

@@ -38,6 +38,17 @@ test "storage with no name or a bad measurement isn't saved" {
   expect tab.is_disabled("Undo")
 }
 
+test "a name that doesn't show is refused with the reason, until it's corrected" {
+  tab = open_with(plan_of([], [room("Shelf", :shelves, 10)]), "/?step=storage")
+  tab.click("Edit Shelf")
+  tab.type("Name", "\u{200b}")
+  tab.click("Save")
+  expect tab.texts(css(".field-error")) == ["Enter a name."]
+  tab.type("Name", "Ledge")
+  tab.click("Save")
+  expect tab.texts(css(".space h2")) == ["Ledge"]
+}
+
 test "the largest space that can be entered is measured exactly" {
   tab = open_with(plan_of([], [room("Barn", :utility, 1)]), "/?step=storage")
   tab.click("Edit Barn")
