@@ -1,5 +1,6 @@
 // The belongings that someone has listed.
 import json { Json }
+import ./naming
 import ./pins { Pins }
 import ./spaces { Kind, Space, have_own_ids }
 import ./tally { Tally }
@@ -43,6 +44,13 @@ pub fn Item.staying_liters(self) -> Int { @tally.staying() * @liters }
 
 pub spec fn has_sound_pins(item: Item, spaces: [Space]) -> Bool {
   pins.are_sound(item.pins, spaces, item.tally.staying())
+}
+
+// Its name shows, and so does its set's. Nothing that it serves is named twice.
+pub spec fn has_sound_names(item: Item) -> Bool {
+  not naming.is_blank(item.name)
+    and (if item.set is some(name) { not naming.is_blank(name) })
+    and every id: Text { item.serves.count_of(id) <= 1 }
 }
 
 // A pinned thing counts in its space's kind instead of its own.

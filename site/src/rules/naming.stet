@@ -11,6 +11,8 @@ table straightened(char: Char) -> Char {
   else                    => char
 }
 
+pub fn is_blank(name: Str) -> Bool { name.chars.all(char => char.is_space() or is_unseen(char)) }
+
 // Two names have the same key if they differ only in case, spacing, characters that don't show, or
 // the curl of their apostrophes and quotation marks.
 pub fn key(name: Str) -> Text {

@@ -30,7 +30,7 @@ table Unseen       | text: Str {
 data Keystroke { way: u8, unseen: Unseen? }
 type Position = Int where 0 <= it <= 3
 
-// The x keeps the name from being blank.
+// An x after the second mark keeps a longer name from being blank.
 fn typed(marks: [Mark], keystrokes: [Keystroke]) -> Text {
   var name = ""
   for at, mark in marks {
@@ -62,4 +62,12 @@ test "however two names are typed, they make one set just if they read the same"
     expect sets.names(plan.items)
       == if as_read(marks) == as_read(others) { [one] } else { [one, other] }
   }
+}
+
+test "a name is blank just if it has only spaces and characters that don't show" (
+  marks: [Mark; 2],
+  keystrokes: [Keystroke; 2],
+) {
+  expect is_blank(typed(marks, keystrokes)) == marks.all(mark => mark == :space)
+  expect is_blank("") and Unseen.all.all(unseen => is_blank(unseen.text))
 }

@@ -2,7 +2,7 @@
 import json { Json }
 import ./accessories
 import ./fit { Outlook }
-import ./items { Item, Items, has_sound_pins, number_counted }
+import ./items { Item, Items, has_sound_names, has_sound_pins, number_counted }
 import ./naming
 import ./packing { Placing }
 import ./pins { Pins }
@@ -21,6 +21,8 @@ pub type Plan {
 }
   claim every id, item in @items { item.id == id }
   claim have_own_ids(@spaces)
+  claim every _, item in @items { has_sound_names(item) }
+  claim every space in @spaces { not naming.is_blank(space.name) }
   // Never are more pinned than are staying, and nothing is pinned to a space that isn't listed.
   claim every _, item in @items { has_sound_pins(item, @spaces) }
   claim every method except [pin] { pins_only_give_way(old self, self) }
@@ -39,7 +41,7 @@ pub type Plan {
     @last_decided == old @last_decided
   }
 
-// A plan as a file has it. If that was edited by hand, it may have pins that no Plan can.
+// A plan as a file has it. If that was edited by hand, it may have names and pins that no Plan can.
 pub type Written {
   items: Items,
   spaces: List<Space>,
