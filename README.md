@@ -94,6 +94,11 @@ quotation marks are curly or straight. In the form, a piece takes the spelling t
 pieces have. **Other look-alikes stay different sets,** such as a hyphen and a dash, an apostrophe
 and a prime (′), or a Latin and a Cyrillic "e". So do "Tea things" and "Teathings".
 
+**A name is blank if it has only spaces and characters that don't show,** which are control
+characters and those that Unicode calls ignorable. A blank set name means no set. The forms refuse a
+blank name for an item or a space, and in a saved move or a backup it's read as "Unnamed". A thing
+that's served twice counts once, where it was first named.
+
 **An answer covers what follows it.** "Split it anyway" stands until the set is whole again, and
 changing an accessory's own verdict counts as its answer. "Keep all" is the answer for every piece
 of that set that's then stranded. It answers for no other item, and for no later stranding.
@@ -134,6 +139,8 @@ These are proved, of the code in site/src/rules:
   serving a removed item, or stays pinned to a removed space. A corrected item keeps its verdicts,
   unless its quantity falls below them, which puts them all back in the queue. It isn't proved that
   adding or correcting keeps the order listed, which settles ties in the packing.
+- **No item, space or set has a blank name, and no item serves another twice.** Which names are
+  blank is only tested, and so is the forms' refusal. Behind that, it's checked on every save.
 - **Never are more pinned than are staying,** and every pin is to a listed space. Pins are saved as
   entered, unless they're too many or the item has been removed. Pinning changes no quantity, no
   verdict and no other item. When too few are staying, just the excess pins come off, from the last
@@ -208,12 +215,12 @@ A saved move or a backup is checked as it's read, and refused if its quantities 
 number is out of range, as a negative pin is, or two spaces share an id. Otherwise it's read as the
 form would save it, even if it was edited by hand. Only part of that is proved:
 
-- **Proved:** no quantity or verdict changes, and pins come off just as the rule above says. Each
-  item serves just the other listed items that it named, and each set has one spelling.
+- **Proved:** no quantity or verdict changes, and pins come off just as the rule above says. A blank
+  name becomes "Unnamed", and any other stays. Each item serves just the other listed items that it
+  named, once each and in the order first named. Each piece stays in its set, unless that set's name
+  is blank, and each set has one spelling.
 - **Only tested:** that's the spelling of the set's first listed piece, and "Split it anyway" stands
-  whichever spelling it was given under.
-- **Not yet true:** a blank name is left blank, so items whose set name is blank are taken for one
-  set. An accessory that names the same item twice keeps both. REVIEWS.md has this bug.
+  whichever piece's spelling it was given under. Reading what the page saved changes nothing.
 
 Packing is by volume. The page knows nothing of shapes or of the gaps between things, so measure
 only the room that you'll really use. Quantities, liters and lengths are whole numbers from 1 to
@@ -224,8 +231,8 @@ only the room that you'll really use. Quantities, liters and lengths are whole n
 In site/src, rules/ has the rules, with no state or views. move.stet holds the saved move and makes
 every change to it, and unreadable.stet looks after any that couldn't be read. views/ has the
 screens, with their styles and page tests beside them. model.tests is the plain model. It repeats
-the rules on purpose, so don't have it call them. A plan is saved and read as plan.stet's `Written`,
-so a new field goes in both, and a change to how that's tidied needs `stet accept`.
+the rules on purpose, so don't have it call them. A plan is saved as plan.stet's `Written`, so a new
+field goes in both, and is read back by `Written.tidied`.
 
 The page uses Stet's look, icons, data table, undo, drafts, dialogs, toasts, tabs, menus, tooltips,
 shortcuts, comboboxes and file button. It leaves out extra/sortable, since the queue's order is

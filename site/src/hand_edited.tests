@@ -39,6 +39,9 @@ table Spelling | text: Str {
   lower        | "café set"
   padded       | " CAFÉ SET "
   another      | "Cafe set"
+  spaced       | "Café\u{a0} set"
+  empty        | ""
+  unseen       | " \u{200b}"
 }
 
 data Sketch { kept: Few, sold: Few, boxed: Few, serves: [Name?; 3], set: Spelling? }
@@ -74,7 +77,8 @@ test "a backup or a saved move opens as if each thing in it had been entered in 
   opened = backup_from(tab)
 
   // Each is entered twice, so that it can serve one that's listed after it.
-  expect opened == `{"plan":` + json.encode(plan_of(listed + listed)) + `,"is_example":false}`
+  expect opened
+    == `{"plan":` + json.encode(plan_of(listed + listed).written()) + `,"is_example":false}`
 }
 
 test "the answers in a hand-edited file stand, under either spelling of the set" {

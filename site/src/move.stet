@@ -10,16 +10,18 @@ import ./rules/fit
 import ./rules/items { Item }
 import ./rules/packing
 import ./rules/pins { Pins }
-import ./rules/plan { Plan }
+import ./rules/plan { Plan, Written }
 import ./rules/queue
 import ./rules/spaces { Kind, Space }
 import ./rules/tally { Parting, Shares, Verdict }
 import ./wording
 
-pub data Saved { plan: Plan, is_example: Bool = false }
+pub data Saved { plan: Written, is_example: Bool = false }
 Saved is Json
 
-fn example_move() -> Saved { Saved { plan: example.plan(), is_example: true } }
+fn Saved.tidied(self) -> Saved { Saved { ..self, plan: @plan.tidied().written() } }
+
+fn example_move() -> Saved { Saved { plan: example.plan().written(), is_example: true } }
 
 pub const storage_key = "move"
 
@@ -31,7 +33,7 @@ var history = History<Saved>.new(max_steps: 100)
 // A sentence about the latest change. It's empty once that has been undone.
 pub var news = ""
 
-pub live plan = @store.value.plan
+pub live plan = @store.value.plan.tidied()
 pub live is_example = @store.value.is_example
 pub live gauges = Kind.all.map(kind => fit.gauge(@plan.items, @plan.spaces, kind))
 pub live outlook = @plan.outlook()
@@ -67,7 +69,12 @@ fn take_step(description: Str, make_change: pure fn(edit Saved)) {
 }
 
 fn change(description: Str, make_change: pure fn(edit Plan)) {
-  take_step(description, saved => make_change(edit saved.plan))
+  take_step(description, saved => {
+    before = saved.plan.tidied()
+    var after = copy before
+    make_change(edit after)
+    if after != before { saved.plan = after.written() }
+  })
 }
 
 pub fn new_id() -> Text { "{uuid.v4(Random.bytes(16))}" }
@@ -128,16 +135,16 @@ pub fn reconsider(kind: Kind) {
 pub fn has_work() -> Bool { @plan != Plan() and @plan != example.plan() }
 
 pub fn start_afresh() {
-  take_step("Started afresh.", saved => saved = Saved { plan: Plan() })
+  take_step("Started afresh.", saved => saved = Saved { plan: Plan().written() })
 }
 
 pub fn load_example() {
   take_step("Loaded the example.", saved => saved = example_move())
 }
 
-pub fn backup() -> Text { json.encode(@store.value) }
+pub fn backup() -> Text { json.encode(@store.value.tidied()) }
 
-pub fn read_backup(text: Str) -> Saved? { json.try_decode<Saved>(text) }
+pub fn read_backup(text: Str) -> Saved? { json.try_decode<Saved>(text)?.tidied() }
 
 pub fn restore(restored: Saved) {
   take_step("Opened the backup.", saved => saved = copy restored)

@@ -2,7 +2,7 @@
 import json { Json }
 import test_tabs { BrowserTab, css, open_tab, role }
 import ./rules/items { Item }
-import ./rules/plan { Plan }
+import ./rules/plan { Plan, Written }
 import ./rules/samples { pinned, plan_of, room, thing }
 import ./rules/spaces { Space }
 import ./rules/tally { Shares }
@@ -37,7 +37,7 @@ fn enter(tab: BrowserTab, entry: Entry) {
   }
 }
 
-data Saved { plan: Plan }
+data Saved { plan: Written }
 Saved is Json
 
 // One entry, which is each in turn, waits in an open form while another tab saves all the rest.
@@ -59,7 +59,7 @@ fn entered_in_two_tabs(plan: Plan, address: Str, button: Str, entries: [Entry]) 
   here.click("Save")
   expect here.has_text(css("dialog"), "this has changed since you opened it")
   here.click("Save")
-  json.decode<Saved>(here.stored(:unsent, "move") else "").plan
+  json.decode<Saved>(here.stored(:unsent, "move") else "").plan.tidied()
 }
 
 test "two tabs that correct different parts of a belonging both have their way" {
@@ -207,7 +207,7 @@ test "a number for a space that another tab has removed is asked about, and neve
   show(here, plan_of([books], cupboards[1..]))
   for target in ["Save", each("Keep mine", "Use theirs"), "Save"] { here.click(target) }
   saved = json.decode<Saved>(here.stored(:unsent, "move") else "")
-  expect saved.plan.items.get("Books")?.pins == pinned([("Top", 2)])
+  expect saved.plan.tidied().items.get("Books")?.pins == pinned([("Top", 2)])
 }
 
 test "a form for pins closes if another tab removes its item" {

@@ -13,7 +13,7 @@ pub fn open_with(plan: Plan, address: Str = "/") -> BrowserTab {
 
 // Replaces the saved plan, as another tab would.
 pub fn show(tab: BrowserTab, plan: Plan, is_heard: Bool = true) {
-  tab.store(:unsent, "move", "\{\"plan\":{json.encode(plan)}}", is_heard: is_heard)
+  tab.store(:unsent, "move", "\{\"plan\":{json.encode(plan.written())}}", is_heard: is_heard)
 }
 
 pub fn open_backup(tab: BrowserTab, text: Str) {

@@ -1,6 +1,6 @@
 // Two pieces are in one set just if a reader would take their sets' names for the same.
 import json
-import ./plan { Plan }
+import ./plan { Written }
 import ./samples { plan_of, thing, things }
 import ./sets
 
@@ -8,7 +8,7 @@ import ./sets
 type Mark = space | e | accented_e | apostrophe | quote | prime | cyrillic_e
 
 table ways_to_type(mark: Mark) -> List<Text> {
-  :space      => [" ", "  ", "\t", "\u{a0}", "\u{2009}", "\u{3000}", " \u{200b}\u{202f}"]
+  :space      => [" ", "  ", "\t", "\u{a0}", "\u{2009}", "\u{3000}", "\u{2800}", " \u{200b}\u{202f}"]
   :e          => ["e", "E"]
   :accented_e => ["é", "É", "e\u{301}", "e\u{200d}\u{301}"]
   :apostrophe => ["'", "‘", "’", "‚", "‛"]
@@ -58,7 +58,7 @@ test "however two names are typed, they make one set just if they read the same"
   (one, other) = (typed(marks, first), typed(others, second))
   pieces = [thing("Cups", set: one), thing("Pot", set: other)]
   file = `{"spaces":[],"items":` + json.encode(things(pieces)) + "}"
-  for plan in [plan_of(pieces), json.decode<Plan>(file)] {
+  for plan in [plan_of(pieces), json.decode<Written>(file).tidied()] {
     expect sets.names(plan.items)
       == if as_read(marks) == as_read(others) { [one] } else { [one, other] }
   }

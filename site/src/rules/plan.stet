@@ -2,7 +2,9 @@
 import json { Json }
 import ./accessories
 import ./fit { Outlook }
-import ./items { Item, Items, has_sound_names, has_sound_pins, number_counted }
+import ./items {
+  Item, Items, has_sound_names, has_sound_pins, number_counted, serves_what_it_named,
+}
 import ./naming
 import ./packing { Placing }
 import ./pins { Pins }
@@ -54,19 +56,14 @@ pub type Written {
 
 pub Written is Json
 
-// The saved move and a backup both come in through here.
-pub Plan is StandIn {
-  fn stand_in(self) -> Written {
-    Written {
-      items: @items,
-      spaces: @spaces,
-      last_decided: @last_decided,
-      kept_anyway: @kept_anyway,
-      split_anyway: @split_anyway,
-    }
+pub fn Plan.written(self) -> Written {
+  Written {
+    items: @items,
+    spaces: @spaces,
+    last_decided: @last_decided,
+    kept_anyway: @kept_anyway,
+    split_anyway: @split_anyway,
   }
-
-  fn from_stand_in(take written: Written) -> Plan? { written.tidied() }
 }
 
 // A pin stays as it is until its space is removed, or too few are staying.
@@ -129,6 +126,8 @@ pub fn Plan.outlook(self) -> Outlook { fit.outlook(@items, @spaces) }
 pub fn Plan.placings(self) -> List<Placing> { packing.pack(@items, @spaces) }
 
 pub fn Plan.put_space(edit self, take space: Space) {
+  require not naming.is_blank(space.name)
+
   claim identical(self, Plan { ..old self, spaces: @spaces })
   claim @spaces.has(old space)
   claim every other in old @spaces { other.id == (old space).id or @spaces.has(other) }
@@ -153,11 +152,13 @@ pub fn Plan.remove_space(edit self, id: Str) {
 
 // Adds an item, or corrects the one that has its id. That one keeps its own verdicts and pins.
 pub fn Plan.put_item(edit self, take item: Item) {
+  require not naming.is_blank(item.name)
+
   spec entered = old item
   claim @spaces == old @spaces
   claim every id: Text { id == entered.id or @items.get(id) == (old @items).get(id) }
 
-  // It's saved as it was entered, except that it can serve only other things that are listed.
+  // It's saved as it was entered, except for what it can't serve, and how its set is spelled.
   claim @items.get(entered.id) is some(saved)
     and saved == Item {
       ..entered,
@@ -167,8 +168,8 @@ pub fn Plan.put_item(edit self, take item: Item) {
       pins: saved.pins,
     }
     and saved.tally.owned == entered.tally.owned
-    and saved.serves == entered.serves.filter(id => id != entered.id and (old @items).has(id))
-    and saved.set.map(name => naming.key(name)) == entered.set.map(name => naming.key(name))
+    and serves_what_it_named(entered, saved.serves, old @items)
+    and set_key(saved) == set_key(entered)
 
   // A quantity below the verdicts already given puts them all back in the queue.
   claim @items.get(entered.id)?.tally.shares == match (old @items).get(entered.id) {
@@ -185,7 +186,7 @@ pub fn Plan.put_item(edit self, take item: Item) {
     item.pins = listed.pins
   }
 
-  item.serves = item.serves.filter(id => id != item.id and @items.has(id))
+  item.tidy_ties(@items)
   item.set = item.set.map(name => @set_spelling(name, item.id))
   item.trim_pins(@spaces)
   @items[item.id] = item
@@ -202,17 +203,19 @@ fn Plan.set_spelling(self, name: Str, own_id: Str) -> Text {
   name
 }
 
-// Reads a plan that may have been edited by hand as `put_item` would have saved it.
-fn Written.tidied(self) -> Plan {
-  claim result.spaces == @spaces and result.items.keys() == @items.keys()
+// Reads a plan that may have been edited by hand as `put_item` would have saved it. A blank name,
+// which that refuses, becomes "Unnamed". A Plan has no format, so no reader can skip this.
+pub fn Written.tidied(self) -> Plan {
+  claim result.items.keys() == @items.keys()
+  claim result.spaces.size == @spaces.size and every at, before in @spaces {
+    result.spaces[at] == Space { ..before, name: naming.or_unnamed(before.name) }
+  }
+
   claim result.last_decided == @last_decided and result.kept_anyway == @kept_anyway
 
   // No quantity or verdict changes, and a thing serves just the other listed things that it named.
   claim every id, before in @items {
-    result.items.get(id) is some(after)
-      and after == Item { ..before, serves: after.serves, set: after.set, pins: after.pins }
-      and after.serves == before.serves.filter(served => served != id and @items.has(served))
-      and pins.give_way(before.pins, after.pins, @spaces, before.tally.staying())
+    result.items.get(id) is some(after) and is_read_as(before, after, @items, result.spaces)
   }
 
   // Each piece stays in its set, and no set is spelled in two ways.
@@ -224,25 +227,25 @@ fn Written.tidied(self) -> Plan {
     every _, other in result.items { set_key(one) != set_key(other) or one.set == other.set }
   }
 
+  spaces = @spaces.map(space => Space { ..space, name: naming.or_unnamed(space.name) })
   spellings = sets.first_spellings(@items)
   var items = copy @items, split_anyway = copy @split_anyway
-  for id, edit item in items {
+  for _, edit item in items {
     invariant every other, before in @items {
       items.get(other) is some(after)
         and if _rest.has(other) {
           after == before
         } else {
-          after == Item { ..before, serves: after.serves, set: after.set, pins: after.pins }
-            and has_sound_pins(after, @spaces)
-            and pins.give_way(before.pins, after.pins, @spaces, before.tally.staying())
-            and after.serves
-              == before.serves.filter(served => served != other and @items.has(served))
+          is_read_as(before, after, @items, spaces)
+            and has_sound_pins(after, spaces)
+            and has_sound_names(after)
             and after.set == (if set_key(before) is some(key) { spellings.get(key) } else { none })
         }
     }
 
-    item.trim_pins(@spaces)
-    item.serves.retain(served => served != id and @items.has(served))
+    item.name = naming.or_unnamed(item.name)
+    item.trim_pins(spaces)
+    item.tidy_ties(@items)
     name = copy item.set else continue
     spelling = spellings[naming.key(name)]
     item.set = spelling
@@ -251,16 +254,20 @@ fn Written.tidied(self) -> Plan {
     if split_anyway.has(name) and not split_anyway.has(spelling) { split_anyway.push(spelling) }
   }
 
-  Plan {
-    items,
-    spaces: @spaces,
-    last_decided: @last_decided,
-    kept_anyway: @kept_anyway,
-    split_anyway,
-  }
+  Plan { items, spaces, last_decided: @last_decided, kept_anyway: @kept_anyway, split_anyway }
 }
 
-spec fn set_key(item: Item) -> Text? { item.set.map(name => naming.key(name)) }
+spec fn is_read_as(before: Item, after: Item, items: Items, spaces: [Space]) -> Bool {
+  after
+      == Item { ..before, name: after.name, serves: after.serves, set: after.set, pins: after.pins }
+    and after.name == naming.or_unnamed(before.name)
+    and serves_what_it_named(before, after.serves, items)
+    and pins.give_way(before.pins, after.pins, spaces, before.tally.staying())
+}
+
+spec fn set_key(item: Item) -> Text? {
+  if item.set is some(name) and not naming.is_blank(name) { naming.key(name) } else { none }
+}
 
 pub fn Plan.remove_item(edit self, id: Str) {
   claim @spaces == old @spaces
@@ -679,7 +686,12 @@ pub fn Plan.reunite(edit self, name: Str, verdict: Verdict) {
 
   pieces = sets.pieces(@items, name)
   @last_decided = pieces.map(piece => piece.id)
-  @kept_anyway += pieces.filter(piece => @needs_second_look(piece)).map(piece => piece.id)
+  answered = pieces.filter(piece => @needs_second_look(piece)).map(piece => piece.id)
+  prove every id, item in @items {
+    answered.has(id) == (item.set == name and @needs_second_look(item))
+  }
+
+  @kept_anyway += answered
 }
 
 // An acceptance lasts only as long as its cause, so that the next time is noticed afresh. Every

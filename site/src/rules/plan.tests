@@ -22,6 +22,12 @@ test "an accessory serves only other things that are listed" {
   expect plan.items.values() == [thing("Lens")]
 }
 
+test "a thing that's served twice counts once, where it was first named" {
+  tripod = thing("Tripod", serves: ["Telescope", "Camera", "Telescope"])
+  plan = plan_of([thing("Camera"), thing("Telescope"), tripod])
+  expect plan.items["Tripod"].serves == ["Telescope", "Camera"]
+}
+
 test "a set's name is matched whatever its case" {
   plan = plan_of([thing("Cups", set: "Good China"), thing("Teapot", set: "good china")])
   expect sets.names(plan.items) == ["Good China"]
@@ -65,9 +71,9 @@ test "opening the boxes leaves the other verdicts alone" {
 }
 
 test "a saved plan with two spaces of one id is refused" {
-  saved = json.encode(plan_of([], [room("A", :closet, 1), room("B", :closet, 2)]))
-  expect json.try_decode<Plan>(saved) is not none
-  expect json.try_decode<Plan>(saved.replace(`"B"`, `"A"`)) is none
+  saved = json.encode(plan_of([], [room("A", :closet, 1), room("B", :closet, 2)]).written())
+  expect json.try_decode<Written>(saved) is not none
+  expect json.try_decode<Written>(saved.replace(`"B"`, `"A"`)) is none
 }
 
 // The pins are given in the opposite order to the spaces, which is the one that matters.

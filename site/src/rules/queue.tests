@@ -1,4 +1,5 @@
 import json
+import ./plan { Written }
 import ./samples { pinned, plan_of, room, thing }
 import ./tally { Shares, Verdict }
 
@@ -169,5 +170,5 @@ test "whatever came before, the queue ends having asked about each thing at most
 test "reading back a move that the page saved changes nothing" (steps: List<Step>) {
   var plan = plan_of(Name.all.map(id => thing(id.name)))
   for step in steps { apply(edit plan, step) }
-  expect json.decode<Plan>(json.encode(plan)) == plan
+  expect json.decode<Written>(json.encode(plan.written())).tidied() == plan
 }

@@ -19,14 +19,21 @@ pub fn names(items: Items) -> List<Text> {
 
 // How each set's first listed piece spells its name, under that name's key.
 pub fn first_spellings(items: Items) -> Map<Text, Text> {
-  claim every key, name in result { key == naming.key(name) }
+  claim every key, name in result {
+    naming.key(name) returns _ and key == naming.key(name) and not naming.is_blank(name)
+  }
+
   claim every _, item in items {
-    if item.set is some(name) { result.has(naming.key(name)) }
+    if item.set is some(name) and not naming.is_blank(name) {
+      naming.key(name) returns _ and result.has(naming.key(name))
+    }
   }
 
   var spellings = Map<Text, Text>()
   for _, item in items {
-    if item.set is some(name) { _ = spellings.get_or_insert(naming.key(name), name) }
+    if item.set is some(name) and not naming.is_blank(name) {
+      _ = spellings.get_or_insert(naming.key(name), name)
+    }
   }
 
   spellings

@@ -2,6 +2,7 @@
 import form_state
 import router
 import widgets/dialog { AlertDialog }
+import ../rules/naming
 
 pub view FormDialog(form_id: Str, on.close, children: view(), ...AlertDialog) {
   task ask_before_leaving {
@@ -11,4 +12,8 @@ pub view FormDialog(form_id: Str, on.close, children: view(), ...AlertDialog) {
   }
 
   <AlertDialog on.close={on.close()} ...>children()</AlertDialog>
+}
+
+pub fn name_problem(name: Str) -> Text? {
+  if naming.is_blank(name) { "Enter a name." } else { none }
 }

@@ -12,7 +12,7 @@ import ../rules/items { Item, LastUse, Liters }
 import ../rules/sets
 import ../rules/spaces { Kind }
 import ../rules/tally { Quantity, Tally }
-import ./form_dialog { FormDialog }
+import ./form_dialog { FormDialog, name_problem }
 import ./pickers { KindPicker, Picker }
 
 table RoughSize | label: Str   | liters: Liters {
@@ -46,7 +46,6 @@ fn details_of(item: Item) -> Details {
 }
 
 fn Details.item(self, id: Str) -> Item {
-  set_name = unicode.trim(@set_name)
   Item {
     id,
     name: unicode.trim(@name),
@@ -55,7 +54,7 @@ fn Details.item(self, id: Str) -> Item {
     last_use: @last_use,
     tally: Tally(@owned),
     serves: @serves,
-    set: if set_name.is_empty() { none } else { set_name },
+    set: unicode.trim(@set_name),
   }
 }
 
@@ -163,7 +162,7 @@ view NameField(edit name: Draft<Text>, on.pick: Common) {
       id="item-name"
       form-part={edit @name}
       required
-      pattern=`.*\S.*`
+      form-problem={name_problem(@name.text())}
       autofocus
       text={@name.text()}
       options={@matches}

@@ -6,7 +6,7 @@ import unicode
 import ../move
 import ../rules/spaces { Kind, Length, Space, Unit }
 import ../wording
-import ./form_dialog { FormDialog }
+import ./form_dialog { FormDialog, name_problem }
 import ./pickers { KindPicker }
 
 // These are in centimeters.
@@ -78,7 +78,15 @@ pub view SpaceDialog(space: Space?, on.close) {
           }
         </p>
       }
-      <label>"Name" <input required pattern=`.*\S.*` autofocus value={edit @draft.name}/></label>
+      <label>
+        "Name"
+        <input
+          required
+          form-problem={name_problem(@draft.name.text())}
+          autofocus
+          value={edit @draft.name}
+        />
+      </label>
       <KindPicker legend="Kind of storage" kind={edit @draft.kind}/>
       <div class="measurements">
         <div>

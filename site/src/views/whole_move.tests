@@ -41,7 +41,9 @@ test "the menu asks before it replaces even one belonging or one space" {
   expect tab.stored(:unsent, "move") == saved
 }
 
-fn lamp_backup() -> Text { `{"plan":` + json.encode(plan_of([thing("Lamp")])) + "}" }
+fn lamp_backup() -> Text {
+  `{"plan":` + json.encode(plan_of([thing("Lamp")]).written()) + "}"
+}
 
 fn listed(tab: BrowserTab) -> List<Text> { tab.texts(css("tbody strong")) }
 
