@@ -139,6 +139,13 @@ test "a blank name is read as Unnamed, and a camera that's served twice counts o
   expect tab.texts(css(".space h2")) == ["Unnamed"]
 }
 
+test "saving a form unchanged leaves nothing to undo, even in a move that had to be tidied" {
+  tab = open_tab("/?step=storage")
+  tab.store(:unsent, "move", file_of([], spaces: [room("  ", :shelves, 10)]))
+  for target in ["Edit Unnamed", "Save"] { tab.click(target) }
+  expect not tab.is_visible(css("dialog")) and tab.is_disabled("Undo")
+}
+
 fn towels_file(pins: [(Str, Size)]) -> Text {
   shares = Shares { kept: 5, given: 5 }
   file_of(

@@ -73,6 +73,8 @@ fn change(description: Str, make_change: pure fn(edit Plan)) {
     before = saved.plan.tidied()
     var after = copy before
     make_change(edit after)
+
+    // Tidying a move that was edited by hand isn't by itself a step for Undo.
     if after != before { saved.plan = after.written() }
   })
 }
