@@ -140,7 +140,8 @@ These are proved, of the code in site/src/rules:
   unless its quantity falls below them, which puts them all back in the queue. It isn't proved that
   adding or correcting keeps the order listed, which settles ties in the packing.
 - **No item, space or set has a blank name, and no item serves another twice.** Which names are
-  blank is only tested, and so is the forms' refusal. Behind that, it's checked on every save.
+  blank is only tested, and so is the forms' refusal. An item's or a space's name that got past a
+  form would be stopped by a check that's made on every save.
 - **Never are more pinned than are staying,** and every pin is to a listed space. Pins are saved as
   entered, unless they're too many or the item has been removed. Pinning changes no quantity, no
   verdict and no other item. When too few are staying, just the excess pins come off, from the last
@@ -150,7 +151,7 @@ These are proved, of the code in site/src/rules:
 - **An accessory is stranded just when some of it is staying, and all that it serves is going,**
   down to the last one. Each time that happens it's in the queue, even if it was kept or boxed, and
   one verdict on the card settles it. So does a split of the accessory or mending its set, even if
-  that's what strands it. No change that keeps or boxes more of an item leaves it to be asked again.
+  that's what strands it. Nothing that has just been kept or boxed comes straight back as stranded.
 - **Things fit just when** something is listed, no kind of storage is over capacity, nothing that's
   staying and unpinned is bigger than every space of its kind, and the packing leaves nothing over.
   A space holds its volume, rounded down to a whole liter. The figure for "Without this" is the room
@@ -220,7 +221,8 @@ form would save it, even if it was edited by hand. Only part of that is proved:
   named, once each and in the order first named. Each piece stays in its set, unless that set's name
   is blank, and each set has one spelling.
 - **Only tested:** that's the spelling of the set's first listed piece, and "Split it anyway" stands
-  whichever piece's spelling it was given under. Reading what the page saved changes nothing.
+  whichever piece's spelling it was given under. The page reads its own move back in this way after
+  every change, and that alters nothing.
 
 Packing is by volume. The page knows nothing of shapes or of the gaps between things, so measure
 only the room that you'll really use. Quantities, liters and lengths are whole numbers from 1 to

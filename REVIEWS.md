@@ -1,5 +1,8 @@
 # Reviews
 
+Both bugs below have been fixed, and README.md has the answers to questions 2, 6 and 9. The other
+questions stand as built.
+
 ## 2027-01-08, of 3c6a507
 
 One bug, which takes a file that was edited by hand. None was found in ordinary use.

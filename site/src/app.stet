@@ -16,8 +16,8 @@ import ./views/whole_move { Banners, MoveMenu }
 
 const config = site.Config { base: "./" }
 
-// Nobody's work is replaced without a yes. The last claim keeps a new way to replace the move from
-// going round the others.
+// Nobody's work is replaced without a yes. The last claim makes any new step that's given the whole
+// move join this list.
 claim before move.start_afresh() { may_lose_the_move() }
 claim before move.load_example() { may_lose_the_move() }
 claim before move.restore(_) { may_lose_the_move() }
