@@ -87,3 +87,8 @@ test "clicking and typing at random breaks nothing" {
   tab = open_tab("/?step={each("decide", "belongings", "storage")}")
   tab.run_random_steps(40)
 }
+
+test "an address that names no screen opens Decide" {
+  tab = open_tab("/?step=attic")
+  expect tab.texts(css("nav [aria-current=page], h1")) == ["Decide", "Film camera"]
+}

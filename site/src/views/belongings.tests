@@ -1,4 +1,4 @@
-import test_tabs { BrowserTab, css, role }
+import test_tabs { BrowserTab, css, open_tab, role, wait }
 import ../rules/samples { plan_of, thing }
 import ../rules/tally { Shares }
 import ../visits { open_with }
@@ -53,4 +53,15 @@ test "the offer to put something back goes once anything else has changed" {
   tab.click("All boxed")
   tab.click("Save")
   expect not tab.is_visible("Put it back")
+}
+
+test "a search finds items by their names, what they serve and their sets" {
+  tab = open_tab("/?step=belongings")
+  (words, found) = each<(Str, List<Text>)>(
+    ("camera", ["Camera lenses", "Film camera", "Lens filters", "Tripod"]),
+    ("china", ["Gilt dinner plates", "Soup tureen", "Teacups"]),
+  )
+  tab.type(css("input[type=search]"), words)
+  wait(1s)
+  expect tab.texts(css("tbody strong")) == found
 }

@@ -17,11 +17,16 @@ fn keep_plates() -> BrowserTab {
   tab
 }
 
+fn warned_verdicts(tab: BrowserTab) -> List<Verdict> {
+  Verdict.all.filter(
+    verdict => tab.is_visible(css("[data-verdict={verdict.name}] small", text: "Breaks the set"))
+  )
+}
+
 test "the verdicts that would break a set say so" {
   tab = keep_plates()
   expect tab.is_visible("It's part of China, with Plates and Cups.")
-  warned = Verdict.all.filter(verdict => tab.is_visible(css("[data-verdict={verdict.name}] small")))
-  expect warned == [:sell, :give] and tab.is_visible("Breaks the set")
+  expect warned_verdicts(tab) == [:sell, :give] and tab.count(css(".verdicts small")) == 2
 }
 
 test "a broken set holds up the queue until the split is accepted" {
@@ -94,4 +99,21 @@ test "a double click settles one broken set, and leaves the next to be seen" {
   tab.set_reduced_motion(true)
   tab.double_click(each("Sell all", "Split it anyway"))
   expect tab.texts(css(".broken-set h1")) == ["Chess"]
+}
+
+test "one item can be a whole set, which a split and then a verdict break" {
+  set_time_limit(120s)
+  chess = thing("Chess pieces", owned: 32, set: "Chess")
+  tab = open_with(plan_of([chess], [room("Shelf", :shelves, 100)]))
+  expect tab.is_visible("It's the set Chess.") and not tab.is_visible("Breaks the set")
+
+  tab.click("Split them up")
+  tab.type("Number kept", "30")
+  tab.click("Save")
+  expect tab.is_visible("2 of 32") and warned_verdicts(tab) == [:sell, :give]
+
+  tab.press("g")
+  expect tab.texts(css(".broken-set :is(h1, small)")) == ["Chess", "30 kept, 2 to give"]
+  tab.click("Sell all")
+  expect tab.texts(css(".totals p")) == ["0 kept + 32 to sell + 0 to give + 0 undecided = 32 owned"]
 }

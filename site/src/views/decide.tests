@@ -118,3 +118,32 @@ test "the forecast frees only the pins that would come off" {
   tab.click("Sell")
   expect tab.texts(css(".cabinet[data-kind=drawers] small")) == ["4 L free"]
 }
+
+test "each card says why it has come up, and a new verdict ends what could be redone" {
+  set_time_limit(120s)
+  listed = [
+    thing("Camera", last_use: :forgotten),
+    thing("Lens", serves: ["Camera"]),
+    thing("Plates", last_use: :years_ago, set: "China"),
+    thing("Cups", last_use: :this_week, set: "China"),
+    thing("Vase"),
+  ]
+  tab = open_with(plan_of(listed, [room("Shelf", :shelves, 100)]))
+  for (name, caption, key) in [
+    ("Camera", "Shelves · 5% full", "s"),
+    ("Lens", "Shelves · an accessory", "s"),
+    ("Plates", "Shelves · 3% full", "k"),
+    ("Cups", "Shelves · the rest of a set", "k"),
+    ("Vase", "Shelves · 3% full", "k"),
+  ] {
+    expect tab.texts(css(".verdict-card :is(.eyebrow, h1)")) == [caption, name]
+    tab.press(key)
+  }
+
+  for _ in 0..2 { tab.press("ctrl+z") }
+  expect tab.texts(css("h1")) == ["Cups"]
+  tab.press("ctrl+shift+z")
+  expect tab.texts(css("h1")) == ["Vase"] and tab.is_enabled("Redo")
+  tab.press("g")
+  expect tab.is_disabled("Redo")
+}

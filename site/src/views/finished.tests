@@ -1,6 +1,6 @@
 import test_tabs { css }
 import ../rules/samples { plan_of, room, thing }
-import ../rules/tally { Shares }
+import ../rules/tally { Shares, Verdict }
 import ../visits { open_with, show }
 
 with test_tabs
@@ -68,4 +68,22 @@ test "another round is offered for every kind that has something left over" {
   show(tab, plan)
   expect tab.texts(css(".outlook > *")) == ["Some things have no place", "1 × Trunks"]
   expect tab.texts(css(".finished button")) == ["Go through Utility again"]
+}
+
+test "a double click on the last verdict starts no other round, and opens no boxes" {
+  set_time_limit(120s)
+  mugs = thing("Mugs", kind: :kitchen, owned: 20, shares: Shares { boxed: 20 })
+  spaces = [room("Shelf", :shelves, 10), room("Pantry", :kitchen, 10)]
+  plan = plan_of([thing("Books", owned: 20), mugs], spaces)
+  tab = open_with(plan)
+  tab.set_reduced_motion(true)
+  tab.resize(each(1280, 360), 1000)
+  for verdict in Verdict.all {
+    show(tab, plan)
+    tab.double_click(verdict.label)
+    expect tab.texts(css("h1")) == ["One more round"]
+    tab.click("Belongings")
+    expect tab.texts(css("tbody button.link")) == ["20 {verdict.outcome}", "20 boxed"]
+    tab.click("Decide")
+  }
 }

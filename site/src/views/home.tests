@@ -134,3 +134,10 @@ test "on a narrow phone, a long caption is clear of its cabinet and of the pictu
   expect first.y - (drawing.y + drawing.height) > 8.0
   expect home.y + home.height - (last.y + last.height) > 4.0
 }
+
+test "what's too much is counted in moving boxes of 45 L, rounded up" {
+  (owned, excess, boxes) = each((145, "45 L", "1 moving box"), (146, "46 L", "2 moving boxes"))
+  tab = open_with(plan_of([thing("Books", owned: owned)], [room("Shelf", :shelves, 100)]))
+  expect tab.texts(css(".outlook > *"))
+    == ["{excess} too much", "That's {boxes} with nowhere to go."]
+}

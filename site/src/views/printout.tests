@@ -93,3 +93,18 @@ test "with nothing staying, there's nothing to unpack" {
   tab.click(role(:tab, "Unpacking"))
   expect tab.is_visible("There's nothing here yet.") and tab.is_disabled("Print this list")
 }
+
+test "the Sell sheet has a blank for the price, and the Give away sheet one for who gets it" {
+  tab = open_with(
+    plan_of([
+      thing("Plates", owned: 4, shares: Shares { sold: 4 }, set: "China"),
+      thing("Lamp", shares: Shares { given: 1 }),
+    ]),
+    "/?step=lists",
+  )
+  tab.set_printing(true)
+  expect tab.texts(css(".paper :is(h2, header p, .what, small, .blank)")) == [
+    "Sell", "4 things, 4 L", "4 × Plates", "Part of China", "Price",
+    "Give away", "1 thing, 1 L", "1 × Lamp", "For",
+  ]
+}

@@ -108,3 +108,45 @@ test "a long list is folded after ten lines, and unfolds to show each item once"
   tab.click(css("summary", text: "279 more items"))
   expect tab.texts(css(".space .what")) == lines[..289]
 }
+
+// Both the spaces and the items tie in size, so the packing shows the order that they're listed in.
+fn shelves_shown(upper: Str, vases: Str) -> List<Text> {
+  [
+    "No place yet", "2 × Jugs",
+    upper, "4 of 5 L", "2 × {vases}",
+    "Lower", "4 of 5 L", "1 × {vases}", "1 × Jugs",
+  ]
+}
+
+test "a space or an item keeps its turn when it's renamed, or removed and put back" {
+  set_time_limit(120s)
+  listed = [thing("Vases", liters: 2, owned: 3), thing("Jugs", liters: 2, owned: 3)]
+  spaces = [room("Upper", :shelves, 5), room("Lower", :shelves, 5)]
+  tab = open_with(plan_of(listed, spaces), "/?step=storage")
+  expect storage_shown(tab) == shelves_shown("Upper", "Vases")
+
+  tab.click("Edit Upper")
+  tab.type("Name", "Top")
+  for target in ["Save", "Belongings", "Edit Vases"] { tab.click(target) }
+  tab.type("What is it?", "Urns")
+  for target in ["Save", "Storage"] { tab.click(target) }
+  tab.reload()
+  expect storage_shown(tab) == shelves_shown("Top", "Urns")
+
+  for target in ["Remove Top", "Put it back"] { tab.click(target) }
+  expect storage_shown(tab) == shelves_shown("Top", "Urns")
+  for target in ["Belongings", "Remove Urns", "Put it back", "Storage"] { tab.click(target) }
+  expect storage_shown(tab) == shelves_shown("Top", "Urns")
+}
+
+test "new storage opens in the last space's unit, and a preset is in centimeters" {
+  closet = Space { ..room("Closet", :closet, 30), unit: :inches }
+  tab = open_with(plan_of([], [closet]), "/?step=storage")
+  tab.click("Add storage")
+  expect tab.value("Unit") == "inches"
+  tab.click("Bookcase")
+  expect tab.value("Unit") == "centimeters" and tab.is_visible("That holds 355 L.")
+  for target in ["Save", "Add storage"] { tab.click(target) }
+  expect tab.value("Unit") == "centimeters"
+  expect tab.texts(css("option")) == ["cm", "in"]
+}
