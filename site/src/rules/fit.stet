@@ -75,6 +75,32 @@ pub proof fn the_kinds_count_all_that_stays(items: Items, spaces: [Space]) {
   }
 }
 
+// When just one item changes, each kind's load changes by just that item's share of it.
+pub proof fn load_follows_one_item(before: Items, after: Items, spaces: [Space], id: Str) {
+  require after.keys() == before.keys()
+  require every other, item in before { other == id or identical(after.get(other), some(item)) }
+
+  claim if before.get(id) is some(was) and after.get(id) is some(now) {
+    every kind: Kind {
+      room_needed(after, spaces, kind)
+        == room_needed(before, spaces, kind)
+          - room_taken(was, spaces, kind)
+          + room_taken(now, spaces, kind)
+    }
+  }
+
+  if before.keys().find(id) is some(at) {
+    prove after.values().without(at) == before.values().without(at)
+    prove every kind: Kind {
+      room_needed(after, spaces, kind) - room_taken(after.values()[at], spaces, kind)
+        == room_needed(before, spaces, kind) - room_taken(before.values()[at], spaces, kind)
+    } by {
+      sum_without(before.values(), at, item => room_taken(item, spaces, kind))
+      sum_without(after.values(), at, item => room_taken(item, spaces, kind))
+    }
+  }
+}
+
 spec fn fits_alone(item: Item, spaces: [Space]) -> Bool {
   item.tally.staying() <= pins.in_all(item.pins, spaces)
     or any space in spaces { space.kind == item.kind and item.liters <= space.liters() }

@@ -36,7 +36,7 @@ pub type Plan {
     lists_the_same_things(old self, self)
   }
   claim every method except [accept_split] { notices_broken_sets(old self, self) }
-  // Those four claim this themselves, of all but the items that get their verdict.
+  // Those four claim this themselves, of all but the items whose verdict is their answer.
   claim every method except [decide, divide, record, reunite] {
     every id, _ in @items { notices_stranding(old self, self, id) }
   }

@@ -105,14 +105,25 @@ pub fn Tally.reopen(edit self, verdict: Verdict) {
   @shares.set(verdict, 0)
 }
 
-// Lets go of all that are staying.
-pub fn Tally.let_go(edit self, verdict: Parting) {
-  claim @owned == old @owned and @staying() == 0
-  claim @shares.count(verdict) == (old @shares).count(verdict) + (old self).staying()
+// The tally once all that are staying have been let go.
+pub fn Tally.after_letting_go(self, verdict: Parting) -> Tally {
+  claim result.owned == @owned and result.staying() == 0
+  claim result.shares.count(verdict) == @shares.count(verdict) + @staying()
 
-  @reopen(:keep)
-  @reopen(:box)
-  @decide(verdict)
+  var tally = self
+  tally.reopen(:keep)
+  tally.reopen(:box)
+  tally.decide(verdict)
+  tally
+}
+
+// The tally once all that are owned have this verdict, whatever they had before.
+pub fn Tally.with_one_verdict(self, verdict: Verdict) -> Tally {
+  claim result.owned == @owned and result.shares.count(verdict) == @owned
+
+  var tally = Tally(@owned)
+  tally.decide(verdict)
+  tally
 }
 
 // Replaces every verdict. Returns false if that would share out more than are owned.

@@ -1,33 +1,60 @@
 // The ways to give a verdict, and to take one back.
 part of plan
 
-fn Plan.record(edit self, id: Str, tally: Tally) {
-  proved require @items.get(id)?.tally.owned == tally.owned
+spec fn keeps_no_more(before: Tally, after: Tally) -> Bool {
+  after.shares.kept <= before.shares.kept and after.shares.boxed <= before.shares.boxed
+}
 
-  claim @last_decided == [id] and not is_asked_again(self, id)
-  claim every other: Text { other == id or @items.get(other) == (old @items).get(other) }
-  claim every other, _ in @items { other == id or notices_stranding(old self, self, other) }
-  claim (old @items).get(id) is some(before)
-    and @items.get(id) is some(after)
-    and after == Item { ..before, tally, pins: after.pins }
-    and identical(after.pins, pins.trimmed(before.pins, @spaces, tally.staying()))
-  claim (old @items).get(id) is some(before)
-    and @items.get(id) is some(after)
-    and every kind: Kind {
-      fit.room_needed(@items, @spaces, kind)
-        == fit.room_needed(old @items, @spaces, kind)
-          - fit.room_taken(before, @spaces, kind)
-          + fit.room_taken(after, @spaces, kind)
+spec fn has_new_tally(before: Item, after: Item, tally: Tally, spaces: [Space]) -> Bool {
+  after == Item { ..before, tally, pins: after.pins }
+    and identical(after.pins, pins.trimmed(before.pins, spaces, tally.staying()))
+}
+
+// The one way to store a verdict. Each listed item in `decided` gets its tally from `tally_for`. If
+// the verdict `is_answer`, none of those items is asked about again for being stranded by now.
+fn Plan.record(
+  edit self,
+  decided: [Text],
+  tally_for: pure fn(Item) -> Tally,
+  is_answer: Bool = true,
+) {
+  proved require every id, item in @items {
+    if decided.has(id) {
+      tally_for(item).owned == item.tally.owned
+        and (is_answer or keeps_no_more(item.tally, tally_for(item)))
     }
+  }
+
+  claim @last_decided == decided and @items.keys() == (old @items).keys()
+  claim every id, before in old @items {
+    @items.get(id) is some(after)
+      and if decided.has(id) {
+        has_new_tally(before, after, tally_for(before), @spaces)
+      } else {
+        identical(after, before)
+      }
+  }
+
+  claim every id, _ in @items {
+    if is_answer and decided.has(id) {
+      not is_asked_again(self, id)
+    } else {
+      notices_stranding(old self, self, id)
+    }
+  }
 
   @forget_old_answers()
-  if edit @items.get(id) is some(item) {
-    item.tally = tally
+  ids = Set.of(decided)
+  for id, edit item in @items {
+    if not ids.has(id) { continue }
+    item.tally = tally_for(item)
     item.trim_pins(@spaces)
   }
 
-  @last_decided = [id]
-  if @items.get(id) is some(item) and @needs_second_look(item) { @kept_anyway.push(id) }
+  @last_decided = decided
+  if is_answer {
+    @kept_anyway += decided.filter(id => @items.get(id) is some(item) and @needs_second_look(item))
+  }
 }
 
 pub fn Plan.decide(edit self, id: Str, verdict: Verdict) {
@@ -74,7 +101,8 @@ pub fn Plan.decide(edit self, id: Str, verdict: Verdict) {
 
   item = @items.get(id) else return
   tally = @after_verdict(item, verdict)
-  @record(id, tally)
+  @record([Text(id)], _ => tally)
+  proof fit.load_follows_one_item(old @items, @items, @spaces, id)
   proof sets.warning_comes_true(old @items, @items, id, tally)
 }
 
@@ -127,39 +155,17 @@ pub fn Plan.decide_together(edit self, id: Str, along: [Text], verdict: Parting)
     }
   }
 
-  decided = @items.get(id) else return
-  tally = @after_verdict(decided, verdict)
-  @forget_old_answers()
-  for other, edit item in @items {
-    invariant every seen, before in old @items {
-      @items.get(seen) is some(after)
-        and if _rest.has(seen) or (seen != id and not along.has(seen)) {
-          identical(after, before)
-        } else {
-          identical(after, Item { ..before, tally: after.tally, pins: after.pins })
-            and after.tally.owned == before.tally.owned
-            and has_sound_pins(after, @spaces)
-            and pins.give_way(before.pins, after.pins, @spaces, after.tally.staying())
-            and if seen == id {
-              after.tally == tally
-            } else {
-              has_all_gone(before.tally, after.tally, verdict)
-            }
-        }
-    }
+  item = @items.get(id) else return
+  tally = @after_verdict(item, verdict)
 
-    if other == id {
-      item.tally = tally
-    } else if along.has(other) {
-      item.tally.let_go(verdict)
-    } else {
-      continue
-    }
-
-    item.trim_pins(@spaces)
-  }
-
-  @last_decided = [Text(id)] + along
+  // This is no answer, since the card offers it only when all of them would go, and nothing that
+  // has gone is stranded. If another tab has just kept some of the item, nobody has yet been asked
+  // about those.
+  @record(
+    [Text(id)] + along,
+    other => if other.id == id { tally } else { other.tally.after_letting_go(verdict) },
+    is_answer: false,
+  )
 }
 
 // Replaces all of an item's verdicts. Returns false if it's gone, or doesn't have that many.
@@ -176,7 +182,7 @@ pub fn Plan.divide(edit self, id: Str, shares: Shares) -> Bool {
 
   var tally = copy @items.get(id)?.tally else return false
   if not tally.divide(shares) { return false }
-  @record(id, tally)
+  @record([Text(id)], _ => tally)
   true
 }
 
@@ -201,31 +207,8 @@ pub fn Plan.reunite(edit self, name: Str, verdict: Verdict) {
     }
   }
 
-  @forget_old_answers()
-  for _, edit item in @items {
-    invariant lists_the_same_things(old self, self)
-    invariant every id, before in old @items {
-      if before.set == name and not _rest.has(id) {
-        @items.get(id) is some(after) and after.tally.shares.count(verdict) == before.tally.owned
-      } else {
-        @items.get(id) == before
-      }
-    }
-
-    if item.set != name { continue }
-    item.tally = Tally(item.tally.owned)
-    item.tally.decide(verdict)
-    item.trim_pins(@spaces)
-  }
-
-  pieces = sets.pieces(@items, name)
-  @last_decided = pieces.map(piece => piece.id)
-  answered = pieces.filter(piece => @needs_second_look(piece)).map(piece => piece.id)
-  prove every id, item in @items {
-    answered.has(id) == (item.set == name and @needs_second_look(item))
-  }
-
-  @kept_anyway += answered
+  pieces = sets.pieces(@items, name).map(piece => piece.id)
+  @record(pieces, piece => piece.tally.with_one_verdict(verdict))
 }
 
 // Puts all that's boxed back in the queue.

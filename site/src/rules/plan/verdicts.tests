@@ -26,3 +26,12 @@ test "accessories don't go along with an item that has been removed" {
   plan.decide_together("Camera", ["Lens"], :sell)
   expect plan == plan_of([thing("Lens")])
 }
+
+// The card wouldn't offer this, so it takes a camera that was kept in another tab just before.
+test "going together isn't the answer for a kept camera that it strands" {
+  cameras = thing("Cameras", owned: 2, shares: Shares { kept: 1 }, serves: ["Lens"])
+  var plan = plan_of([cameras, thing("Lens", serves: ["Cameras"]), cameras])
+  plan.decide_together("Cameras", ["Lens"], :sell)
+  expect plan.items["Cameras"].tally.shares == Shares { kept: 1, sold: 1 }
+  expect plan.needs_second_look(plan.items["Cameras"])
+}
