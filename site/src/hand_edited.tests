@@ -1,17 +1,11 @@
 // A backup or a saved move may have been edited by hand, into something that no form would save.
-import json
 import test_tabs { BrowserTab, css, open_tab, role }
 import ./rules/items { Item }
-import ./rules/samples { pinned, plan_of, room, thing, things }
-import ./rules/spaces { Space }
+import ./rules/samples { handwritten, pinned, plan_of, room, saved_text, thing }
 import ./rules/tally { Shares }
-import ./visits { open_backup }
+import ./visits { download_backup, open_backup }
 
 with test_tabs
-
-fn file_of(listed: [Item], spaces: List<Space> = []) -> Text {
-  `{"plan":{"spaces":` + json.encode(spaces) + `,"items":` + json.encode(things(listed)) + "}}"
-}
 
 fn camera_and_china() -> List<Item> {
   [
@@ -24,7 +18,7 @@ fn camera_and_china() -> List<Item> {
 
 test "a backup that was edited by hand hides neither a broken set nor a stranded lens" {
   tab = open_tab("/")
-  open_backup(tab, file_of(camera_and_china()))
+  open_backup(tab, handwritten(camera_and_china()))
   expect tab.texts(css(".broken-set :is(h1, small)")) == ["China", "1 kept", "1 to sell"]
   tab.click("Split it anyway")
   expect tab.texts(css("h1")) == ["Lens"]
@@ -46,11 +40,6 @@ table Spelling | text: Str {
 
 data Sketch { kept: Few, sold: Few, boxed: Few, serves: [Name?; 3], set: Spelling? }
 
-fn backup_from(tab: BrowserTab) -> Text {
-  for target in ["More", "Download a backup"] { tab.click(target) }
-  (tab.downloads().last() else panic("nothing was downloaded")).text()
-}
-
 test "a backup or a saved move opens as if each thing in it had been entered in the form" (
   sketches: [Sketch; 4],
   is_backup: Bool,
@@ -69,22 +58,21 @@ test "a backup or a saved move opens as if each thing in it had been entered in 
 
   tab = open_tab("/")
   if is_backup {
-    open_backup(tab, file_of(listed))
+    open_backup(tab, handwritten(listed))
   } else {
-    tab.store(:unsent, "move", file_of(listed))
+    tab.store(:unsent, "move", handwritten(listed))
   }
 
-  opened = backup_from(tab)
+  opened = download_backup(tab)
 
   // Each is entered twice, so that it can serve one that's listed after it.
-  expect opened
-    == `{"plan":` + json.encode(plan_of(listed + listed).written()) + `,"is_example":false}`
+  expect opened == saved_text(plan_of(listed + listed))
 }
 
 test "the answers in a hand-edited file stand, under either spelling of the set" {
   answers = `"kept_anyway":["Lens"],"split_anyway":["` + each("China", "china") + `"],"spaces"`
   tab = open_tab("/")
-  open_backup(tab, file_of(camera_and_china()).replace(`"spaces"`, answers))
+  open_backup(tab, handwritten(camera_and_china()).replace(`"spaces"`, answers))
   expect tab.texts(css("h1")) == ["One more round"]
 }
 
@@ -95,7 +83,7 @@ fn open_file(text: Str) -> BrowserTab {
 }
 
 fn grandmas_china() -> Text {
-  file_of([
+  handwritten([
     thing("Cups", owned: 4, shares: Shares { kept: 4 }, set: "Grandma's china"),
     thing("Pot", shares: Shares { sold: 1 }, set: "Grandma’s china"),
   ])
@@ -113,7 +101,7 @@ test "a split that was accepted with either apostrophe stands" {
 
 test "things whose set name is blank are in no set" {
   blank = each("", "  ", "\u{200b}")
-  tab = open_file(file_of([
+  tab = open_file(handwritten([
     thing("Plates", owned: 4, shares: Shares { kept: 4 }, set: blank),
     thing("Skis", shares: Shares { sold: 1 }, set: blank),
   ]))
@@ -131,7 +119,7 @@ test "a blank name is read as Unnamed, and a camera that's served twice counts o
     thing("Lens", serves: ["Camera", "Camera"]),
     thing("  "),
   ]
-  tab = open_file(file_of(listed, spaces: [room("  ", :shelves, 10)]))
+  tab = open_file(handwritten(listed, spaces: [room("  ", :shelves, 10)]))
   expect tab.has_text(css(".suggestion"), "You're parting with everything it serves: Camera.")
   tab.click("Belongings")
   expect tab.texts(css("tbody strong")) == ["Camera", "Lens", "Unnamed"]
@@ -141,14 +129,14 @@ test "a blank name is read as Unnamed, and a camera that's served twice counts o
 
 test "saving a form unchanged leaves nothing to undo, even in a move that had to be tidied" {
   tab = open_tab("/?step=storage")
-  tab.store(:unsent, "move", file_of([], spaces: [room("  ", :shelves, 10)]))
+  tab.store(:unsent, "move", handwritten([], spaces: [room("  ", :shelves, 10)]))
   for target in ["Edit Unnamed", "Save"] { tab.click(target) }
   expect not tab.is_visible(css("dialog")) and tab.is_disabled("Undo")
 }
 
 fn towels_file(pins: [(Str, Size)]) -> Text {
   shares = Shares { kept: 5, given: 5 }
-  file_of(
+  handwritten(
     [thing("Towels", kind: :drawers, liters: 5, owned: 10, shares: shares, pins: pinned(pins))],
     spaces: [room("Dresser", :drawers, 50), room("Chest", :utility, 50)],
   )
@@ -156,7 +144,7 @@ fn towels_file(pins: [(Str, Size)]) -> Text {
 
 test "pins to an unlisted space are dropped, and then the excess comes off the last space" {
   text = towels_file([("Shed", 2), ("Chest", each(4, 10_000)), ("Dresser", 3)])
-  opened = backup_from(open_file(text))
+  opened = download_backup(open_file(text))
   expect opened.contains(`"pins":{"Dresser":3,"Chest":2}`)
   expect opened.contains(`"shares":{"kept":5,"sold":0,"given":5,"boxed":0}`)
 }
@@ -171,6 +159,6 @@ test "a move that was saved before there were pins opens with none" {
   older = towels_file([]).replace(`,"pins":{}`, "")
   tab = open_tab("/")
   tab.store(:unsent, "move", older)
-  expect not older.contains("pins") and backup_from(tab).contains(`"pins":{}`)
+  expect not older.contains("pins") and download_backup(tab).contains(`"pins":{}`)
   expect tab.texts(css(".cabinet[data-kind=drawers] strong")) == ["50%"]
 }

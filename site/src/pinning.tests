@@ -5,7 +5,7 @@ import ./rules/items { Item }
 import ./rules/samples { pinned, plan_of, room, thing }
 import ./rules/spaces { Space }
 import ./rules/tally { Shares }
-import ./visits { open_backup, open_with, storage_shown, unpacking_shown }
+import ./visits { download_backup, open_backup, open_with, storage_shown, unpacking_shown }
 
 with test_tabs
 
@@ -175,11 +175,9 @@ test "four pins make the example fit, and outlast a reload and a backup" {
   tab.reload()
   expect_the_example_to_fit(tab)
 
-  for target in ["More", "Download a backup", "More", "Start afresh", "Replace", "Storage"] {
-    tab.click(target)
-  }
-
+  backup = download_backup(tab)
+  for target in ["More", "Start afresh", "Replace", "Storage"] { tab.click(target) }
   expect headline(tab) == ["An empty home"]
-  open_backup(tab, tab.downloads()[0].text())
+  open_backup(tab, backup)
   expect_the_example_to_fit(tab)
 }

@@ -1,12 +1,11 @@
 // Nothing that's done in one tab is lost by way of another.
-import json { Json }
 import test_tabs { BrowserTab, css, open_tab, role }
 import ./rules/items { Item }
-import ./rules/plan { Plan, Written }
+import ./rules/plan { Plan }
 import ./rules/samples { pinned, plan_of, room, thing }
 import ./rules/spaces { Space }
 import ./rules/tally { Shares }
-import ./visits { open_with, show, storage_shown }
+import ./visits { open_with, saved_plan, show, storage_shown }
 
 with test_tabs
 
@@ -37,9 +36,6 @@ fn enter(tab: BrowserTab, entry: Entry) {
   }
 }
 
-data Saved { plan: Written }
-Saved is Json
-
 // One entry, which is each in turn, waits in an open form while another tab saves all the rest.
 fn entered_in_two_tabs(plan: Plan, address: Str, button: Str, entries: [Entry]) -> Plan {
   own = entries[each(0..entries.size)]
@@ -59,7 +55,7 @@ fn entered_in_two_tabs(plan: Plan, address: Str, button: Str, entries: [Entry]) 
   here.click("Save")
   expect here.has_text(css("dialog"), "this has changed since you opened it")
   here.click("Save")
-  json.decode<Saved>(here.stored(:unsent, "move") else "").plan.tidied()
+  saved_plan(here)
 }
 
 test "two tabs that correct different parts of a belonging both have their way" {
@@ -206,8 +202,7 @@ test "a number for a space that another tab has removed is asked about, and neve
   here.type("Pinned to Top", "2")
   show(here, plan_of([books], cupboards[1..]))
   for target in ["Save", each("Keep mine", "Use theirs"), "Save"] { here.click(target) }
-  saved = json.decode<Saved>(here.stored(:unsent, "move") else "")
-  expect saved.plan.tidied().items.get("Books")?.pins == pinned([("Top", 2)])
+  expect saved_plan(here).items.get("Books")?.pins == pinned([("Top", 2)])
 }
 
 test "a form for pins closes if another tab removes its item" {

@@ -1,7 +1,7 @@
 // Helpers for the page tests.
-import json
 import test_tabs { BrowserTab, css, open_tab }
 import ./rules/plan { Plan }
+import ./rules/samples { plan_in, saved_text }
 
 // Opens the page as someone who has already saved this plan.
 pub fn open_with(plan: Plan, address: Str = "/") -> BrowserTab {
@@ -13,7 +13,16 @@ pub fn open_with(plan: Plan, address: Str = "/") -> BrowserTab {
 
 // Replaces the saved plan, as another tab would.
 pub fn show(tab: BrowserTab, plan: Plan, is_heard: Bool = true) {
-  tab.store(:unsent, "move", "\{\"plan\":{json.encode(plan.written())}}", is_heard: is_heard)
+  tab.store(:unsent, "move", saved_text(plan), is_heard: is_heard)
+}
+
+pub fn saved_plan(tab: BrowserTab) -> Plan {
+  plan_in(tab.stored(:unsent, "move") else "") else panic("no move is saved that can be read")
+}
+
+pub fn download_backup(tab: BrowserTab) -> Text {
+  for target in ["More", "Download a backup"] { tab.click(target) }
+  (tab.downloads().last() else panic("nothing was downloaded")).text()
 }
 
 pub fn open_backup(tab: BrowserTab, text: Str) {

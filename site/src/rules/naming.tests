@@ -1,7 +1,5 @@
 // Two pieces are in one set just if a reader would take their sets' names for the same.
-import json
-import ./plan { Written }
-import ./samples { plan_of, thing, things }
+import ./samples { handwritten, plan_in, plan_of, thing }
 import ./sets
 
 // A reader can tell each of these from the others, or the page doesn't say that they match.
@@ -57,8 +55,8 @@ test "however two names are typed, they make one set just if they read the same"
   if slip is some((at, mark)) { others[at] = mark }
   (one, other) = (typed(marks, first), typed(others, second))
   pieces = [thing("Cups", set: one), thing("Pot", set: other)]
-  file = `{"spaces":[],"items":` + json.encode(things(pieces)) + "}"
-  for plan in [plan_of(pieces), json.decode<Written>(file).tidied()] {
+  opened = plan_in(handwritten(pieces)) else panic("the file was refused")
+  for plan in [plan_of(pieces), opened] {
     expect sets.names(plan.items)
       == if as_read(marks) == as_read(others) { [one] } else { [one, other] }
   }

@@ -1,5 +1,4 @@
-import json
-import ./plan { Written }
+import ./histories { Step, plan_after }
 import ./samples { pinned, plan_of, room, thing }
 import ./tally { Shares, Verdict }
 
@@ -107,68 +106,18 @@ test "the rest of a set follows its first piece" {
   expect order(plan) == ["Cups", "Vase"]
 }
 
-// There are few names, so that things often serve each other, even in a circle.
-type Name = a | b | c | d
-type Few = Int where 1 <= it <= 3
-
-type Step =
-  | put(name: Name, owned: Few, serves: List<Name>, is_in_set: Bool)
-  | remove(Name)
-  | divide(Name, Verdict, Few)
-  | answer(Verdict)
-  | reunite(Verdict)
-  | pin(Name, Few)
-  | unbox
-  | reconsider
-
-fn apply(edit plan: Plan, step: Step) {
-  match step {
-    :put(id, owned, serves, is_in_set) => plan.put_item(
-      thing(
-        id.name,
-        owned: owned,
-        serves: serves.map(other => "{other.name}"),
-        set: if is_in_set { "Set" } else { none },
-      )
-    )
-    :remove(id) => plan.remove_item(id.name)
-    :divide(id, verdict, count) => {
-      var shares = Shares {}
-      shares.set(verdict, count)
-      _ = plan.divide(id.name, shares)
-    }
-    :answer(verdict) => if entries(plan).first() is some(entry) {
-      plan.decide(entry.item.id, verdict)
-    }
-    :reunite(verdict) => plan.reunite("Set", verdict)
-    :pin(id, count) => {
-      plan.put_space(room("Pantry", :kitchen, 2))
-      _ = plan.pin(id.name, pinned([("Pantry", count)]))
-    }
-    :unbox => plan.unbox()
-    :reconsider => plan.reconsider(:shelves)
-  }
-}
-
 test "whatever came before, the queue ends having asked about each thing at most twice" (
   steps: List<Step>,
   answers: [Verdict; 8],
 ) {
-  var plan = plan_of(Name.all.map(id => thing(id.name)))
-  for step in steps { apply(edit plan, step) }
-
+  var plan = plan_after(steps)
   var asked = List<Text>()
   for verdict in answers {
-    asked.push(order(plan).first() else break)
-    apply(edit plan, :answer(verdict))
+    next = entries(plan).first() else break
+    asked.push(next.item.name)
+    plan.decide(next.item.id, verdict)
   }
 
   expect order(plan).is_empty() and plan.items.all((_, item) => item.tally.waiting == 0)
   expect asked.all(name => asked.count(other => other == name) <= 2)
-}
-
-test "reading back a move that the page saved changes nothing" (steps: List<Step>) {
-  var plan = plan_of(Name.all.map(id => thing(id.name)))
-  for step in steps { apply(edit plan, step) }
-  expect json.decode<Written>(json.encode(plan.written())).tidied() == plan
 }

@@ -1,7 +1,6 @@
-import json
 import test_tabs { BrowserTab, css, open_tab, role }
-import ../rules/samples { plan_of, room, thing }
-import ../visits { open_backup, open_with }
+import ../rules/samples { plan_of, room, saved_text, thing }
+import ../visits { download_backup, open_backup, open_with }
 
 with test_tabs
 
@@ -41,9 +40,7 @@ test "the menu asks before it replaces even one belonging or one space" {
   expect tab.stored(:unsent, "move") == saved
 }
 
-fn lamp_backup() -> Text {
-  `{"plan":` + json.encode(plan_of([thing("Lamp")]).written()) + "}"
-}
+fn lamp_backup() -> Text { saved_text(plan_of([thing("Lamp")])) }
 
 fn listed(tab: BrowserTab) -> List<Text> { tab.texts(css("tbody strong")) }
 
@@ -88,17 +85,12 @@ test "a file that isn't a backup is refused without a question, until a good one
 test "a backup opens in another browser, unless its quantities don't add up" {
   laptop = open_tab("/")
   laptop.click("Sell")
-  laptop.click("More")
-  laptop.click("Download a backup")
-  backup = laptop.downloads()[0].text()
+  backup = download_backup(laptop)
 
   phone = open_tab("/", browser: "phone")
-  phone.add_file("bad.json", "application/json", backup.replace(`"sold":1`, `"sold":2`).bytes)
-  phone.add_file("good.json", "application/json", backup.bytes)
-  phone.click("More")
-  phone.click("Open a backup")
-  phone.type("Choose a file", "bad.json")
+  open_backup(phone, backup.replace(`"sold":1`, `"sold":2`))
   expect phone.has_text(css("dialog .alert"), "nothing has changed")
+  phone.add_file("good.json", "application/json", backup.bytes)
   phone.type("Choose a file", "good.json")
   expect phone.texts(css("h1")) == ["Camera lenses"]
 }

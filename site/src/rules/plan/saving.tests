@@ -1,7 +1,35 @@
-import ../samples { plan_of, room }
+import ../histories { Step, plan_after }
+import ../samples { pinned, plan_in, plan_of, room, saved_text, thing }
+
+// People have moves like this in their browsers and backups, so don't change it to suit the code.
+const saved_in_2027 = `{"plan":{"items":{`
+  + `"Camera":{"id":"Camera","name":"Camera","kind":"shelves","liters":1,"last_use":"this_year",`
+  + `"tally":{"owned":1,"shares":{"kept":0,"sold":1,"given":0,"boxed":0},"waiting":0},`
+  + `"serves":[],"set":"Kit","pins":{}},`
+  + `"Lens":{"id":"Lens","name":"Lens","kind":"shelves","liters":2,"last_use":"this_year",`
+  + `"tally":{"owned":3,"shares":{"kept":3,"sold":0,"given":0,"boxed":0},"waiting":0},`
+  + `"serves":["Camera"],"set":"Kit","pins":{"Shelf":2}}},`
+  + `"spaces":[{"id":"Shelf","name":"Shelf","kind":"shelves",`
+  + `"width":9,"depth":25,"height":40,"unit":"centimeters"}],`
+  + `"last_decided":["Lens"],"kept_anyway":["Lens"],"split_anyway":["Kit"]},"is_example":false}`
+
+test "a move is written and read in the layout that people already have" {
+  pins = pinned([("Shelf", 2)])
+  lens = thing("Lens", liters: 2, owned: 3, serves: ["Camera"], set: "Kit", pins: pins)
+  var plan = plan_of([thing("Camera", set: "Kit"), lens], [room("Shelf", :shelves, 9)])
+  plan.decide("Camera", :sell)
+  plan.decide("Lens", :keep)
+  plan.accept_split("Kit")
+  expect saved_text(plan) == saved_in_2027 and plan_in(saved_in_2027) == plan
+}
+
+test "reading back a move that the page saved changes nothing" (steps: List<Step>) {
+  plan = plan_after(steps)
+  expect plan_in(saved_text(plan)) == plan
+}
 
 test "a saved plan with two spaces of one id is refused" {
-  saved = json.encode(plan_of([], [room("A", :closet, 1), room("B", :closet, 2)]).written())
-  expect json.try_decode<Written>(saved) is not none
-  expect json.try_decode<Written>(saved.replace(`"B"`, `"A"`)) is none
+  saved = saved_text(plan_of([], [room("A", :closet, 1), room("B", :closet, 2)]))
+  expect plan_in(saved) is not none
+  expect plan_in(saved.replace(`"B"`, `"A"`)) is none
 }
