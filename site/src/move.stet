@@ -1,5 +1,4 @@
 // The move that's being planned. It's saved in the browser, and every change goes through here.
-import json { Json }
 import storage
 import uuid
 import extra/undo { History }
@@ -10,18 +9,13 @@ import ./rules/fit
 import ./rules/items { Item }
 import ./rules/packing
 import ./rules/pins { Pins }
-import ./rules/plan { Plan, Written }
+import ./rules/plan { Plan, Saved }
 import ./rules/queue
 import ./rules/spaces { Kind, Space }
 import ./rules/tally { Parting, Shares, Verdict }
 import ./wording
 
-pub data Saved { plan: Written, is_example: Bool = false }
-Saved is Json
-
-fn Saved.tidied(self) -> Saved { Saved { ..self, plan: @plan.tidied().written() } }
-
-fn example_move() -> Saved { Saved { plan: example.plan().written(), is_example: true } }
+fn example_move() -> Saved { Saved(example.plan(), is_example: true) }
 
 pub const storage_key = "move"
 
@@ -33,7 +27,7 @@ var history = History<Saved>.new(max_steps: 100)
 // A sentence about the latest change. It's empty once that has been undone.
 pub var news = ""
 
-pub live plan = @store.value.plan.tidied()
+pub live plan = @store.value.plan()
 pub live is_example = @store.value.is_example
 pub live gauges = Kind.all.map(kind => fit.gauge(@plan.items, @plan.spaces, kind))
 pub live outlook = @plan.outlook()
@@ -69,14 +63,7 @@ fn take_step(description: Str, make_change: pure fn(edit Saved)) {
 }
 
 fn change(description: Str, make_change: pure fn(edit Plan)) {
-  take_step(description, saved => {
-    before = saved.plan.tidied()
-    var after = copy before
-    make_change(edit after)
-
-    // Tidying a move that was edited by hand isn't by itself a step for Undo.
-    if after != before { saved.plan = after.written() }
-  })
+  take_step(description, saved => saved.change(make_change))
 }
 
 pub fn new_id() -> Text { "{uuid.v4(Random.bytes(16))}" }
@@ -136,17 +123,13 @@ pub fn reconsider(kind: Kind) {
 // Whether replacing the move would lose anything that someone has entered.
 pub fn has_work() -> Bool { @plan != Plan() and @plan != example.plan() }
 
-pub fn start_afresh() {
-  take_step("Started afresh.", saved => saved = Saved { plan: Plan().written() })
-}
+pub fn start_afresh() { take_step("Started afresh.", saved => saved = Saved(Plan())) }
 
 pub fn load_example() {
   take_step("Loaded the example.", saved => saved = example_move())
 }
 
-pub fn backup() -> Text { json.encode(@store.value.tidied()) }
-
-pub fn read_backup(text: Str) -> Saved? { json.try_decode<Saved>(text)?.tidied() }
+pub fn backup() -> Text { @store.value.backup() }
 
 pub fn restore(restored: Saved) {
   take_step("Opened the backup.", saved => saved = copy restored)

@@ -1,8 +1,8 @@
 // Short ways for tests to make belongings and storage. A thing's id is its name.
-import json { Json }
+import json
 import ./items { Item, Items, LastUse, Liters }
 import ./pins { Pins }
-import ./plan { Plan, Written }
+import ./plan { Plan, Saved }
 import ./spaces { Kind, Length, Space }
 import ./tally { Quantity, Shares, Tally }
 
@@ -39,11 +39,8 @@ pub fn plan_of(items: [Item], spaces: [Space] = []) -> Plan {
   plan
 }
 
-data Saved { plan: Written, is_example: Bool = false }
-Saved is Json
-
 // The text that the page saves for this plan, in the browser or in a backup.
-pub fn saved_text(plan: Plan) -> Text { json.encode(Saved { plan: plan.written() }) }
+pub fn saved_text(plan: Plan) -> Text { json.encode(Saved(plan)) }
 
 // A move that was written by hand. It has no optional parts, and may have what no Plan can.
 pub fn handwritten(listed: [Item], spaces: List<Space> = []) -> Text {
@@ -51,4 +48,4 @@ pub fn handwritten(listed: [Item], spaces: List<Space> = []) -> Text {
 }
 
 // It's none if the page would refuse this text.
-pub fn plan_in(text: Str) -> Plan? { json.try_decode<Saved>(text)?.plan.tidied() }
+pub fn plan_in(text: Str) -> Plan? { json.try_decode<Saved>(text)?.plan() }

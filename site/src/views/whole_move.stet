@@ -6,6 +6,7 @@ import uploads
 import widgets/dialog
 import widgets/menus
 import ../move
+import ../rules/plan { Saved }
 import ../steps { Step }
 import ../unreadable
 
@@ -87,7 +88,7 @@ view OpenDialog(on.close) {
     skip if running
 
     text = await Files.read_text(file)
-    found = move.read_backup(text else "")
+    found = Saved.from_backup(text else "")
     @is_refused = found is none
     restored = found else return
     if not await may_replace() { return }

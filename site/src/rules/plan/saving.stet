@@ -1,8 +1,8 @@
-// How a move is saved, and read back.
+// How a move is saved, in the browser or in a backup, and how it's read back.
 part of plan
 
 // A plan as a file has it. If that was edited by hand, it may have names and pins that no Plan can.
-pub type Written {
+type Written {
   items: Items,
   spaces: List<Space>,
   last_decided: List<Text> = [],
@@ -14,7 +14,7 @@ pub type Written {
 
 pub Written is Json
 
-pub fn Plan.written(self) -> Written {
+fn Plan.written(self) -> Written {
   Written {
     items: @items,
     spaces: @spaces,
@@ -23,6 +23,33 @@ pub fn Plan.written(self) -> Written {
     split_anyway: @split_anyway,
   }
 }
+
+// A whole move. It holds a Written and not a Plan, and so has to be tidied each time that it's
+// read. The other way is for the JSON reader to do the tidying. But Stet then takes any change in
+// how old text is tidied, such as reading a blank name as "Unnamed", for giving up what people have
+// saved.
+pub type Saved { written: Written, pub readonly is_example: Bool = false }
+pub Saved is Json { written as "plan" }
+
+pub fn Saved.new(plan: Plan, is_example: Bool = false) -> Saved {
+  Saved { written: plan.written(), is_example }
+}
+
+pub fn Saved.plan(self) -> Plan { @written.tidied() }
+
+// Tidying a move that was edited by hand isn't by itself a change, so it's no step for Undo.
+pub fn Saved.change(edit self, make_change: pure fn(edit Plan)) {
+  before = @plan()
+  var after = copy before
+  make_change(edit after)
+  if after != before { @written = after.written() }
+}
+
+fn Saved.tidied(self) -> Saved { Saved(@plan(), is_example: @is_example) }
+
+pub fn Saved.backup(self) -> Text { json.encode(@tidied()) }
+
+pub fn Saved.from_backup(text: Str) -> Saved? { json.try_decode<Saved>(text)?.tidied() }
 
 spec fn set_key(item: Item) -> Text? {
   if item.set is some(name) and not naming.is_blank(name) { naming.key(name) } else { none }
@@ -38,7 +65,7 @@ spec fn is_read_as(before: Item, after: Item, items: Items, spaces: [Space]) -> 
 
 // Reads a plan that may have been edited by hand as `put_item` would have saved it. A blank name,
 // which that refuses, becomes "Unnamed". A Plan has no format, so no reader can skip this.
-pub fn Written.tidied(self) -> Plan {
+fn Written.tidied(self) -> Plan {
   claim result.items.keys() == @items.keys()
   claim result.spaces.size == @spaces.size and every at, before in @spaces {
     result.spaces[at] == Space { ..before, name: naming.or_unnamed(before.name) }
