@@ -1,5 +1,6 @@
 // Everything that someone has listed and decided, and the rules that every change to it keeps. The
 // changes themselves are in the parts.
+import format
 import json { Json }
 import ./accessories
 import ./fit { Outlook }
@@ -18,11 +19,7 @@ part plan/answers, plan/corrections, plan/forecasts, plan/saving, plan/verdicts
 pub type Plan {
   pub readonly items: Items,
   pub readonly spaces: List<Space>,
-  // The ids of the items that had the latest verdict, whose accessories come up first.
-  pub readonly last_decided: List<Text> = [],
-  // These are the stranded accessories and broken sets that their owner has seen and accepted.
-  kept_anyway: List<Text> = [],
-  split_anyway: List<Text> = [],
+  pub readonly answers: Answers = Answers {},
 }
   claim every id, item in @items { item.id == id }
   claim have_own_ids(@spaces)
@@ -43,7 +40,7 @@ pub type Plan {
   claim every method { takes_keeping_as_an_answer(old self, self) }
   // A camera's lenses stay at the head of the queue until another verdict is given.
   claim every method except [decide, decide_together, divide, record, reunite] {
-    @last_decided == old @last_decided
+    @answers.last_decided == old @answers.last_decided
   }
 
 // A pin stays as it is until its space is removed, or too few are staying.
@@ -92,7 +89,7 @@ pub spec fn takes_keeping_as_an_answer(was: Plan, now: Plan) -> Bool {
 }
 
 spec fn is_brought_up(plan: Plan, name: Str) -> Bool {
-  sets.has_parted_pieces(plan.items, name) and not plan.split_anyway.has(name)
+  sets.has_parted_pieces(plan.items, name) and not plan.answers.split_anyway.has(name)
 }
 
 spec fn is_newly_broken(was: Plan, now: Plan, name: Str) -> Bool {

@@ -22,11 +22,11 @@ fn needs_verdict(plan: Plan, item: Item) -> Bool {
 }
 
 fn serves_latest(plan: Plan, item: Item) -> Bool {
-  claim result == any id in plan.last_decided {
+  claim result == any id in plan.answers.last_decided {
     accessories.none_is_left(plan.items, id) and item.serves.has(id)
   }
 
-  item.serves.any(id => plan.last_decided.has(id) and accessories.is_going(plan.items, id))
+  item.serves.any(id => plan.answers.last_decided.has(id) and accessories.is_going(plan.items, id))
 }
 
 fn reason_for(plan: Plan, item: Item) -> Reason {

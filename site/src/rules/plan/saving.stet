@@ -1,27 +1,16 @@
 // How a move is saved, in the browser or in a backup, and how it's read back.
 part of plan
 
-// A plan as a file has it. If that was edited by hand, it may have names and pins that no Plan can.
-type Written {
-  items: Items,
-  spaces: List<Space>,
-  last_decided: List<Text> = [],
-  kept_anyway: List<Text> = [],
-  split_anyway: List<Text> = [],
-}
+// A plan as a file has it. If that was edited by hand, its items and spaces may have names and pins
+// that no Plan can. The fields of `answers` stand beside the other two in the file.
+type Written { items: Items, spaces: List<Space>, answers: format.Flat<Answers> }
   claim every id, item in @items { item.id == id }
   claim have_own_ids(@spaces)
 
 pub Written is Json
 
 fn Plan.written(self) -> Written {
-  Written {
-    items: @items,
-    spaces: @spaces,
-    last_decided: @last_decided,
-    kept_anyway: @kept_anyway,
-    split_anyway: @split_anyway,
-  }
+  Written { items: @items, spaces: @spaces, answers: format.Flat(@answers) }
 }
 
 // A whole move. It holds a Written and not a Plan, and so has to be tidied each time that it's
@@ -71,7 +60,7 @@ fn Written.tidied(self) -> Plan {
     result.spaces[at] == Space { ..before, name: naming.or_unnamed(before.name) }
   }
 
-  claim result.last_decided == @last_decided and result.kept_anyway == @kept_anyway
+  claim result.answers == Answers { ..@answers.value, split_anyway: result.answers.split_anyway }
 
   // No quantity or verdict changes, and a thing serves just the other listed things that it named.
   claim every id, before in @items {
@@ -89,7 +78,7 @@ fn Written.tidied(self) -> Plan {
 
   spaces = @spaces.map(space => Space { ..space, name: naming.or_unnamed(space.name) })
   spellings = sets.first_spellings(@items)
-  var items = copy @items, split_anyway = copy @split_anyway
+  var items = copy @items, split_anyway = copy @answers.value.split_anyway
   for _, edit item in items {
     invariant every other, before in @items {
       items.get(other) is some(after)
@@ -114,5 +103,5 @@ fn Written.tidied(self) -> Plan {
     if split_anyway.has(name) and not split_anyway.has(spelling) { split_anyway.push(spelling) }
   }
 
-  Plan { items, spaces, last_decided: @last_decided, kept_anyway: @kept_anyway, split_anyway }
+  Plan { items, spaces, answers: Answers { ..@answers.value, split_anyway } }
 }

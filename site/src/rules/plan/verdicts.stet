@@ -25,7 +25,7 @@ fn Plan.record(
     }
   }
 
-  claim @last_decided == decided and @items.keys() == (old @items).keys()
+  claim @answers.last_decided == decided and @items.keys() == (old @items).keys()
   claim every id, before in old @items {
     @items.get(id) is some(after)
       and if decided.has(id) {
@@ -51,14 +51,16 @@ fn Plan.record(
     item.trim_pins(@spaces)
   }
 
-  @last_decided = decided
+  @answers.last_decided = decided
   if is_answer {
-    @kept_anyway += decided.filter(id => @items.get(id) is some(item) and @needs_second_look(item))
+    @answers.kept_anyway += decided.filter(
+      id => @items.get(id) is some(item) and @needs_second_look(item)
+    )
   }
 }
 
 pub fn Plan.decide(edit self, id: Str, verdict: Verdict) {
-  claim if (old @items).has(id) { @last_decided == [id] } else { identical(self, old self) }
+  claim if (old @items).has(id) { @answers.last_decided == [id] } else { identical(self, old self) }
 
   // All that were in question get the chosen verdict, and the rest keep the ones that they had.
   claim if (old @items).get(id) is some(before) {
@@ -116,7 +118,7 @@ spec fn has_all_gone(before: Tally, after: Tally, verdict: Parting) -> Bool {
 // added one.
 pub fn Plan.decide_together(edit self, id: Str, along: [Text], verdict: Parting) {
   claim if (old @items).has(id) {
-    @last_decided == [Text(id)] + along
+    @answers.last_decided == [Text(id)] + along
   } else {
     identical(self, old self)
   }
@@ -173,7 +175,7 @@ pub fn Plan.divide(edit self, id: Str, shares: Shares) -> Bool {
   claim result == ((old @items).get(id) is some(item) and shares.total() <= item.tally.owned)
   claim result or identical(self, old self)
   claim if result {
-    @items.get(id)?.tally.shares == shares and @last_decided == [id]
+    @items.get(id)?.tally.shares == shares and @answers.last_decided == [id]
   }
 
   claim every other, before in old @items { other == id or @items.get(other) == before }
@@ -196,7 +198,7 @@ pub fn Plan.reunite(edit self, name: Str, verdict: Verdict) {
     }
   }
 
-  claim every id, item in @items { @last_decided.has(id) == (item.set == name) }
+  claim every id, item in @items { @answers.last_decided.has(id) == (item.set == name) }
 
   // It settles each piece, and brings back any other accessory that it strands.
   claim every id, item in @items {
