@@ -53,34 +53,6 @@ pub spec fn has_sound_names(item: Item) -> Bool {
     and every id: Text { item.serves.count_of(id) <= 1 }
 }
 
-// It serves each other listed item that it named just once, in the order of their first mentions.
-pub spec fn serves_what_it_named(before: Item, serves: [Text], items: Items) -> Bool {
-  every id: Text {
-    serves.count_of(id)
-      == (if before.serves.has(id) and id != before.id and items.has(id) { 1 } else { 0 })
-  }
-    and every later in 0..serves.size {
-      every earlier in 0..later {
-        (before.serves.find(serves[earlier]) else 0) < (before.serves.find(serves[later]) else 0)
-      }
-    }
-}
-
-// A blank set name means no set, and an item can serve only the others that are listed, once each.
-pub fn Item.tidy_ties(edit self, items: Items) {
-  claim identical(self, Item { ..old self, serves: @serves, set: @set })
-  claim serves_what_it_named(old self, @serves, items)
-  claim @set == (if old @set is some(name) and naming.is_blank(name) { none } else { old @set })
-
-  var serves = List<Text>()
-  for id in @serves {
-    if id != @id and items.has(id) { serves.push_unique(id) }
-  }
-
-  @serves = serves
-  if @set is some(name) and naming.is_blank(name) { @set = none }
-}
-
 // A pinned thing counts in its space's kind instead of its own.
 pub spec fn number_counted(item: Item, spaces: [Space], kind: Kind) -> Int {
   let_go = item.tally.shares.sold + item.tally.shares.given

@@ -22,6 +22,12 @@ pub fn or_unnamed(name: Str) -> Text {
   if is_blank(name) { "Unnamed" } else { name }
 }
 
+pub fn unless_blank(name: Str) -> Text? {
+  claim if is_blank(name) { result is none } else { result == name }
+
+  if is_blank(name) { none } else { name }
+}
+
 // Two names have the same key if they differ only in case, spacing, characters that don't show, or
 // the curl of their apostrophes and quotation marks.
 pub fn key(name: Str) -> Text {

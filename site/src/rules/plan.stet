@@ -4,9 +4,7 @@ import format
 import json { Json }
 import ./accessories
 import ./fit { Outlook }
-import ./items {
-  Item, Items, has_sound_names, has_sound_pins, number_counted, serves_what_it_named,
-}
+import ./items { Item, Items, has_sound_names, has_sound_pins, number_counted }
 import ./naming
 import ./packing { Placing }
 import ./pins { Pins }

@@ -1,6 +1,5 @@
 // Notices when the pieces of a set are being sent to different places.
 import ./items { Item, Items }
-import ./naming
 import ./tally { Shares, Tally }
 
 // The name of each set, in the order that they were first listed.
@@ -15,28 +14,6 @@ pub fn names(items: Items) -> List<Text> {
   }
 
   found
-}
-
-// How each set's first listed piece spells its name, under that name's key.
-pub fn first_spellings(items: Items) -> Map<Text, Text> {
-  claim every key, name in result {
-    naming.key(name) returns _ and key == naming.key(name) and not naming.is_blank(name)
-  }
-
-  claim every _, item in items {
-    if item.set is some(name) and not naming.is_blank(name) {
-      naming.key(name) returns _ and result.has(naming.key(name))
-    }
-  }
-
-  var spellings = Map<Text, Text>()
-  for _, item in items {
-    if item.set is some(name) and not naming.is_blank(name) {
-      _ = spellings.get_or_insert(naming.key(name), name)
-    }
-  }
-
-  spellings
 }
 
 pub fn pieces(items: Items, name: Str) -> List<Item> {

@@ -9,6 +9,7 @@ import widgets/combobox { Combobox, MultiSelect, Option }
 import ../catalog { Common }
 import ../move
 import ../rules/items { Item, LastUse, Liters }
+import ../rules/naming
 import ../rules/sets
 import ../rules/spaces { Kind }
 import ../rules/tally { Quantity, Tally }
@@ -54,7 +55,7 @@ fn Details.item(self, id: Str) -> Item {
     last_use: @last_use,
     tally: Tally(@owned),
     serves: @serves,
-    set: unicode.trim(@set_name),
+    set: naming.unless_blank(unicode.trim(@set_name)),
   }
 }
 

@@ -62,21 +62,10 @@ pub fn Plan.put_item(edit self, take item: Item) {
     item.pins = listed.pins
   }
 
-  item.tidy_ties(@items)
-  item.set = item.set.map(name => @set_spelling(name, item.id))
-  item.trim_pins(@spaces)
+  // Its own old spelling is left out, so that a set's only piece can correct that.
+  spellings = if item.set is none { Spellings() } else { first_spellings(@items, except: item.id) }
+  tidy_item(edit item, @items, @spaces, spellings)
   @items[item.id] = item
-}
-
-// "good china" joins the set that another item has as "Good China".
-fn Plan.set_spelling(self, name: Str, own_id: Str) -> Text {
-  for id, item in @items {
-    if id != own_id and item.set is some(other) and naming.key(other) == naming.key(name) {
-      return other
-    }
-  }
-
-  name
 }
 
 spec fn only_stops_serving(before: Item, after: Item, id: Str) -> Bool {

@@ -32,3 +32,11 @@ test "a set's name is matched whatever its case" {
   plan = plan_of([thing("Cups", set: "Good China"), thing("Teapot", set: "good china")])
   expect sets.names(plan.items) == ["Good China"]
 }
+
+test "a set's spelling can be corrected only while it has one piece" {
+  var plan = plan_of([thing("Cups", set: "good china")])
+  plan.put_item(thing("Cups", set: "Good China"))
+  plan.put_item(thing("Teapot", set: "Good China"))
+  plan.put_item(thing("Cups", set: "GOOD CHINA"))
+  expect sets.names(plan.items) == ["Good China"]
+}
