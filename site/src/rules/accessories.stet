@@ -13,7 +13,8 @@ pub spec fn none_is_left(items: Items, id: Str) -> Bool {
     and item.tally.shares.sold + item.tally.shares.given == item.tally.owned
 }
 
-// The page suggests letting an accessory go just when this is true.
+// Some of the accessory is staying, though all that it serves is going. The page then suggests
+// letting it go, as it also does of those that `going_along` finds.
 pub fn is_stranded(items: Items, accessory: Item) -> Bool {
   spec is_orphan = accessory.serves.size > 0
     and every id in accessory.serves { none_is_left(items, id) }

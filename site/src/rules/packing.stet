@@ -233,6 +233,8 @@ pub fn is_short(placings: [Placing], spaces: [Space], kind: Kind) -> Bool {
 
   for placing in placings {
     if placing.unpinned.left_over > 0 and placing.item.kind == kind { return true }
+
+    // Most items have no pins, so this saves a walk through the spaces.
     if placing.item.pins.size == 0 { continue }
     for at, space in spaces {
       if space.kind == kind and placing.pinned.counts[at] < pins.number(placing.item.pins, space) {

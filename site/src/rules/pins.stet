@@ -30,6 +30,7 @@ pub proof fn each_pin_has_one_kind(pins: Pins, spaces: [Space]) {
 pub fn total(pins: Pins, spaces: [Space]) -> Int {
   claim result == in_all(pins, spaces)
 
+  // This is only for speed. Most items have no pins, and every item is asked after each change.
   if pins.size == 0 { return 0 }
   spaces.sum(space => Int(number(pins, space)))
 }
@@ -37,7 +38,7 @@ pub fn total(pins: Pins, spaces: [Space]) -> Int {
 pub fn total_in(pins: Pins, spaces: [Space], kind: Kind) -> Int {
   claim result == in_kind(pins, spaces, kind)
 
-  if pins.size == 0 { return 0 }
+  if pins.size == 0 { return 0 }  // This is for speed, as in `total`.
   spaces.sum(space => if space.kind == kind { Int(number(pins, space)) } else { 0 })
 }
 
@@ -69,7 +70,7 @@ pub fn trimmed(pins: Pins, spaces: [Space], staying: Size) -> Pins {
   claim give_way(pins, result, spaces, staying)
 
   var left = Pins()
-  if pins.size == 0 { return left }
+  if pins.size == 0 { return left }  // This is for speed, as in `total`.
   var unpinned = staying
   for done, space in spaces {
     invariant every id, _ in left {

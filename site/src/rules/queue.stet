@@ -8,9 +8,6 @@ import ./spaces { Kind }
 // Why an item has its place, from the most pressing reason to the least.
 pub type Reason = serves_latest | serves_earlier | set_begun | room
 
-// The queue is in ascending order of these.
-type Rank = (Int, Int, Int, Int, Int)
-
 // The gauge is that of the fullest kind that any of the item counts in.
 pub data Entry { item: Item, reason: Reason, gauge: Gauge }
 
@@ -99,9 +96,19 @@ spec fn may_come_before(first: Entry, second: Entry) -> Bool {
   first.item.tally.staying() * first.item.liters >= second.item.tally.staying() * second.item.liters
 }
 
-// Within the fullest kind of storage, the longest unused come first, and then the bulkiest.
+// The queue is in ascending order of these, field by field. So each figure for which more means
+// sooner is negated.
+data Rank { reason: Int, percent_full: Int, liters_over: Int, disuse: Int, bulk: Int }
+Rank is Ordered
+
 fn Entry.rank(self) -> Rank {
-  (Int(@reason), -fullness(@gauge), -@gauge.excess(), -Int(@item.last_use), -@item.staying_liters())
+  Rank {
+    reason: Int(@reason),
+    percent_full: -fullness(@gauge),
+    liters_over: -@gauge.excess(),
+    disuse: -Int(@item.last_use),
+    bulk: -@item.staying_liters(),
+  }
 }
 
 pub fn entries(plan: Plan) -> List<Entry> {
@@ -118,33 +125,21 @@ pub fn entries(plan: Plan) -> List<Entry> {
     not serves_latest(plan, entry.item) or serves_latest(plan, result[0].item)
   }
 
-  // Unless an accessory or a set is being followed up, the first is from the fullest storage.
+  // Only an accessory of something that's going, or a piece of a set, is brought forward.
   claim every entry in result {
     entry.reason == :room
       or entry.item.set is not none
       or entry.item.serves.any(id => accessories.is_going(plan.items, id))
   }
 
-  claim every entry in result { is_fullest_for(entry.gauge, entry.item, plan) }
-
-  claim every entry in result {
-    result[0].reason != :room or fullness(entry.gauge) <= fullness(result[0].gauge)
-  }
-
-  // The rest of the queue is in order too.
+  // Each entry has the true item, reason and gauge, and the whole queue is in order by those.
   claim every entry in result {
     plan.items.get(entry.item.id) == entry.item and entry.reason == reason_for(plan, entry.item)
   }
 
+  claim every entry in result { is_fullest_for(entry.gauge, entry.item, plan) }
   claim every later in 0..result.size {
     every earlier in 0..later { may_come_before(result[earlier], result[later]) }
-  }
-
-  // It never starts on storage that has room while something from overfull storage is waiting.
-  claim every entry in result {
-    if result[0].reason == :room and entry.gauge.load > entry.gauge.capacity {
-      result[0].gauge.load > result[0].gauge.capacity
-    }
   }
 
   gauges = Kind.all.map(kind => fit.gauge(plan.items, plan.spaces, kind))
@@ -156,4 +151,15 @@ pub fn entries(plan: Plan) -> List<Entry> {
       gauge: fullest_for(item, plan, gauges),
     })
     .sorted_by(entry => entry.rank())
+}
+
+// The queue never starts on storage that has room while something from overfull storage is waiting.
+// That follows from its order, and is claimed apart so that a slip in `may_come_before` would show.
+pub proof fn overfull_storage_comes_first(plan: Plan) {
+  spec queue = entries(plan)
+  claim every entry in queue {
+    if queue[0].reason == :room and entry.gauge.load > entry.gauge.capacity {
+      queue[0].gauge.load > queue[0].gauge.capacity
+    }
+  }
 }
