@@ -32,7 +32,7 @@ pub live is_example = @store.value.is_example
 pub live gauges = Kind.all.map(kind => fit.gauge(@plan.items, @plan.spaces, kind))
 pub live outlook = @plan.outlook()
 pub live placings = @plan.placings()
-pub live unplaced = contents.left_over(@placings)
+pub live left_over = contents.left_over(@placings)
 pub live short_kinds = Kind.all.filter(kind => packing.is_short(@placings, @plan.spaces, kind))
 pub live entries = queue.entries(@plan)
 pub live broken_set = @plan.broken_sets().first()

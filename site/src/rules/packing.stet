@@ -54,6 +54,11 @@ pub spec fn is_possible(placings: [Placing], items: Items, spaces: [Space]) -> B
     and every at in 0..spaces.size { liters_put_in(placings, at) <= spaces[at].liters() }
 }
 
+// Some that are pinned to this space aren't in it.
+spec fn is_kept_out(pinned: Spread, item: Item, spaces: [Space], at: Int) -> Bool {
+  spaces.get(at) is some(space) and (pinned.counts.get(at) else 0) < pins.number(item.pins, space)
+}
+
 // Takes the largest things first. The pinned ones go where they're pinned, and then each of the
 // rest goes in the tightest space that holds it.
 pub fn pack(items: Items, spaces: [Space]) -> List<Placing> {
@@ -76,91 +81,113 @@ pub fn pack(items: Items, spaces: [Space]) -> List<Placing> {
   // A pinned thing is kept out of its space only by its own size and by other pinned things.
   claim every placing in result {
     every at in 0..spaces.size {
-      if is_kept_out(placing, spaces, at) {
+      if is_kept_out(placing.pinned, placing.item, spaces, at) {
         pinned_liters(result, at) + placing.item.liters > spaces[at].liters()
       }
     }
   }
 
   largest_first = items.values().sorted_by(item => -item.liters)
-  var rooms = spaces.map(space => space.liters())
-  begun = pack_pinned(largest_first, spaces, edit rooms)
-  spec rooms_after_pins = rooms
+  var free_liters = spaces.map(space => space.liters())
+  reservations = reserve_for_pins(largest_first, spaces, edit free_liters)
+  spec free_after_pins = free_liters
   var placings = List<Placing>()
-  for turn, placing in begun {
+  for turn, reservation in reservations {
     invariant identical(placings.map(it => it.item), largest_first[..turn])
-    invariant rooms.size == spaces.size and every at in 0..spaces.size {
-      rooms[at] >= 0 and rooms[at] + unpinned_liters(placings, at) == rooms_after_pins[at]
+    invariant free_liters.size == spaces.size and every at in 0..spaces.size {
+      free_liters[at] >= 0
+        and free_liters[at] + unpinned_liters(placings, at) == free_after_pins[at]
     }
 
     invariant every at in 0..spaces.size {
-      pinned_liters(placings, at) == pinned_liters(begun[..turn], at)
+      pinned_liters(placings, at) == reserved_liters(reservations[..turn], at)
     }
 
     invariant every done in placings {
-      has_pinned_all_it_can(done, spaces, rooms_after_pins)
+      has_pinned_all_it_can(done.pinned, done.item, spaces, free_after_pins)
         and accounts_for_unpinned(done.unpinned, done.item, spaces)
-        and (done.unpinned.left_over == 0 or none_holds(done.item, spaces, rooms))
+        and (done.unpinned.left_over == 0 or none_holds(done.item, spaces, free_liters))
     }
 
-    placings.push(Placing { ..placing, unpinned: place(placing.item, spaces, edit rooms) })
+    Reservation { item, pinned } = reservation
+    placings.push(Placing {
+      item,
+      pinned,
+      unpinned: put_where_tightest(item, spaces, edit free_liters),
+    })
   }
 
   placings
 }
 
-// Some that are pinned to this space aren't in it.
-spec fn is_kept_out(placing: Placing, spaces: [Space], at: Int) -> Bool {
-  spaces.get(at) is some(space)
-    and (placing.pinned.counts.get(at) else 0) < pins.number(placing.item.pins, space)
+// Where an item's pinned things have gone, before anything unpinned has had its turn.
+data Reservation { item: Item, pinned: Spread }
+
+spec fn reserved_liters(reservations: [Reservation], at: Int) -> Int {
+  reservations.sum(it => (it.pinned.counts.get(at) else 0) * it.item.liters)
 }
 
-spec fn has_pinned_all_it_can(placing: Placing, spaces: [Space], rooms: [Int]) -> Bool {
-  accounts_for_pinned(placing.pinned, placing.item, spaces)
-    and rooms.size == spaces.size
+spec fn has_pinned_all_it_can(
+  pinned: Spread,
+  item: Item,
+  spaces: [Space],
+  free_liters: [Int],
+) -> Bool {
+  accounts_for_pinned(pinned, item, spaces)
+    and free_liters.size == spaces.size
     and every at in 0..spaces.size {
-      not is_kept_out(placing, spaces, at) or rooms[at] < placing.item.liters
+      not is_kept_out(pinned, item, spaces, at) or free_liters[at] < item.liters
     }
 }
 
-// `rooms` has the liters that are left in each space. The placings have nothing unpinned yet.
-fn pack_pinned(in_order: [Item], spaces: [Space], edit rooms: List<Int>) -> List<Placing> {
-  proved require rooms.size == spaces.size and every room in rooms { room >= 0 }
+// Puts in every item's pinned things. Here and below, `free_liters` has a figure for each space.
+fn reserve_for_pins(
+  in_order: [Item],
+  spaces: [Space],
+  edit free_liters: List<Int>,
+) -> List<Reservation> {
+  proved require free_liters.size == spaces.size and every free in free_liters { free >= 0 }
 
-  claim identical(result.map(placing => placing.item), in_order)
-  claim every placing in result { has_pinned_all_it_can(placing, spaces, rooms) }
-  claim rooms.size == spaces.size and every at in 0..spaces.size {
-    rooms[at] >= 0 and rooms[at] + pinned_liters(result, at) == (old rooms)[at]
+  claim identical(result.map(it => it.item), in_order)
+  claim every it in result {
+    has_pinned_all_it_can(it.pinned, it.item, spaces, free_liters)
   }
 
-  var placings = List<Placing>()
+  claim free_liters.size == spaces.size and every at in 0..spaces.size {
+    free_liters[at] >= 0 and free_liters[at] + reserved_liters(result, at) == (old free_liters)[at]
+  }
+
+  var reservations = List<Reservation>()
   for item in in_order {
-    pinned = place_pinned(item, spaces, edit rooms)
-    placings.push(Placing { item, pinned, unpinned: Spread { counts: [], left_over: 0 } })
+    reservations.push(Reservation {
+      item,
+      pinned: put_where_pinned(item, spaces, edit free_liters),
+    })
   }
 
-  placings
+  reservations
 }
 
-fn unplaced(number: Size, spaces: [Space]) -> Spread {
+fn all_left_over(number: Size, spaces: [Space]) -> Spread {
   Spread { counts: List.filled(spaces.size, 0), left_over: number }
 }
 
-fn place_pinned(item: Item, spaces: [Space], edit rooms: List<Int>) -> Spread {
-  proved require rooms.size == spaces.size and every room in rooms { room >= 0 }
+// Puts in one item's pinned things.
+fn put_where_pinned(item: Item, spaces: [Space], edit free_liters: List<Int>) -> Spread {
+  proved require free_liters.size == spaces.size and every free in free_liters { free >= 0 }
 
   claim accounts_for_pinned(result, item, spaces)
-  claim rooms.size == spaces.size and every at in 0..spaces.size {
-    rooms[at] >= 0
-      and rooms[at] + result.counts[at] * item.liters == (old rooms)[at]
-      and (result.counts[at] == pins.number(item.pins, spaces[at]) or rooms[at] < item.liters)
+  claim free_liters.size == spaces.size and every at in 0..spaces.size {
+    free_liters[at] >= 0
+      and free_liters[at] + result.counts[at] * item.liters == (old free_liters)[at]
+      and (result.counts[at] == pins.number(item.pins, spaces[at]) or free_liters[at] < item.liters)
   }
 
-  var spread = unplaced(pins.total(item.pins, spaces), spaces)
+  var spread = all_left_over(pins.total(item.pins, spaces), spaces)
   if spread.left_over == 0 { return spread }
   for at, space in spaces {
-    count = min(pins.number(item.pins, space), rooms[at] / item.liters)
-    rooms[at] -= count * item.liters
+    count = min(pins.number(item.pins, space), free_liters[at] / item.liters)
+    free_liters[at] -= count * item.liters
     spread.counts[at] = count
     spread.left_over -= count
   }
@@ -168,32 +195,34 @@ fn place_pinned(item: Item, spaces: [Space], edit rooms: List<Int>) -> Spread {
   spread
 }
 
-spec fn holds(space: Space, room: Int, item: Item) -> Bool {
-  space.kind == item.kind and item.liters <= room
+spec fn holds(space: Space, free: Int, item: Item) -> Bool {
+  space.kind == item.kind and item.liters <= free
 }
 
-spec fn none_holds(item: Item, spaces: [Space], rooms: [Int]) -> Bool {
-  rooms.size == spaces.size
-    and every at in 0..spaces.size { not holds(spaces[at], rooms[at], item) }
+spec fn none_holds(item: Item, spaces: [Space], free_liters: [Int]) -> Bool {
+  free_liters.size == spaces.size
+    and every at in 0..spaces.size { not holds(spaces[at], free_liters[at], item) }
 }
 
-fn place(item: Item, spaces: [Space], edit rooms: List<Int>) -> Spread {
-  proved require rooms.size == spaces.size and every room in rooms { room >= 0 }
+// Puts in one item's unpinned things.
+fn put_where_tightest(item: Item, spaces: [Space], edit free_liters: List<Int>) -> Spread {
+  proved require free_liters.size == spaces.size and every free in free_liters { free >= 0 }
   proved require has_sound_pins(item, spaces)
 
   claim accounts_for_unpinned(result, item, spaces)
-  claim result.left_over == 0 or none_holds(item, spaces, rooms)
-  claim rooms.size == spaces.size and every at in 0..spaces.size {
-    rooms[at] >= 0 and rooms[at] + result.counts[at] * item.liters == (old rooms)[at]
+  claim result.left_over == 0 or none_holds(item, spaces, free_liters)
+  claim free_liters.size == spaces.size and every at in 0..spaces.size {
+    free_liters[at] >= 0
+      and free_liters[at] + result.counts[at] * item.liters == (old free_liters)[at]
   }
 
-  var spread = unplaced(item.unpinned(spaces), spaces)
+  var spread = all_left_over(item.unpinned(spaces), spaces)
   while spread.left_over > 0 {
-    chosen = tightest(item, spaces, rooms) else break
+    chosen = tightest(item, spaces, free_liters) else break
 
     // Taking one only makes that space tighter, so it would get the next too, until it's full.
-    count = min(spread.left_over, rooms[chosen] / item.liters)
-    rooms[chosen] -= count * item.liters
+    count = min(spread.left_over, free_liters[chosen] / item.liters)
+    free_liters[chosen] -= count * item.liters
     spread.counts[chosen] += count
     spread.left_over -= count
   }
@@ -202,22 +231,24 @@ fn place(item: Item, spaces: [Space], edit rooms: List<Int>) -> Spread {
 }
 
 // Of the spaces that still hold one of the item, the first of those with the least room.
-fn tightest(item: Item, spaces: [Space], rooms: [Int]) -> Int? {
-  proved require rooms.size == spaces.size
+fn tightest(item: Item, spaces: [Space], free_liters: [Int]) -> Int? {
+  proved require free_liters.size == spaces.size
 
-  claim (result is none) == none_holds(item, spaces, rooms)
+  claim (result is none) == none_holds(item, spaces, free_liters)
   claim if result is some(chosen) {
     0 <= chosen < spaces.size
-      and holds(spaces[chosen], rooms[chosen], item)
+      and holds(spaces[chosen], free_liters[chosen], item)
       and every at in 0..spaces.size {
-        if holds(spaces[at], rooms[at], item) { (rooms[chosen], chosen) <= (rooms[at], at) }
+        if holds(spaces[at], free_liters[at], item) {
+          (free_liters[chosen], chosen) <= (free_liters[at], at)
+        }
       }
   }
 
   var best: Int? = none
-  for at, room in rooms {
-    if spaces[at].kind != item.kind or room < item.liters { continue }
-    if best is some(other) and rooms[other] <= room { continue }
+  for at, free in free_liters {
+    if spaces[at].kind != item.kind or free < item.liters { continue }
+    if best is some(other) and free_liters[other] <= free { continue }
     best = at
   }
 
@@ -227,8 +258,9 @@ fn tightest(item: Item, spaces: [Space], rooms: [Int]) -> Int? {
 // Whether something that's left over counts in this kind of storage.
 pub fn is_short(placings: [Placing], spaces: [Space], kind: Kind) -> Bool {
   claim result == any placing in placings {
-    (placing.item.kind == kind and placing.unpinned.left_over > 0)
-      or any at in 0..spaces.size { spaces[at].kind == kind and is_kept_out(placing, spaces, at) }
+    (placing.item.kind == kind and placing.unpinned.left_over > 0) or any at in 0..spaces.size {
+      spaces[at].kind == kind and is_kept_out(placing.pinned, placing.item, spaces, at)
+    }
   }
 
   for placing in placings {

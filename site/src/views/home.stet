@@ -59,7 +59,7 @@ view Headline() {
       }
       :left_over => {
         <h2>"Some things have no place"</h2>
-        <p>{wording.left_over(move.unplaced)}</p>
+        <p>{wording.left_over(move.left_over)}</p>
       }
       :fits => {
         <h2>"Everything fits"</h2>

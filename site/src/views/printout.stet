@@ -117,7 +117,7 @@ view Unpacking() {
     for at, space in move.plan.spaces {
       <Place name={space.name} lines={contents.in_space(move.placings, at)}/>
     }
-    <Place name="No place yet" lines={move.unplaced}/>
+    <Place name="No place yet" lines={move.left_over}/>
   </article>
 }
 

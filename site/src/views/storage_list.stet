@@ -30,10 +30,10 @@ pub view StorageList() {
           "Add each closet, bookcase and cupboard. A guess will do until you can measure."
         </p>
       }
-      if not move.unplaced.is_empty() {
+      if not move.left_over.is_empty() {
         <section class="no-place">
           <h2>"No place yet"</h2>
-          <Contents lines={move.unplaced} on.pick={@pinning = value}/>
+          <Contents lines={move.left_over} on.pick={@pinning = value}/>
         </section>
       }
       if not move.plan.spaces.is_empty() {
