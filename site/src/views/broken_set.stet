@@ -5,6 +5,12 @@ import ../move
 import ../rules/sets
 import ../rules/tally { Verdict }
 import ../wording
+import ./buttons { SingleClickButton }
+import ./verdict_button { VerdictButton }
+
+const ways_to_mend: List<(Verdict, Text)> = [
+  (:keep, "Keep all"), (:sell, "Sell all"), (:give, "Give all"),
+]
 
 pub view BrokenSet(name: Str) {
   <article class="panel stack broken-set">
@@ -27,24 +33,10 @@ pub view BrokenSet(name: Str) {
       }
     </ul>
     <div class="mends">
-      <Mend name={name} verdict={:keep}>"Keep all"</Mend>
-      <Mend name={name} verdict={:sell}>"Sell all"</Mend>
-      <Mend name={name} verdict={:give}>"Give all"</Mend>
+      for (verdict, label) in ways_to_mend key verdict {
+        <VerdictButton verdict={verdict} label={label} on.press={move.reunite(name, verdict)}/>
+      }
     </div>
-    <button on.click={if event.click_count < 2 { move.accept_split(name) }}>
-      "Split it anyway"
-    </button>
+    <SingleClickButton on.press={move.accept_split(name)}>"Split it anyway"</SingleClickButton>
   </article>
-}
-
-// This card appears under the pointer, so its buttons ignore the second half of a double click.
-view Mend(name: Str, verdict: Verdict, children: view()) {
-  <button
-    class="tinted"
-    data-verdict={verdict}
-    on.click={if event.click_count < 2 { move.reunite(name, verdict) }}
-  >
-    <Icon name={catalog.verdict_icon(verdict)}/>
-    children()
-  </button>
 }

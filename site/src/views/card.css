@@ -35,7 +35,7 @@ dd { margin: 0; font-weight: 600; }
 
 .verdicts, .together { display: grid; grid-template-columns: 1fr 1fr; gap: 0.6rem; }
 
-.verdicts button {
+.verdicts :global(button) {
   justify-content: start;
   gap: 0.55rem;
   height: 3.6rem;
@@ -45,14 +45,12 @@ dd { margin: 0; font-weight: 600; }
   line-height: 1.2;
 }
 
-button small { display: block; font-size: 0.72rem; font-weight: 400; color: var(--warning); }
-.verdicts kbd { margin-inline-start: auto; text-transform: uppercase; }
 .verdicts :global(svg) { width: 1.25rem; height: 1.25rem; }
 
 .together { padding-top: 0.7rem; border-top: 1px solid var(--border); font-size: 0.92rem; }
 .together p { grid-column: span 2; margin: 0; }
 
-.together button {
+.together :global(button) {
   height: auto;
   min-height: 2.9rem;
   padding: 0.2rem 0.3rem;
@@ -68,6 +66,6 @@ button small { display: block; font-size: 0.72rem; font-weight: 400; color: var(
   .verdict-card { --gap: 0.6rem; }
   dl { padding: 0.4rem 0; font-size: 0.9rem; }
   .ties { min-height: 4.3rem; font-size: 0.85rem; }
-  .verdicts button { height: 3rem; }
+  .verdicts :global(button) { height: 3rem; }
   .together { padding-top: 0.5rem; font-size: 0.85rem; }
 }

@@ -10,6 +10,7 @@ import ../rules/sets
 import ../rules/spaces { Kind }
 import ../rules/tally { Parting, Verdict }
 import ../wording { liters, names }
+import ./verdict_button { VerdictButton }
 
 pub view Card(entry: Entry, on.split, on.pin) {
   live item = entry.item
@@ -36,9 +37,7 @@ pub view Card(entry: Entry, on.split, on.pin) {
       <div><dt>"Last used"</dt><dd>{@item.last_use.label}</dd></div>
     </dl>
     <Ties item={@item} kind={entry.gauge.kind}/>
-    <div class="verdicts">
-      for verdict in Verdict.all { <VerdictButton item={@item} verdict={verdict}/> }
-    </div>
+    <Verdicts item={@item}/>
     // This comes after the four verdicts, so that it doesn't move them.
     <Together item={@item}/>
     <div class="more">
@@ -124,49 +123,41 @@ fn effect_of_letting_go(item: Item, kind: Kind) -> Text {
   "Without this, {kind.label} would {outcome}."
 }
 
-view VerdictButton(item: Item, verdict: Verdict) {
-  live breaks_set = move.plan.would_break_set(item, verdict)
-
-  // The second half of a double click would land on an item that nobody has looked at.
-  <button
-    class="tinted"
-    data-verdict={verdict}
-    on.click={if event.click_count < 2 { move.decide(item, verdict) }}
-  >
-    <Icon name={catalog.verdict_icon(verdict)}/>
-    <span>
-      {verdict.label} if @breaks_set { <small>"Breaks the set"</small> }
-    </span>
-    <kbd class="wide-only" aria-hidden="true">{commands.key_for(verdict)}</kbd>
-  </button>
-}
-
-view Together(item: Item) {
-  live along = move.plan.going_along(item).map(id => move.plan.items[id])
-
-  if @along.is_empty() { return }
-  <div class="together">
-    <p>"{names(@along)} could go along with it."</p>
-    <TogetherButton item={item} along={@along} verdict={:sell}>
-      "Sell with accessories"
-    </TogetherButton>
-    <TogetherButton item={item} along={@along} verdict={:give}>
-      "Give with accessories"
-    </TogetherButton>
+view Verdicts(item: Item) {
+  <div class="verdicts">
+    for verdict in Verdict.all {
+      <VerdictButton
+        verdict={verdict}
+        label={verdict.label}
+        breaks_set={move.plan.would_break_set(item, verdict)}
+        shortcut={commands.key_for(verdict)}
+        on.press={move.decide(item, verdict)}
+      />
+    }
   </div>
 }
 
-view TogetherButton(item: Item, along: [Item], verdict: Parting, children: view()) {
-  live breaks_set =
-    move.plan.would_break_any_set(item.id, along.map(accessory => accessory.id), verdict)
+const ways_to_go_together: List<(Parting, Text)> = [
+  (:sell, "Sell with accessories"),
+  (:give, "Give with accessories"),
+]
 
-  <button
-    class="tinted"
-    data-verdict={verdict}
-    on.click={if event.click_count < 2 { move.decide_together(item, along, verdict) }}
-  >
-    <span>
-      children() if @breaks_set { <small>"Breaks the set"</small> }
-    </span>
-  </button>
+view Together(item: Item) {
+  // These are locals, so that a click takes just the ones that were drawn.
+  ids = move.plan.going_along(item)
+  along = ids.map(id => move.plan.items[id])
+
+  if along.is_empty() { return }
+  <div class="together">
+    <p>"{names(along)} could go along with it."</p>
+    for (verdict, label) in ways_to_go_together key verdict {
+      <VerdictButton
+        verdict={verdict}
+        label={label}
+        has_icon={false}
+        breaks_set={move.plan.would_break_any_set(item.id, ids, verdict)}
+        on.press={move.decide_together(item, along, verdict)}
+      />
+    }
+  </div>
 }

@@ -6,4 +6,4 @@
   text-align: center;
 }
 
-.finished :is(button, .button) { width: 100%; min-height: 2.5rem; }
+.finished :global(button), .finished .button { width: 100%; min-height: 2.5rem; }

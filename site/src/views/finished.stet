@@ -2,6 +2,7 @@
 import icons { Icon }
 import ../move
 import ../steps { Step }
+import ./buttons { SingleClickButton }
 
 pub view Finished() {
   <article class="panel stack finished" data-verdict="keep">
@@ -25,17 +26,17 @@ pub view Finished() {
         <h1>"One more round"</h1>
         <p>"The queue is empty, but what you've kept and boxed needs more room than you have."</p>
         for kind in move.short_kinds {
-          <button on.click={if event.click_count < 2 { move.reconsider(kind) }}>
+          <SingleClickButton on.press={move.reconsider(kind)}>
             "Go through {kind.label} again"
-          </button>
+          </SingleClickButton>
         }
         <a href={Step.storage.address()}>"Add more storage"</a>
       }
     }
     if move.plan.items.any((_, item) => item.tally.shares.boxed > 0) {
-      <button class="ghost" on.click={if event.click_count < 2 { move.unbox() }}>
+      <SingleClickButton class="ghost" on.press={move.unbox()}>
         <Icon name={icons.package_open}/>"Open the boxes"
-      </button>
+      </SingleClickButton>
     }
   </article>
 }

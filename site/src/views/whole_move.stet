@@ -9,6 +9,7 @@ import ../move
 import ../rules/plan { Saved }
 import ../steps { Step }
 import ../unreadable
+import ./buttons { SingleClickButton }
 
 pub view MoveMenu() {
   var is_opening = false
@@ -49,10 +50,9 @@ view Unreadable(text: Str) {
       <button class="small" on.click={Files.download(File([text], "unreadable-move.json"))}>
         "Download its text"
       </button>
-      // The second half of a double click would land on the next warning.
-      <button class="small" on.click={if event.click_count < 2 { unreadable.dismiss(text) }}>
+      <SingleClickButton class="small" on.press={unreadable.dismiss(text)}>
         "Dismiss"
-      </button>
+      </SingleClickButton>
     </div>
   </div>
 }
