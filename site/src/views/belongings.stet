@@ -10,10 +10,9 @@ import ../rules/spaces { Kind }
 import ../wording
 import ./buttons { IconButton, RemoveButton }
 import ./flags { Flags }
+import ./item_dialogs { DialogForItem }
 import ./item_form { ItemDialog }
 import ./next_step { NextStep }
-import ./pin_form { PinDialog }
-import ./split { SplitDialog }
 
 // What the table sorts, searches and filters an item by.
 data Row {
@@ -74,7 +73,6 @@ pub view Belongings() {
 }
 
 view ItemTable() {
-  // These are items' ids. Their dialogs are outside the table, so that they outlast a row.
   var editing: Text? = none
   var splitting: Text? = none
   var pinning: Text? = none
@@ -129,15 +127,9 @@ view ItemTable() {
       }
     }
   </data_table.DataTable>
-  if @editing is some(id) and move.plan.items.get(id) is some(item) {
-    <ItemDialog key={id} item={item} on.close={@editing = none}/>
-  }
-  if @splitting is some(id) and move.plan.items.get(id) is some(item) {
-    <SplitDialog key={id} item={item} on.close={@splitting = none}/>
-  }
-  if @pinning is some(id) and move.plan.items.get(id) is some(item) {
-    <PinDialog key={id} item={item} on.close={@pinning = none}/>
-  }
+  <DialogForItem about={:details} item_id={edit @editing}/>
+  <DialogForItem about={:verdicts} item_id={edit @splitting}/>
+  <DialogForItem about={:pins} item_id={edit @pinning}/>
 }
 
 view NameCell(item: Item, ties: Str) {

@@ -6,13 +6,11 @@ import ./broken_set { BrokenSet }
 import ./card { Card }
 import ./finished { Finished }
 import ./home { Home, Piles }
+import ./item_dialogs { DialogForItem }
 import ./news { News }
-import ./pin_form { PinDialog }
-import ./split { SplitDialog }
 import ./totals { Totals }
 
 pub view Decide() {
-  // These are items' ids. Their dialogs are outside the card, which another tab may replace.
   var splitting: Text? = none
   var pinning: Text? = none
 
@@ -35,12 +33,8 @@ pub view Decide() {
     <Home current={move.current?.item.id}/>
     <div class="stack"><Totals/><Piles/></div>
   </div>
-  if @splitting is some(id) and move.plan.items.get(id) is some(item) {
-    <SplitDialog key={id} item={item} on.close={@splitting = none}/>
-  }
-  if @pinning is some(id) and move.plan.items.get(id) is some(item) {
-    <PinDialog key={id} item={item} on.close={@pinning = none}/>
-  }
+  <DialogForItem about={:verdicts} item_id={edit @splitting}/>
+  <DialogForItem about={:pins} item_id={edit @pinning}/>
 }
 
 view UpNext() {

@@ -6,15 +6,13 @@ import ../rules/contents { Line }
 import ../rules/spaces { Space }
 import ./buttons { IconButton, RemoveButton }
 import ./home { Home }
+import ./item_dialogs { DialogForItem }
 import ./next_step { NextStep }
 import ./packed { Contents, Fullness }
-import ./pin_form { PinDialog }
 import ./space_form { SpaceDialog }
 
 pub view StorageList() {
   var is_adding = false
-
-  // This is an item's id. Its dialog is outside the lines, which move as things are pinned.
   var pinning: Text? = none
 
   <div class="beside-home">
@@ -54,9 +52,7 @@ pub view StorageList() {
   if @is_adding {
     <SpaceDialog key="new" space={none} on.close={@is_adding = false}/>
   }
-  if @pinning is some(id) and move.plan.items.get(id) is some(item) {
-    <PinDialog key={id} item={item} on.close={@pinning = none}/>
-  }
+  <DialogForItem about={:pins} item_id={edit @pinning}/>
 }
 
 view SpaceRow(space: Space, lines: List<Line>, on.pick: Text) {
