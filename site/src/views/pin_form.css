@@ -20,7 +20,6 @@ h2 { overflow-wrap: anywhere; }
 
 .choice > div > small { display: block; color: var(--muted-foreground); }
 .choice :global(.field-error) { grid-column: 2 / -1; order: 1; }
-.choice input { min-width: 0; text-align: end; }
 
 .remainder { flex: 1 0 100%; margin: 0; font-size: 0.9rem; }
 

@@ -12,18 +12,18 @@ import ../rules/pins { Pins }
 import ../rules/spaces { Space }
 import ../rules/tally { Count }
 import ../wording { liters }
+import ./count_field { CountField, blank_if_zero }
 import ./form_dialog { FormDialog }
 import ./packed { Fullness }
 
-// A blank field counts as zero.
 data Row { key space_id: Text, count: Count? }
 data Choices { spaces: List<Row> }
 
 fn choices_for(item: Item, spaces: [Space]) -> Choices {
   Choices {
-    spaces: spaces.map(space => {
-      number = pins.number(item.pins, space)
-      Row { space_id: space.id, count: if number > 0 { Count(number) } else { none } }
+    spaces: spaces.map(space => Row {
+      space_id: space.id,
+      count: blank_if_zero(Count(pins.number(item.pins, space))),
     }),
   }
 }
@@ -125,12 +125,7 @@ view Choice(space: Space, used: Int, kept_out: Int, edit count: Draft<Count?>, o
       </small>
       <Fullness space={space} used={used}/>
     </div>
-    <input
-      inputmode="numeric"
-      placeholder="0"
-      aria-label="Pinned to {space.name}"
-      value={edit @count}
-    />
+    <CountField label="Pinned to {space.name}" count={edit @count}/>
     <button type="button" class="small" aria-label="All to {space.name}" on.click={on.all()}>
       "All"
     </button>

@@ -8,4 +8,3 @@ h2 { overflow-wrap: anywhere; }
 }
 
 .share :global(.field-error) { grid-column: 2 / -1; order: 1; }
-.share input { min-width: 0; text-align: end; }

@@ -7,9 +7,9 @@ import ../catalog
 import ../move
 import ../rules/items { Item }
 import ../rules/tally { Count, Shares, Verdict }
+import ./count_field { CountField, blank_if_zero }
 import ./form_dialog { FormDialog }
 
-// A blank field counts as zero.
 data Counts { kept: Count?, sold: Count?, given: Count?, boxed: Count? }
 
 pub view SplitDialog(item: Item, on.close) {
@@ -54,12 +54,7 @@ view Share(verdict: Verdict, edit count: Draft<Count?>, left: Int, on.all: Verdi
   <div class="share" data-verdict={verdict}>
     <span class="emblem"><Icon name={catalog.verdict_icon(verdict)}/></span>
     <span>{verdict.label}</span>
-    <input
-      inputmode="numeric"
-      placeholder="0"
-      aria-label="Number {verdict.outcome}"
-      value={edit @count}
-    />
+    <CountField label="Number {verdict.outcome}" count={edit @count}/>
     <button
       type="button"
       class="small"
@@ -91,13 +86,9 @@ fn shares_in(counts: Counts) -> Shares {
 
 fn counts_for(shares: Shares) -> Counts {
   Counts {
-    kept: unless_zero(shares.kept),
-    sold: unless_zero(shares.sold),
-    given: unless_zero(shares.given),
-    boxed: unless_zero(shares.boxed),
+    kept: blank_if_zero(shares.kept),
+    sold: blank_if_zero(shares.sold),
+    given: blank_if_zero(shares.given),
+    boxed: blank_if_zero(shares.boxed),
   }
-}
-
-fn unless_zero(count: Count) -> Count? {
-  if count > 0 { count } else { none }
 }
