@@ -3,7 +3,7 @@ import icons { Icon }
 import widgets/tabs
 import ../move
 import ../rules/accessories
-import ../rules/contents
+import ../rules/contents { Line }
 import ../rules/items { Item }
 import ../rules/lists { Destination }
 import ../rules/spaces { Kind }
@@ -61,8 +61,8 @@ pub view Lists() {
       <div class="papers">
         for sheet in @shown key sheet.title() {
           match sheet {
-            :bound_for(destination) => <Paper destination={destination}/>
-            :unpacking => <Unpacking/>
+            :bound_for(destination) => <DestinationSheet destination={destination}/>
+            :unpacking => <UnpackingSheet/>
           }
         }
       </div>
@@ -70,26 +70,35 @@ pub view Lists() {
   </div>
 }
 
-view Paper(destination: Destination) {
+// A sheet's paper and heading. `count` is of things, and `volume` is in liters.
+view Paper(title: Str, count: Int, volume: Int, children: view(), ...article) {
+  <article class="panel paper" ...>
+    <header>
+      <h2>{title}</h2>
+      <p class="muted">"{count.with_noun("thing", "things")}, {liters(volume)}"</p>
+    </header>
+    children()
+  </article>
+}
+
+view DestinationSheet(destination: Destination) {
   live listed = lists.bound_for(move.plan.items, destination)
   live count = @listed.sum(item => lists.count(item, destination))
   live volume = @listed.sum(item => lists.count(item, destination) * item.liters)
 
-  <article class="panel paper" data-verdict={destination}>
-    <header>
-      <h2>{destination.title}</h2>
-      <p class="muted">"{@count.with_noun("thing", "things")}, {liters(@volume)}"</p>
-    </header>
+  <Paper title={destination.title} count={@count} volume={@volume} data-verdict={destination}>
     for kind in Kind.all if @listed.any(item => item.kind == kind) {
       <h3 class="eyebrow">{kind.label}</h3>
       <ul>
-        for item in @listed if item.kind == kind { <Line item={item} destination={destination}/> }
+        for item in @listed if item.kind == kind {
+          <ListedItem item={item} destination={destination}/>
+        }
       </ul>
     }
-  </article>
+  </Paper>
 }
 
-view Line(item: Item, destination: Destination) {
+view ListedItem(item: Item, destination: Destination) {
   live partners = accessories.served_by(move.plan.items, item)
     .filter(other => lists.count(other, destination) > 0)
 
@@ -105,23 +114,19 @@ view Line(item: Item, destination: Destination) {
   </li>
 }
 
-view Unpacking() {
+view UnpackingSheet() {
   live count = move.plan.items.values().sum(item => Int(item.tally.staying()))
   live volume = move.plan.items.values().sum(item => item.staying_liters())
 
-  <article class="panel paper unpacking">
-    <header>
-      <h2>"Unpacking"</h2>
-      <p class="muted">"{@count.with_noun("thing", "things")}, {liters(@volume)}"</p>
-    </header>
+  <Paper title="Unpacking" count={@count} volume={@volume} class="unpacking">
     for at, space in move.plan.spaces {
       <Place name={space.name} lines={contents.in_space(move.placings, at)}/>
     }
     <Place name="No place yet" lines={move.left_over}/>
-  </article>
+  </Paper>
 }
 
-view Place(name: Str, lines: List<contents.Line>) {
+view Place(name: Str, lines: List<Line>) {
   if lines.is_empty() { return }
   <h3 class="eyebrow">{name}</h3>
   <ul>
