@@ -40,14 +40,6 @@ test "a key that's held down gives one verdict" {
   expect tab.texts(css("h1")) == ["Camera lenses"]
 }
 
-test "two tabs share one move, and neither can undo the other's work" {
-  (first, second) = (open_tab("/"), open_tab("/"))
-  first.click("Sell")
-  second.click("Sell")
-  expect first.texts(css("h1")) == ["Lens filters"]
-  expect first.is_disabled("Undo") and second.is_enabled("Undo")
-}
-
 test "someone goes from an empty page to a finished list" {
   set_time_limit(120s)
   tab = open_tab("/")

@@ -9,6 +9,23 @@ import ./visits { open_with, saved_plan, show, storage_shown }
 
 with test_tabs
 
+test "two tabs share one move, and neither can undo the other's work" {
+  (first, second) = (open_tab("/"), open_tab("/"))
+  first.click("Sell")
+  second.click("Sell")
+  expect first.texts(css("h1")) == ["Lens filters"]
+  expect first.is_disabled("Undo") and second.is_enabled("Undo")
+}
+
+test "an edit doesn't erase a verdict that another tab gave meanwhile" {
+  editing = open_with(plan_of([thing("Wok")]), "/?step=belongings")
+  editing.click("Edit Wok")
+  open_tab("/").click("Sell")
+  editing.type("What is it?", "Old wok")
+  editing.click("Save")
+  expect editing.is_visible("1 to sell: change for Old wok")
+}
+
 test "a form that was left open doesn't take back another tab's count and sale" {
   here = open_with(plan_of([thing("Books", owned: 10)]), "/?step=belongings")
   here.click("Edit Books")

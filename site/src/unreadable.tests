@@ -11,6 +11,13 @@ table Damage | text: Str {
 
 type Step = damage(Damage) | give_verdict | undo | load_example | reload | dismiss
 
+fn open_damaged() -> BrowserTab {
+  tab = open_tab("/")
+  tab.store(:unsent, "move", "[1, 2")
+  tab.reload()
+  tab
+}
+
 // Downloads what each warning offers.
 fn offered(tab: BrowserTab) -> List<Text> {
   wait(1s)  // A browser drops downloads past the tenth in a second.
@@ -53,11 +60,22 @@ test "in every tab, each unreadable move is offered exactly as it was until it's
   }
 }
 
-fn open_damaged() -> BrowserTab {
-  tab = open_tab("/")
-  tab.store(:unsent, "move", "[1, 2")
+test "a saved move that can't be read is reported" {
+  tab = open_damaged()
+  expect tab.has_text(css(".alert"), "couldn't be read")
+}
+
+test "an unreadable move can be downloaded after changes and a reload, until it's dismissed" {
+  tab = open_damaged()
+  for target in ["Keep", "Start my own", "Replace"] { tab.click(target) }
   tab.reload()
-  tab
+  expect tab.is_visible(css(".alert"))
+  tab.click("Download its text")
+  expect tab.downloads().map(file => file.text()) == ["[1, 2"]
+
+  tab.click("Dismiss")
+  tab.reload()
+  expect not tab.is_visible(css(".alert"))
 }
 
 test "a warning that's dismissed before any change stays gone, until the move is damaged again" {

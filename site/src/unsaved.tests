@@ -1,7 +1,7 @@
 // What's typed in a form is lost only when its owner says so.
 import test_tabs { BrowserTab, css, open_tab, role }
 import ./rules/samples { plan_of, room, thing }
-import ./visits { click_beside_dialog, open_with, show }
+import ./visits { open_with, show }
 
 with test_tabs
 
@@ -25,6 +25,12 @@ fn open_form(form: Form) -> BrowserTab {
   tab.click(role(:link, form.screen))
   tab.click(form.button)
   tab
+}
+
+fn click_beside_dialog(tab: BrowserTab) {
+  tab.point_at(css("dialog"), -20.0, 20.0)
+  tab.pointer_down()
+  tab.pointer_up()
 }
 
 test "an entry outlasts a stray click, a new head of the queue and Back, and a reload asks first" {

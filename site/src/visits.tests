@@ -31,12 +31,6 @@ pub fn open_backup(tab: BrowserTab, text: Str) {
   tab.type("Choose a file", "backup.json")
 }
 
-pub fn click_beside_dialog(tab: BrowserTab) {
-  tab.point_at(css("dialog"), -20.0, 20.0)
-  tab.pointer_down()
-  tab.pointer_up()
-}
-
 // What Storage says of the packing, from top to bottom.
 pub fn storage_shown(tab: BrowserTab) -> List<Text> {
   tab.texts(css(":is(.no-place, .space) :is(h2, .number, .what, .pinned)"))

@@ -1,4 +1,4 @@
-import test_tabs { css, open_tab, role }
+import test_tabs { css, role }
 import ../rules/samples { plan_of, thing }
 import ../rules/tally { Shares }
 import ../visits { open_with }
@@ -100,15 +100,6 @@ test "a name that doesn't show is refused with the reason, until it's corrected"
   tab.type("Part of a set called", "\u{200b}")
   tab.click("Save")
   expect tab.texts(css("tbody :is(strong, small)")) == ["Old wok"]
-}
-
-test "an edit doesn't erase a verdict that another tab gave meanwhile" {
-  editing = open_with(plan_of([thing("Wok")]), "/?step=belongings")
-  editing.click("Edit Wok")
-  open_tab("/").click("Sell")
-  editing.type("What is it?", "Old wok")
-  editing.click("Save")
-  expect editing.is_visible("1 to sell: change for Old wok")
 }
 
 test "a camera that's typed but not picked isn't dropped from its accessory" {

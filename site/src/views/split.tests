@@ -1,6 +1,6 @@
 import test_tabs { css }
 import ../rules/samples { plan_of, room, thing }
-import ../visits { click_beside_dialog, open_with }
+import ../visits { open_with }
 
 with test_tabs
 
@@ -31,12 +31,4 @@ test "a split of more than are owned can't be saved, and Escape drops it" {
   tab.press_in("Cancel", "s")
   tab.press("escape")
   expect tab.texts(css("dd")) == ["5", "5 L", "This year"] and tab.is_disabled("Undo")
-}
-
-test "a click beside the dialog doesn't throw a split away" {
-  tab = open_with(plan_of([thing("Books", owned: 40)]))
-  tab.click("Split them up")
-  tab.type("Number kept", "17")
-  click_beside_dialog(tab)
-  expect tab.value("Number kept") == "17"
 }

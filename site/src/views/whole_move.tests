@@ -94,25 +94,3 @@ test "a backup opens in another browser, unless its quantities don't add up" {
   phone.type("Choose a file", "good.json")
   expect phone.texts(css("h1")) == ["Camera lenses"]
 }
-
-test "a saved move that can't be read is reported" {
-  tab = open_tab("/")
-  tab.store(:unsent, "move", "[1, 2")
-  tab.reload()
-  expect tab.has_text(css(".alert"), "couldn't be read")
-}
-
-test "an unreadable move can be downloaded after changes and a reload, until it's dismissed" {
-  tab = open_tab("/")
-  tab.store(:unsent, "move", "[1, 2")
-  tab.reload()
-  for target in ["Keep", "Start my own", "Replace"] { tab.click(target) }
-  tab.reload()
-  expect tab.is_visible(css(".alert"))
-  tab.click("Download its text")
-  expect tab.downloads().map(file => file.text()) == ["[1, 2"]
-
-  tab.click("Dismiss")
-  tab.reload()
-  expect not tab.is_visible(css(".alert"))
-}
