@@ -5,7 +5,10 @@ import ./rules/items { Item }
 import ./rules/samples { pinned, plan_of, room, thing }
 import ./rules/spaces { Space }
 import ./rules/tally { Shares }
-import ./visits { download_backup, open_backup, open_with, storage_shown, unpacking_shown }
+import ./visits {
+  change_verdicts, download_backup, open_backup, open_with, percentages, storage_shown,
+  unpacking_shown,
+}
 
 with test_tabs
 
@@ -21,8 +24,6 @@ fn pin(tab: BrowserTab, line: Str, numbers: [(Str, Int)]) {
 }
 
 fn headline(tab: BrowserTab) -> List<Text> { tab.texts(css(".outlook h2")) }
-
-fn percentages(tab: BrowserTab) -> List<Text> { tab.texts(css("figcaption strong")) }
 
 test "pinning both crates to one shelf finds the lamp a place" {
   things = [
@@ -102,13 +103,9 @@ test "what its space doesn't hold stays left over, until that space is removed" 
   expect storage_shown(tab) == crowded
 }
 
-// Returns what Storage then shows.
-fn split_towels(tab: BrowserTab, kept: Int, given: Int) -> List<Text> {
-  tab.click("Belongings")
-  tab.click(css("tbody button.link"))
-  tab.type("Number kept", "{kept}")
-  tab.type("Number to give", "{given}")
-  for target in ["Save", "Storage"] { tab.click(target) }
+fn storage_after(tab: BrowserTab, towels: Shares) -> List<Text> {
+  change_verdicts(tab, "Towels", towels)
+  tab.click("Storage")
   storage_shown(tab)
 }
 
@@ -122,16 +119,16 @@ test "pins that came off with a verdict come back with Undo, but not with anothe
       room("Chest", :utility, 50),
     ],
   )
-  seven = split_towels(tab, 7, 3)
+  seven = storage_after(tab, Shares { kept: 7, given: 3 })
   expect seven == [
     "Dresser", "15 of 50 L", "3 × Towels", "3 pinned",
     "Chest", "20 of 50 L", "4 × Towels", "4 pinned",
   ]
-  expect split_towels(tab, 5, 5) == [
+  expect storage_after(tab, Shares { kept: 5, given: 5 }) == [
     "Dresser", "15 of 50 L", "3 × Towels", "3 pinned",
     "Chest", "10 of 50 L", "2 × Towels", "2 pinned",
   ]
-  expect split_towels(tab, 10, 0) == [
+  expect storage_after(tab, Shares { kept: 10 }) == [
     "Dresser", "40 of 50 L", "8 × Towels", "3 pinned",
     "Chest", "10 of 50 L", "2 × Towels", "2 pinned",
   ]

@@ -4,7 +4,7 @@ import ./rules/items { Item }
 import ./rules/plan { Plan }
 import ./rules/samples { pinned, plan_of, room, thing }
 import ./rules/tally { Shares }
-import ./visits { open_with, show, storage_shown }
+import ./visits { open_with, percentages, show, storage_shown }
 
 with test_tabs
 
@@ -29,21 +29,18 @@ fn offer(item: Str, along: Str) -> List<Text> {
 
 fn totals(tab: BrowserTab) -> Text { tab.texts(css(".totals p"))[0] }
 
-fn percentages(tab: BrowserTab) -> List<Text> {
-  tab.texts(css("figcaption strong")).filter(caption => caption != "None")
-}
-
 fn sheet(tab: BrowserTab, verdict: Str) -> List<Text> {
   tab.texts(css(".paper[data-verdict={verdict}] .what"))
 }
 
 test "one click sells the camera, its lenses and their filters, and one Undo brings them back" {
   tab = open_with(camera_kit())
-  expect percentages(tab) == ["40%"] and card(tab) == offer("Camera", "Lenses and Filters")
+  expect percentages(tab) == ["None", "40%", "None", "None", "None"]
+  expect card(tab) == offer("Camera", "Lenses and Filters")
   tab.click("Sell with accessories")
   expect tab.is_visible("Camera, Lenses and Filters: to sell.")
   expect totals(tab) == "0 kept + 8 to sell + 0 to give + 1 undecided = 9 owned"
-  expect percentages(tab) == ["15%"] and card(tab) == ["Vase"]
+  expect percentages(tab) == ["None", "15%", "None", "None", "None"] and card(tab) == ["Vase"]
 
   tab.press("ctrl+z")
   expect totals(tab) == "0 kept + 0 to sell + 0 to give + 9 undecided = 9 owned"
@@ -86,7 +83,7 @@ test "a double click gives one lot away, and Undo brings back its pins" {
   plan.put_space(room("Dresser", :drawers, 20))
   expect plan.pin("Lenses", pinned([("Dresser", 2)]))
   tab = open_with(plan)
-  expect percentages(tab) == ["34%", "30%"]
+  expect percentages(tab) == ["None", "34%", "None", "30%", "None"]
   tab.double_click("Give with accessories")
   expect totals(tab) == "0 kept + 0 to sell + 8 to give + 1 undecided = 9 owned"
   expect card(tab) == ["Vase"]

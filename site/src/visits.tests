@@ -2,6 +2,7 @@
 import test_tabs { BrowserTab, css, open_tab }
 import ./rules/plan { Plan }
 import ./rules/samples { plan_in, saved_text }
+import ./rules/tally { Shares, Verdict }
 
 // Opens the page as someone who has already saved this plan.
 pub fn open_with(plan: Plan, address: Str = "/") -> BrowserTab {
@@ -30,6 +31,20 @@ pub fn open_backup(tab: BrowserTab, text: Str) {
   for target in ["More", "Open a backup"] { tab.click(target) }
   tab.type("Choose a file", "backup.json")
 }
+
+// Replaces all of an item's verdicts, by way of Belongings, and stays there.
+pub fn change_verdicts(tab: BrowserTab, name: Str, shares: Shares) {
+  tab.click("Belongings")
+  tab.click(css("[aria-label$='change for {name}']"))
+  for verdict in Verdict.all {
+    tab.type("Number {verdict.outcome}", "{shares.count(verdict)}")
+  }
+
+  tab.click("Save")
+}
+
+// The figure under each of the five cabinets, from left to right.
+pub fn percentages(tab: BrowserTab) -> List<Text> { tab.texts(css("figcaption strong")) }
 
 // What Storage says of the packing, from top to bottom.
 pub fn storage_shown(tab: BrowserTab) -> List<Text> {

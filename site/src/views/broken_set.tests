@@ -1,7 +1,7 @@
 import test_tabs { BrowserTab, css }
 import ../rules/samples { plan_of, room, thing }
 import ../rules/tally { Shares }
-import ../visits { open_with }
+import ../visits { change_verdicts, open_with }
 
 with test_tabs
 
@@ -48,13 +48,6 @@ test "a broken set can be sent to one place" {
   expect tab.is_visible("All of China: {outcome}.") and tab.is_visible("{free} L free")
 }
 
-fn change_camera(tab: BrowserTab, kept: Int, sold: Int) {
-  tab.click(css("[aria-label$='change for Camera']"))
-  tab.type("Number kept", "{kept}")
-  tab.type("Number to sell", "{sold}")
-  tab.click("Save")
-}
-
 test "keeping all of a set is the answer for its stranded pieces, until they're stranded again" {
   set_time_limit(120s)
   lenses = ["Wide lens", "Long lens"].map(name => thing(name, serves: ["Camera"], set: "Lens kit"))
@@ -68,9 +61,8 @@ test "keeping all of a set is the answer for its stranded pieces, until they're 
     tab.reload()
   }
 
-  tab.click("Belongings")
-  change_camera(tab, 1, 0)
-  change_camera(tab, 0, 1)
+  change_verdicts(tab, "Camera", Shares { kept: 1 })
+  change_verdicts(tab, "Camera", Shares { sold: 1 })
   tab.click("Decide")
   for name in ["Wide lens", "Long lens"] {
     expect tab.texts(css("h1")) == [name] and tab.is_visible(css(".suggestion"))

@@ -2,7 +2,7 @@ import test_tabs { css, open_tab }
 import ../example
 import ../rules/samples { plan_of, room, thing }
 import ../rules/tally { Shares }
-import ../visits { open_with }
+import ../visits { open_with, percentages }
 
 with test_tabs
 
@@ -12,7 +12,7 @@ test "the example's figures are the ones worked out by hand" {
   // The loads are 1,125, 350, 455, 148 and 805 liters, in 880, 216, 381, 192 and 665.
   expect tab.texts(css("figcaption .kind"))
     == ["Closets", "Shelves", "Kitchen", "Drawers", "Utility"]
-  expect tab.texts(css("figcaption strong")) == ["128%", "163%", "120%", "78%", "122%"]
+  expect percentages(tab) == ["128%", "163%", "120%", "78%", "122%"]
   expect tab.texts(css("figcaption small"))
     == ["245 L over", "134 L over", "74 L over", "44 L free", "140 L over"]
   expect tab.texts(css(".outlook > *"))
