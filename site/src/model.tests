@@ -4,9 +4,16 @@ import ./rules/items { Liters }
 import ./rules/plan { Plan }
 import ./rules/samples
 import ./rules/spaces { Kind, Length }
-import ./rules/tally { Shares }
+import ./rules/tally { Shares, Verdict }
 
 pub type Fate = waiting | kept | boxed | sold | given
+
+pub table fate_for(verdict: Verdict) -> Fate {
+  :keep => :kept
+  :sell => :sold
+  :give => :given
+  :box  => :boxed
+}
 
 // There's a fate for each one that's owned.
 pub data Thing {

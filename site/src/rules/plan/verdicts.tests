@@ -1,3 +1,4 @@
+import ../../model { Fate, Move, Thing, fate_for }
 import ../samples { plan_of, thing }
 
 test "opening the boxes leaves the other verdicts alone" {
@@ -34,4 +35,38 @@ test "going together isn't the answer for a kept camera that it strands" {
   plan.decide_together("Cameras", ["Lens"], :sell)
   expect plan.items["Cameras"].tally.shares == Shares { kept: 1, sold: 1 }
   expect plan.needs_second_look(plan.items["Cameras"])
+}
+
+// Each of these serves the ones at its positions, in a chain, a fork or a circle, and is in the
+// queue unless it has another fate.
+type Link = Int where 0 <= it <= 5
+data Linked { serves: (Link, Link?), fate: Fate? }
+
+test "however things serve each other, the rules take along just what the model does" (
+  links: [Linked; 6],
+  verdict: Parting,
+) {
+  set_time_limit(120s)
+  things = List.filled_by(links.size, at => {
+    link = links[at]
+    served = List
+      .filled_by(links.size, other => Int(other))
+      .filter(other => other != at and (link.serves.0 == other or link.serves.1 == other))
+    Thing {
+      name: "{at}",
+      fates: [link.fate else Fate.waiting],
+      serves: served.map(other => "{other}"),
+    }
+  })
+
+  move = Move { things }
+  plan = move.plan()
+  for id, item in plan.items {
+    if move.in_question(move.thing(id)) == 0 { continue }
+    along = plan.going_along(item)
+    expect along == move.going_along(id)
+    var after = copy plan
+    after.decide_together(id, along, verdict)
+    expect after.items == move.after_together(id, along, fate_for(verdict)).plan().items
+  }
 }
