@@ -1,5 +1,5 @@
 import test_tabs { css, open_tab, role }
-import ./rules/samples { plan_of, room, thing }
+import ./rules/samples { item, plan_of, space }
 import ./visits { open_with }
 
 with test_tabs
@@ -21,7 +21,7 @@ test "each key gives its verdict, which can be undone and redone" {
 
 test "Undo goes back 100 steps, and is forgotten at a reload" {
   set_time_limit(120s)
-  tab = open_with(plan_of(List.filled_by(102, i => thing("Thing {i + 1}"))))
+  tab = open_with(plan_of(List.filled_by(102, i => item("Thing {i + 1}"))))
   for _ in 0..101 { tab.press("k") }
   for _ in 0..100 { tab.press("ctrl+z") }
   expect tab.texts(css("h1")) == ["Thing 2"] and tab.is_disabled("Undo")
@@ -65,7 +65,7 @@ test "every screen fits a phone, even with long names and large numbers" {
   set_time_limit(120s)
   name = "Kaffeevollautomat".repeat(4)
   tab = open_with(
-    plan_of([thing(name, liters: 9999, owned: 9999, set: name)], [room(name, :shelves, 1)])
+    plan_of([item(name, liters: 9999, owned: 9999, set: name)], [space(name, :shelves, 1)])
   )
   tab.resize(360, 740)
   for step in Step.all {

@@ -1,7 +1,7 @@
 // A backup or a saved move may have been edited by hand, into something that no form would save.
 import test_tabs { BrowserTab, css, open_tab, role }
 import ./rules/items { Item }
-import ./rules/samples { handwritten, pinned, plan_of, room, saved_text, thing }
+import ./rules/samples { handwritten, item, pinned, plan_of, saved_text, space }
 import ./rules/tally { Shares }
 import ./visits { download_backup, open_backup }
 
@@ -9,10 +9,10 @@ with test_tabs
 
 fn camera_and_china() -> List<Item> {
   [
-    thing("Camera", shares: Shares { sold: 1 }),
-    thing("Lens", shares: Shares { kept: 1 }, serves: ["Camera", "Lens", "Drone"]),
-    thing("Plates", shares: Shares { kept: 1 }, set: "China"),
-    thing("Cups", shares: Shares { sold: 1 }, set: "china"),
+    item("Camera", shares: Shares { sold: 1 }),
+    item("Lens", shares: Shares { kept: 1 }, serves: ["Camera", "Lens", "Drone"]),
+    item("Plates", shares: Shares { kept: 1 }, set: "China"),
+    item("Cups", shares: Shares { sold: 1 }, set: "china"),
   ]
 }
 
@@ -47,7 +47,7 @@ test "a backup or a saved move opens as if each thing in it had been entered in 
   set_time_limit(120s)
   listed = List.filled_by(sketches.size, i => {
     sketch = sketches[i]
-    thing(
+    item(
       Name.all[i].name,
       owned: 6,
       shares: Shares { kept: sketch.kept, sold: sketch.sold, boxed: sketch.boxed },
@@ -84,8 +84,8 @@ fn open_file(text: Str) -> BrowserTab {
 
 fn grandmas_china() -> Text {
   handwritten([
-    thing("Cups", owned: 4, shares: Shares { kept: 4 }, set: "Grandma's china"),
-    thing("Pot", shares: Shares { sold: 1 }, set: "Grandma’s china"),
+    item("Cups", owned: 4, shares: Shares { kept: 4 }, set: "Grandma's china"),
+    item("Pot", shares: Shares { sold: 1 }, set: "Grandma’s china"),
   ])
 }
 
@@ -102,8 +102,8 @@ test "a split that was accepted with either apostrophe stands" {
 test "things whose set name is blank are in no set" {
   blank = each("", "  ", "\u{200b}")
   tab = open_file(handwritten([
-    thing("Plates", owned: 4, shares: Shares { kept: 4 }, set: blank),
-    thing("Skis", shares: Shares { sold: 1 }, set: blank),
+    item("Plates", owned: 4, shares: Shares { kept: 4 }, set: blank),
+    item("Skis", shares: Shares { sold: 1 }, set: blank),
   ]))
   expect tab.is_visible(css(".finished"))
   expect tab.texts(css(".totals strong")) == ["4", "1", "0", "0", "5"]
@@ -115,11 +115,11 @@ test "things whose set name is blank are in no set" {
 
 test "a blank name is read as Unnamed, and a camera that's served twice counts once" {
   listed = [
-    thing("Camera", shares: Shares { sold: 1 }),
-    thing("Lens", serves: ["Camera", "Camera"]),
-    thing("  "),
+    item("Camera", shares: Shares { sold: 1 }),
+    item("Lens", serves: ["Camera", "Camera"]),
+    item("  "),
   ]
-  tab = open_file(handwritten(listed, spaces: [room("  ", :shelves, 10)]))
+  tab = open_file(handwritten(listed, spaces: [space("  ", :shelves, 10)]))
   expect tab.has_text(css(".suggestion"), "You're parting with everything it serves: Camera.")
   tab.click("Belongings")
   expect tab.texts(css("tbody strong")) == ["Camera", "Lens", "Unnamed"]
@@ -129,7 +129,7 @@ test "a blank name is read as Unnamed, and a camera that's served twice counts o
 
 test "saving a form unchanged leaves nothing to undo, even in a move that had to be tidied" {
   tab = open_tab("/?step=storage")
-  tab.store(:unsent, "move", handwritten([], spaces: [room("  ", :shelves, 10)]))
+  tab.store(:unsent, "move", handwritten([], spaces: [space("  ", :shelves, 10)]))
   for target in ["Edit Unnamed", "Save"] { tab.click(target) }
   expect not tab.is_visible(css("dialog")) and tab.is_disabled("Undo")
 }
@@ -137,8 +137,8 @@ test "saving a form unchanged leaves nothing to undo, even in a move that had to
 fn towels_file(pins: [(Str, Size)]) -> Text {
   shares = Shares { kept: 5, given: 5 }
   handwritten(
-    [thing("Towels", kind: :drawers, liters: 5, owned: 10, shares: shares, pins: pinned(pins))],
-    spaces: [room("Dresser", :drawers, 50), room("Chest", :utility, 50)],
+    [item("Towels", kind: :drawers, liters: 5, owned: 10, shares: shares, pins: pinned(pins))],
+    spaces: [space("Dresser", :drawers, 50), space("Chest", :utility, 50)],
   )
 }
 

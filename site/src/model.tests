@@ -274,7 +274,7 @@ pub fn Move.going_along(self, name: Str) -> List<Text> {
 // The same move, as the page saves it.
 pub fn Move.plan(self) -> Plan {
   items = @things.map(
-    thing => samples.thing(
+    thing => samples.item(
       thing.name,
       kind: thing.kind,
       liters: thing.liters,
@@ -292,7 +292,7 @@ pub fn Move.plan(self) -> Plan {
   )
   spaces = List.filled_by(
     @cupboards.size,
-    i => samples.room("{i}", @cupboards[i].kind, @cupboards[i].liters),
+    i => samples.space("{i}", @cupboards[i].kind, @cupboards[i].liters),
   )
 
   // Each is entered twice, so that it can serve one that's listed after it.

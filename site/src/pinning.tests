@@ -2,7 +2,7 @@
 import test_tabs { BrowserTab, css, role }
 import ./example
 import ./rules/items { Item }
-import ./rules/samples { pinned, plan_of, room, thing }
+import ./rules/samples { item, pinned, plan_of, space }
 import ./rules/spaces { Space }
 import ./rules/tally { Shares }
 import ./visits {
@@ -12,8 +12,8 @@ import ./visits {
 
 with test_tabs
 
-fn open_storage(things: [Item], spaces: [Space]) -> BrowserTab {
-  open_with(plan_of(things, spaces), "/?step=storage")
+fn open_storage(listed: [Item], spaces: [Space]) -> BrowserTab {
+  open_with(plan_of(listed, spaces), "/?step=storage")
 }
 
 // `line` is one of the item's lines under Storage.
@@ -26,14 +26,14 @@ fn pin(tab: BrowserTab, line: Str, numbers: [(Str, Int)]) {
 fn headline(tab: BrowserTab) -> List<Text> { tab.texts(css(".outlook h2")) }
 
 test "pinning both crates to one shelf finds the lamp a place" {
-  things = [
-    thing("Printer", liters: 50),
-    thing("Crates", liters: 40, owned: 2),
-    thing("Speaker", liters: 30),
-    thing("Basket", liters: 20),
-    thing("Lamp", liters: 20),
+  listed = [
+    item("Printer", liters: 50),
+    item("Crates", liters: 40, owned: 2),
+    item("Speaker", liters: 30),
+    item("Basket", liters: 20),
+    item("Lamp", liters: 20),
   ]
-  tab = open_storage(things, [room("Left", :shelves, 100), room("Right", :shelves, 100)])
+  tab = open_storage(listed, [space("Left", :shelves, 100), space("Right", :shelves, 100)])
   expect storage_shown(tab) == [
     "No place yet", "1 × Lamp",
     "Left", "90 of 100 L", "1 × Printer", "1 × Crates",
@@ -55,8 +55,8 @@ test "pinning both crates to one shelf finds the lamp a place" {
 }
 
 test "shirts that are pinned to the dresser count in whatever kind that is" {
-  shirts = thing("Shirts", kind: :closet, liters: 8, owned: 15, shares: Shares { kept: 15 })
-  tab = open_storage([shirts], [room("Wardrobe", :closet, 100), room("Dresser", :drawers, 50)])
+  shirts = item("Shirts", kind: :closet, liters: 8, owned: 15, shares: Shares { kept: 15 })
+  tab = open_storage([shirts], [space("Wardrobe", :closet, 100), space("Dresser", :drawers, 50)])
   expect headline(tab) == ["20 L too much"] and tab.texts(css(".no-place .what")) == ["3 × Shirts"]
 
   pin(tab, "3 × Shirts", [("Dresser", 3)])
@@ -79,8 +79,8 @@ test "shirts that are pinned to the dresser count in whatever kind that is" {
 }
 
 test "what its space doesn't hold stays left over, until that space is removed" {
-  things = [thing("Albums", liters: 10, owned: 4), thing("Vase", liters: 15)]
-  tab = open_storage(things, [room("Ledge", :shelves, 30), room("Bookcase", :shelves, 100)])
+  listed = [item("Albums", liters: 10, owned: 4), item("Vase", liters: 15)]
+  tab = open_storage(listed, [space("Ledge", :shelves, 30), space("Bookcase", :shelves, 100)])
   pin(tab, "3 × Albums", [("Ledge", 4)])
   expect storage_shown(tab) == [
     "No place yet", "1 × Albums", "1 pinned",
@@ -113,10 +113,10 @@ test "pins that came off with a verdict come back with Undo, but not with anothe
   set_time_limit(120s)
   pins = pinned([("Dresser", 3), ("Chest", 4)])
   tab = open_storage(
-    [thing("Towels", kind: :drawers, liters: 5, owned: 10, pins: pins)],
+    [item("Towels", kind: :drawers, liters: 5, owned: 10, pins: pins)],
     [
-      room("Dresser", :drawers, 50),
-      room("Chest", :utility, 50),
+      space("Dresser", :drawers, 50),
+      space("Chest", :utility, 50),
     ],
   )
   seven = storage_after(tab, Shares { kept: 7, given: 3 })
@@ -138,8 +138,10 @@ test "pins that came off with a verdict come back with Undo, but not with anothe
 }
 
 test "a printer is too big only while it's unpinned" {
-  spaces = [room("Top", :shelves, 30), room("Bottom", :shelves, 30), room("Locker", :utility, 100)]
-  tab = open_storage([thing("Printer", liters: 45)], spaces)
+  spaces = [
+    space("Top", :shelves, 30), space("Bottom", :shelves, 30), space("Locker", :utility, 100),
+  ]
+  tab = open_storage([item("Printer", liters: 45)], spaces)
   expect headline(tab) == ["Something is too big"]
   pin(tab, "1 × Printer", [("Top", 1)])
   expect headline(tab) == ["Some things have no place"]

@@ -2,7 +2,7 @@
 import test_tabs { BrowserTab, css, open_tab }
 import ./rules/items { Item }
 import ./rules/plan { Plan }
-import ./rules/samples { pinned, plan_of, room, thing }
+import ./rules/samples { item, pinned, plan_of, space }
 import ./rules/tally { Shares }
 import ./visits { open_with, percentages, show, storage_shown }
 
@@ -11,12 +11,12 @@ with test_tabs
 fn camera_kit(lenses: Shares = Shares {}, filters: Shares = Shares {}) -> Plan {
   plan_of(
     [
-      thing("Camera", liters: 12, last_use: :forgotten),
-      thing("Lenses", liters: 3, owned: 3, shares: lenses, serves: ["Camera"]),
-      thing("Filters", owned: 4, shares: filters, serves: ["Lenses"]),
-      thing("Vase", liters: 15),
+      item("Camera", liters: 12, last_use: :forgotten),
+      item("Lenses", liters: 3, owned: 3, shares: lenses, serves: ["Camera"]),
+      item("Filters", owned: 4, shares: filters, serves: ["Lenses"]),
+      item("Vase", liters: 15),
     ],
-    [room("Bookcase", :shelves, 100)],
+    [space("Bookcase", :shelves, 100)],
   )
 }
 
@@ -80,7 +80,7 @@ test "an accessory that's all to give isn't named" {
 
 test "a double click gives one lot away, and Undo brings back its pins" {
   var plan = camera_kit()
-  plan.put_space(room("Dresser", :drawers, 20))
+  plan.put_space(space("Dresser", :drawers, 20))
   expect plan.pin("Lenses", pinned([("Dresser", 2)]))
   tab = open_with(plan)
   expect percentages(tab) == ["None", "34%", "None", "30%", "None"]
@@ -99,12 +99,12 @@ test "a double click gives one lot away, and Undo brings back its pins" {
 
 test "taking the warmer along breaks its set, which then comes up" {
   (kept, set) = (Shares { kept: 1 }, "Tea things")
-  things = [
-    thing("Teapot", kind: :kitchen, liters: 4),
-    thing("Warmer", kind: :kitchen, liters: 2, shares: kept, serves: ["Teapot"], set: set),
-    thing("Cups", kind: :kitchen, owned: 4, shares: Shares { kept: 4 }, set: set),
+  listed = [
+    item("Teapot", kind: :kitchen, liters: 4),
+    item("Warmer", kind: :kitchen, liters: 2, shares: kept, serves: ["Teapot"], set: set),
+    item("Cups", kind: :kitchen, owned: 4, shares: Shares { kept: 4 }, set: set),
   ]
-  tab = open_with(plan_of(things, [room("Cupboard", :kitchen, 100)]))
+  tab = open_with(plan_of(listed, [space("Cupboard", :kitchen, 100)]))
   expect tab.texts(css(".together button small")) == ["Breaks the set", "Breaks the set"]
   expect tab.count(css(".verdicts small")) == 0
   tab.click(css(".together [data-verdict=sell]"))
@@ -122,7 +122,7 @@ test "the tripod is left for the telescope, and comes up next" {
 test "an accessory that another tab has just added wasn't named, and so doesn't go" {
   var plan = camera_kit()
   tab = open_with(plan)
-  plan.put_item(thing("Strap", serves: ["Camera"]))
+  plan.put_item(item("Strap", serves: ["Camera"]))
   show(tab, plan, is_heard: false)
   tab.click("Sell with accessories")
   expect totals(tab) == "0 kept + 8 to sell + 0 to give + 2 undecided = 10 owned"
@@ -136,23 +136,23 @@ test "on a phone, the four verdicts are where they'd be with nothing to take alo
   expect tab.is_visible("Sell with accessories") and not tab.overflows_horizontally(css("html"))
   verdicts = tab.bounding_box(css(".verdicts"))
 
-  plan.put_item(thing("Lenses", liters: 3, owned: 3, serves: ["Camera", "Vase"]))
+  plan.put_item(item("Lenses", liters: 3, owned: 3, serves: ["Camera", "Vase"]))
   show(tab, plan)
   expect card(tab) == ["Camera"] and tab.bounding_box(css(".verdicts")) == verdicts
 }
 
 fn camera_and_then(others: [Item]) -> Plan {
-  plan_of([thing("Camera", last_use: :forgotten), thing("Lens", serves: ["Camera"])] + others, [
-    room("Bookcase", :shelves, 100),
+  plan_of([item("Camera", last_use: :forgotten), item("Lens", serves: ["Camera"])] + others, [
+    space("Bookcase", :shelves, 100),
   ])
 }
 
-fn skis() -> List<Item> { [thing("Skis", liters: 9), thing("Boots", serves: ["Skis"])] }
+fn skis() -> List<Item> { [item("Skis", liters: 9), item("Boots", serves: ["Skis"])] }
 
 // That may be the next lot's button, "Undo that", or a button that opens a form.
 test "the second half of a double click does nothing, whatever has come under the pointer" {
   set_time_limit(120s)
-  (others, next) = each((skis(), "Skis"), ([thing("Vases", owned: 2)].list(), "Vases"))
+  (others, next) = each((skis(), "Skis"), ([item("Vases", owned: 2)].list(), "Vases"))
   tab = open_with(camera_and_then(others))
   tab.set_reduced_motion(true)
   tab.resize(each(360, 1280), 1000)

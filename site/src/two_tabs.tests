@@ -2,7 +2,7 @@
 import test_tabs { BrowserTab, css, open_tab, role }
 import ./rules/items { Item }
 import ./rules/plan { Plan }
-import ./rules/samples { pinned, plan_of, room, thing }
+import ./rules/samples { item, pinned, plan_of, space }
 import ./rules/spaces { Space }
 import ./rules/tally { Shares }
 import ./visits { open_with, saved_plan, show, storage_shown }
@@ -18,7 +18,7 @@ test "two tabs share one move, and neither can undo the other's work" {
 }
 
 test "an edit doesn't erase a verdict that another tab gave meanwhile" {
-  editing = open_with(plan_of([thing("Wok")]), "/?step=belongings")
+  editing = open_with(plan_of([item("Wok")]), "/?step=belongings")
   editing.click("Edit Wok")
   open_tab("/").click("Sell")
   editing.type("What is it?", "Old wok")
@@ -27,7 +27,7 @@ test "an edit doesn't erase a verdict that another tab gave meanwhile" {
 }
 
 test "a form that was left open doesn't take back another tab's count and sale" {
-  here = open_with(plan_of([thing("Books", owned: 10)]), "/?step=belongings")
+  here = open_with(plan_of([item("Books", owned: 10)]), "/?step=belongings")
   here.click("Edit Books")
 
   there = open_tab("/?step=belongings")
@@ -77,7 +77,7 @@ fn entered_in_two_tabs(plan: Plan, address: Str, button: Str, entries: [Entry]) 
 
 test "two tabs that correct different parts of a belonging both have their way" {
   set_time_limit(120s)
-  before = plan_of([thing("Camera"), thing("Lens")])
+  before = plan_of([item("Camera"), item("Lens")])
   after = entered_in_two_tabs(before, "/?step=belongings", "Edit Lens", [
     :typed("What is it?", "Zooms"),
     :typed("How many", "2"),
@@ -88,7 +88,7 @@ test "two tabs that correct different parts of a belonging both have their way" 
     :typed("Part of a set called", "Kit"),
   ])
 
-  zooms = thing(
+  zooms = item(
     "Zooms",
     kind: :drawers,
     liters: 3,
@@ -102,7 +102,7 @@ test "two tabs that correct different parts of a belonging both have their way" 
 
 test "two tabs that correct different parts of a space both have their way" {
   set_time_limit(120s)
-  before = plan_of([], [room("Shelf", :shelves, 1)])
+  before = plan_of([], [space("Shelf", :shelves, 1)])
   after = entered_in_two_tabs(before, "/?step=storage", "Edit Shelf", [
     :typed("Name", "Pantry"),
     :chosen("Kitchen"),
@@ -127,7 +127,7 @@ test "two tabs that correct different parts of a space both have their way" {
 
 test "two tabs that give different verdicts in a split both have their way" {
   set_time_limit(120s)
-  after = entered_in_two_tabs(plan_of([thing("Books", owned: 10)]), "/", "Split them up", [
+  after = entered_in_two_tabs(plan_of([item("Books", owned: 10)]), "/", "Split them up", [
     :typed("Number kept", "1"),
     :typed("Number to sell", "2"),
     :typed("Number to give", "3"),
@@ -138,7 +138,7 @@ test "two tabs that give different verdicts in a split both have their way" {
 }
 
 test "if two tabs change the same field, the second is asked which to keep" {
-  here = open_with(plan_of([thing("Books", owned: 10)]))
+  here = open_with(plan_of([item("Books", owned: 10)]))
   there = open_tab("/")
   for (tab, number) in [(here, "3"), (there, "4")] {
     tab.click("Split them up")
@@ -151,10 +151,10 @@ test "if two tabs change the same field, the second is asked which to keep" {
   expect there.is_visible("So far: {kept} kept.")
 }
 
-const books = thing("Books", owned: 10)
+const books = item("Books", owned: 10)
 
 const cupboards = [
-  room("Left", :utility, 20), room("Right", :utility, 20), room("Top", :closet, 20),
+  space("Left", :utility, 20), space("Right", :utility, 20), space("Top", :closet, 20),
 ]
 
 test "two tabs that pin to different spaces both have their way" {
@@ -196,7 +196,7 @@ test "two tabs can't pin more between them than are staying" {
   if each(true, false) {
     _ = pin_in_another_tab("Pinned to Right", "4")
   } else {
-    show(here, plan_of([thing("Books", owned: 10, shares: Shares { sold: 4 })], cupboards))
+    show(here, plan_of([item("Books", owned: 10, shares: Shares { sold: 4 })], cupboards))
   }
 
   expect here.is_visible("That's 1 more than are staying.") and here.is_disabled("Save")
@@ -204,7 +204,7 @@ test "two tabs can't pin more between them than are staying" {
 
 test "a form for pins follows the spaces that another tab adds and removes" {
   here = open_pinning("Pinned to Top", "3")
-  show(here, plan_of([books], [cupboards[1], cupboards[2], room("New", :kitchen, 5)]))
+  show(here, plan_of([books], [cupboards[1], cupboards[2], space("New", :kitchen, 5)]))
   expect ["Right", "Top", "New"].map(name => here.value("Pinned to {name}")) == ["", "3", ""]
   expect here.count(css("dialog input")) == 3
 
@@ -224,7 +224,7 @@ test "a number for a space that another tab has removed is asked about, and neve
 
 test "a form for pins closes if another tab removes its item" {
   here = open_pinning("Pinned to Left", "3")
-  show(here, plan_of([thing("Wok")], cupboards))
+  show(here, plan_of([item("Wok")], cupboards))
   expect not here.is_visible(css("dialog"))
 }
 

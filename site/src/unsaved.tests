@@ -1,6 +1,6 @@
 // What's typed in a form is lost only when its owner says so.
 import test_tabs { BrowserTab, css, open_tab, role }
-import ./rules/samples { plan_of, room, thing }
+import ./rules/samples { item, plan_of, space }
 import ./visits { open_with, show }
 
 with test_tabs
@@ -17,8 +17,8 @@ table Form  | screen: Str  | button: Str                         | field: Str {
   line_pins | "Storage"    | "10 × Books Pin to a space"         | "Pinned to Shelf"
 }
 
-const books = thing("Books", owned: 40)
-const shelf = room("Shelf", :shelves, 10)
+const books = item("Books", owned: 40)
+const shelf = space("Shelf", :shelves, 10)
 
 fn open_form(form: Form) -> BrowserTab {
   tab = open_with(plan_of([books], [shelf]), "/?step=lists")
@@ -41,7 +41,7 @@ test "an entry outlasts a stray click, a new head of the queue and Back, and a r
 
   click_beside_dialog(tab)
   expect tab.value(form.field) == "17"
-  show(tab, plan_of([books, thing("Piano", liters: 900)], [shelf]))
+  show(tab, plan_of([books, item("Piano", liters: 900)], [shelf]))
   expect tab.value(form.field) == "17"
   tab.back()
   expect tab.value(form.field) == "17"

@@ -1,11 +1,11 @@
-import ./samples { thing, things }
+import ./samples { item, items_of }
 import ./tally { Shares }
 
 fn is_tripod_stranded(cameras: Shares, telescope: Shares) -> Bool {
-  tripod = thing("Tripod", serves: ["Cameras", "Telescope"])
-  items = things([
-    thing("Cameras", owned: 2, shares: cameras),
-    thing("Telescope", shares: telescope),
+  tripod = item("Tripod", serves: ["Cameras", "Telescope"])
+  items = items_of([
+    item("Cameras", owned: 2, shares: cameras),
+    item("Telescope", shares: telescope),
     tripod,
   ])
   is_stranded(items, tripod)
@@ -21,17 +21,17 @@ test "an accessory is stranded only when all that it serves is sold or given" {
 }
 
 test "a thing that serves nothing, or something unknown, isn't stranded" {
-  expect not is_stranded(things([]), thing("Lamp"))
-  expect not is_stranded(things([]), thing("Lens", serves: ["Camera"]))
+  expect not is_stranded(items_of([]), item("Lamp"))
+  expect not is_stranded(items_of([]), item("Lens", serves: ["Camera"]))
 }
 
 test "accessories of accessories go along, in the order listed" {
-  items = things([
-    thing("Filters", serves: ["Lenses"]),
-    thing("Camera", serves: ["Drone"]),
-    thing("Drone"),
-    thing("Lenses", serves: ["Camera"]),
-    thing("Bag", serves: ["Camera", "Lenses"]),
+  items = items_of([
+    item("Filters", serves: ["Lenses"]),
+    item("Camera", serves: ["Drone"]),
+    item("Drone"),
+    item("Lenses", serves: ["Camera"]),
+    item("Bag", serves: ["Camera", "Lenses"]),
   ])
   expect going_along(items, "Camera") == ["Filters", "Lenses", "Bag"]
   expect going_along(items, "Lenses") == ["Filters"]
@@ -39,12 +39,12 @@ test "accessories of accessories go along, in the order listed" {
 }
 
 fn along_with_camera(telescopes: Shares) -> List<Text> {
-  items = things([
-    thing("Tripod bag", serves: ["Tripod"]),
-    thing("Camera"),
-    thing("Telescopes", owned: 2, shares: telescopes),
-    thing("Tripod", serves: ["Camera", "Telescopes"]),
-    thing("Eyepiece", serves: ["Telescopes"]),
+  items = items_of([
+    item("Tripod bag", serves: ["Tripod"]),
+    item("Camera"),
+    item("Telescopes", owned: 2, shares: telescopes),
+    item("Tripod", serves: ["Camera", "Telescopes"]),
+    item("Eyepiece", serves: ["Telescopes"]),
   ])
   going_along(items, "Camera")
 }
@@ -56,19 +56,19 @@ test "a tripod and its bag stay for as long as a telescope does" {
 }
 
 test "an accessory that has all gone isn't named, but its own accessories are" {
-  items = things([
-    thing("Camera"),
-    thing("Lenses", owned: 2, shares: Shares { sold: 1, given: 1 }, serves: ["Camera"]),
-    thing("Filters", shares: Shares { kept: 1 }, serves: ["Lenses"]),
+  items = items_of([
+    item("Camera"),
+    item("Lenses", owned: 2, shares: Shares { sold: 1, given: 1 }, serves: ["Camera"]),
+    item("Filters", shares: Shares { kept: 1 }, serves: ["Lenses"]),
   ])
   expect going_along(items, "Camera") == ["Filters"]
 }
 
 test "things that serve each other go together, and none goes along with itself" {
-  items = things([
-    thing("Camera", serves: ["Lens"]),
-    thing("Lens", serves: ["Camera", "Adapter"]),
-    thing("Adapter", serves: ["Lens"]),
+  items = items_of([
+    item("Camera", serves: ["Lens"]),
+    item("Lens", serves: ["Camera", "Adapter"]),
+    item("Adapter", serves: ["Lens"]),
   ])
   expect going_along(items, "Camera") == ["Lens", "Adapter"]
   expect going_along(items, "Adapter") == ["Camera", "Lens"]

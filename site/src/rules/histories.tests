@@ -1,7 +1,7 @@
 // Makes a plan by any run of changes that the page could make, for tests that draw those at random.
 import ./plan { Plan }
 import ./queue
-import ./samples { pinned, plan_of, room, thing }
+import ./samples { item, pinned, plan_of, space }
 import ./tally { Shares, Verdict }
 
 // There are few names, so that things often serve each other, even in a circle.
@@ -21,7 +21,7 @@ pub type Step =
 fn apply(edit plan: Plan, step: Step) {
   match step {
     :put(id, owned, serves, is_in_set) => plan.put_item(
-      thing(
+      item(
         id.name,
         owned: owned,
         serves: serves.map(other => "{other.name}"),
@@ -39,7 +39,7 @@ fn apply(edit plan: Plan, step: Step) {
     }
     :reunite(verdict) => plan.reunite("Set", verdict)
     :pin(id, count) => {
-      plan.put_space(room("Pantry", :kitchen, 2))
+      plan.put_space(space("Pantry", :kitchen, 2))
       _ = plan.pin(id.name, pinned([("Pantry", count)]))
     }
     :unbox => plan.unbox()
@@ -48,7 +48,7 @@ fn apply(edit plan: Plan, step: Step) {
 }
 
 pub fn plan_after(steps: [Step]) -> Plan {
-  var plan = plan_of(Name.all.map(id => thing(id.name)))
+  var plan = plan_of(Name.all.map(id => item(id.name)))
   for step in steps { apply(edit plan, step) }
   plan
 }

@@ -1,5 +1,5 @@
 // Two pieces are in one set just if a reader would take their sets' names for the same.
-import ./samples { handwritten, plan_in, plan_of, thing }
+import ./samples { handwritten, item, plan_in, plan_of }
 import ./sets
 
 // A reader can tell each of these from the others, or the page doesn't say that they match.
@@ -54,7 +54,7 @@ test "however two names are typed, they make one set just if they read the same"
   var others = marks
   if slip is some((at, mark)) { others[at] = mark }
   (one, other) = (typed(marks, first), typed(others, second))
-  pieces = [thing("Cups", set: one), thing("Pot", set: other)]
+  pieces = [item("Cups", set: one), item("Pot", set: other)]
   opened = plan_in(handwritten(pieces)) else panic("the file was refused")
   for plan in [plan_of(pieces), opened] {
     expect sets.names(plan.items)

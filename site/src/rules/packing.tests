@@ -1,10 +1,10 @@
 import ../model { Cupboard, Fate, Move, Thing }
 import ./contents { Line }
-import ./samples { pinned, room, thing, things }
+import ./samples { item, items_of, pinned, space }
 import ./spaces { Kind }
 
 fn summary(listed: [Item], spaces: [Space]) -> List<Text> {
-  pack(things(listed), spaces).map(placing => {
+  pack(items_of(listed), spaces).map(placing => {
     counts = List.filled_by(spaces.size, at => "{placing.count(at)}")
     "{placing.item.name}: {counts.join(" ")}, {placing.left_over()} over"
   })
@@ -12,25 +12,24 @@ fn summary(listed: [Item], spaces: [Space]) -> List<Text> {
 
 test "the largest goes first, into the tightest space of its kind" {
   listed = [
-    thing("Duvets", kind: :closet, liters: 50, owned: 2),
-    thing("Suitcase", kind: :closet, liters: 60),
+    item("Duvets", kind: :closet, liters: 50, owned: 2),
+    item("Suitcase", kind: :closet, liters: 60),
   ]
-  spaces = [room("Pantry", :kitchen, 60), room("Wide", :closet, 100), room("Narrow", :closet, 60)]
+  spaces = [
+    space("Pantry", :kitchen, 60), space("Wide", :closet, 100), space("Narrow", :closet, 60),
+  ]
   expect summary(listed, spaces) == ["Suitcase: 0 0 1, 0 over", "Duvets: 0 2 0, 0 over"]
 }
 
 test "things and spaces that tie are taken in the order listed" {
-  listed = [thing("Vases", liters: 2, owned: 3), thing("Jugs", liters: 2, owned: 3)]
-  expect summary(listed, [room("Upper", :shelves, 5), room("Lower", :shelves, 5)])
+  listed = [item("Vases", liters: 2, owned: 3), item("Jugs", liters: 2, owned: 3)]
+  expect summary(listed, [space("Upper", :shelves, 5), space("Lower", :shelves, 5)])
     == ["Vases: 2 1, 0 over", "Jugs: 0 1, 2 over"]
 }
 
 test "pinned things go in before larger unpinned ones, and are never put elsewhere" {
-  listed = [
-    thing("Urn", liters: 8),
-    thing("Jugs", liters: 3, owned: 5, pins: pinned([("Upper", 4)])),
-  ]
-  expect summary(listed, [room("Upper", :shelves, 10), room("Lower", :shelves, 7)])
+  listed = [item("Urn", liters: 8), item("Jugs", liters: 3, owned: 5, pins: pinned([("Upper", 4)]))]
+  expect summary(listed, [space("Upper", :shelves, 10), space("Lower", :shelves, 7)])
     == ["Urn: 0 0, 1 over", "Jugs: 3 1, 1 over"]
 }
 

@@ -1,14 +1,14 @@
 // Pins have to follow every kind of change. Each part has the tests of its own changes.
-import ./samples { pinned, plan_of, room, thing }
+import ./samples { item, pinned, plan_of, space }
 
 // The pins are given in the opposite order to the spaces, which is the one that matters.
 fn towels() -> Plan {
   pins = pinned([("Chest", 4), ("Dresser", 3)])
   plan_of(
-    [thing("Towels", kind: :drawers, liters: 5, owned: 10, set: "Linen", pins: pins)],
+    [item("Towels", kind: :drawers, liters: 5, owned: 10, set: "Linen", pins: pins)],
     [
-      room("Dresser", :drawers, 50),
-      room("Chest", :utility, 50),
+      space("Dresser", :drawers, 50),
+      space("Chest", :utility, 50),
     ],
   )
 }
@@ -34,23 +34,23 @@ test "the unpinned ones go first, then the last space's pins, and they don't com
 
 test "a correction leaves the pins alone, unless too few are then staying" {
   var plan = towels()
-  plan.put_item(thing("Towels", kind: :closet, liters: 900, owned: 7))
-  plan.put_space(room("Dresser", :kitchen, 1))
+  plan.put_item(item("Towels", kind: :closet, liters: 900, owned: 7))
+  plan.put_space(space("Dresser", :kitchen, 1))
   expect towel_pins(plan) == [3, 4]
-  plan.put_item(thing("Towels", owned: 4))
+  plan.put_item(item("Towels", owned: 4))
   expect towel_pins(plan) == [3, 1]
 }
 
 test "removing a space unpins just what was pinned to it" {
   var plan = towels()
   plan.remove_space("Dresser")
-  plan.put_space(room("Dresser", :drawers, 50))
+  plan.put_space(space("Dresser", :drawers, 50))
   expect towel_pins(plan) == [4, 0]
 }
 
 test "all that are staying can be pinned, whatever the room, but no more" {
   var plan = towels()
-  plan.put_space(room("Dresser", :drawers, 1))
+  plan.put_space(space("Dresser", :drawers, 1))
   expect plan.divide("Towels", Shares { sold: 1 })
   expect not plan.pin("Towels", pinned([("Dresser", 9), ("Chest", 1)]))
   expect towel_pins(plan) == [3, 4]

@@ -1,5 +1,5 @@
 import ./histories { Step, plan_after }
-import ./samples { pinned, plan_of, room, thing }
+import ./samples { item, pinned, plan_of, space }
 import ./tally { Shares, Verdict }
 
 fn order(plan: Plan) -> List<Text> { entries(plan).map(entry => entry.item.name) }
@@ -7,24 +7,24 @@ fn order(plan: Plan) -> List<Text> { entries(plan).map(entry => entry.item.name)
 test "the queue starts with the fullest kind of storage, and moves on as that empties" {
   var plan = plan_of(
     [
-      thing("Coats", kind: :closet, liters: 600),
-      thing("Wok", kind: :kitchen, liters: 11),
-      thing("Mixer", kind: :kitchen, liters: 19),
+      item("Coats", kind: :closet, liters: 600),
+      item("Wok", kind: :kitchen, liters: 11),
+      item("Mixer", kind: :kitchen, liters: 19),
     ],
-    [room("Closet", :closet, 500), room("Cupboard", :kitchen, 10)],
+    [space("Closet", :closet, 500), space("Cupboard", :kitchen, 10)],
   )
   expect order(plan) == ["Mixer", "Wok", "Coats"]
   plan.decide("Mixer", :sell)
   expect order(plan) == ["Coats", "Wok"]
 
-  plan.put_item(thing("Hammer", kind: :utility))
+  plan.put_item(item("Hammer", kind: :utility))
   expect order(plan) == ["Hammer", "Coats", "Wok"]
 }
 
 test "of two kinds that both read 101%, the one with more liters over comes first" {
   plan = plan_of(
-    [thing("Pans", kind: :kitchen, liters: 112), thing("Coats", kind: :closet, liters: 2002)],
-    [room("Pantry", :kitchen, 111), room("Closet", :closet, 2000)],
+    [item("Pans", kind: :kitchen, liters: 112), item("Coats", kind: :closet, liters: 2002)],
+    [space("Pantry", :kitchen, 111), space("Closet", :closet, 2000)],
   )
   expect order(plan) == ["Coats", "Pans"]
 }
@@ -34,10 +34,10 @@ test "an item goes by the fullest kind that any of it counts in, or the leftmost
   pins = pinned([("Dresser", 1), ("Rail", 1)])
   plan = plan_of(
     [
-      thing("Quilts", liters: 50, owned: 2, pins: pins),
-      thing("Books", owned: 9, pins: pinned([("Attic", 9)])),
+      item("Quilts", liters: 50, owned: 2, pins: pins),
+      item("Books", owned: 9, pins: pinned([("Attic", 9)])),
     ],
-    [room("Dresser", :drawers, liters), room("Rail", :closet, 100), room("Attic", :utility, 10)],
+    [space("Dresser", :drawers, liters), space("Rail", :closet, 100), space("Attic", :utility, 10)],
   )
 
   // Shelves has no storage, but nothing counts there any more.
@@ -45,28 +45,28 @@ test "an item goes by the fullest kind that any of it counts in, or the leftmost
 }
 
 test "of two kinds that read the same percentage, an item goes by the one with more liters over" {
-  quilts = thing("Quilts", kind: :closet, liters: 10, owned: 3, pins: pinned([("Dresser", 2)]))
-  plan = plan_of([quilts], [room("Rail", :closet, 5), room("Dresser", :drawers, 10)])
+  quilts = item("Quilts", kind: :closet, liters: 10, owned: 3, pins: pinned([("Dresser", 2)]))
+  plan = plan_of([quilts], [space("Rail", :closet, 5), space("Dresser", :drawers, 10)])
   expect entries(plan).map(entry => entry.gauge.kind) == [:drawers]
 }
 
 test "within a kind, the longest unused come first, and then the bulkiest" {
   plan = plan_of([
-    thing("Speakers", liters: 90, last_use: :this_week),
-    thing("Atlas", liters: 5),
-    thing("Novels", owned: 6),
-    thing("Diary", last_use: :forgotten),
+    item("Speakers", liters: 90, last_use: :this_week),
+    item("Atlas", liters: 5),
+    item("Novels", owned: 6),
+    item("Diary", last_use: :forgotten),
   ])
   expect order(plan) == ["Diary", "Novels", "Atlas", "Speakers"]
 }
 
 fn studio() -> Plan {
   plan_of([
-    thing("Telescope", liters: 90),
-    thing("Camera", liters: 50),
-    thing("Zoom", liters: 4, serves: ["Camera"]),
-    thing("Tripod", liters: 3, serves: ["Camera", "Telescope"]),
-    thing("Filter", serves: ["Zoom"]),
+    item("Telescope", liters: 90),
+    item("Camera", liters: 50),
+    item("Zoom", liters: 4, serves: ["Camera"]),
+    item("Tripod", liters: 3, serves: ["Camera", "Telescope"]),
+    item("Filter", serves: ["Zoom"]),
   ])
 }
 
@@ -98,9 +98,9 @@ test "a kept lens comes back once each time that its camera is let go" {
 
 test "the rest of a set follows its first piece" {
   var plan = plan_of([
-    thing("Plates", liters: 9, set: "China"),
-    thing("Vase", liters: 5),
-    thing("Cups", set: "China"),
+    item("Plates", liters: 9, set: "China"),
+    item("Vase", liters: 5),
+    item("Cups", set: "China"),
   ])
   plan.decide("Plates", :keep)
   expect order(plan) == ["Cups", "Vase"]

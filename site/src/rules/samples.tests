@@ -1,4 +1,4 @@
-// Short ways for tests to make belongings and storage. A thing's id is its name.
+// Short ways for tests to make items, spaces and moves. An item's or a space's id is its name.
 import json
 import ./items { Item, Items, LastUse, Liters }
 import ./pins { Pins }
@@ -6,7 +6,7 @@ import ./plan { Plan, Saved }
 import ./spaces { Kind, Length, Space }
 import ./tally { Quantity, Shares, Tally }
 
-pub fn thing(
+pub fn item(
   name: Str,
   kind: Kind = :shelves,
   liters: Liters = 1,
@@ -26,9 +26,9 @@ pub fn pinned(numbers: [(Str, Size)]) -> Pins {
   Map.of(numbers, ((space, number)) => (Text(space), number))
 }
 
-pub fn things(list: [Item]) -> Items { Map.of(list, item => (item.id, item)) }
+pub fn items_of(list: [Item]) -> Items { Map.of(list, item => (item.id, item)) }
 
-pub fn room(name: Str, kind: Kind, liters: Length) -> Space {
+pub fn space(name: Str, kind: Kind, liters: Length) -> Space {
   Space { id: name, name, kind, width: liters, depth: 25, height: 40 }
 }
 
@@ -44,7 +44,7 @@ pub fn saved_text(plan: Plan) -> Text { json.encode(Saved(plan)) }
 
 // A move that was written by hand. It has no optional parts, and may have what no Plan can.
 pub fn handwritten(listed: [Item], spaces: List<Space> = []) -> Text {
-  `{"plan":{"spaces":` + json.encode(spaces) + `,"items":` + json.encode(things(listed)) + "}}"
+  `{"plan":{"spaces":` + json.encode(spaces) + `,"items":` + json.encode(items_of(listed)) + "}}"
 }
 
 // It's none if the page would refuse this text.

@@ -1,11 +1,11 @@
-import ./samples { thing, things }
+import ./samples { item, items_of }
 import ./tally { Shares, Verdict }
 
 fn china(plates: Shares, teapot: Shares) -> Items {
-  things([
-    thing("Plates", owned: 6, shares: plates, set: "China"),
-    thing("Teapot", shares: teapot, set: "China"),
-    thing("Mug", shares: Shares { given: 1 }),
+  items_of([
+    item("Plates", owned: 6, shares: plates, set: "China"),
+    item("Teapot", shares: teapot, set: "China"),
+    item("Mug", shares: Shares { given: 1 }),
   ])
 }
 
@@ -24,7 +24,7 @@ test "a set is whole while its pieces can still end up together" {
 
 test "the verdicts that would break a set are known beforehand" {
   items = china(Shares { sold: 6 }, Shares {})
-  teapot = thing("Teapot", set: "China")
+  teapot = item("Teapot", set: "China")
   breaking = Verdict.all.filter(verdict => {
     var proposed = Tally(1)
     proposed.decide(verdict)

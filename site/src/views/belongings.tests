@@ -1,5 +1,5 @@
 import test_tabs { BrowserTab, css, open_tab, role, wait }
-import ../rules/samples { plan_of, thing }
+import ../rules/samples { item, plan_of }
 import ../rules/tally { Shares }
 import ../visits { open_with }
 
@@ -8,11 +8,11 @@ with test_tabs
 fn open_belongings() -> BrowserTab {
   open_with(
     plan_of([
-      thing("Camera", liters: 9, shares: Shares { kept: 1 }, last_use: :forgotten),
-      thing("Lenses", kind: :drawers, liters: 2, owned: 3, shares: Shares { kept: 2 }, serves: [
+      item("Camera", liters: 9, shares: Shares { kept: 1 }, last_use: :forgotten),
+      item("Lenses", kind: :drawers, liters: 2, owned: 3, shares: Shares { kept: 2 }, serves: [
         "Camera",
       ]),
-      thing("Wok", kind: :kitchen, liters: 20, last_use: :this_week),
+      item("Wok", kind: :kitchen, liters: 20, last_use: :this_week),
     ]),
     "/?step=belongings",
   )

@@ -1,5 +1,5 @@
 import test_tabs { BrowserTab, css }
-import ../rules/samples { plan_of, room, thing }
+import ../rules/samples { item, plan_of, space }
 import ../rules/tally { Shares }
 import ../visits { change_verdicts, open_with }
 
@@ -7,11 +7,11 @@ with test_tabs
 
 fn keep_plates() -> BrowserTab {
   china = [
-    thing("Plates", liters: 3, owned: 6, set: "China"),
-    thing("Teapot", liters: 8, set: "China"),
-    thing("Cups", owned: 4, set: "China"),
+    item("Plates", liters: 3, owned: 6, set: "China"),
+    item("Teapot", liters: 8, set: "China"),
+    item("Cups", owned: 4, set: "China"),
   ]
-  tab = open_with(plan_of(china, [room("Shelf", :shelves, 100)]))
+  tab = open_with(plan_of(china, [space("Shelf", :shelves, 100)]))
   expect not tab.is_visible("Breaks the set")
   tab.press("k")
   tab
@@ -50,9 +50,9 @@ test "a broken set can be sent to one place" {
 
 test "keeping all of a set is the answer for its stranded pieces, until they're stranded again" {
   set_time_limit(120s)
-  lenses = ["Wide lens", "Long lens"].map(name => thing(name, serves: ["Camera"], set: "Lens kit"))
-  camera = thing("Camera", last_use: :forgotten)
-  tab = open_with(plan_of([camera] + lenses, [room("Bookcase", :shelves, 100)]))
+  lenses = ["Wide lens", "Long lens"].map(name => item(name, serves: ["Camera"], set: "Lens kit"))
+  camera = item("Camera", last_use: :forgotten)
+  tab = open_with(plan_of([camera] + lenses, [space("Bookcase", :shelves, 100)]))
   for key in ["s", "k", "s"] { tab.press(key) }
   tab.click("Keep all")
   for _ in 0..2 {
@@ -72,7 +72,7 @@ test "keeping all of a set is the answer for its stranded pieces, until they're 
 
 test "a split that was accepted in one round holds up the queue again in the next" {
   (key, next_round) = each(("k", "Go through Shelves again"), ("b", "Open the boxes"))
-  tab = open_with(plan_of([thing("Plates", owned: 6, set: "China"), thing("Teapot", set: "China")]))
+  tab = open_with(plan_of([item("Plates", owned: 6, set: "China"), item("Teapot", set: "China")]))
   tab.press(key)
   tab.press("s")
   tab.click("Split it anyway")
@@ -86,7 +86,7 @@ test "a double click settles one broken set, and leaves the next to be seen" {
   set_time_limit(120s)
   parted = Shares { kept: 1, sold: 1 }
   tab = open_with(
-    plan_of(["China", "Chess"].map(name => thing(name, owned: 2, shares: parted, set: name)))
+    plan_of(["China", "Chess"].map(name => item(name, owned: 2, shares: parted, set: name)))
   )
   tab.set_reduced_motion(true)
   tab.double_click(each("Sell all", "Split it anyway"))
@@ -95,8 +95,8 @@ test "a double click settles one broken set, and leaves the next to be seen" {
 
 test "one item can be a whole set, which a split and then a verdict break" {
   set_time_limit(120s)
-  chess = thing("Chess pieces", owned: 32, set: "Chess")
-  tab = open_with(plan_of([chess], [room("Shelf", :shelves, 100)]))
+  chess = item("Chess pieces", owned: 32, set: "Chess")
+  tab = open_with(plan_of([chess], [space("Shelf", :shelves, 100)]))
   expect tab.is_visible("It's the set Chess.") and not tab.is_visible("Breaks the set")
 
   tab.click("Split them up")

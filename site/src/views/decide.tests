@@ -1,5 +1,5 @@
 import test_tabs { css, open_tab }
-import ../rules/samples { pinned, plan_of, room, thing }
+import ../rules/samples { item, pinned, plan_of, space }
 import ../rules/spaces { Kind, Space }
 import ../rules/tally { Shares }
 import ../visits { open_with, show, unpacking_shown }
@@ -32,14 +32,14 @@ test "letting go of the camera brings up its lenses, and spares the tripod" {
 }
 
 test "a boxed camera strands nothing" {
-  tab = open_with(plan_of([thing("Camera", liters: 9), thing("Lens", serves: ["Camera"])]))
+  tab = open_with(plan_of([item("Camera", liters: 9), item("Lens", serves: ["Camera"])]))
   tab.click("Box for later")
   expect tab.texts(css(".ties li")) == ["It serves Camera, which you haven't let go."]
 }
 
 test "a kept lens comes back when its camera goes" {
-  lenses = thing("Lenses", owned: 3, shares: Shares { kept: 2, sold: 1 }, serves: ["Camera"])
-  tab = open_with(plan_of([thing("Camera"), lenses], [room("Shelf", :shelves, 10)]))
+  lenses = item("Lenses", owned: 3, shares: Shares { kept: 2, sold: 1 }, serves: ["Camera"])
+  tab = open_with(plan_of([item("Camera"), lenses], [space("Shelf", :shelves, 10)]))
   expect tab.is_visible("Without this, Shelves would have 8 L free.")
   tab.click("Sell")
   expect tab.texts(css(".verdict-card :is(h1, dd)")) == ["Lenses", "2 of 3", "2 L", "This year"]
@@ -57,7 +57,7 @@ test "a double click gives one verdict, and it outlasts a reload" {
 
 test "a ring box that holds less than a liter is still listed storage" {
   ring_box = Space { id: "a", name: "Ring box", kind: :drawers, width: 9, depth: 9, height: 9 }
-  tab = open_with(plan_of([thing("Watch", kind: :drawers)], [ring_box]))
+  tab = open_with(plan_of([item("Watch", kind: :drawers)], [ring_box]))
   expect tab.texts(css(".verdict-card .eyebrow")) == ["Drawers · no space holds a liter"]
   for target in ["Storage", "Remove Ring box", "Decide"] { tab.click(target) }
   expect tab.texts(css(".verdict-card .eyebrow")) == ["Drawers · no storage listed"]
@@ -66,7 +66,7 @@ test "a ring box that holds less than a liter is still listed storage" {
 test "the card says that no storage is listed just when its kind has no space, however small" {
   set_time_limit(120s)
   kind = Kind.all[each(0..Kind.all.size)]
-  others = Kind.all.filter(other => other != kind).map(other => room(other.name, other, 9))
+  others = Kind.all.filter(other => other != kind).map(other => space(other.name, other, 9))
 
   // These two are just under a liter, and together they still hold none.
   tin = Space { id: "a", name: "Tin", kind, width: 9, depth: 3, height: 37 }
@@ -75,23 +75,25 @@ test "the card says that no storage is listed just when its kind has no space, h
     ([], "no storage listed"),
     ([tin], "no space holds a liter"),
     ([tin, tube], "no space holds a liter"),
-    ([tin, room("Jar", kind, 1)], "100% full"),
+    ([tin, space("Jar", kind, 1)], "100% full"),
   ]
 
   tab = open_tab("/")
   for (spaces, words) in cases {
-    show(tab, plan_of([thing("Watch", kind: kind)], others + spaces))
+    show(tab, plan_of([item("Watch", kind: kind)], others + spaces))
     expect tab.texts(css(".verdict-card .eyebrow")) == ["{kind.label} · {words}"]
   }
 }
 
 test "shirts that are pinned to a full dresser come up first, and again in its next round" {
   pins = pinned([("Dresser", 3)])
-  things = [
-    thing("Coat", kind: :closet, liters: 45, last_use: :forgotten),
-    thing("Shirts", kind: :closet, liters: 8, owned: 4, last_use: :this_week, pins: pins),
+  listed = [
+    item("Coat", kind: :closet, liters: 45, last_use: :forgotten),
+    item("Shirts", kind: :closet, liters: 8, owned: 4, last_use: :this_week, pins: pins),
   ]
-  tab = open_with(plan_of(things, [room("Wardrobe", :closet, 100), room("Dresser", :drawers, 20)]))
+  tab = open_with(plan_of(listed, [
+    space("Wardrobe", :closet, 100), space("Dresser", :drawers, 20),
+  ]))
   expect tab.texts(css(".cabinet[data-kind=closet] strong")) == ["53%"]
   expect tab.texts(css(".verdict-card :is(.eyebrow, h1)")) == ["Drawers · 120% full", "Shirts"]
   expect tab.is_visible("Without this, Drawers would have 20 L free.")
@@ -112,8 +114,10 @@ test "shirts that are pinned to a full dresser come up first, and again in its n
 
 test "the forecast frees only the pins that would come off" {
   shirts =
-    thing("Shirts", liters: 8, owned: 5, shares: Shares { kept: 2 }, pins: pinned([("Dresser", 3)]))
-  tab = open_with(plan_of([shirts], [room("Shelf", :shelves, 100), room("Dresser", :drawers, 20)]))
+    item("Shirts", liters: 8, owned: 5, shares: Shares { kept: 2 }, pins: pinned([("Dresser", 3)]))
+  tab = open_with(
+    plan_of([shirts], [space("Shelf", :shelves, 100), space("Dresser", :drawers, 20)])
+  )
   expect tab.is_visible("Without this, Drawers would have 4 L free.")
   tab.click("Sell")
   expect tab.texts(css(".cabinet[data-kind=drawers] small")) == ["4 L free"]
@@ -122,13 +126,13 @@ test "the forecast frees only the pins that would come off" {
 test "each card says why it has come up, and a new verdict ends what could be redone" {
   set_time_limit(120s)
   listed = [
-    thing("Camera", last_use: :forgotten),
-    thing("Lens", serves: ["Camera"]),
-    thing("Plates", last_use: :years_ago, set: "China"),
-    thing("Cups", last_use: :this_week, set: "China"),
-    thing("Vase"),
+    item("Camera", last_use: :forgotten),
+    item("Lens", serves: ["Camera"]),
+    item("Plates", last_use: :years_ago, set: "China"),
+    item("Cups", last_use: :this_week, set: "China"),
+    item("Vase"),
   ]
-  tab = open_with(plan_of(listed, [room("Shelf", :shelves, 100)]))
+  tab = open_with(plan_of(listed, [space("Shelf", :shelves, 100)]))
   for (name, caption, key) in [
     ("Camera", "Shelves · 5% full", "s"),
     ("Lens", "Shelves · an accessory", "s"),

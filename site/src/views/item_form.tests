@@ -1,5 +1,5 @@
 import test_tabs { css, role }
-import ../rules/samples { plan_of, thing }
+import ../rules/samples { item, plan_of }
 import ../rules/tally { Shares }
 import ../visits { open_with }
 
@@ -34,7 +34,7 @@ test "a camera and its lenses are listed one after the other" {
 }
 
 test "an edit keeps what it doesn't touch, and warns before it takes verdicts back" {
-  lenses = thing(
+  lenses = item(
     "Lenses",
     liters: 2,
     owned: 5,
@@ -42,7 +42,7 @@ test "an edit keeps what it doesn't touch, and warns before it takes verdicts ba
     serves: ["Camera"],
     set: "Kit",
   )
-  tab = open_with(plan_of([thing("Camera"), lenses]), "/?step=belongings")
+  tab = open_with(plan_of([item("Camera"), lenses]), "/?step=belongings")
   tab.click("Edit Lenses")
   expect tab.is_checked(role(:radio, "Shelves")) and tab.is_checked(role(:radio, "This year"))
   (owned, verdicts) = each((4, "3 kept, 1 to sell"), (3, "3 in the queue"))
@@ -62,7 +62,7 @@ test "a pot joins the cups' set however its name is spaced, and selling it gets 
     ("tea things\u{200b}", "Tea things"),
     ("Teathings", "Teathings"),
   )
-  cups = thing("Cups", owned: 4, shares: Shares { kept: 4 }, set: "Tea things")
+  cups = item("Cups", owned: 4, shares: Shares { kept: 4 }, set: "Tea things")
   tab = open_with(plan_of([cups]), "/?step=belongings")
   tab.click("Add belongings")
   tab.type("What is it?", "Pot")
@@ -79,7 +79,7 @@ test "a pot joins the cups' set however its name is spaced, and selling it gets 
 
 test "a belonging with no name or a bad number isn't saved" {
   set_time_limit(120s)
-  tab = open_with(plan_of([thing("Wok")]), "/?step=belongings")
+  tab = open_with(plan_of([item("Wok")]), "/?step=belongings")
   tab.click("Edit Wok")
   (field, text) =
     each(("What is it?", " "), ("How many", "0"), ("How many", "1.5"), ("Liters each", ""))
@@ -91,7 +91,7 @@ test "a belonging with no name or a bad number isn't saved" {
 
 test "a name that doesn't show is refused with the reason, until it's corrected" {
   set_time_limit(120s)
-  tab = open_with(plan_of([thing("Wok")]), "/?step=belongings")
+  tab = open_with(plan_of([item("Wok")]), "/?step=belongings")
   tab.click("Edit Wok")
   tab.type("What is it?", "\u{200b}")
   tab.click("Save")
@@ -104,7 +104,7 @@ test "a name that doesn't show is refused with the reason, until it's corrected"
 
 test "a camera that's typed but not picked isn't dropped from its accessory" {
   set_time_limit(120s)
-  tab = open_with(plan_of([thing("Camera")]), "/?step=belongings")
+  tab = open_with(plan_of([item("Camera")]), "/?step=belongings")
   tab.click("Add belongings")
   tab.type("An accessory for", "Camera")
   tab.type("What is it?", "Flash")
@@ -120,8 +120,8 @@ test "a camera that's typed but not picked isn't dropped from its accessory" {
 
 test "nothing is saved while any text is left in the field for what's served" {
   set_time_limit(120s)
-  things = [thing("Camera"), thing("Telescope"), thing("Tripod", serves: ["Camera"])]
-  tab = open_with(plan_of(things), "/?step=belongings")
+  listed = [item("Camera"), item("Telescope"), item("Tripod", serves: ["Camera"])]
+  tab = open_with(plan_of(listed), "/?step=belongings")
   tab.click(each("Add belongings", "Edit Tripod"))
   tab.type("What is it?", "Monopod")
 

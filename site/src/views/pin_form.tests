@@ -1,13 +1,13 @@
 import test_tabs { BrowserTab, css, open_tab, role }
-import ../rules/samples { pinned, plan_of, room, thing }
+import ../rules/samples { item, pinned, plan_of, space }
 import ../rules/tally { Shares }
 import ../visits { open_with, storage_shown }
 
 with test_tabs
 
 fn open_shirts(address: Str) -> BrowserTab {
-  shirts = thing("Shirts", kind: :closet, liters: 8, owned: 16, shares: Shares { sold: 1 })
-  spaces = [room("Wardrobe", :closet, 100), room("Dresser", :drawers, 50)]
+  shirts = item("Shirts", kind: :closet, liters: 8, owned: 16, shares: Shares { sold: 1 })
+  spaces = [space("Wardrobe", :closet, 100), space("Dresser", :drawers, 50)]
   open_with(plan_of([shirts], spaces), address)
 }
 
@@ -62,8 +62,8 @@ test "each space's room follows what's typed, and lack of it refuses nothing" {
 }
 
 test "the form says when a pin would push other things out" {
-  things = [thing("Books", liters: 2, owned: 3), thing("Pans", kind: :kitchen, liters: 4, owned: 3)]
-  tab = open_with(plan_of(things, [room("Pantry", :kitchen, 10)]))
+  listed = [item("Books", liters: 2, owned: 3), item("Pans", kind: :kitchen, liters: 4, owned: 3)]
+  tab = open_with(plan_of(listed, [space("Pantry", :kitchen, 10)]))
   tab.click("Pin to a space")
   tab.type("Pinned to Pantry", "1")
   expect tab.texts(css(".remainder")) == ["1 pinned, 2 unpinned. 2 would have no place."]
@@ -89,16 +89,16 @@ test "in the example, what gains a place doesn't hide what the skis or a duvet p
 test "books that only move to another shelf aren't pushed out" {
   (wall_shelves, warning) = each<(List<Space>, Text)>(
     ([], " That pushes out 60 L of other things."),
-    ([room("Wall shelf", :shelves, 25)], " That pushes out 35 L of other things."),
-    ([room("Wall shelf", :shelves, 60)], ""),
+    ([space("Wall shelf", :shelves, 25)], " That pushes out 35 L of other things."),
+    ([space("Wall shelf", :shelves, 60)], ""),
   )
-  things = [
-    thing("Books", owned: 100),
-    thing("Duvet", kind: :closet, liters: 60),
-    thing("Shirts", kind: :closet, liters: 10, owned: 6),
+  listed = [
+    item("Books", owned: 100),
+    item("Duvet", kind: :closet, liters: 60),
+    item("Shirts", kind: :closet, liters: 10, owned: 6),
   ]
-  spaces = [room("Bookcase", :shelves, 100), room("Wardrobe", :closet, 60)] + wall_shelves
-  tab = open_with(plan_of(things, spaces), "/?step=belongings")
+  spaces = [space("Bookcase", :shelves, 100), space("Wardrobe", :closet, 60)] + wall_shelves
+  tab = open_with(plan_of(listed, spaces), "/?step=belongings")
   for target in ["Pin Duvet", "All to Bookcase"] { tab.click(target) }
   expect tab.texts(css(".remainder")) == ["1 pinned, 0 unpinned.{warning}"]
 }
@@ -119,8 +119,8 @@ test "more than are staying are refused with the reason, and so is what isn't a 
 }
 
 test "the form opens with the pins there are, and zero or a blank unpins" {
-  books = thing("Books", owned: 5, pins: pinned([("Left", 2), ("Right", 1)]))
-  tab = open_with(plan_of([books], [room("Left", :utility, 9), room("Right", :utility, 9)]))
+  books = item("Books", owned: 5, pins: pinned([("Left", 2), ("Right", 1)]))
+  tab = open_with(plan_of([books], [space("Left", :utility, 9), space("Right", :utility, 9)]))
   tab.click("Pin to a space")
   expect (tab.value("Pinned to Left"), tab.value("Pinned to Right")) == ("2", "1")
   tab.click("Save")
@@ -135,7 +135,7 @@ test "the form opens with the pins there are, and zero or a blank unpins" {
 }
 
 test "with no storage, the form says to list some" {
-  tab = open_with(plan_of([thing("Books")]))
+  tab = open_with(plan_of([item("Books")]))
   tab.click("Pin to a space")
   expect tab.is_visible("List some storage first.")
 }
@@ -143,8 +143,8 @@ test "with no storage, the form says to list some" {
 test "on a phone, the reason for a refusal is in view, even with many spaces and long names" {
   set_time_limit(120s)
   name = "Kaffeevollautomat".repeat(2)
-  spaces = List.filled_by(30, i => room("{name} {i}", :shelves, 9999))
-  tab = open_with(plan_of([thing(name, owned: 9998)], spaces))
+  spaces = List.filled_by(30, i => space("{name} {i}", :shelves, 9999))
+  tab = open_with(plan_of([item(name, owned: 9998)], spaces))
   tab.resize(360, 740)
   tab.click("Pin to a space")
   tab.type("Pinned to {name} 0", "9999")

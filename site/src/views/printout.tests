@@ -1,5 +1,5 @@
 import test_tabs { BrowserTab, css, role }
-import ../rules/samples { plan_of, room, thing }
+import ../rules/samples { item, plan_of, space }
 import ../rules/tally { Shares }
 import ../visits { open_with, unpacking_shown }
 
@@ -7,9 +7,9 @@ with test_tabs
 
 fn open_lists() -> BrowserTab {
   tab = open_with(plan_of([
-    thing("Books", liters: 2, owned: 31, shares: Shares { kept: 1, sold: 2, given: 4, boxed: 8 }),
-    thing("Camera", liters: 9, shares: Shares { sold: 1 }),
-    thing("Lenses", kind: :drawers, owned: 3, shares: Shares { kept: 1, sold: 2 }, serves: [
+    item("Books", liters: 2, owned: 31, shares: Shares { kept: 1, sold: 2, given: 4, boxed: 8 }),
+    item("Camera", liters: 9, shares: Shares { sold: 1 }),
+    item("Lenses", kind: :drawers, owned: 3, shares: Shares { kept: 1, sold: 2 }, serves: [
       "Camera",
     ]),
   ]))
@@ -55,21 +55,21 @@ test "with nothing listed, there's nothing to print" {
 }
 
 test "an accessory that's going without the thing it serves is marked" {
-  skis = thing("Skis", shares: Shares { kept: 1 })
-  boots = thing("Boots", shares: Shares { sold: 1 }, serves: ["Skis"])
+  skis = item("Skis", shares: Shares { kept: 1 })
+  boots = item("Boots", shares: Shares { sold: 1 }, serves: ["Skis"])
   tab = open_with(plan_of([skis, boots]), "/?step=lists")
   expect tab.texts(css(".paper[data-verdict=sell] .badge")) == ["You're keeping Skis"]
 }
 
 test "the Unpacking sheet has each space that holds something, and then what has no place" {
-  things = [
-    thing("Cups", kind: :kitchen, owned: 4, shares: Shares { kept: 3, sold: 1 }),
-    thing("Pans", kind: :kitchen, liters: 4, owned: 3, shares: Shares { kept: 2, boxed: 1 }),
-    thing("Books", owned: 5, shares: Shares { kept: 4 }),
-    thing("Globe", shares: Shares { given: 1 }),
+  listed = [
+    item("Cups", kind: :kitchen, owned: 4, shares: Shares { kept: 3, sold: 1 }),
+    item("Pans", kind: :kitchen, liters: 4, owned: 3, shares: Shares { kept: 2, boxed: 1 }),
+    item("Books", owned: 5, shares: Shares { kept: 4 }),
+    item("Globe", shares: Shares { given: 1 }),
   ]
-  spaces = [room("Pantry", :kitchen, 11), room("Rail", :closet, 9), room("Shelf", :shelves, 9)]
-  tab = open_with(plan_of(things, spaces), "/?step=lists")
+  spaces = [space("Pantry", :kitchen, 11), space("Rail", :closet, 9), space("Shelf", :shelves, 9)]
+  tab = open_with(plan_of(listed, spaces), "/?step=lists")
   tab.click(role(:tab, "Unpacking"))
   expect tab.texts(css(".paper header > *")) == ["Unpacking", "11 things, 20 L"]
   expect unpacking_shown(tab) == [
@@ -80,16 +80,16 @@ test "the Unpacking sheet has each space that holds something, and then what has
 }
 
 test "a kept lens isn't all decided while it's back in the queue" {
-  camera = thing("Camera", shares: Shares { sold: 1 })
-  lens = thing("Lens", shares: Shares { kept: 1 }, serves: ["Camera"])
-  tab = open_with(plan_of([camera, lens], [room("Shelf", :shelves, 9)]), "/?step=lists")
+  camera = item("Camera", shares: Shares { sold: 1 })
+  lens = item("Lens", shares: Shares { kept: 1 }, serves: ["Camera"])
+  tab = open_with(plan_of([camera, lens], [space("Shelf", :shelves, 9)]), "/?step=lists")
   expect unpacking_shown(tab) == ["Shelf", "1 × Lens", "Not all decided"]
   for target in ["Decide", "Keep", "Lists"] { tab.click(target) }
   expect unpacking_shown(tab) == ["Shelf", "1 × Lens"]
 }
 
 test "with nothing staying, there's nothing to unpack" {
-  tab = open_with(plan_of([thing("Globe", shares: Shares { sold: 1 })]), "/?step=lists")
+  tab = open_with(plan_of([item("Globe", shares: Shares { sold: 1 })]), "/?step=lists")
   tab.click(role(:tab, "Unpacking"))
   expect tab.is_visible("There's nothing here yet.") and tab.is_disabled("Print this list")
 }
@@ -97,8 +97,8 @@ test "with nothing staying, there's nothing to unpack" {
 test "the Sell sheet has a blank for the price, and the Give away sheet one for who gets it" {
   tab = open_with(
     plan_of([
-      thing("Plates", owned: 4, shares: Shares { sold: 4 }, set: "China"),
-      thing("Lamp", shares: Shares { given: 1 }),
+      item("Plates", owned: 4, shares: Shares { sold: 4 }, set: "China"),
+      item("Lamp", shares: Shares { given: 1 }),
     ]),
     "/?step=lists",
   )

@@ -1,11 +1,11 @@
 import test_tabs { css }
-import ../rules/samples { plan_of, room, thing }
+import ../rules/samples { item, plan_of, space }
 import ../visits { open_with }
 
 with test_tabs
 
 test "what a split leaves over stays in the queue" {
-  tab = open_with(plan_of([thing("Books", liters: 2, owned: 40)], [room("Shelf", :shelves, 50)]))
+  tab = open_with(plan_of([item("Books", liters: 2, owned: 40)], [space("Shelf", :shelves, 50)]))
   tab.click("Split them up")
   tab.type("Number kept", "10")
   tab.type("Number to sell", "12")
@@ -21,7 +21,7 @@ test "what a split leaves over stays in the queue" {
 }
 
 test "a split of more than are owned can't be saved, and Escape drops it" {
-  tab = open_with(plan_of([thing("Books", owned: 5)]))
+  tab = open_with(plan_of([item("Books", owned: 5)]))
   tab.click("Split them up")
   tab.click("All kept")
   tab.type("Number boxed", "2")

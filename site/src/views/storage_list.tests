@@ -1,12 +1,12 @@
 import test_tabs { css, role }
-import ../rules/samples { plan_of, room, thing }
+import ../rules/samples { item, plan_of, space }
 import ../rules/tally { Shares }
 import ../visits { open_with, storage_shown }
 
 with test_tabs
 
 test "storage that's added, corrected or removed changes whether things fit" {
-  tab = open_with(plan_of([thing("Books", owned: 100)]), "/?step=storage")
+  tab = open_with(plan_of([item("Books", owned: 100)]), "/?step=storage")
   tab.click("Add storage")
   tab.click("Bookcase")
   expect tab.is_visible("That holds 355 L.")
@@ -29,7 +29,7 @@ test "storage that's added, corrected or removed changes whether things fit" {
 }
 
 test "storage with no name or a bad measurement isn't saved" {
-  tab = open_with(plan_of([], [room("Shelf", :shelves, 10)]), "/?step=storage")
+  tab = open_with(plan_of([], [space("Shelf", :shelves, 10)]), "/?step=storage")
   tab.click("Edit Shelf")
   (field, text) = each(("Name", "  "), ("Width", ""), ("Depth", "0"), ("Height", "tall"))
   tab.type(field, text)
@@ -39,7 +39,7 @@ test "storage with no name or a bad measurement isn't saved" {
 }
 
 test "a name that doesn't show is refused with the reason, until it's corrected" {
-  tab = open_with(plan_of([], [room("Shelf", :shelves, 10)]), "/?step=storage")
+  tab = open_with(plan_of([], [space("Shelf", :shelves, 10)]), "/?step=storage")
   tab.click("Edit Shelf")
   tab.type("Name", "\u{200b}")
   tab.click("Save")
@@ -50,7 +50,7 @@ test "a name that doesn't show is refused with the reason, until it's corrected"
 }
 
 test "the largest space that can be entered is measured exactly" {
-  tab = open_with(plan_of([], [room("Barn", :utility, 1)]), "/?step=storage")
+  tab = open_with(plan_of([], [space("Barn", :utility, 1)]), "/?step=storage")
   tab.click("Edit Barn")
   for field in ["Width", "Depth", "Height"] { tab.type(field, "9999") }
   expect tab.is_visible("That holds 999,700,029 L.")
@@ -60,7 +60,7 @@ test "the largest space that can be entered is measured exactly" {
 
 test "a double click removes one row" {
   tab = open_with(
-    plan_of([], [room("Left", :closet, 9), room("Right", :closet, 9)]),
+    plan_of([], [space("Left", :closet, 9), space("Right", :closet, 9)]),
     "/?step=storage",
   )
   tab.double_click("Remove Left")
@@ -68,14 +68,14 @@ test "a double click removes one row" {
 }
 
 test "each space shows what's packed in it, largest first and then in the order listed" {
-  things = [
-    thing("Vases", liters: 5, owned: 9, shares: Shares { kept: 1, boxed: 2, sold: 3, given: 1 }),
-    thing("Jugs", liters: 5),
-    thing("Urn", liters: 20),
-    thing("Wok", kind: :kitchen, liters: 9),
+  listed = [
+    item("Vases", liters: 5, owned: 9, shares: Shares { kept: 1, boxed: 2, sold: 3, given: 1 }),
+    item("Jugs", liters: 5),
+    item("Urn", liters: 20),
+    item("Wok", kind: :kitchen, liters: 9),
   ]
-  spaces = [room("Long", :shelves, 1200), room("Short", :shelves, 32), room("Rail", :closet, 7)]
-  tab = open_with(plan_of(things, spaces), "/?step=storage")
+  spaces = [space("Long", :shelves, 1200), space("Short", :shelves, 32), space("Rail", :closet, 7)]
+  tab = open_with(plan_of(listed, spaces), "/?step=storage")
   expect storage_shown(tab) == [
     "No place yet", "1 × Wok",
     "Long", "20 of 1,200 L", "3 × Vases", "1 × Jugs",
@@ -85,13 +85,13 @@ test "each space shows what's packed in it, largest first and then in the order 
 }
 
 test "with no storage, everything has no place yet" {
-  tab = open_with(plan_of([thing("Books", owned: 1200)]), "/?step=storage")
+  tab = open_with(plan_of([item("Books", owned: 1200)]), "/?step=storage")
   expect storage_shown(tab) == ["No place yet", "1,200 × Books"]
 }
 
 test "a space's bar is as full as the space" {
   tab = open_with(
-    plan_of([thing("Books", owned: 30)], [room("Shelf", :shelves, 40)]),
+    plan_of([item("Books", owned: 30)], [space("Shelf", :shelves, 40)]),
     "/?step=storage",
   )
   bar = tab.bounding_box(css(".space .bar"))
@@ -100,9 +100,9 @@ test "a space's bar is as full as the space" {
 
 test "a long list is folded after ten lines, and unfolds to show each item once" {
   set_time_limit(120s)
-  things = List.filled_by(300, i => thing("Book {i}"))
-  tab = open_with(plan_of(things, [room("Shelf", :shelves, 289)]), "/?step=storage")
-  lines = things.map(book => "1 × {book.name}")
+  listed = List.filled_by(300, i => item("Book {i}"))
+  tab = open_with(plan_of(listed, [space("Shelf", :shelves, 289)]), "/?step=storage")
+  lines = listed.map(book => "1 × {book.name}")
   expect tab.texts(css(".no-place .what")) == lines[289..]
   expect tab.texts(css(".space .what")) == lines[..10]
   tab.click(css("summary", text: "279 more items"))
@@ -120,8 +120,8 @@ fn shelves_shown(upper: Str, vases: Str) -> List<Text> {
 
 test "a space or an item keeps its turn when it's renamed, or removed and put back" {
   set_time_limit(120s)
-  listed = [thing("Vases", liters: 2, owned: 3), thing("Jugs", liters: 2, owned: 3)]
-  spaces = [room("Upper", :shelves, 5), room("Lower", :shelves, 5)]
+  listed = [item("Vases", liters: 2, owned: 3), item("Jugs", liters: 2, owned: 3)]
+  spaces = [space("Upper", :shelves, 5), space("Lower", :shelves, 5)]
   tab = open_with(plan_of(listed, spaces), "/?step=storage")
   expect storage_shown(tab) == shelves_shown("Upper", "Vases")
 
@@ -140,7 +140,7 @@ test "a space or an item keeps its turn when it's renamed, or removed and put ba
 }
 
 test "new storage opens in the last space's unit, and a preset is in centimeters" {
-  closet = Space { ..room("Closet", :closet, 30), unit: :inches }
+  closet = Space { ..space("Closet", :closet, 30), unit: :inches }
   tab = open_with(plan_of([], [closet]), "/?step=storage")
   tab.click("Add storage")
   expect tab.value("Unit") == "inches"

@@ -1,5 +1,5 @@
 import test_tabs { BrowserTab, css, open_tab, role }
-import ../rules/samples { plan_of, room, saved_text, thing }
+import ../rules/samples { item, plan_of, saved_text, space }
 import ../visits { download_backup, open_backup, open_with }
 
 with test_tabs
@@ -31,7 +31,7 @@ test "work is replaced only after a yes, and Undo brings it back" {
 }
 
 test "the menu asks before it replaces even one belonging or one space" {
-  tab = open_with(each(plan_of([thing("Wok")]), plan_of([], [room("Shelf", :shelves, 10)])))
+  tab = open_with(each(plan_of([item("Wok")]), plan_of([], [space("Shelf", :shelves, 10)])))
   saved = tab.stored(:unsent, "move")
   tab.click("More")
   tab.click(each("Load the example", "Start afresh"))
@@ -40,13 +40,13 @@ test "the menu asks before it replaces even one belonging or one space" {
   expect tab.stored(:unsent, "move") == saved
 }
 
-fn lamp_backup() -> Text { saved_text(plan_of([thing("Lamp")])) }
+fn lamp_backup() -> Text { saved_text(plan_of([item("Lamp")])) }
 
 fn listed(tab: BrowserTab) -> List<Text> { tab.texts(css("tbody strong")) }
 
 test "a backup replaces work only after a yes, and one Undo brings it back" {
   set_time_limit(120s)
-  tab = open_with(plan_of([thing("Vase")]), "/?step=belongings")
+  tab = open_with(plan_of([item("Vase")]), "/?step=belongings")
   open_backup(tab, lamp_backup())
   expect tab.is_visible("Replace this move?")
   tab.click("Cancel")
@@ -70,7 +70,7 @@ test "a backup replaces an empty move or the untouched example without a questio
 }
 
 test "a file that isn't a backup is refused without a question, until a good one is chosen" {
-  tab = open_with(plan_of([thing("Vase")]))
+  tab = open_with(plan_of([item("Vase")]))
   saved = tab.stored(:unsent, "move")
   open_backup(tab, "[1, 2")
   expect tab.has_text(css("dialog .alert"), "nothing has changed")

@@ -1,7 +1,7 @@
-import ../samples { plan_of, thing }
+import ../samples { item, plan_of }
 
 test "an accepted split is noticed again once the set has been mended and broken" {
-  var plan = plan_of([thing("Cups", owned: 6, set: "China"), thing("Teapot", set: "China")])
+  var plan = plan_of([item("Cups", owned: 6, set: "China"), item("Teapot", set: "China")])
   plan.decide("Cups", :keep)
   plan.decide("Teapot", :sell)
   expect plan.broken_sets() == ["China"]
@@ -18,12 +18,12 @@ test "an accepted split is noticed again once the set has been mended and broken
 test "keeping all of a set answers for no other item, nor for a piece that's stranded later" {
   (kept, sold) = (Shares { kept: 1 }, Shares { sold: 1 })
   var plan = plan_of([
-    thing("Camera", shares: sold),
-    thing("Drone"),
-    thing("Strap", shares: kept, serves: ["Camera"]),
-    thing("Wide lens", shares: kept, serves: ["Camera"], set: "Kit"),
-    thing("Long lens", shares: sold, serves: ["Camera"], set: "Kit"),
-    thing("Filter", shares: sold, serves: ["Drone"], set: "Kit"),
+    item("Camera", shares: sold),
+    item("Drone"),
+    item("Strap", shares: kept, serves: ["Camera"]),
+    item("Wide lens", shares: kept, serves: ["Camera"], set: "Kit"),
+    item("Long lens", shares: sold, serves: ["Camera"], set: "Kit"),
+    item("Filter", shares: sold, serves: ["Drone"], set: "Kit"),
   ])
   plan.reunite("Kit", :keep)
   plan.decide("Drone", :sell)

@@ -1,5 +1,5 @@
 import ../histories { Step, plan_after }
-import ../samples { pinned, plan_in, plan_of, room, saved_text, thing }
+import ../samples { item, pinned, plan_in, plan_of, saved_text, space }
 
 // People have moves like this in their browsers and backups, so don't change it to suit the code.
 const saved_in_2027 = `{"plan":{"items":{`
@@ -15,8 +15,8 @@ const saved_in_2027 = `{"plan":{"items":{`
 
 test "a move is written and read in the layout that people already have" {
   pins = pinned([("Shelf", 2)])
-  lens = thing("Lens", liters: 2, owned: 3, serves: ["Camera"], set: "Kit", pins: pins)
-  var plan = plan_of([thing("Camera", set: "Kit"), lens], [room("Shelf", :shelves, 9)])
+  lens = item("Lens", liters: 2, owned: 3, serves: ["Camera"], set: "Kit", pins: pins)
+  var plan = plan_of([item("Camera", set: "Kit"), lens], [space("Shelf", :shelves, 9)])
   plan.decide("Camera", :sell)
   plan.decide("Lens", :keep)
   plan.accept_split("Kit")
@@ -29,7 +29,7 @@ test "reading back a move that the page saved changes nothing" (steps: List<Step
 }
 
 test "a saved plan with two spaces of one id is refused" {
-  saved = saved_text(plan_of([], [room("A", :closet, 1), room("B", :closet, 2)]))
+  saved = saved_text(plan_of([], [space("A", :closet, 1), space("B", :closet, 2)]))
   expect plan_in(saved) is not none
   expect plan_in(saved.replace(`"B"`, `"A"`)) is none
 }
