@@ -21,15 +21,15 @@ test "each key gives its verdict, which can be undone and redone" {
 
 test "Undo goes back 100 steps, and is forgotten at a reload" {
   set_time_limit(120s)
-  tab = open_with(plan_of(List.filled_by(102, i => item("Thing {i + 1}"))))
+  tab = open_with(plan_of(List.filled_by(102, i => item("Item {i + 1}"))))
   for _ in 0..101 { tab.press("k") }
   for _ in 0..100 { tab.press("ctrl+z") }
-  expect tab.texts(css("h1")) == ["Thing 2"] and tab.is_disabled("Undo")
+  expect tab.texts(css("h1")) == ["Item 2"] and tab.is_disabled("Undo")
 
   tab.click("Redo")
   expect tab.is_enabled("Undo") and tab.is_enabled("Redo")
   tab.reload()
-  expect tab.texts(css("h1")) == ["Thing 3"] and tab.is_disabled("Undo") and tab.is_disabled("Redo")
+  expect tab.texts(css("h1")) == ["Item 3"] and tab.is_disabled("Undo") and tab.is_disabled("Redo")
 }
 
 test "a key that's held down gives one verdict" {

@@ -1,11 +1,11 @@
-// Things that many people own, each with its picture, its usual place and its rough size.
+// Items that many people own, each with its picture, its usual place and its rough size.
 import icons { Drawing }
 import unicode
 import ./rules/items { Item, Liters }
 import ./rules/spaces { Kind }
 import ./rules/tally { Verdict }
 
-// A thing gets the picture of the first row that has one of the words in its name.
+// An item gets the picture of the first row that has one of the words in its name.
 pub table Common | label: Str            | kind: Kind | liters: Liters | icon: Drawing          | words: Str {
   filters        | "Lens filters"        | :drawers   | 1              | icons.blend            | "filter"
   lenses         | "Camera lenses"       | :shelves   | 3              | icons.aperture         | "lens lenses"

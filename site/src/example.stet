@@ -25,7 +25,7 @@ fn storage() -> List<Space> {
   ]
 }
 
-// An accessory comes after the things that it serves.
+// An accessory comes after the items that it serves.
 fn belongings() -> List<Item> {
   [
     owned(1, "Film camera", :shelves, 12, :forgotten),

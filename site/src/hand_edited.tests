@@ -40,7 +40,7 @@ table Spelling | text: Str {
 
 data Sketch { kept: Few, sold: Few, boxed: Few, serves: [Name?; 3], set: Spelling? }
 
-test "a backup or a saved move opens as if each thing in it had been entered in the form" (
+test "a backup or a saved move opens as if each item in it had been entered in the form" (
   sketches: [Sketch; 4],
   is_backup: Bool,
 ) {
@@ -99,7 +99,7 @@ test "a split that was accepted with either apostrophe stands" {
   expect open_file(grandmas_china().replace(`"spaces"`, answer)).is_visible(css(".finished"))
 }
 
-test "things whose set name is blank are in no set" {
+test "items whose set name is blank are in no set" {
   blank = each("", "  ", "\u{200b}")
   tab = open_file(handwritten([
     item("Plates", owned: 4, shares: Shares { kept: 4 }, set: blank),

@@ -15,8 +15,8 @@ pub table fate_for(verdict: Verdict) -> Fate {
   :box  => :boxed
 }
 
-// There's a fate for each one that's owned.
-pub data Thing {
+// An item as the model has it, with a fate for each of its things.
+pub data PlainItem {
   name: Text,
   fates: List<Fate>,
   kind: Kind = :shelves,
@@ -32,28 +32,28 @@ pub data Thing {
 pub data Cupboard { kind: Kind, liters: Length }
 
 pub data Move {
-  things: List<Thing>,
+  items: List<PlainItem>,
   cupboards: List<Cupboard> = [],
   is_split_accepted: Bool = false,
 }
 
-pub fn Thing.number(self, fate: Fate) -> Int { @fates.count(other => other == fate) }
+pub fn PlainItem.number(self, fate: Fate) -> Int { @fates.count(other => other == fate) }
 
-pub fn Thing.coming(self) -> Int { @fates.count(fate => fate is not (:sold | :given)) }
+pub fn PlainItem.coming(self) -> Int { @fates.count(fate => fate is not (:sold | :given)) }
 
-// Each one that's coming, with the cupboard that it's pinned to.
-data Piece { thing: Thing, pin: Int? }
+// One of an item that's coming, with the cupboard that it's pinned to.
+data Thing { item: PlainItem, pin: Int? }
 
-fn Thing.pieces(self) -> List<Piece> {
-  List.filled_by(@coming(), i => Piece { thing: self, pin: @pins.get(i) })
+fn PlainItem.things(self) -> List<Thing> {
+  List.filled_by(@coming(), i => Thing { item: self, pin: @pins.get(i) })
 }
 
-fn Move.kind_of(self, piece: Piece) -> Kind {
-  if piece.pin is some(at) { @cupboards[at].kind } else { piece.thing.kind }
+fn Move.kind_of(self, thing: Thing) -> Kind {
+  if thing.pin is some(at) { @cupboards[at].kind } else { thing.item.kind }
 }
 
-pub fn Move.counts_in(self, thing: Thing, kind: Kind) -> Bool {
-  thing.pieces().any(piece => @kind_of(piece) == kind)
+pub fn Move.counts_in(self, item: PlainItem, kind: Kind) -> Bool {
+  item.things().any(thing => @kind_of(thing) == kind)
 }
 
 pub fn Move.free_liters(self, kind: Kind) -> Int {
@@ -62,9 +62,9 @@ pub fn Move.free_liters(self, kind: Kind) -> Int {
     if cupboard.kind == kind { free += cupboard.liters }
   }
 
-  for thing in @things {
-    for piece in thing.pieces() {
-      if @kind_of(piece) == kind { free -= thing.liters }
+  for item in @items {
+    for thing in item.things() {
+      if @kind_of(thing) == kind { free -= item.liters }
     }
   }
 
@@ -82,8 +82,8 @@ fn Move.fullness(self, kind: Kind) -> (Int, Int) {
   (percent, over)
 }
 
-pub fn Move.fullest_kind(self, thing: Thing) -> Kind {
-  kinds = Kind.all.filter(kind => @counts_in(thing, kind))
+pub fn Move.fullest_kind(self, item: PlainItem) -> Kind {
+  kinds = Kind.all.filter(kind => @counts_in(item, kind))
   var fullest = kinds[0]
   for kind in kinds {
     if @fullness(kind) > @fullness(fullest) { fullest = kind }
@@ -92,23 +92,23 @@ pub fn Move.fullest_kind(self, thing: Thing) -> Kind {
   fullest
 }
 
-pub fn Move.is_too_big(self, thing: Thing) -> Bool {
-  thing.coming() > thing.pins.size
-    and @cupboards.all(cupboard => cupboard.kind != thing.kind or cupboard.liters < thing.liters)
+pub fn Move.is_too_big(self, item: PlainItem) -> Bool {
+  item.coming() > item.pins.size
+    and @cupboards.all(cupboard => cupboard.kind != item.kind or cupboard.liters < item.liters)
 }
 
 // One thing, the kind that it counts in, and its cupboard, which is none if it's left over.
 pub data Packed { name: Text, kind: Kind, is_pinned: Bool, cupboard: Int? }
 
-fn goes_in_before(one: Piece, other: Piece) -> Bool {
+fn goes_in_before(one: Thing, other: Thing) -> Bool {
   if (one.pin is none) != (other.pin is none) { return other.pin is none }
-  one.thing.liters > other.thing.liters
+  one.item.liters > other.item.liters
 }
 
 // Packs things one at a time.
 pub fn Move.packed(self) -> List<Packed> {
-  var unpacked = @things.flat_map(thing => thing.pieces())
-  var rooms: List<Int> = @cupboards.map(cupboard => Int(cupboard.liters))
+  var unpacked = @items.flat_map(item => item.things())
+  var free_liters: List<Int> = @cupboards.map(cupboard => Int(cupboard.liters))
   var packed = List<Packed>()
   while not unpacked.is_empty() {
     var next = 0
@@ -116,21 +116,21 @@ pub fn Move.packed(self) -> List<Packed> {
       if goes_in_before(other, unpacked[next]) { next = at }
     }
 
-    piece = unpacked.remove(next)
-    thing = piece.thing
+    thing = unpacked.remove(next)
+    item = thing.item
     var best: Int? = none
-    for at, room in rooms {
-      may_go = if piece.pin is none { @cupboards[at].kind == thing.kind } else { piece.pin == at }
-      if not may_go or room < thing.liters { continue }
-      if best is some(other) and rooms[other] <= room { continue }
+    for at, free in free_liters {
+      may_go = if thing.pin is none { @cupboards[at].kind == item.kind } else { thing.pin == at }
+      if not may_go or free < item.liters { continue }
+      if best is some(other) and free_liters[other] <= free { continue }
       best = at
     }
 
-    if best is some(at) { rooms[at] -= thing.liters }
+    if best is some(at) { free_liters[at] -= item.liters }
     packed.push(Packed {
-      name: thing.name,
-      kind: @kind_of(piece),
-      is_pinned: piece.pin is not none,
+      name: item.name,
+      kind: @kind_of(thing),
+      is_pinned: thing.pin is not none,
       cupboard: best,
     })
   }
@@ -138,15 +138,15 @@ pub fn Move.packed(self) -> List<Packed> {
   packed
 }
 
-// The name, the number and the number pinned of each thing in a cupboard, or else of each that's
+// The name, the number and the number pinned of each item in a cupboard, or else of each that's
 // left over. The largest come first.
 pub fn Move.lines(self, cupboard: Int?) -> List<(Text, Int, Int)> {
   here = @packed().filter(one => one.cupboard == cupboard)
   var lines = List<(Text, Int, Int)>()
-  for thing in @things.sorted_by(it => -it.liters) {
-    own = here.filter(one => one.name == thing.name)
+  for item in @items.sorted_by(it => -it.liters) {
+    own = here.filter(one => one.name == item.name)
     if not own.is_empty() {
-      lines.push((thing.name, own.size, own.count(one => one.is_pinned)))
+      lines.push((item.name, own.size, own.count(one => one.is_pinned)))
     }
   }
 
@@ -161,7 +161,7 @@ pub fn Move.pushed_out(self, name: Str, next: Move) -> Int {
     if one.name == name or one.cupboard is not none { continue }
     match had_no_place.find(one.name) {
       some(at) => _ = had_no_place.remove(at)
-      none => liters += @thing(one.name).liters
+      none => liters += @item(one.name).liters
     }
   }
 
@@ -173,20 +173,18 @@ pub fn Move.short_kinds(self) -> List<Kind> {
   Kind.all.filter(kind => packed.any(one => one.cupboard is none and one.kind == kind))
 }
 
-pub fn Move.thing(self, name: Str) -> Thing {
-  @things.first_where(thing => thing.name == name) else panic("nothing has that name")
+pub fn Move.item(self, name: Str) -> PlainItem {
+  @items.first_where(item => item.name == name) else panic("nothing has that name")
 }
 
-pub fn Move.is_stranded(self, thing: Thing) -> Bool {
-  thing.coming() > 0
-    and thing.serves.size > 0
-    and thing.serves.all(name => @thing(name).coming() == 0)
+pub fn Move.is_stranded(self, item: PlainItem) -> Bool {
+  item.coming() > 0 and item.serves.size > 0 and item.serves.all(name => @item(name).coming() == 0)
 }
 
 pub fn Move.is_set_broken(self) -> Bool {
-  places = @things
-    .filter(thing => thing.is_in_set)
-    .flat_map(thing => thing.fates)
+  places = @items
+    .filter(item => item.is_in_set)
+    .flat_map(item => item.fates)
     .filter(fate => fate != :waiting)
     .map(fate => if fate == :boxed { Fate.kept } else { fate })
   places.any(place => place != places[0])
@@ -194,32 +192,31 @@ pub fn Move.is_set_broken(self) -> Bool {
 
 pub fn Move.is_held_up(self) -> Bool { @is_set_broken() and not @is_split_accepted }
 
-fn Move.is_open(self, thing: Thing, fate: Fate) -> Bool {
-  fate == :waiting
-    or (fate is (:kept | :boxed) and @is_stranded(thing) and not thing.is_kept_anyway)
+fn Move.is_open(self, item: PlainItem, fate: Fate) -> Bool {
+  fate == :waiting or (fate is (:kept | :boxed) and @is_stranded(item) and not item.is_kept_anyway)
 }
 
-pub fn Move.in_question(self, thing: Thing) -> Int {
-  thing.fates.count(fate => @is_open(thing, fate))
+pub fn Move.in_question(self, item: PlainItem) -> Int {
+  item.fates.count(fate => @is_open(item, fate))
 }
 
-// Gives a fate to each one that's picked. `answered` names the things that it's a verdict on.
+// Gives a fate to each one that's picked. `answered` names the items that it's a verdict on.
 pub fn Move.after(
   self,
   fate: Fate,
-  is_picked: fn(Thing, Fate) -> Bool,
+  is_picked: fn(PlainItem, Fate) -> Bool,
   answered: [Text] = [],
 ) -> Move {
   var next = copy self
-  for edit thing in next.things {
-    thing.fates = thing.fates.map(had => if is_picked(thing, had) { fate } else { had })
-    thing.pins.sort()
-    while thing.pins.size > thing.coming() { _ = thing.pins.pop() }
+  for edit item in next.items {
+    item.fates = item.fates.map(had => if is_picked(item, had) { fate } else { had })
+    item.pins.sort()
+    while item.pins.size > item.coming() { _ = item.pins.pop() }
   }
 
-  next.things = next.things.map(thing => Thing {
-    ..thing,
-    is_kept_anyway: next.is_stranded(thing) and (thing.is_kept_anyway or answered.has(thing.name)),
+  next.items = next.items.map(item => PlainItem {
+    ..item,
+    is_kept_anyway: next.is_stranded(item) and (item.is_kept_anyway or answered.has(item.name)),
   })
 
   if not next.is_set_broken() { next.is_split_accepted = false }
@@ -227,45 +224,43 @@ pub fn Move.after(
 }
 
 pub fn Move.after_card(self, name: Str, fate: Fate) -> Move {
-  @after(fate, (thing, had) => thing.name == name and @is_open(thing, had), answered: [Text(name)])
+  @after(fate, (item, had) => item.name == name and @is_open(item, had), answered: [Text(name)])
 }
 
 pub fn Move.after_mending(self, fate: Fate) -> Move {
-  pieces = @things.filter(thing => thing.is_in_set).map(thing => thing.name)
-  @after(fate, (thing, _) => thing.is_in_set, answered: pieces)
+  pieces = @items.filter(item => item.is_in_set).map(item => item.name)
+  @after(fate, (item, _) => item.is_in_set, answered: pieces)
 }
 
-// Whether this is an accessory of the named thing, or of one of those, within so many steps.
-fn Move.leads_to(self, thing: Thing, name: Str, steps: Int) -> Bool {
+// Whether this is an accessory of the named item, or of one of those, within so many steps.
+fn Move.leads_to(self, item: PlainItem, name: Str, steps: Int) -> Bool {
   steps > 0
-    and thing.serves.any(served => served == name or @leads_to(@thing(served), name, steps - 1))
+    and item.serves.any(served => served == name or @leads_to(@item(served), name, steps - 1))
 }
 
 pub fn Move.after_together(self, name: Str, along: [Text], fate: Fate) -> Move {
   @after(
     fate,
-    (thing, had) => (thing.name == name and @is_open(thing, had))
-      or (along.has(thing.name) and had is not (:sold | :given)),
+    (item, had) => (item.name == name and @is_open(item, had))
+      or (along.has(item.name) and had is not (:sold | :given)),
     answered: [Text(name)],
   )
 }
 
-// Tries every choice of a thing's accessories, for the most that can go without any of them leaving
+// Tries every choice of an item's accessories, for the most that can go without any of them leaving
 // behind something that it serves.
 pub fn Move.going_along(self, name: Str) -> List<Text> {
-  if @after_card(name, :sold).thing(name).coming() > 0 { return [] }
+  if @after_card(name, :sold).item(name).coming() > 0 { return [] }
   var choices: List<List<Text>> = [[]]
-  for thing in @things {
-    if thing.name == name or thing.coming() == 0 { continue }
-    if @leads_to(thing, name, @things.size) {
-      choices += choices.map(choice => choice + [thing.name])
-    }
+  for item in @items {
+    if item.name == name or item.coming() == 0 { continue }
+    if @leads_to(item, name, @items.size) { choices += choices.map(choice => choice + [item.name]) }
   }
 
   choices
       .filter(choice => {
         after = @after_together(name, choice, :sold)
-        choice.all(one => @thing(one).serves.all(served => after.thing(served).coming() == 0))
+        choice.all(one => @item(one).serves.all(served => after.item(served).coming() == 0))
       })
       .max_by(choice => choice.size)
     else panic("taking nothing along is always a choice")
@@ -273,21 +268,21 @@ pub fn Move.going_along(self, name: Str) -> List<Text> {
 
 // The same move, as the page saves it.
 pub fn Move.plan(self) -> Plan {
-  items = @things.map(
-    thing => samples.item(
-      thing.name,
-      kind: thing.kind,
-      liters: thing.liters,
-      owned: thing.fates.size,
+  listed = @items.map(
+    item => samples.item(
+      item.name,
+      kind: item.kind,
+      liters: item.liters,
+      owned: item.fates.size,
       shares: Shares {
-        kept: thing.number(:kept),
-        sold: thing.number(:sold),
-        given: thing.number(:given),
-        boxed: thing.number(:boxed),
+        kept: item.number(:kept),
+        sold: item.number(:sold),
+        given: item.number(:given),
+        boxed: item.number(:boxed),
       },
-      serves: thing.serves,
-      set: if thing.is_in_set { "China" } else { none },
-      pins: Map.of(thing.pins, at => ("{at}", thing.pins.count(other => other == at))),
+      serves: item.serves,
+      set: if item.is_in_set { "China" } else { none },
+      pins: Map.of(item.pins, at => ("{at}", item.pins.count(other => other == at))),
     )
   )
   spaces = List.filled_by(
@@ -296,5 +291,5 @@ pub fn Move.plan(self) -> Plan {
   )
 
   // Each is entered twice, so that it can serve one that's listed after it.
-  samples.plan_of(items + items, spaces)
+  samples.plan_of(listed + listed, spaces)
 }

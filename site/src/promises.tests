@@ -6,7 +6,7 @@ import ./checks {
   expect_true_card, expect_true_forecast, expect_true_lists, expect_true_storage, expect_true_table,
   expect_true_totals, expect_true_unpacking, expect_true_words_on_fitting,
 }
-import ./model { Cupboard, Fate, Move, Thing, fate_for }
+import ./model { Cupboard, Fate, Move, PlainItem, fate_for }
 import ./rules/spaces { Kind, Length }
 import ./rules/tally { Verdict }
 import ./sketches { Few, Lot, Name, Position, Sketch, sketched, tight_move, with_pins }
@@ -38,11 +38,11 @@ fn answer(tab: BrowserTab, move: Move, verdict: Verdict) -> Move {
     tab.click("Go through {kind.label} again")
     return move.after(
       :waiting,
-      (thing, had) => move.counts_in(thing, kind) and had is (:kept | :boxed),
+      (item, had) => move.counts_in(item, kind) and had is (:kept | :boxed),
     )
   }
 
-  if move.things.any(thing => thing.fates.has(:boxed)) { tab.click("Open the boxes") }
+  if move.items.any(item => item.fates.has(:boxed)) { tab.click("Open the boxes") }
   move.after(:waiting, (_, had) => had == :boxed)
 }
 
@@ -61,17 +61,17 @@ fn answer_together(tab: BrowserTab, move: Move, verdict: Verdict) -> Move {
 test "all that's said of fitting is true on each side of the limit, for every kind and fate" {
   set_time_limit(120s)
   kind = Kind.all[each(0..Kind.all.size)]
-  tab = open_with(Move { things: [] }.plan())
-  expect_true_words_on_fitting(tab, Move { things: [] })
+  tab = open_with(Move { items: [] }.plan())
+  expect_true_words_on_fitting(tab, Move { items: [] })
 
   // The room to spare in the other kinds of storage mustn't help.
   others =
     Kind.all.filter(other => other != kind).map(other => Cupboard { kind: other, liters: 99 })
   for sizes in cupboard_sizes {
     for fate in Fate.all {
-      vases = Thing { name: "Vases", fates: [:kept, fate], kind, liters: 3 }
+      vases = PlainItem { name: "Vases", fates: [:kept, fate], kind, liters: 3 }
       move = Move {
-        things: [vases],
+        items: [vases],
         cupboards: others + sizes.map(liters => Cupboard { kind, liters }),
       }
 
@@ -98,17 +98,17 @@ test "when there are only just enough liters, the page says what the model's pac
 
 test "the lists have each thing once, whatever its kind and fate" {
   fates: List<Fate> = Fate.all.flat_map(fate => List.filled(Int(fate) + 1, fate))
-  move = Move { things: Kind.all.map(kind => Thing { name: kind.name, fates, kind }) }
+  move = Move { items: Kind.all.map(kind => PlainItem { name: kind.name, fates, kind }) }
   expect_true_lists(open_with(move.plan(), "/?step=lists"), move)
 }
 
 test "the card, the table and the lists suggest removal just when all that's served is going" {
   set_time_limit(120s)
-  card = open_with(Move { things: [] }.plan())
+  card = open_with(Move { items: [] }.plan())
   (belongings, lists) = (open_tab("/?step=belongings"), open_tab("/?step=lists"))
 
   // They're the bulkiest, so they're on the card whenever they're in the queue.
-  tripods = Thing {
+  tripods = PlainItem {
     name: "Tripods",
     fates: [:given, Fate.all[each(0..Fate.all.size)]],
     liters: 9,
@@ -118,9 +118,9 @@ test "the card, the table and the lists suggest removal just when all that's ser
   for camera in Fate.all {
     for telescope in Fate.all {
       move = Move {
-        things: [
-          Thing { name: "Cameras", fates: [:sold, camera] },
-          Thing { name: "Telescope", fates: [telescope] },
+        items: [
+          PlainItem { name: "Cameras", fates: [:sold, camera] },
+          PlainItem { name: "Telescope", fates: [telescope] },
           tripods,
         ],
       }
@@ -173,17 +173,17 @@ test "the form for pins gives just the liters of other things that Save leaves w
   set_time_limit(120s)
   var move = sketched(sketches, sizes)
   if pins is some(earlier) { move = with_pins(move, earlier) }
-  if move.thing(chosen.name).coming() == 0 { return }
+  if move.item(chosen.name).coming() == 0 { return }
   tab = open_tab("/?step=belongings")
   show(tab, move.plan())
   tab.click("Pin {chosen.name}")
   for at in 0..move.cupboards.size { tab.type("Pinned to {at}", "") }
 
   var next = copy move
-  next.things[Int(chosen)].pins.clear()
+  next.items[Int(chosen)].pins.clear()
   for at in wanted {
     next = with_pins(next, [(chosen, at)])
-    tab.type("Pinned to {at}", "{next.thing(chosen.name).pins.count(other => other == at)}")
+    tab.type("Pinned to {at}", "{next.item(chosen.name).pins.count(other => other == at)}")
     liters = move.pushed_out(chosen.name, next)
     remainder = tab.texts(css(".remainder"))[0]
     (_, warning) = remainder.cut_text(" That pushes out ")

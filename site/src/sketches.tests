@@ -1,8 +1,8 @@
 // Makes moves for the plain model out of values that a test draws at random.
-import ./model { Cupboard, Fate, Move, Thing }
+import ./model { Cupboard, Fate, Move, PlainItem }
 import ./rules/spaces { Kind }
 
-// There are few things and little room, so that things serve each other and loads are near limits.
+// There are few items and little room, so that items serve each other and loads are near limits.
 pub type Name = a | b | c | d
 pub type Few = Int where 1 <= it <= 3
 
@@ -16,9 +16,9 @@ pub data Sketch {
 }
 
 pub fn sketched(sketches: [Sketch; 4], sizes: [Few; 3]) -> Move {
-  things = Name.all.map(name => {
+  items = Name.all.map(name => {
     sketch = sketches[Int(name)]
-    Thing {
+    PlainItem {
       name: name.name,
       fates: [sketch.first] + List.filled(sketch.owned - 1, Fate.waiting),
       kind: if sketch.is_in_kitchen { :kitchen } else { :shelves },
@@ -31,7 +31,7 @@ pub fn sketched(sketches: [Sketch; 4], sizes: [Few; 3]) -> Move {
   })
 
   Move {
-    things,
+    items,
     cupboards: [
       Cupboard { kind: :shelves, liters: sizes[0] * 2 },
       Cupboard { kind: :shelves, liters: sizes[1] * 2 },
@@ -42,11 +42,11 @@ pub fn sketched(sketches: [Sketch; 4], sizes: [Few; 3]) -> Move {
 
 pub type Position = Int where 0 <= it <= 2
 
-// Pins one more of a thing for each of these, so long as it has one that's coming.
+// Pins one more of an item for each of these, so long as it has one that's coming.
 pub fn with_pins(take move: Move, pins: [(Name, Position)]) -> Move {
   for (name, at) in pins {
-    edit thing = move.things[Int(name)]
-    if thing.pins.size < thing.coming() { thing.pins.push(at) }
+    edit item = move.items[Int(name)]
+    if item.pins.size < item.coming() { item.pins.push(at) }
   }
 
   move
@@ -59,7 +59,7 @@ pub data Lot { fates: [Fate; 3], liters: Bulk, is_in_kitchen: Bool }
 // decides.
 pub fn tight_move(lots: [Lot], spares: [Few]) -> Move {
   var move = Move {
-    things: List.filled_by(lots.size, i => Thing {
+    items: List.filled_by(lots.size, i => PlainItem {
       name: "Lot {i}",
       fates: lots[i].fates.list(),
       kind: if lots[i].is_in_kitchen { :kitchen } else { :shelves },

@@ -1,4 +1,4 @@
-// Whole stories of letting a thing go with its accessories, with figures worked out by hand.
+// Whole stories of letting an item go with its accessories, with figures worked out by hand.
 import test_tabs { BrowserTab, css, open_tab }
 import ./rules/items { Item }
 import ./rules/plan { Plan }

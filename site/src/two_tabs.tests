@@ -75,7 +75,7 @@ fn entered_in_two_tabs(plan: Plan, address: Str, button: Str, entries: [Entry]) 
   saved_plan(here)
 }
 
-test "two tabs that correct different parts of a belonging both have their way" {
+test "two tabs that correct different parts of an item both have their way" {
   set_time_limit(120s)
   before = plan_of([item("Camera"), item("Lens")])
   after = entered_in_two_tabs(before, "/?step=belongings", "Edit Lens", [

@@ -62,7 +62,7 @@ test "nothing is asked about a form that's untouched or canceled" {
   expect tab.texts(css("h1")) == ["Your lists"] and tab.browser_messages().is_empty()
 }
 
-test "nothing is asked once a belonging has been added, though its form stays open" {
+test "nothing is asked once an item has been added, though its form stays open" {
   set_time_limit(120s)
   tab = open_form(:new_item)
   tab.type("What is it?", "Wok")

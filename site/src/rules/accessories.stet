@@ -7,7 +7,7 @@ pub fn is_going(items: Items, id: Str) -> Bool {
   items.get(id) is some(item) and item.is_going()
 }
 
-// Every last one of this belonging is to be sold or given away.
+// Every last one of this item is to be sold or given away.
 pub spec fn none_is_left(items: Items, id: Str) -> Bool {
   items.get(id) is some(item)
     and item.tally.shares.sold + item.tally.shares.given == item.tally.owned
@@ -40,7 +40,7 @@ pub fn accessories_of(items: Items, id: Str) -> List<Item> {
   items.values().filter(item => item.serves.has(id))
 }
 
-// The things that are being kept, though this accessory of theirs is going.
+// The items that are being kept, though this accessory of theirs is going.
 pub fn left_without(items: Items, accessory: Item) -> List<Item> {
   served_by(items, accessory).filter(item => accessory.is_going() and item.tally.shares.kept > 0)
 }
@@ -51,7 +51,7 @@ spec fn has_own_accessories(group: Set<Text>, items: Items) -> Bool {
   }
 }
 
-// The ids of this thing, its accessories, theirs and so on.
+// The ids of this item, its accessories, theirs and so on.
 fn family_of(items: Items, id: Str) -> Set<Text> {
   claim result.has(id) and has_own_accessories(result, items)
   claim every member in result { member == id or items.has(member) }
@@ -96,7 +96,7 @@ spec fn is_fairly_cut(lot: Set<Text>, family: Set<Text>, items: Items) -> Bool {
   }
 }
 
-// The ids of the accessories that can go along if all of this thing goes, in the order listed.
+// The ids of the accessories that can go along if all of this item goes, in the order listed.
 pub fn going_along(items: Items, id: Str) -> List<Text> {
   claim result == items.keys().filter(other => result.has(other))
   claim every named in result {
@@ -106,7 +106,7 @@ pub fn going_along(items: Items, id: Str) -> List<Text> {
       and serves_nothing_else(items, item, id, result)
   }
 
-  // Each is in every group that has this thing and its members' accessories, so none is unrelated.
+  // Each is in every group that has this item and its members' accessories, so none is unrelated.
   claim every group: Set<Text> {
     if group.has(id) and has_own_accessories(group, items) {
       every named in result { group.has(named) }

@@ -20,7 +20,7 @@ test "an accessory is stranded only when all that it serves is sold or given" {
   )
 }
 
-test "a thing that serves nothing, or something unknown, isn't stranded" {
+test "an item that serves nothing, or something unknown, isn't stranded" {
   expect not is_stranded(items_of([]), item("Lamp"))
   expect not is_stranded(items_of([]), item("Lens", serves: ["Camera"]))
 }
@@ -64,7 +64,7 @@ test "an accessory that has all gone isn't named, but its own accessories are" {
   expect going_along(items, "Camera") == ["Filters"]
 }
 
-test "things that serve each other go together, and none goes along with itself" {
+test "items that serve each other go together, and none goes along with itself" {
   items = items_of([
     item("Camera", serves: ["Lens"]),
     item("Lens", serves: ["Camera", "Adapter"]),

@@ -6,7 +6,7 @@ import ./spaces { Space }
 // `pinned` is a part of `count`.
 pub data Line { item: Item, count: Int, pinned: Int }
 
-// How many of one belonging someone would count, going down these lines.
+// How many of one item someone would count, going down these lines.
 spec fn number_shown(lines: [Line], id: Str) -> Int {
   lines.sum(line => if line.item.id == id { line.count } else { 0 })
 }

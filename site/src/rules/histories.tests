@@ -4,7 +4,7 @@ import ./queue
 import ./samples { item, pinned, plan_of, space }
 import ./tally { Shares, Verdict }
 
-// There are few names, so that things often serve each other, even in a circle.
+// There are few names, so that items often serve each other, even in a circle.
 type Name = a | b | c | d
 type Few = Int where 1 <= it <= 3
 

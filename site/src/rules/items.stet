@@ -1,4 +1,5 @@
-// The belongings that someone has listed.
+// The belongings that someone has listed. An item is one row of them, such as "12 Teacups", and a
+// thing is one of its quantity.
 import json { Json }
 import ./naming
 import ./pins { Pins }
@@ -22,11 +23,11 @@ pub data Item {
   key id: Text,
   name: Text,
   kind: Kind,
-  // The room that one of them takes.
+  // The room that one of its things takes.
   liters: Liters,
   last_use: LastUse,
   tally: Tally,
-  // The ids of the things that this is an accessory for.
+  // The ids of the items that this is an accessory for.
   serves: List<Text> = [],
   // The name of the set that it's a piece of.
   set: Text? = none,

@@ -39,7 +39,7 @@ pub fn bound_for(items: Items, destination: Destination) -> List<Item> {
   items.values().filter(item => count(item, destination) > 0)
 }
 
-// How many of one belonging someone would count, going down a list line by line.
+// How many of one item someone would count, going down a list line by line.
 spec fn number_listed(items: Items, destination: Destination, id: Str) -> Int {
   bound_for(items, destination)
     .sum(line => if line.id == id { count(line, destination) } else { 0 })

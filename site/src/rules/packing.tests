@@ -1,4 +1,4 @@
-import ../model { Cupboard, Fate, Move, Thing }
+import ../model { Cupboard, Fate, Move, PlainItem }
 import ./contents { Line }
 import ./samples { item, items_of, pinned, space }
 import ./spaces { Kind }
@@ -21,7 +21,7 @@ test "the largest goes first, into the tightest space of its kind" {
   expect summary(listed, spaces) == ["Suitcase: 0 0 1, 0 over", "Duvets: 0 2 0, 0 over"]
 }
 
-test "things and spaces that tie are taken in the order listed" {
+test "items and spaces that tie are taken in the order listed" {
   listed = [item("Vases", liters: 2, owned: 3), item("Jugs", liters: 2, owned: 3)]
   expect summary(listed, [space("Upper", :shelves, 5), space("Lower", :shelves, 5)])
     == ["Vases: 2 1, 0 over", "Jugs: 0 1, 2 over"]
@@ -35,7 +35,7 @@ test "pinned things go in before larger unpinned ones, and are never put elsewhe
 
 type Position = Int where 0 <= it <= 5
 type Bulk = Int where 1 <= it <= 7
-type Room = Int where 1 <= it <= 20
+type Capacity = Int where 1 <= it <= 20
 
 fn kind_for(is_in_kitchen: Bool) -> Kind {
   if is_in_kitchen { :kitchen } else { :shelves }
@@ -48,14 +48,20 @@ fn figures(lines: [Line]) -> List<(Text, Int, Int)> {
 test "packing a quantity at once puts each thing just where packing one at a time does" (
   lots: [(List<Fate>, Bulk, Bool, List<Position>); 6],
   has_pins: Bool,
-  cupboards: [(Room, Bool); 6],
+  cupboards: [(Capacity, Bool); 6],
 ) {
   move = Move {
-    things: List.filled_by(lots.size, i => {
+    items: List.filled_by(lots.size, i => {
       (fates, liters, is_in_kitchen, pins) = lots[i]
-      lot = Thing { name: "{i}", fates: fates + [Fate.kept], kind: kind_for(is_in_kitchen), liters }
+      lot = PlainItem {
+        name: "{i}",
+        fates: fates + [Fate.kept],
+        kind: kind_for(is_in_kitchen),
+        liters,
+      }
+
       number = if has_pins { min(pins.size, lot.coming()) } else { 0 }
-      Thing { ..lot, pins: pins[..number].map(at => Int(at)) }
+      PlainItem { ..lot, pins: pins[..number].map(at => Int(at)) }
     }),
     cupboards: cupboards.map(((liters, is_in_kitchen)) => Cupboard {
       kind: kind_for(is_in_kitchen),

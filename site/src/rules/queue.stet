@@ -1,4 +1,4 @@
-// The order in which things come up for a verdict. It's worked out afresh after every change.
+// The order in which items come up for a verdict. It's worked out afresh after every change.
 import ./accessories
 import ./fit { Gauge }
 import ./items { Item, number_counted }

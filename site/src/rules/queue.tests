@@ -106,7 +106,7 @@ test "the rest of a set follows its first piece" {
   expect order(plan) == ["Cups", "Vase"]
 }
 
-test "whatever came before, the queue ends having asked about each thing at most twice" (
+test "whatever came before, the queue ends having asked about each item at most twice" (
   steps: List<Step>,
   answers: [Verdict; 8],
 ) {

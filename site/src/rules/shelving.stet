@@ -59,7 +59,7 @@ pub fn blocks(plan: Plan, gauge: Gauge) -> List<Block> {
   laid
 }
 
-// The things that are at least partly on top of the cabinet.
+// The items that are at least partly on top of the cabinet.
 pub fn piled(plan: Plan, gauge: Gauge) -> List<Item> {
   outside = blocks(plan, gauge).filter(block => block.is_outside())
   Map.of(outside, block => (block.item.id, block.item)).values()

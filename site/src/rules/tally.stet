@@ -1,4 +1,4 @@
-// How many of one belonging are owned, and what has been decided about them.
+// How many of one item are owned, and what has been decided about them.
 import json { Json }
 
 pub type Quantity = Int where 1 <= it <= 9999, "Enter a whole number from 1 to 9,999."

@@ -1,4 +1,4 @@
-// The main screen, where things arrive one by one for a verdict.
+// The main screen, where items arrive one by one for a verdict.
 import icons { Icon }
 import ../catalog
 import ../move

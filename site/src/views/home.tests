@@ -62,7 +62,7 @@ test "only what's too big and still coming is named" {
   expect tab.texts(css(".outlook p")) == ["No single space of its kind can hold Bicycle."]
 }
 
-test "the things in a pile can be found out without a mouse" {
+test "the items in a pile can be found out without a mouse" {
   listed = [
     item("Atlas", liters: 40, last_use: :this_week),
     item("Books", owned: 45, shares: Shares { boxed: 5 }),

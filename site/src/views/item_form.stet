@@ -1,4 +1,4 @@
-// The dialog that adds or corrects one belonging.
+// The dialog that adds or corrects one item.
 import calls { Edit }
 import editing { Draft }
 import form_state
@@ -64,7 +64,7 @@ pub view ItemDialog(item: Item?, on.close) {
   var draft =
     Draft.of(item.map(details_of) else Details { kind: @just_added?.kind else Kind.closet })
 
-  // People list a closet at a time, so the dialog stays open for the next thing in the same place.
+  // People list a closet at a time, so the dialog stays open for the next item in the same place.
   fn save(change: Edit<Details>) {
     details = form_state.typed(change)
     move.put_item(details.item(item?.id else move.new_id()))

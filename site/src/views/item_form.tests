@@ -77,7 +77,7 @@ test "a pot joins the cups' set however its name is spaced, and selling it gets 
   }
 }
 
-test "a belonging with no name or a bad number isn't saved" {
+test "an item with no name or a bad number isn't saved" {
   set_time_limit(120s)
   tab = open_with(plan_of([item("Wok")]), "/?step=belongings")
   tab.click("Edit Wok")

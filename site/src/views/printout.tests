@@ -17,7 +17,7 @@ fn open_lists() -> BrowserTab {
   tab
 }
 
-test "each destination lists its own share of each thing" {
+test "each destination lists its own share of each item" {
   tab = open_lists()
   expect tab.texts(css(".paper :is(h2, header p, h3, .what)")) == [
     "Keep", "2 things, 3 L", "Shelves", "1 × Books", "Drawers", "1 × Lenses",
@@ -54,7 +54,7 @@ test "with nothing listed, there's nothing to print" {
   expect tab.is_visible("There's nothing here yet.") and tab.is_disabled("Print all")
 }
 
-test "an accessory that's going without the thing it serves is marked" {
+test "an accessory that's going without the item it serves is marked" {
   skis = item("Skis", shares: Shares { kept: 1 })
   boots = item("Boots", shares: Shares { sold: 1 }, serves: ["Skis"])
   tab = open_with(plan_of([skis, boots]), "/?step=lists")

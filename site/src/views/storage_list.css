@@ -26,7 +26,7 @@
 .no-place { --hue: var(--destructive); border: 1px dashed var(--hue); }
 .no-place h2 { color: var(--hue); }
 
-/* A headline that names hundreds of things mustn't push the rest away. */
+/* A headline that names hundreds of items mustn't push the rest away. */
 .beside-home :global(.outlook p) { max-height: 6em; overflow-y: auto; }
 
 /* The cabinets stay in view beside a long list. */

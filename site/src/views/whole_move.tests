@@ -30,7 +30,7 @@ test "work is replaced only after a yes, and Undo brings it back" {
   expect tab.is_visible("1 to sell: change for Film camera")
 }
 
-test "the menu asks before it replaces even one belonging or one space" {
+test "the menu asks before it replaces even one item or one space" {
   tab = open_with(each(plan_of([item("Wok")]), plan_of([], [space("Shelf", :shelves, 10)])))
   saved = tab.stored(:unsent, "move")
   tab.click("More")

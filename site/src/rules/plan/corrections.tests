@@ -15,14 +15,14 @@ test "a space is corrected in place" {
   expect plan.spaces == [space("A", :kitchen, 9), space("C", :closet, 3)]
 }
 
-test "an accessory serves only other things that are listed" {
+test "an accessory serves only other items that are listed" {
   var plan = plan_of([item("Camera"), item("Lens", serves: ["Lens", "Camera", "Drone"])])
   expect plan.items.get("Lens") == item("Lens", serves: ["Camera"])
   plan.remove_item("Camera")
   expect plan.items.values() == [item("Lens")]
 }
 
-test "a thing that's served twice counts once, where it was first named" {
+test "an item that's served twice counts once, where it was first named" {
   tripod = item("Tripod", serves: ["Telescope", "Camera", "Telescope"])
   plan = plan_of([item("Camera"), item("Telescope"), tripod])
   expect plan.items["Tripod"].serves == ["Telescope", "Camera"]

@@ -137,7 +137,7 @@ fn Written.tidied(self) -> Plan {
 
   claim result.answers == Answers { ..@answers.value, split_anyway: result.answers.split_anyway }
 
-  // No quantity or verdict changes, and a thing serves just the other listed things that it named.
+  // No quantity or verdict changes, and an item serves just the other listed items that it named.
   claim every id, before in @items {
     result.items.get(id) is some(after) and is_read_as(before, after, @items, result.spaces)
   }

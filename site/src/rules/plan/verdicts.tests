@@ -1,4 +1,4 @@
-import ../../model { Fate, Move, Thing, fate_for }
+import ../../model { Fate, Move, PlainItem, fate_for }
 import ../samples { item, plan_of }
 
 test "opening the boxes leaves the other verdicts alone" {
@@ -42,28 +42,28 @@ test "going together isn't the answer for a kept camera that it strands" {
 type Link = Int where 0 <= it <= 5
 data Linked { serves: (Link, Link?), fate: Fate? }
 
-test "however things serve each other, the rules take along just what the model does" (
+test "however items serve each other, the rules take along just what the model does" (
   links: [Linked; 6],
   verdict: Parting,
 ) {
   set_time_limit(120s)
-  things = List.filled_by(links.size, at => {
+  items = List.filled_by(links.size, at => {
     link = links[at]
     served = List
       .filled_by(links.size, other => Int(other))
       .filter(other => other != at and (link.serves.0 == other or link.serves.1 == other))
-    Thing {
+    PlainItem {
       name: "{at}",
       fates: [link.fate else Fate.waiting],
       serves: served.map(other => "{other}"),
     }
   })
 
-  move = Move { things }
+  move = Move { items }
   plan = move.plan()
-  for id, item in plan.items {
-    if move.in_question(move.thing(id)) == 0 { continue }
-    along = plan.going_along(item)
+  for id, listed in plan.items {
+    if move.in_question(move.item(id)) == 0 { continue }
+    along = plan.going_along(listed)
     expect along == move.going_along(id)
     var after = copy plan
     after.decide_together(id, along, verdict)
