@@ -13,10 +13,10 @@ fn Plan.written(self) -> Written {
   Written { items: @items, spaces: @spaces, answers: format.Flat(@answers) }
 }
 
-// A whole move. It holds a Written and not a Plan, and so has to be tidied each time that it's
-// read. The other way is for the JSON reader to do the tidying. But Stet then takes any change in
-// how old text is tidied, such as reading a blank name as "Unnamed", for giving up what people have
-// saved.
+// A whole move, as the browser and a backup hold it. It has an untidied Written, which becomes a
+// Plan at each read and goes back at each change. A Plan could instead be tidied as it's decoded,
+// but Stet compares a saved type's decoding with the last release's. It would refuse any new rule
+// of tidying, such as "Unnamed" for a blank name, unless what people have saved were given up.
 pub type Saved { written: Written, pub readonly is_example: Bool = false }
 pub Saved is Json { written as "plan" }
 
