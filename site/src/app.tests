@@ -61,6 +61,58 @@ test "someone goes from an empty page to a finished list" {
     == ["Keep", "9 × Quilts", "Give away", "3 × Quilts", "Unpacking", "9 × Quilts"]
 }
 
+test "the example in README.md runs as shown" {
+  set_time_limit(120s)
+  tab = open_tab("/")
+  expect tab.is_visible("593 L too much")
+  for target in ["Start my own", "Add belongings"] { tab.click(target) }
+  for (name, owned, liters, last_use) in [
+    ("Record player", 1, 40, "Years ago"),
+    ("Records", 70, 1, "Years ago"),
+    ("Books", 120, 3, "This month"),
+  ] {
+    tab.type("What is it?", name)
+    tab.type("How many", "{owned}")
+    tab.type("Liters each", "{liters}")
+    for chip in ["Shelves", last_use] { tab.click(role(:radio, chip)) }
+    if name == "Records" {
+      tab.click("An accessory for")
+      tab.click(role(:option, "Record player"))
+    }
+
+    tab.click("Add")
+  }
+
+  for target in ["Done", "Storage", "Add storage", "Bookcase", "Save"] { tab.click(target) }
+  shelves = css(".outlook h2, .cabinet[data-kind=shelves] :is(strong, small)")
+  expect tab.texts(shelves) == ["115 L too much", "133%", "115 L over"]
+
+  tab.click("Decide")
+  for (name, verdict) in [("Records", "Keep"), ("Record player", "Sell")] {
+    expect tab.texts(css("h1")) == [name]
+    tab.click(verdict)
+  }
+
+  expect tab.texts(css("h1")) == ["Records"] and tab.is_visible("Consider letting this go too.")
+  tab.click("Give away")
+  expect tab.texts(css("h1")) == ["Books"] and tab.is_visible("5 L too much")
+
+  tab.click("Split them up")
+  tab.type("Number kept", "110")
+  for target in ["Rest to give", "Save"] { tab.click(target) }
+  expect tab.texts(shelves) == ["Everything fits", "93%", "25 L free"]
+  expect tab.texts(css(".totals p"))
+    == ["110 kept + 1 to sell + 80 to give + 0 undecided = 191 owned"]
+
+  tab.click("Lists")
+  expect tab.texts(css(".paper :is(h2, .what), .unpacking h3")) == [
+    "Keep", "110 × Books",
+    "Sell", "1 × Record player",
+    "Give away", "70 × Records", "10 × Books",
+    "Unpacking", "Bookcase", "110 × Books",
+  ]
+}
+
 test "every screen fits a phone, even with long names and large numbers" {
   set_time_limit(120s)
   name = "Kaffeevollautomat".repeat(4)
